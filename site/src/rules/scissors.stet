@@ -1,0 +1,67 @@
+// Turns a stroke that someone drew into a piece of a flower.
+import ./flower { Flower }
+import ./outline
+import ./point { Point, polar, turn_between }
+import ./shape { Shape }
+
+// Anything smaller than this is taken for a slip of the hand.
+const least_area = 200.0
+
+// A stroke whose ends are this close was meant as a loop.
+const closing_gap = 40.0
+
+// The shape is centered on the origin, and `source` is where that was on the flower.
+pub data Piece { flower: Flower, shape: Shape, source: Point }
+
+// The hole that the piece left in its flower.
+pub fn Piece.bite(self) -> Shape { @shape.moved(@source) }
+
+// Cuts out whatever the stroke surrounds of the flower, apart from the earlier bites. If that falls
+// into several parts, the piece is the largest.
+pub fn cut(from: Flower, bites: [Shape], stroke: [Point]) -> Piece? {
+  lasso = Shape { rings: [closed(stroke)] }
+  bite = try outline.largest_part(flower.radius, least_area, spot => {
+    lasso.contains(spot) and from.contains(spot) and not bites.any(hole => hole.contains(spot))
+  })
+
+  source = bite.bounds().middle()
+  Piece { flower: from, shape: bite.moved(-source), source }
+}
+
+// Makes a loop of a stroke. One that goes in at the flower's edge and out somewhere else is closed
+// round the outside, by the shorter way. Any other is closed by a straight line.
+pub fn closed(stroke: [Point]) -> List<Point> {
+  first = stroke.first() else return []
+  last = stroke[stroke.size - 1]
+  is_right_across = min(first.length(), last.length()) > flower.radius * 0.9
+  if not is_right_across or first.distance_to(last) < closing_gap { return stroke }
+
+  sweep = turn_between(last.degrees(), first.degrees())
+  stroke + List.filled_by(13, step => {
+    polar(flower.radius * 1.1, last.degrees() + sweep * F64(step) / 12.0)
+  })
+}
+
+// Ready-made strokes, for someone who can't draw one or would rather not.
+pub type Pattern = roof | gutter | bowl
+
+pub fn Pattern.stroke(self) -> List<Point> {
+  match self {
+    :roof => curve(-120.0, 120.0, -4.0, -40.0)
+    :gutter => curve(-120.0, 120.0, -32.0, -26.0) + curve(120.0, -120.0, -16.0, 6.0)
+    :bowl => curve(-120.0, 120.0, -12.0, 56.0)
+  }
+}
+
+// A stroke from side to side, which bends from the height of its ends to that of its middle.
+fn curve(from_x: F64, to_x: F64, end_y: F64, middle_y: F64) -> List<Point> {
+  List.filled_by(25, step => {
+    along = F64(step) / 24.0
+    bend = 4.0 * along * (1.0 - along)
+    Point(from_x + (to_x - from_x) * along, end_y + (middle_y - end_y) * bend)
+  })
+}
+
+pub fn snip(from: Flower, pattern: Pattern) -> Piece {
+  cut(from, [], pattern.stroke()) else panic("every pattern takes a piece from a whole flower")
+}
