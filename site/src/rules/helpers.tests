@@ -1,5 +1,32 @@
+import ./field { Field, Surface }
+import ./flower { Flower }
 import ./point { Point }
+import ./shape { Shape }
 
 pub fn rectangle(left: F64, top: F64, right: F64, bottom: F64) -> List<Point> {
   [Point(left, top), Point(right, top), Point(right, bottom), Point(left, bottom)]
+}
+
+// A thin, straight strip from one point to another.
+pub fn plank(from_x: F64, from_y: F64, to_x: F64, to_y: F64) -> List<Point> {
+  [Point(from_x, from_y), Point(to_x, to_y), Point(to_x, to_y + 0.5), Point(from_x, from_y + 0.5)]
+}
+
+// A square cup whose hollow is columns 26 to 30 of rows 25 to 27, so it holds 15 drips. Its right
+// wall is the lower one.
+pub fn cup() -> List<Point> {
+  corners = [
+    (101, 81), (103, 81), (103, 113), (125, 113), (125, 101), (127, 101), (127, 115), (101, 115),
+  ]
+  corners.map(((x, y)) => Point(F64(x), F64(y)))
+}
+
+// Each petal's bearer is its position in the list.
+pub fn field_with(petals: [(Flower, List<Point>)]) -> Field {
+  var built = Field()
+  for bearer, petal in petals {
+    built.add_petal(Shape { rings: [petal.1] }, Surface { bearer, flower: petal.0 })
+  }
+
+  built
 }

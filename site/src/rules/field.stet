@@ -1,0 +1,74 @@
+// The air above the ants, as a grid of cells that are each the size of one drip.
+import ./flower { Flower }
+import ./point { Point }
+import ./shape { Shape }
+
+pub const cell_size = 4.0
+pub const columns = 300
+
+// The grid ends just above the ants' feelers. Below that there's only open air.
+pub const rows = 78
+pub const ground_row = 112
+
+pub data Cell { column: Int, row: Int }
+
+pub fn Cell.above(self) -> Cell { Cell { column: @column, row: @row - 1 } }
+pub fn Cell.below(self) -> Cell { Cell { column: @column, row: @row + 1 } }
+pub fn Cell.beside(self, across: Int) -> Cell { Cell { column: @column + across, row: @row } }
+pub fn Cell.middle(self) -> Point { Point(F64(@column) + 0.5, F64(@row) + 0.5) * cell_size }
+
+// The column that an x is in, or the row that a y is in.
+pub fn line_at(position: F64) -> Int { (position / cell_size).floor().to_int_clamped() }
+pub fn cell_at(spot: Point) -> Cell { Cell { column: line_at(spot.x), row: line_at(spot.y) } }
+
+// A petal, as the water knows it. `bearer` is the id of the ant who carries it.
+pub data Surface { bearer: Int, flower: Flower }
+pub type Content = air | water | petal(Surface)
+
+pub type Field { contents: List<Content> }
+  claim @contents.size == columns * rows
+
+pub fn Field.new() -> Field { Field { contents: List.filled(columns * rows, Content.air) } }
+
+fn Cell.is_on_grid(self) -> Bool { 0 <= @column < columns and 0 <= @row < rows }
+
+pub fn Field.at(self, cell: Cell) -> Content {
+  if cell.is_on_grid() { @contents[cell.row * columns + cell.column] } else { :air }
+}
+
+pub fn Field.is_free(self, cell: Cell) -> Bool { @at(cell) is :air }
+
+pub fn Field.put(edit self, cell: Cell, content: Content) {
+  if cell.is_on_grid() { @contents[cell.row * columns + cell.column] = content }
+}
+
+// Fills the cells inside the shape, and also those along its outline, so that even a sliver is
+// watertight.
+pub fn Field.add_petal(edit self, shape: Shape, surface: Surface) {
+  bounds = shape.bounds()
+  for row in line_at(bounds.top)..=line_at(bounds.bottom) {
+    for span in shape.crossings((F64(row) + 0.5) * cell_size).chunks(2) {
+      for column in line_at(span[0])..=line_at(span[1]) {
+        @put(Cell { column, row }, :petal(surface))
+      }
+    }
+  }
+
+  for ring in shape.rings {
+    for index, from in ring { @add_line(from, ring[(index + 1) % ring.size], surface) }
+  }
+}
+
+fn Field.add_line(edit self, from: Point, to: Point, surface: Surface) {
+  steps = from.distance_to(to).ceil().to_int_clamped()
+  for step in 0..steps {
+    @put(cell_at(from + (to - from) * (F64(step) / F64(steps))), :petal(surface))
+  }
+}
+
+// The petal that holds up whatever is in this cell, either directly or through a puddle.
+pub fn Field.surface_under(self, cell: Cell) -> Surface? {
+  var under = cell.below()
+  while @at(under) is :water { under = under.below() }
+  if @at(under) is :petal(surface) { surface } else { none }
+}
