@@ -1,0 +1,83 @@
+// All the water between the cloud and the ground, and the petals that are in its way.
+import ./downhill { Side, next_cell }
+import ./drip { Drip }
+import ./field { Cell, Field, Surface, cell_at, columns, ground_row, rows }
+import ./point { Point }
+
+pub type Water {
+  field: Field = Field(),
+  pub readonly drips: List<Drip> = [],
+  pub readonly fallen: Int = 0,
+
+  // For each column, whether rain gets to the ground there, from the sky or off a petal's edge.
+  // That leaves out the overflow from puddles.
+  pub readonly is_rained_on: List<Bool> = List.filled(columns, true),
+}
+
+pub fn Water.new() -> Water { Water {} }
+
+pub fn Water.rain_on(edit self, column: Int) {
+  raindrop = Drip(@fallen, column)
+  if not @field.is_free(raindrop.cell) { return }
+  @field.put(raindrop.cell, :water)
+  @drips.push(raindrop)
+  @fallen += 1
+}
+
+// Lets one tick pass, and returns the drips that reached the ground.
+pub fn Water.flow(edit self, is_on_an_ant: fn(Cell) -> Bool) -> List<Drip> {
+  // No drip appears from nowhere, and none vanishes before it lands.
+  claim @drips.size + result.size == old @drips.size
+  claim every landed in result { landed.cell.row >= ground_row }
+
+  for edit drop in @drips {
+    from = copy drop.cell
+    drop.flow(@field, is_on_an_ant(from))
+    if drop.cell != from {
+      @field.put(from, :air)
+      @field.put(drop.cell, :water)
+    }
+  }
+
+  on_the_ground = @drips.filter(drop => drop.cell.row >= ground_row)
+  @drips.retain(drop => drop.cell.row < ground_row)
+  on_the_ground
+}
+
+// The ant whose petal has this drip in a puddle.
+pub fn Water.bearer_of(self, drop: Drip) -> Int? {
+  if drop.is_pooled() { @field.surface_under(drop.cell)?.bearer } else { none }
+}
+
+// Puts the petals in new places. `carried` says where a spot on one of them has gone, and the water
+// there goes with it. Any drip whose cell is now taken is scooped up on top.
+pub fn Water.move_petals(edit self, take petals: Field, carried: fn(Surface, Point) -> Point) {
+  claim @drips.size == old @drips.size
+
+  @is_rained_on = where_rain_lands(petals)
+  before = replace(edit @field, petals)
+  for edit drop in @drips {
+    var cell = drop.cell
+    if before.surface_under(cell) is some(surface) {
+      cell = cell_at(carried(surface, cell.middle()))
+    }
+
+    while not @field.is_free(cell) { cell = cell.above() }
+    drop.carry_to(cell)
+    @field.put(cell, :water)
+  }
+}
+
+// Follows an imaginary drip down from every part of the cloud.
+fn where_rain_lands(petals: Field) -> List<Bool> {
+  var lands = List.filled(columns, false)
+  for column in 0..columns {
+    for tie in Side.all {
+      var cell = Cell { column, row: 0 }
+      while cell.row < rows and next_cell(petals, cell, tie) is some(next) { cell = next }
+      if cell.row == rows and 0 <= cell.column < columns { lands[cell.column] = true }
+    }
+  }
+
+  lands
+}
