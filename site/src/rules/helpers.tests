@@ -1,3 +1,4 @@
+import ./drip { Drip }
 import ./field { Field, Surface }
 import ./flower { Flower }
 import ./point { Point }
@@ -29,4 +30,11 @@ pub fn field_with(petals: [(Flower, List<Point>)]) -> Field {
   }
 
   built
+}
+
+// A drip that has just met a petal of this flower.
+pub fn drip_from(flower: Flower) -> Drip {
+  var drop = Drip(0, 5)
+  drop.flow(field_with([(flower, rectangle(1.0, 5.0, 50.0, 9.0))]), false)
+  drop
 }

@@ -1,0 +1,75 @@
+// What an ant is wearing. The only way to change it is for a drip to land on her.
+import ./drip { Drip }
+import ./figure { Garment }
+import ./ink { Hue }
+
+// A stain has no color of its own. It keeps the drip that made it, and shows that drip's.
+pub data Stain { garment: Garment, patch: Int, strength: Int, drip: Frozen<Drip> }
+
+pub fn Stain.hue(self) -> Hue { @drip.ink.hue() }
+
+const drips_to_soak = 3
+
+// How deep the dye is, where 1 is soaked through.
+pub fn Stain.depth(self) -> F64 { F64(@strength) / F64(@garment.dose * drips_to_soak) }
+
+// The oldest stain is first.
+pub type Outfit { pub readonly stains: List<Stain> = [] }
+  claim every stain in @stains { stain.strength > 0 and not stain.drip.ink.is_clear() }
+
+pub fn Outfit.new() -> Outfit { Outfit {} }
+
+pub fn Outfit.newest(self, garment: Garment) -> Stain? {
+  @stains.last_where(stain => stain.garment == garment)
+}
+
+pub fn Outfit.splash(edit self, garment: Garment, drip: Drip) {
+  if drip.ink.is_clear() { @rinse(garment) } else { @dye(garment, drip) }
+}
+
+fn Outfit.rinse(edit self, garment: Garment) {
+  // Clear rain adds nothing, and fades the garment that it lands on by the least that it can.
+  claim @stains
+    == (old @stains)
+      .map(stain => Stain {
+        ..stain,
+        strength: if stain.garment == garment { stain.strength - 1 } else { stain.strength },
+      })
+      .filter(stain => stain.strength > 0)
+
+  @stains = @stains.map(stain => stain.rinsed(garment)).filter(stain => stain.strength > 0)
+}
+
+fn Stain.rinsed(self, garment: Garment) -> Stain {
+  if @garment == garment { Stain { ..self, strength: @strength - 1 } } else { self }
+}
+
+// A drip deepens a patch of its own color if one has room, and otherwise begins another.
+fn Outfit.dye(edit self, garment: Garment, drip: Drip) {
+  proved require not drip.ink.is_clear()
+
+  // The garment is stained by this very drip, and no other stain is new.
+  claim @stains.last() is some(made) and made.garment == garment and made.drip.value == drip
+  claim every index in 0..@stains.size - 1 { (old @stains).has(@stains[index]) }
+
+  unfinished = @stains.first_where(stain => {
+    stain.garment == garment
+      and stain.hue() == drip.ink.hue()
+      and stain.strength <= garment.dose * (drips_to_soak - 1)
+  })
+
+  patch = unfinished?.patch else @next_patch(garment)
+  strength = (unfinished?.strength else 0) + garment.dose
+  @stains.retain(stain => stain.garment != garment or stain.patch != patch)
+  @stains.push(Stain { garment, patch, strength, drip: Frozen.of(drip) })
+}
+
+// The first plain patch, or else the one that was dyed longest ago.
+fn Outfit.next_patch(self, garment: Garment) -> Int {
+  dyed = @stains.filter(stain => stain.garment == garment).map(stain => stain.patch)
+  for patch in 0..garment.patches {
+    if not dyed.has(patch) { return patch }
+  }
+
+  dyed[0]
+}
