@@ -19,5 +19,7 @@ pub fn Point.turned(self, degrees: F64) -> Point {
 // The shorter way round from one angle to another, between -180 and 180.
 pub fn turn_between(from: F64, to: F64) -> F64 { (to - from + 180.0).floor_mod(360.0) - 180.0 }
 
+pub fn approach(from: F64, to: F64, most: F64) -> F64 { to.clamp(from - most, from + most) }
+
 expect polar(2.0, 90.0).distance_to(Point(0.0, 2.0)) < 1e-9
 expect turn_between(170.0, -170.0) == 20.0 and turn_between(10.0, 350.0) == -20.0

@@ -1,0 +1,92 @@
+// The six sisters in their marching order, from the back to the front. An ant's rank is her
+// position in that order, and her place is where she belongs on the path.
+import ./ant { Ant }
+import ./field { Field, Surface }
+import ./petal { Grip, Petal }
+import ./point { approach }
+import ./scissors { Piece }
+import ./figure { Stance }
+
+pub const sisters = 6
+const rearmost = 184
+const foremost = 1040
+const elbow_room = 104
+const step_length = 16
+
+pub type Column { pub readonly ants: List<Ant>, pub readonly places: List<Int> }
+  // Nobody is washed away. All six are there, and each has a place of her own in the picture.
+  claim @ants.size == sisters and @places.size == sisters
+  claim every rank in 0..sisters {
+    0 <= @ants[rank].id < sisters and every other in 0..rank { @ants[other].id != @ants[rank].id }
+  }
+  claim every place in @places { rearmost <= place <= foremost }
+  claim every rank in 1..sisters { @places[rank - 1] + elbow_room <= @places[rank] }
+
+pub fn Column.new() -> Column {
+  places: List<Int> = [248, 396, 544, 692, 840, 988]
+  ants = List.filled_by(sisters, id => Ant { id, stance: Stance { x: F64(places[id]) } })
+  Column { ants, places }
+}
+
+pub fn Column.rank_of(self, id: Int) -> Int {
+  @ants.find_where(ant => ant.id == id) else panic("there's no such ant")
+}
+
+// She holds it as she held the piece before, if she had one.
+pub fn Column.hand(edit self, id: Int, piece: Piece) {
+  rank = @rank_of(id)
+  @ants[rank].petal = Petal(piece, @ants[rank].petal?.grip else Grip {}, @places[rank])
+}
+
+pub fn Column.put_down(edit self, id: Int) { @ants[@rank_of(id)].petal = none }
+
+pub fn Column.hold(edit self, id: Int, grip: Grip) {
+  if edit @ants[@rank_of(id)].petal is some(petal) { petal.hold(grip) }
+}
+
+// Moves her as near to `place` as there's room for. She changes places with any sister she passes.
+pub fn Column.move(edit self, id: Int, place: Int) {
+  var rank = @rank_of(id)
+  while rank + 1 < sisters and place >= @places[rank + 1] {
+    @swap_with_next(rank)
+    rank += 1
+  }
+
+  while rank > 0 and place <= @places[rank - 1] {
+    rank -= 1
+    @swap_with_next(rank)
+  }
+
+  low = if rank == 0 { rearmost } else { @places[rank - 1] + elbow_room }
+  high = if rank == sisters - 1 { foremost } else { @places[rank + 1] - elbow_room }
+  @places[rank] = place.clamp(low, high)
+}
+
+fn Column.swap_with_next(edit self, rank: Int) { @ants.swap(rank, rank + 1) }
+
+// One step forward or back. If a sister is in the way, the two change places.
+pub fn Column.step(edit self, id: Int, is_forward: Bool) {
+  rank = @rank_of(id)
+  before = @places[rank]
+  direction = if is_forward { 1 } else { -1 }
+  @move(id, before + direction * step_length)
+  if @places[rank] == before and @places.get(rank + direction) is some(taken) { @move(id, taken) }
+}
+
+// Lets one tick pass.
+pub fn Column.march(edit self) {
+  for rank in 0..sisters {
+    @ants[rank].stance.x = approach(@ants[rank].stance.x, F64(@places[rank]), 12.0)
+    if edit @ants[rank].petal is some(petal) { petal.glide(@places[rank]) }
+  }
+}
+
+pub fn Column.roof(self) -> Field {
+  var petals = Field()
+  for ant in @ants {
+    petal = ant.petal else continue
+    petals.add_petal(petal.outline(), Surface { bearer: ant.id, flower: petal.piece.flower })
+  }
+
+  petals
+}

@@ -1,0 +1,72 @@
+// A piece of flower that an ant is holding up on a grass stalk.
+import ./field { cell_size, rows }
+import ./point { Point, approach }
+import ./scissors { Piece }
+import ./shape { Shape }
+
+pub const most_tilt = 180
+pub const most_lean = 60
+pub const least_height = 20
+pub const most_height = 250
+
+// Petals stay between the cloud and the ants' feelers.
+const ceiling_y = 36.0
+pub const eaves_y = F64(rows - 1) * cell_size
+
+// How she has been asked to hold it: turned clockwise, leaning ahead of her, and above the eaves.
+pub data Grip { tilt: Int = 0, lean: Int = 0, height: Int = 80 }
+
+// Where its middle is now, and how far it has turned.
+pub data Pose { middle: Point, tilt: F64 }
+
+pub fn Pose.to_scene(self, spot: Point) -> Point { spot.turned(@tilt) + @middle }
+pub fn Pose.from_scene(self, spot: Point) -> Point { (spot - @middle).turned(-@tilt) }
+
+pub type Petal {
+  pub readonly piece: Frozen<Piece>,
+  pub readonly grip: Grip,
+  pub readonly pose: Pose,
+  // Where it would be if the cloud and the feelers weren't in the way.
+  free_pose: Pose,
+}
+
+// It begins low, so that she's seen to hoist it.
+pub fn Petal.new(piece: Piece, grip: Grip, place: Int) -> Petal {
+  free_pose = Pose { middle: Point(F64(place), eaves_y), tilt: F64(grip.tilt) }
+  Petal { piece: Frozen.of(piece), grip, pose: fitted(piece.shape, free_pose), free_pose }
+}
+
+pub fn Petal.hold(edit self, grip: Grip) {
+  @grip = Grip {
+    tilt: grip.tilt.clamp(-most_tilt, most_tilt),
+    lean: grip.lean.clamp(-most_lean, most_lean),
+    height: grip.height.clamp(least_height, most_height),
+  }
+}
+
+pub fn Petal.outline(self) -> Shape { @piece.shape.turned(@pose.tilt).moved(@pose.middle) }
+
+// Moves one tick's worth toward where an ant at `place` would hold it. Going by small steps lets
+// the water on it keep up.
+pub fn Petal.glide(edit self, place: Int) {
+  next = Pose {
+    middle: Point(
+      approach(@free_pose.middle.x, F64(place + @grip.lean), 12.0),
+      approach(@free_pose.middle.y, eaves_y - F64(@grip.height), 8.0),
+    ),
+    tilt: approach(@free_pose.tilt, F64(@grip.tilt), 5.0),
+  }
+
+  if next == @free_pose { return }
+  @free_pose = next
+  @pose = fitted(@piece.shape, next)
+}
+
+// Keeps the shape in the open air. Its middle moves by whole cells, as a puddle on it has to.
+fn fitted(shape: Shape, pose: Pose) -> Pose {
+  bounds = shape.turned(pose.tilt).bounds()
+  y = min(max(pose.middle.y, ceiling_y - bounds.top), eaves_y - bounds.bottom)
+  Pose { middle: Point(snapped(pose.middle.x), snapped(y)), tilt: pose.tilt }
+}
+
+fn snapped(position: F64) -> F64 { (position / cell_size).round() * cell_size }
