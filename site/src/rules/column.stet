@@ -1,6 +1,7 @@
 // The six sisters in their marching order, from the back to the front. An ant's rank is her
 // position in that order, and her place is where she belongs on the path.
 import ./ant { Ant }
+import ./drip { Drip }
 import ./field { Field, Surface }
 import ./petal { Grip, Petal }
 import ./point { approach }
@@ -79,6 +80,10 @@ pub fn Column.march(edit self) {
     @ants[rank].stance.x = approach(@ants[rank].stance.x, F64(@places[rank]), 12.0)
     if edit @ants[rank].petal is some(petal) { petal.glide(@places[rank]) }
   }
+}
+
+pub fn Column.meet(edit self, drip: Drip) {
+  for edit ant in @ants { ant.outfit.meet(drip, ant.stance) }
 }
 
 pub fn Column.roof(self) -> Field {

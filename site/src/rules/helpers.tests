@@ -1,7 +1,9 @@
 import ./drip { Drip }
 import ./field { Field, Surface }
 import ./flower { Flower }
+import ./parade { Parade, ticks_per_second }
 import ./point { Point }
+import ./scissors { Piece }
 import ./shape { Shape }
 
 pub fn rectangle(left: F64, top: F64, right: F64, bottom: F64) -> List<Point> {
@@ -37,4 +39,15 @@ pub fn drip_from(flower: Flower) -> Drip {
   var drop = Drip(0, 5)
   drop.flow(field_with([(flower, rectangle(1.0, 5.0, 50.0, 9.0))]), false)
   drop
+}
+
+// A piece of this shape, whether or not a flower is large enough to give it.
+pub fn piece_of(flower: Flower, ring: [Point]) -> Piece {
+  Piece { flower, shape: Shape { rings: [ring] }, source: Point {} }
+}
+
+pub fn strip_of(flower: Flower) -> Piece { piece_of(flower, rectangle(-99.0, -5.0, 99.0, 5.0)) }
+
+pub fn run_for(edit march: Parade, seconds: Int) {
+  for _ in 0..seconds * ticks_per_second { march.tick() }
 }

@@ -1,6 +1,6 @@
 // What an ant is wearing. The only way to change it is for a drip to land on her.
 import ./drip { Drip }
-import ./figure { Garment }
+import ./figure { Garment, Stance }
 import ./ink { Hue }
 
 // A stain has no color of its own. It keeps the drip that made it, and shows that drip's.
@@ -23,7 +23,18 @@ pub fn Outfit.newest(self, garment: Garment) -> Stain? {
   @stains.last_where(stain => stain.garment == garment)
 }
 
-pub fn Outfit.splash(edit self, garment: Garment, drip: Drip) {
+// A drip that has just moved splashes the garment that it has come onto, if any. So as it trickles
+// down an ant, it counts once for each.
+pub fn Outfit.meet(edit self, drip: Drip, wearer: Stance) {
+  // A drip that isn't touching her changes nothing.
+  claim if wearer.garment_at(drip.cell.middle()) is none { identical(self, old self) }
+
+  garment = wearer.garment_at(drip.cell.middle()) else return
+  before = drip.route[max(drip.route.size - 2, 0)].cell
+  if wearer.garment_at(before.middle()) != garment { @splash(garment, drip) }
+}
+
+fn Outfit.splash(edit self, garment: Garment, drip: Drip) {
   if drip.ink.is_clear() { @rinse(garment) } else { @dye(garment, drip) }
 }
 

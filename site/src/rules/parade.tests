@@ -1,0 +1,44 @@
+import ./helpers { run_for, strip_of }
+import ./petal { Grip }
+
+// The second ant's poppy ends at about x = 550, which is over the head of the third.
+fn gutter_onto_a_neighbor() -> Parade {
+  var march = Parade(1)
+  march.column.hand(1, strip_of(:poppy))
+  march.column.hold(1, Grip { tilt: 12, lean: 60 })
+  run_for(edit march, 8)
+  march
+}
+
+test "plain rain dyes nobody" {
+  var march = Parade(1)
+  run_for(edit march, 10)
+  expect march.water.fallen == 420
+  expect march.column.ants.all(ant => ant.outfit.stains.is_empty())
+}
+
+test "a gutter dyes the ant that it pours on, from her cap down to her stockings" {
+  march = gutter_onto_a_neighbor()
+  expect march.column.ants.filter(ant => not ant.outfit.stains.is_empty()).map(ant => ant.id)
+    == [1, 2]
+
+  // The strip's blunt high end slopes backward, so a little runs off there onto its bearer's skirt.
+  expect march.column.ants[1].outfit.stains.all(stain => stain.drip.cell.column == 88)
+
+  dyed = march.column.ants[2]
+  expect dyed.outfit.newest(:cap)?.hue() == :red and dyed.outfit.newest(:stockings)?.hue() == :red
+  expect dyed.outfit.newest(:skirt) is none
+  for stain in dyed.outfit.stains {
+    expect stain.drip.crossed == [:poppy]
+    expect dyed.stance.garment_at(stain.drip.cell.middle()) == stain.garment
+  }
+}
+
+test "once the petal is put down, the rain slowly rinses her" {
+  var march = gutter_onto_a_neighbor()
+  march.column.put_down(1)
+  run_for(edit march, 15)
+  expect march.column.ants[2].outfit.newest(:cap) is not none
+  run_for(edit march, 60)
+  expect march.column.ants[2].outfit.stains.is_empty()
+}
