@@ -1,0 +1,24 @@
+// The march that's on the page, and the clock that drives it.
+import ./rules/opening
+import ./rules/parade { ticks_per_second }
+
+pub var march = opening.parade(Random.below(1_000_000))
+
+task keep_time {
+  tick_ms = 1000.0 / F64(ticks_per_second)
+
+  // Beginning half a tick ahead keeps a frame that's slightly early from missing its tick.
+  var owed_ms = tick_ms / 2.0
+  var last_frame = await Window.next_frame()
+  loop {
+    now = await Window.next_frame()
+
+    // A hidden tab gets no frames, so a long gap counts as a short one.
+    owed_ms += min(now - last_frame, 100.0)
+    last_frame = now
+    while owed_ms >= tick_ms {
+      owed_ms -= tick_ms
+      @march.tick()
+    }
+  }
+}

@@ -1,0 +1,148 @@
+// An ant in outline, with her stains. She stands at the origin and faces right, and each garment is
+// drawn where rules/figure.stet says that it is.
+import ../rules/figure { Garment }
+import ../rules/outfit { Outfit }
+import ../rules/ink { Hue }
+
+// All that a drawing needs to know of a stain.
+pub data Mark { key patch: Int, hue: Hue, opacity: F64 }
+
+pub fn marks_on(outfit: Outfit, garment: Garment) -> List<Mark> {
+  outfit.stains
+    .filter(stain => stain.garment == garment)
+    .map(stain => Mark {
+      patch: stain.patch,
+      hue: stain.hue(),
+      opacity: min(0.1 + 1.6 * stain.depth(), 1.0).round_to(2),
+    })
+    .sorted_by(mark => mark.patch)
+}
+
+const legs: List<Text> = [
+  "M-3-46Q-25-36-29-28T-39-2",
+  "M0-44Q-11-34-12-26T-15-2",
+  "M4-44Q13-34 12-26T9-2",
+  "M8-46Q27-38 29-28T31-2",
+]
+
+const feelers: List<Text> = ["M13-106Q14-131 37-129", "M25-106Q33-126 54-118"]
+
+const cap_spots = [
+  (12.0, -102.0, 4.6), (2.5, -93.0, 4.0), (24.0, -102.0, 4.0), (13.0, -93.5, 2.8),
+  (32.0, -98.5, 2.2),
+]
+
+pub view AntBody(outfit: Outfit) {
+  <Stockings marks={marks_on(outfit, :stockings)}/>
+  <Banded garment={:skirt} marks={marks_on(outfit, :skirt)}/>
+  <Banded garment={:vest} marks={marks_on(outfit, :vest)}/>
+  <g class="head">
+    <Feelers marks={marks_on(outfit, :feelers)}/>
+    <Head marks={marks_on(outfit, :cap)}/>
+  </g>
+}
+
+// A band of dye on a line, between two percentages of its length.
+view Stripe(along: Str, from: Int, to: Int, mark: Mark) {
+  <path
+    class="stain stripe"
+    data-hue={mark.hue.name}
+    d={along}
+    pathLength="100"
+    stroke={mark.hue.color}
+    stroke-opacity={mark.opacity}
+    stroke-dasharray="0 {from} {to - from} 200"
+  />
+}
+
+view Stockings(marks: [Mark]) {
+  <g class="stockings">
+    for index, leg in legs key index {
+      <g class="leg">
+        <path class="limb" d="{leg}h6"/>
+        <path class="limb-inside" d="{leg}h6"/>
+        for mark in marks {
+          <Stripe along={leg} from={85 - mark.patch * 20} to={98 - mark.patch * 20} mark={mark}/>
+        }
+      </g>
+    }
+  </g>
+}
+
+view Feelers(marks: [Mark]) {
+  <g class="feelers">
+    for index, feeler in feelers key index {
+      <path class="pen" d={feeler}/>
+      for mark in marks {
+        <Stripe along={feeler} from={74 - mark.patch * 20} to={94 - mark.patch * 20} mark={mark}/>
+      }
+    }
+    for index, tip in [(37, -129), (54, -118)] key index {
+      <circle class="pen skin" cx={tip.0} cy={tip.1} r="5"/>
+      if marks.first() is some(mark) {
+        <circle cx={tip.0} cy={tip.1} r="4.2" fill={mark.hue.color} fill-opacity={mark.opacity}/>
+      }
+    }
+  </g>
+}
+
+view Oval(garment: Garment, ...ellipse) {
+  <ellipse cx={garment.x} cy={garment.y} rx={garment.half_width} ry={garment.half_height} .../>
+}
+
+view Banded(garment: Garment, marks: [Mark]) {
+  <g class={garment.name}>
+    <Oval garment={garment} class="skin"/>
+    <g transform="translate({garment.x} {garment.y}) scale({garment.half_width} {garment.half_height}) rotate({if garment == :vest { 90 } else { 172 }})">
+      for mark in marks {
+        <path
+          class="stain"
+          data-hue={mark.hue.name}
+          d={band(mark.patch, garment.patches)}
+          fill={mark.hue.color}
+          fill-opacity={mark.opacity}
+        />
+      }
+    </g>
+    <Oval garment={garment} class="pen"/>
+  </g>
+}
+
+// One of several curved bands across a circle whose radius is 1.
+fn band(patch: Int, count: Int) -> Text {
+  left = (F64(patch) + 0.12) * 2.0 / F64(count) - 1.0
+  right = (F64(patch) + 0.82) * 2.0 / F64(count) - 1.0
+  (left_rise, right_rise) = ((1.0 - left * left).sqrt(), (1.0 - right * right).sqrt())
+  "M{left} {-left_rise}A1 1 0 0 1 {right} {-right_rise}Q{right + 0.3 * right_rise} 0 {right} {right_rise}"
+    + "A1 1 0 0 1 {left} {left_rise}Q{left + 0.3 * left_rise} 0 {left} {-left_rise}"
+}
+
+view Head(marks: [Mark]) {
+  <g class="cap">
+    <Oval garment={:cap} class="skin"/>
+    if marks.first() is some(mark) {
+      <path
+        class="brim"
+        d="M-3-84A21 18 0 0 1 36.5-96L44-95Q22-97-3-84"
+        fill={mark.hue.color}
+        fill-opacity={mark.opacity * 0.3}
+        stroke-opacity={mark.opacity}
+      />
+    }
+    for mark in marks {
+      (x, y, radius) = cap_spots[mark.patch]
+      <circle
+        class="stain"
+        data-hue={mark.hue.name}
+        cx={x}
+        cy={y}
+        r={radius}
+        fill={mark.hue.color}
+        fill-opacity={mark.opacity}
+      />
+    }
+    <Oval garment={:cap} class="pen"/>
+  </g>
+  <ellipse class="eye" cx="27" cy="-88" rx="2.5" ry="3.2"/>
+  <path class="pen mouth" d="M21-80Q26-76 31-80"/>
+}
