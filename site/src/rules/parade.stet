@@ -1,5 +1,6 @@
 // The whole march: the ants, their petals and the rain, a tick at a time.
 import random
+import ./ground { Ground }
 import ./column { Column }
 import ./field { Cell, columns, rows }
 import ./petal { Pose }
@@ -21,6 +22,7 @@ pub type Parade {
   pub column: Column = Column(),
   pub weather: Weather = :shower,
   pub readonly water: Water = Water(),
+  pub readonly ground: Ground = Ground(),
   pub readonly ticks: Int = 0,
   tiles: Map<Int, Tile> = Map(),
   cloud: random.Rng,
@@ -32,7 +34,8 @@ pub fn Parade.tick(edit self) {
   @ticks += 1
   @move_ants()
   @rain()
-  _ = @water.flow(cell => is_on_an_ant(@column, cell))
+  landed = @water.flow(cell => is_on_an_ant(@column, cell))
+  @ground.tick(@water.is_rained_on, landed)
   for drip in @water.drips {
     if drip.ticks_still == 0 and drip.cell.row >= rows { @column.meet(drip) }
   }

@@ -1,0 +1,12 @@
+/* The page narrows in a short window, so that the flowers stay in sight below the ants. */
+main {
+  display: grid;
+  grid-template-columns: minmax(0, 1fr);
+  gap: 8px;
+  max-width: clamp(1020px, (100dvh - 130px) * 1.72, 1700px);
+  margin: 0 auto;
+  padding: 10px 14px;
+}
+
+header { display: flex; flex-wrap: wrap; gap: 8px 16px; align-items: center; justify-content: space-between }
+h1 { margin: 0; color: var(--pen); font-size: 1.9rem; font-style: italic }

@@ -1,0 +1,66 @@
+// The path that the ants are on, and which parts of it are out of the rain.
+import ./drip { Drip }
+import ./field { cell_size, columns, line_at }
+import ./ink { Hue }
+
+const ticks_to_dry = 90
+
+pub data Splash { key id: Int, column: Int, hue: Hue, age: Int = 0 }
+
+pub fn Splash.x(self) -> F64 { (F64(@column) + 0.5) * cell_size }
+
+pub type Ground {
+  pub readonly splashes: List<Splash> = [],
+  is_wet: List<Bool> = List.filled(columns, true),
+}
+
+pub fn Ground.new() -> Ground { Ground {} }
+
+// A column is wet if the rain has a way down to it, or if a drip has landed there lately, as one
+// does when a puddle overflows.
+pub fn Ground.tick(edit self, is_rained_on: [Bool], landed: [Drip]) {
+  for edit splash in @splashes { splash.age += 1 }
+  @splashes.retain(splash => splash.age < ticks_to_dry)
+  for drip in landed {
+    @splashes.push(Splash { id: drip.id, column: drip.cell.column, hue: drip.ink.hue() })
+  }
+
+  @is_wet = is_rained_on
+  for splash in @splashes {
+    if 0 <= splash.column < columns { @is_wet[splash.column] = true }
+  }
+}
+
+pub fn Ground.is_dry_between(self, left: F64, right: F64) -> Bool {
+  for column in line_at(left)..=line_at(right) {
+    if @is_wet.get(column) != false { return false }
+  }
+
+  true
+}
+
+// The left and right ends of each dry stretch.
+pub fn Ground.dry_stretches(self) -> List<(F64, F64)> {
+  var stretches = List<(F64, F64)>(), start = 0
+  for column in 0..=columns {
+    if @is_wet.get(column) == false { continue }
+    if column > start {
+      stretches.push((F64(start) * cell_size, F64(column) * cell_size))
+    }
+
+    start = column + 1
+  }
+
+  stretches
+}
+
+test "a leak parts a dry stretch, which joins up again as it dries" {
+  sheltered = List.filled_by(columns, column => column < 10 or column >= 30)
+  var ground = Ground()
+  ground.tick(sheltered, [Drip(0, 20)])
+  expect ground.dry_stretches() == [(40.0, 80.0), (84.0, 120.0)]
+  expect ground.is_dry_between(40.0, 79.0) and not ground.is_dry_between(40.0, 80.0)
+
+  for _ in 0..90 { ground.tick(sheltered, []) }
+  expect ground.dry_stretches() == [(40.0, 120.0)]
+}
