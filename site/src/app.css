@@ -10,3 +10,9 @@ main {
 
 header { display: flex; flex-wrap: wrap; gap: 8px 16px; align-items: center; justify-content: space-between }
 h1 { margin: 0; color: var(--pen); font-size: 1.9rem; font-style: italic }
+
+.bench { display: grid; grid-template-columns: minmax(0, 1fr) 340px; gap: 14px; align-items: start }
+
+@media (width < 1020px) {
+  .bench { grid-template-columns: minmax(0, 1fr) }
+}

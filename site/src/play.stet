@@ -1,8 +1,14 @@
 // The march that's on the page, and the clock that drives it.
+import ./rules/ant { Ant }
+import ./rules/scissors { Piece }
 import ./rules/opening
 import ./rules/parade { ticks_per_second }
 
 pub var march = opening.parade(Random.below(1_000_000))
+
+pub fn sister(id: Int) -> Ant { @march.column.ants[@march.column.rank_of(id)] }
+
+pub fn hand(id: Int, piece: Piece) { @march.column.hand(id, piece) }
 
 task keep_time {
   tick_ms = 1000.0 / F64(ticks_per_second)

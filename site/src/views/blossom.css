@@ -10,4 +10,4 @@
 .stamens { stroke: var(--pollen); stroke-width: 5.5; stroke-dasharray: 0 1 }
 .heart { fill: var(--heart); stroke: var(--pollen); stroke-width: 2 }
 .star { stroke: #fff; stroke-opacity: .55; stroke-width: 2 }
-.cut-edge { stroke: var(--line); stroke-width: 3 }
+.cut-edge { fill-rule: evenodd; stroke: var(--line); stroke-width: 3; pointer-events: all }

@@ -2,7 +2,7 @@
 import ../play
 import ./rain { Rain }
 import ./scenery { Cloud, Meadow, Shelter, Splashes }
-import ./sisters { HeldPetal, Sister, Stalk }
+import ./sisters { HeldPetal, NameTag, Sister, Stalk }
 
 pub view Scene() {
   <div class="window">
@@ -20,6 +20,9 @@ pub view Scene() {
         <Rain/>
         <Cloud/>
       </svg>
+      for ant in play.march.column.ants {
+        <NameTag id={ant.id} name={ant.name()} x={ant.stance.x}/>
+      }
     </div>
   </div>
 }

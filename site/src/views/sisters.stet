@@ -1,4 +1,7 @@
 // The six who carry, and what they're carrying.
+import ../arranging
+import ../garden
+import ./scenery
 import ../rules/ant { Ant }
 import ../rules/figure { Stance, ground_y }
 import ../rules/petal { Petal }
@@ -15,17 +18,39 @@ pub fn placement(stance: Stance) -> Text {
 }
 
 pub view Sister(ant: Ant) {
-  <g class="sister" data-name={ant.name()} transform={placement(ant.stance)}>
+  <g
+    class="sister"
+    data-name={ant.name()}
+    transform={placement(ant.stance)}
+    on.click={arranging.choose(ant.id)}
+  >
+    <rect class="reach" x="-60" y="-132" width="112" height="140"/>
     <g class="body">
       <AntBody outfit={ant.outfit}/>
-      if ant.petal is none {
+      if ant.petal is none and garden.in_hand is not none {
+        <path class="arms waving" d="M-2-68Q-20-76-20-104M7-65Q42-62 48-92"/>
+      } else if ant.petal is none {
         <path class="arms" d="M6-64Q14-52 25-58"/>
       } else {
         <path class="arms" d="M0-65Q-14-66-16-80M-3-70Q-9-80-16-90"/>
       }
     </g>
   </g>
-  <text class="name" x={ant.stance.x} y={ground_y + 36.0}>{ant.name()}</text>
+}
+
+pub view NameTag(id: Int, name: Str, x: F64) {
+  live is_offered = garden.in_hand is not none
+
+  <button
+    class="name plain"
+    class.offered={@is_offered}
+    style.left="{x * 100.0 / F64(scenery.width)}%"
+    aria-label={if @is_offered { "Hand it to {name}" } else { name }}
+    aria-pressed={arranging.chosen == id and not @is_offered}
+    on.click={arranging.choose(id)}
+  >
+    {name}
+  </button>
 }
 
 pub view Stalk(stance: Stance, petal: Petal) {

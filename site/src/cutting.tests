@@ -1,0 +1,62 @@
+import test_tabs { css, wait }
+import ./helpers { caption, mat, numbers_in, open_page, trace_over }
+
+with test_tabs
+
+const box = [(-60.0, -20.0), (40.0, -20.0), (40.0, 20.0), (-60.0, 20.0)]
+
+test "an ant hoists the very shape that was drawn, and the flower grows back" {
+  tab = open_page()
+  trace_over(tab, mat("poppy"), box)
+  tab.pointer_up()
+  expect caption(tab).starts_with("Who will carry this piece of poppy?")
+  tab.click("Hand it to Bea")
+
+  corners = numbers_in(tab, ".petal[data-name=Bea] .poppy .cut-edge", "d").chunks(2)
+  expect (corners.map(corner => corner[0]).max() else 0.0).is_near(50.0, 1.5)
+  expect (corners.map(corner => corner[1]).max() else 0.0).is_near(20.0, 1.5)
+
+  // There was only one piece, so the next ant gets nothing.
+  tab.click("Ada")
+  expect tab.count(css(".petal")) == 4 and tab.count(css(".bite")) == 1
+  tab.set_frame_rate(1)
+  wait(12s)
+  expect tab.count(css(".bite")) == 0
+}
+
+test "a piece can be dragged to an ant, and stays in hand if it's dropped elsewhere" {
+  tab = open_page()
+  tab.click("Cut a daisy gutter")
+  tab.drag(css(".lifted .cut-edge"), css("h1"))
+  expect tab.count(css(".lifted")) == 1 and tab.count(css(".petal")) == 3
+  tab.drag(css(".lifted .cut-edge"), css(".sister[data-name=Ada]"))
+  expect tab.count(css(".lifted")) == 0
+  expect tab.count(css(".petal[data-name=Ada] .cutting.daisy")) == 1
+}
+
+test "a click on a flower cuts nothing, and says what to do" {
+  tab = open_page()
+  tab.click(mat("buttercup"))
+  expect caption(tab).starts_with("Nothing came away.") and tab.count(css(".lifted")) == 0
+}
+
+test "a second cut puts the first piece back, and so does Escape" {
+  tab = open_page()
+  tab.click("Cut a poppy roof")
+  tab.click("Cut a daisy bowl")
+  expect tab.count(css(".bite")) == 1 and tab.count(css(".lifted .cutting.daisy")) == 1
+  tab.press_in("Hand it to Ada", "escape")
+  expect tab.count(css(".bite, .lifted")) == 0
+}
+
+test "a stroke ignores a second finger, and cuts nothing if it's interrupted" {
+  tab = open_page()
+  tab.finger_down(mat("poppy"), -50.0, -50.0)
+  tab.finger_move(mat("poppy"), 50.0, -50.0)
+  tab.finger_down(mat("daisy"), 0.0, 0.0, finger: 2)
+  tab.finger_up(finger: 2)
+  tab.finger_move(mat("poppy"), 50.0, 50.0)
+  expect tab.count(css(".mat:has(.poppy) .lasso")) == 1
+  tab.cancel_touch()
+  expect tab.count(css(".lasso, .lifted")) == 0
+}

@@ -1,0 +1,83 @@
+// The flowers as they're being cut: the stroke so far, the piece that's in hand, and the bites.
+import ./narrator
+import ./rules/flower { Flower }
+import ./rules/point { Point }
+import ./rules/scissors { Pattern, Piece }
+
+// views/flower_bed.css fades a bite over the same time.
+const time_to_regrow = 12s
+
+pub data Stroke { flower: Flower, pointer: Int, points: List<Point> }
+pub data Bite { key id: Int, piece: Frozen<Piece> }
+
+pub var stroke: Stroke? = none
+pub var in_hand: Frozen<Piece>? = none
+pub var healing: List<Bite> = []
+var bites_taken = 0
+
+pub live is_untouched = @bites_taken == 0 and @in_hand is none and @stroke is none
+
+// A second finger doesn't take the scissors from the first.
+pub fn begin_stroke(flower: Flower, pointer: Int, spot: Point) {
+  if @stroke is none or @stroke?.pointer == pointer {
+    @stroke = Stroke { flower, pointer, points: [spot] }
+  }
+}
+
+pub fn extend_stroke(pointer: Int, spot: Point) {
+  if edit @stroke is some(drawn) {
+    has_moved = drawn.points[drawn.points.size - 1].distance_to(spot) >= 2.0
+    if drawn.pointer == pointer and has_moved { drawn.points.push(spot) }
+  }
+}
+
+pub fn cancel_stroke(pointer: Int) {
+  if @stroke?.pointer == pointer { @stroke = none }
+}
+
+// If this cuts a piece, any that was already in hand goes back on its flower.
+pub fn finish_stroke(pointer: Int) {
+  if @stroke?.pointer != pointer { return }
+  drawn = @stroke.take() else return
+
+  var missing = @healing.map(bite => bite.piece)
+  if @in_hand is some(piece) { missing.push(piece) }
+  holes = missing.filter(piece => piece.flower == drawn.flower).map(piece => piece.bite())
+  match scissors.cut(drawn.flower, holes, drawn.points) {
+    some(piece) => pick_up(piece)
+    none => narrator.announce(
+      "Nothing came away. Draw a bigger loop on the flower, or a line right across it."
+    )
+  }
+}
+
+// A pattern needs a whole flower, so this one grows back at once.
+pub fn snip(flower: Flower, pattern: Pattern) {
+  @healing.retain(bite => bite.piece.flower != flower)
+  pick_up(scissors.snip(flower, pattern))
+}
+
+fn pick_up(piece: Piece) {
+  @in_hand = Frozen.of(piece)
+  narrator.hush()
+}
+
+pub fn put_back() {
+  @stroke = none
+  @in_hand = none
+}
+
+pub fn give_away() -> Frozen<Piece>? {
+  piece = try @in_hand.take()
+  @bites_taken += 1
+  regrow(Bite { id: @bites_taken, piece })
+  piece
+}
+
+action regrow(bite: Bite) {
+  overlap if running
+
+  @healing.push(bite)
+  await sleep(time_to_regrow)
+  @healing.retain(other => other.id != bite.id)
+}

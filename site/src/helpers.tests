@@ -1,0 +1,29 @@
+import test_tabs { BrowserTab, css, open_tab, role }
+
+// At ten frames a second the march keeps time, and a test has less to draw.
+pub fn open_page() -> BrowserTab {
+  tab = open_tab("/")
+  tab.set_frame_rate(10)
+  tab
+}
+
+// Presses at the first point and drags through the rest, without letting go.
+pub fn trace_over(tab: BrowserTab, target: Str, points: [(F64, F64)]) {
+  for index, point in points {
+    tab.point_at(target, point.0, point.1)
+    if index == 0 { tab.pointer_down() }
+  }
+}
+
+pub fn mat(flower: Str) -> Text { role(:img, "A {flower} to draw on") }
+pub fn caption(tab: BrowserTab) -> Text { tab.texts(css(".caption")).join("") }
+
+// The numbers in an attribute such as a path or a transform.
+pub fn numbers_in(tab: BrowserTab, selector: Str, attribute: Str) -> List<F64> {
+  var spaced = ""
+  for letter in (tab.attribute(css(selector), attribute) else "").chars {
+    spaced.push_char(if letter is '0'..='9' | '.' | '-' { letter } else { ' ' })
+  }
+
+  spaced.words().list().filter_map(word => word.to_float())
+}
