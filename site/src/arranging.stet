@@ -1,21 +1,33 @@
 // Choosing an ant, handing her a piece, and dragging things about in the picture.
 import page
 import extra/sortable/dragging
+import ./rules/petal { Grip }
+import ./rules/ant { Ant }
 import ./garden
 import ./narrator
 import ./play
 import ./rules/field { cell_size, columns }
-import ./rules/point { Point }
+import ./rules/point { Point, turn_between }
 
-pub type Handle = piece
+// What can be dragged. The last three are the chosen ant's.
+pub type Handle = piece | ant | petal | knob
 
 // The id of the ant that the controls are for.
 pub var chosen = 2
+pub live chosen_petal = play.sister(@chosen).petal
 
+// Where a drag began, and how the chosen ant was then.
+data Press { spot: Point, ant: Ant }
+
+var press: Press? = none
 pub var dragged: Handle? = none
 
-pub live drag =
-  dragging.drag<Handle>(on.lift: @dragged = value, on.drop: let_go(), on.cancel: @dragged = none)
+pub live drag = dragging.drag<Handle>(
+  on.lift: @dragged = value,
+  on.follow: follow(),
+  on.drop: let_go(),
+  on.cancel: @dragged = none,
+)
 
 // If there's a piece in hand, she's given it.
 pub fn choose(id: Int) {
@@ -27,8 +39,35 @@ pub fn choose(id: Int) {
   )
 }
 
-pub fn grab(handle: Handle, event: PointerEvent) {
-  @drag.begin(handle, event.handle, on_handle: true)
+pub fn grab(handle: Handle, event: PointerEvent) { _ = begin(handle, @chosen, event) }
+
+// While there's a piece in hand, a press on an ant is left to become the click that gives it to
+// her.
+pub fn grab_from(id: Int, handle: Handle, event: PointerEvent) {
+  if handle == :ant and garden.in_hand is not none { return }
+  if begin(handle, id, event) { @chosen = id }
+}
+
+fn begin(handle: Handle, id: Int, event: PointerEvent) -> Bool {
+  if not @drag.begin(handle, event.handle, on_handle: true) { return false }
+  @press = Press { spot: in_scene(event.client_x, event.client_y), ant: play.sister(id) }
+  true
+}
+
+fn follow() {
+  Press { spot: start, ant: held } = @press else return
+  spot = in_scene(@drag.pointer.x, @drag.pointer.y)
+  match (@dragged, held.petal) {
+    (some(:ant), _) =>
+      play.move(held.id, (held.stance.x + spot.x - start.x).round().to_int_clamped())
+    (some(:petal), some(petal)) => play.carry_to(held.id, petal.pose.middle + spot - start)
+    (some(:knob), some(petal)) => {
+      turn = (spot - petal.pose.middle).degrees() - (start - petal.pose.middle).degrees()
+      tilt = turn_between(0.0, petal.pose.tilt + turn).round().to_int_clamped()
+      play.hold(held.id, Grip { ..petal.grip, tilt })
+    }
+    else => return
+  }
 }
 
 // A piece that's dropped anywhere in the picture goes to the nearest ant.

@@ -27,3 +27,12 @@ pub fn numbers_in(tab: BrowserTab, selector: Str, attribute: Str) -> List<F64> {
 
   spaced.words().list().filter_map(word => word.to_float())
 }
+
+pub fn x_of(tab: BrowserTab, name: Str) -> F64 {
+  numbers_in(tab, ".sister[data-name={name}]", "transform")[0]
+}
+
+// The x, the y and the tilt of an ant's petal, as it's drawn.
+pub fn pose_of(tab: BrowserTab, name: Str) -> List<F64> {
+  numbers_in(tab, ".petal[data-name={name}]", "transform")
+}

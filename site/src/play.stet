@@ -1,4 +1,6 @@
 // The march that's on the page, and the clock that drives it.
+import ./rules/petal { Grip }
+import ./rules/point { Point }
 import ./rules/ant { Ant }
 import ./rules/scissors { Piece }
 import ./rules/opening
@@ -9,6 +11,9 @@ pub var march = opening.parade(Random.below(1_000_000))
 pub fn sister(id: Int) -> Ant { @march.column.ants[@march.column.rank_of(id)] }
 
 pub fn hand(id: Int, piece: Piece) { @march.column.hand(id, piece) }
+pub fn hold(id: Int, grip: Grip) { @march.column.hold(id, grip) }
+pub fn carry_to(id: Int, spot: Point) { @march.column.carry_to(id, spot) }
+pub fn move(id: Int, place: Int) { @march.column.move(id, place) }
 
 task keep_time {
   tick_ms = 1000.0 / F64(ticks_per_second)

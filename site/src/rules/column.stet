@@ -3,8 +3,8 @@
 import ./ant { Ant }
 import ./drip { Drip }
 import ./field { Field, Surface }
-import ./petal { Grip, Petal }
-import ./point { approach }
+import ./petal { Grip, Petal, eaves_y, most_lean }
+import ./point { Point, approach }
 import ./scissors { Piece }
 import ./figure { Stance }
 
@@ -43,6 +43,16 @@ pub fn Column.put_down(edit self, id: Int) { @ants[@rank_of(id)].petal = none }
 
 pub fn Column.hold(edit self, id: Int, grip: Grip) {
   if edit @ants[@rank_of(id)].petal is some(petal) { petal.hold(grip) }
+}
+
+// Brings the middle of her petal to a spot. It leans as far as it can, and then she follows it.
+pub fn Column.carry_to(edit self, id: Int, spot: Point) {
+  rank = @rank_of(id)
+  tilt = @ants[rank].petal?.grip.tilt else return
+  x = spot.x.round().to_int_clamped()
+  lean = (x - @places[rank]).clamp(-most_lean, most_lean)
+  @move(id, x - lean)
+  @hold(id, Grip { tilt, lean, height: (eaves_y - spot.y).round().to_int_clamped() })
 }
 
 // Moves her as near to `place` as there's room for. She changes places with any sister she passes.

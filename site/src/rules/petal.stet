@@ -1,6 +1,6 @@
 // A piece of flower that an ant is holding up on a grass stalk.
 import ./field { cell_size, rows }
-import ./point { Point, approach }
+import ./point { Point, approach, turn_between }
 import ./scissors { Piece }
 import ./shape { Shape }
 
@@ -49,12 +49,13 @@ pub fn Petal.outline(self) -> Shape { @piece.shape.turned(@pose.tilt).moved(@pos
 // Moves one tick's worth toward where an ant at `place` would hold it. Going by small steps lets
 // the water on it keep up.
 pub fn Petal.glide(edit self, place: Int) {
+  still_to_turn = turn_between(@free_pose.tilt, F64(@grip.tilt))
   next = Pose {
     middle: Point(
       approach(@free_pose.middle.x, F64(place + @grip.lean), 12.0),
       approach(@free_pose.middle.y, eaves_y - F64(@grip.height), 8.0),
     ),
-    tilt: approach(@free_pose.tilt, F64(@grip.tilt), 5.0),
+    tilt: F64(@grip.tilt) - approach(still_to_turn, 0.0, 5.0),
   }
 
   if next == @free_pose { return }

@@ -1,11 +1,12 @@
 // The picture of the march.
+import ../arranging
 import ../play
 import ./rain { Rain }
 import ./scenery { Cloud, Meadow, Shelter, Splashes }
-import ./sisters { HeldPetal, NameTag, Sister, Stalk }
+import ./sisters { HeldPetal, Knobs, NameTag, Sister, Stalk }
 
 pub view Scene() {
-  <div class="window">
+  <div class="window" on.touchmove={if arranging.drag.is_pressed { event.prevent_default() }}>
     <div class="picture">
       <Meadow/>
       <svg
@@ -19,6 +20,7 @@ pub view Scene() {
         <Marchers/>
         <Rain/>
         <Cloud/>
+        if arranging.chosen_petal is some(petal) { <Knobs piece={petal.piece} pose={petal.pose}/> }
       </svg>
       for ant in play.march.column.ants {
         <NameTag id={ant.id} name={ant.name()} x={ant.stance.x}/>

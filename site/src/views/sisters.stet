@@ -1,10 +1,11 @@
 // The six who carry, and what they're carrying.
+import ../rules/scissors { Piece }
 import ../arranging
 import ../garden
 import ./scenery
 import ../rules/ant { Ant }
 import ../rules/figure { Stance, ground_y }
-import ../rules/petal { Petal }
+import ../rules/petal { Petal, Pose }
 import ../rules/point { Point }
 import ./ant_body { AntBody }
 import ./blossom { Cutting }
@@ -23,6 +24,7 @@ pub view Sister(ant: Ant) {
     data-name={ant.name()}
     transform={placement(ant.stance)}
     on.click={arranging.choose(ant.id)}
+    on.pointerdown={arranging.grab_from(ant.id, :ant, event)}
   >
     <rect class="reach" x="-60" y="-132" width="112" height="140"/>
     <g class="body">
@@ -72,9 +74,27 @@ fn stem_of(rings: [List<Point>]) -> Point {
 pub view HeldPetal(id: Int, name: Str, petal: Petal) {
   <g
     class="petal"
+    on.pointerdown={arranging.grab_from(id, :petal, event)}
     data-name={name}
     transform="translate({pair(petal.pose.middle)}) rotate({petal.pose.tilt})"
   >
     <Cutting piece={petal.piece} id={id}/>
   </g>
+}
+
+// A knob beyond each end of the chosen petal, to tilt it by.
+pub view Knobs(piece: Frozen<Piece>, pose: Pose) {
+  live arm = piece.shape.bounds().right + 26.0
+
+  for side in [-1, 1] {
+    <g
+      class="knob"
+      transform="translate({pair(pose.to_scene(Point(F64(side) * @arm, 0.0)))}) rotate({pose.tilt}) scale({side})"
+      on.pointerdown={arranging.grab(:knob, event)}
+    >
+      <circle class="reach" r="26"/>
+      <circle class="dial" r="13"/>
+      <path d="M-1-7Q3 0-1 7M-3-3L-1-7L4-5M-3 3L-1 7L4 5"/>
+    </g>
+  }
 }

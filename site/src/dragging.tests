@@ -1,0 +1,44 @@
+import test_tabs { css, wait }
+import ./helpers { numbers_in, open_page, pose_of, trace_over, x_of }
+
+with test_tabs
+
+test "an ant who's dragged past her sister changes places with her" {
+  tab = open_page()
+  trace_over(tab, css(".scene"), [(850.0, 390.0), (900.0, 390.0), (1030.0, 390.0)])
+  tab.pointer_up()
+  wait(1s)
+  expect tab.texts(css(".name")) == ["Fern", "Edie", "Dot", "Clover", "Ada", "Bea"]
+  expect x_of(tab, "Bea").is_near(1020.0, 1.0)
+}
+
+test "a petal follows the pointer until it's let go, and takes its ant along" {
+  tab = open_page()
+  [x, y, tilt] = pose_of(tab, "Dot") else panic("Dot has no petal")
+  trace_over(tab, css(".scene"), [(x, y), (x - 20.0, y), (460.0, 200.0)])
+  tab.pointer_up()
+  tab.point_at(css(".scene"), 900.0, 100.0)
+  wait(1s)
+  expect pose_of(tab, "Dot") == [460.0, 200.0, tilt]
+  expect x_of(tab, "Dot").is_near(520.0, 1.0)
+}
+
+test "a knob tilts the petal, and an interrupted touch leaves it there" {
+  tab = open_page()
+  pose = pose_of(tab, "Dot")
+  knob = numbers_in(tab, ".knob:last-of-type", "transform")
+  tab.finger_down(css(".scene"), knob[0], knob[1])
+  tab.finger_move(css(".scene"), pose[0] + 100.0, pose[1] - 100.0)
+  tab.cancel_touch()
+  tab.point_at(css(".scene"), 900.0, 300.0)
+  wait(1s)
+  expect pose_of(tab, "Dot")[2].is_near(-45.0, 1.0)
+}
+
+test "a click on an ant herself hands her the piece" {
+  tab = open_page()
+  tab.click("Cut a daisy bowl")
+  tab.click(css(".sister[data-name=Edie]"))
+  expect tab.count(css(".petal[data-name=Edie] .cutting.daisy")) == 1
+    and tab.count(css(".petal")) == 3
+}
