@@ -10,7 +10,7 @@
   --radius: 12px;
 }
 
-body, main { background: var(--paper) }
+html, body, main { background: var(--paper) }
 
 /* Everything is drawn with a round nib, and isn't filled unless it says so. */
 .drawing {

@@ -3,6 +3,8 @@ main {
   display: grid;
   grid-template-columns: minmax(0, 1fr);
   gap: 8px;
+  align-content: start;
+  min-height: 100dvh;
   max-width: clamp(1020px, (100dvh - 130px) * 1.72, 1700px);
   margin: 0 auto;
   padding: 10px 14px;

@@ -35,7 +35,7 @@ pub fn choose(id: Int) {
   piece = garden.give_away() else return
   play.hand(id, piece.value)
   narrator.announce(
-    "{play.sister(id).name()} hoists it. Drag it into place, and pull a knob to tilt it."
+    "{play.sister(id).name()} hoists it. Drag it into place, and pull its knob to tilt it."
   )
 }
 

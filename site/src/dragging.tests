@@ -26,13 +26,13 @@ test "a petal follows the pointer until it's let go, and takes its ant along" {
 test "a knob tilts the petal, and an interrupted touch leaves it there" {
   tab = open_page()
   pose = pose_of(tab, "Dot")
-  knob = numbers_in(tab, ".knob:last-of-type", "transform")
+  knob = numbers_in(tab, ".knob", "transform")
   tab.finger_down(css(".scene"), knob[0], knob[1])
   tab.finger_move(css(".scene"), pose[0] + 100.0, pose[1] - 100.0)
   tab.cancel_touch()
   tab.point_at(css(".scene"), 900.0, 300.0)
   wait(1s)
-  expect pose_of(tab, "Dot")[2].is_near(-45.0, 1.0)
+  expect pose_of(tab, "Dot")[2].is_near(45.0, 1.0)
 }
 
 test "a click on an ant herself hands her the piece" {

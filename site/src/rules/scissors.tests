@@ -59,3 +59,8 @@ test "any scribble's piece is inside both the scribble and the flower" (
     }
   }
 }
+
+test "a bowl is hollow above its middle" {
+  bite = snip(Flower.all[each(0..4)], :bowl).bite()
+  expect bite.contains(Point(0.0, 55.0)) and not bite.contains(Point(0.0, 30.0))
+}

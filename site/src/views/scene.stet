@@ -3,7 +3,7 @@ import ../arranging
 import ../play
 import ./rain { Rain }
 import ./scenery { Cloud, Meadow, Shelter, Splashes }
-import ./sisters { HeldPetal, Knobs, NameTag, Sister, Stalk }
+import ./sisters { HeldPetal, Knob, NameTag, Sister, Stalk }
 
 pub view Scene() {
   <div class="window" on.touchmove={if arranging.drag.is_pressed { event.prevent_default() }}>
@@ -20,7 +20,7 @@ pub view Scene() {
         <Marchers/>
         <Rain/>
         <Cloud/>
-        if arranging.chosen_petal is some(petal) { <Knobs piece={petal.piece} pose={petal.pose}/> }
+        if arranging.chosen_petal is some(petal) { <Knob piece={petal.piece} pose={petal.pose}/> }
       </svg>
       for ant in play.march.column.ants {
         <NameTag id={ant.id} name={ant.name()} x={ant.stance.x}/>

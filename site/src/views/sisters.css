@@ -2,7 +2,8 @@
 .stalk { stroke: #6f9c45; stroke-width: 3.5 }
 .reach { pointer-events: all }
 .sister, .petal, .knob { cursor: grab }
-.knob { stroke: var(--pen); stroke-width: 1.8 }
+.dial, .arrows, .lever { stroke: var(--pen); stroke-width: 1.8 }
+.lever { stroke-dasharray: 1 6 }
 .dial { fill: var(--white) }
 .knob:hover .dial { fill: #ffe79a }
 .waving { transform-origin: 2px -66px; animation: wave .3s ease-in-out infinite alternate }

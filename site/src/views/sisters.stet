@@ -82,19 +82,20 @@ pub view HeldPetal(id: Int, name: Str, petal: Petal) {
   </g>
 }
 
-// A knob beyond each end of the chosen petal, to tilt it by.
-pub view Knobs(piece: Frozen<Piece>, pose: Pose) {
-  live arm = piece.shape.bounds().right + 26.0
+// A knob to tilt the chosen petal by. It's above the petal, where it hides none of the pouring.
+pub view Knob(piece: Frozen<Piece>, pose: Pose) {
+  live top = Point(0.0, piece.shape.bounds().top)
+  live end = pose.to_scene(@top - Point(0.0, 52.0))
+  live spot = Point(@end.x.clamp(16.0, F64(scenery.width) - 16.0), max(@end.y, 16.0))
 
-  for side in [-1, 1] {
-    <g
-      class="knob"
-      transform="translate({pair(pose.to_scene(Point(F64(side) * @arm, 0.0)))}) rotate({pose.tilt}) scale({side})"
-      on.pointerdown={arranging.grab(:knob, event)}
-    >
-      <circle class="reach" r="26"/>
-      <circle class="dial" r="13"/>
-      <path d="M-1-7Q3 0-1 7M-3-3L-1-7L4-5M-3 3L-1 7L4 5"/>
-    </g>
-  }
+  <path class="lever" d={paths.line([pose.to_scene(@top), @spot])}/>
+  <g
+    class="knob"
+    transform="translate({pair(@spot)}) rotate({pose.tilt})"
+    on.pointerdown={arranging.grab(:knob, event)}
+  >
+    <circle class="reach" r="30"/>
+    <circle class="dial" r="14"/>
+    <path class="arrows" d="M-8 2Q0-5 8 2M-7-3L-8 2L-3 3M7-3L8 2L3 3"/>
+  </g>
 }
