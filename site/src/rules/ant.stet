@@ -1,10 +1,41 @@
 // One of the six sisters who carry petals.
+import ./effort { Effort }
+import ./point { approach }
 import ./figure { Stance }
 import ./outfit { Outfit }
 import ./petal { Petal }
 
 const names: List<Text> = ["Fern", "Edie", "Dot", "Clover", "Bea", "Ada"]
+const arms_length = 88.0
 
-pub data Ant { key id: Int, stance: Stance, petal: Petal? = none, outfit: Outfit = Outfit() }
+pub data Ant {
+  key id: Int,
+  stance: Stance,
+  petal: Petal? = none,
+  outfit: Outfit = Outfit(),
+  effort: Effort = :easy,
+  is_helping: Bool = false,
+}
 
 pub fn Ant.name(self) -> Text { names[@id] }
+
+pub fn Ant.is_holding_up(self, sister: Ant) -> Bool {
+  @is_helping and (@stance.x - sister.stance.x).abs() <= arms_length + 1.0
+}
+
+// Lets one tick pass. She keeps to her place unless her partner needs her, and either way her petal
+// stays where it was put, since its stalk bends.
+pub fn Ant.march(edit self, place: Int, partner_place: Int, partner_effort: Effort) {
+  if edit @petal is some(petal) { petal.glide(place) }
+  @is_helping = partner_effort.calls_for_help()
+  @stance.is_facing_back = @is_helping and partner_place < place
+  if not @is_helping {
+    @stance.x = approach(@stance.x, F64(place), 12.0)
+    return
+  }
+
+  // Two who need each other meet halfway.
+  gap = F64(partner_place - place) - arms_length * @stance.facing()
+  share = if @effort.calls_for_help() { 0.5 } else { 1.0 }
+  @stance.x = approach(@stance.x, F64(place) + gap * share, 2.0)
+}

@@ -84,11 +84,24 @@ pub fn Column.step(edit self, id: Int, is_forward: Bool) {
   if @places[rank] == before and @places.get(rank + direction) is some(taken) { @move(id, taken) }
 }
 
+// The sisters march in pairs, so there's always someone to help, however many need it.
+pub fn partner_of(rank: Int) -> Int {
+  if rank % 2 == 0 { rank + 1 } else { rank - 1 }
+}
+
 // Lets one tick pass.
 pub fn Column.march(edit self) {
   for rank in 0..sisters {
-    @ants[rank].stance.x = approach(@ants[rank].stance.x, F64(@places[rank]), 12.0)
-    if edit @ants[rank].petal is some(petal) { petal.glide(@places[rank]) }
+    partner_effort = copy @ants[partner_of(rank)].effort
+    @ants[rank].march(@places[rank], @places[partner_of(rank)], partner_effort)
+  }
+}
+
+// `loads` has the size of each ant's puddle, by her id.
+pub fn Column.bear(edit self, loads: [Int]) {
+  for rank in 0..sisters {
+    has_help = @ants[partner_of(rank)].is_holding_up(@ants[rank])
+    @ants[rank].effort = @ants[rank].effort.after_tick(loads[@ants[rank].id], has_help)
   }
 }
 

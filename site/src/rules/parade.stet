@@ -1,7 +1,7 @@
 // The whole march: the ants, their petals and the rain, a tick at a time.
 import random
 import ./ground { Ground }
-import ./column { Column }
+import ./column { Column, sisters }
 import ./field { Cell, columns, rows }
 import ./petal { Pose }
 import ./scissors { Piece }
@@ -36,6 +36,7 @@ pub fn Parade.tick(edit self) {
   @rain()
   landed = @water.flow(cell => is_on_an_ant(@column, cell))
   @ground.tick(@water.is_rained_on, landed)
+  @column.bear(loads_in(@water))
   for drip in @water.drips {
     if drip.ticks_still == 0 and drip.cell.row >= rows { @column.meet(drip) }
   }
@@ -76,4 +77,13 @@ fn Parade.rain(edit self) {
 
 fn is_on_an_ant(column: Column, cell: Cell) -> Bool {
   cell.row >= rows and column.ants.any(ant => ant.stance.garment_at(cell.middle()) is not none)
+}
+
+fn loads_in(water: Water) -> List<Int> {
+  var loads = List.filled(sisters, 0)
+  for drip in water.drips {
+    if water.bearer_of(drip) is some(id) { loads[id] += 1 }
+  }
+
+  loads
 }

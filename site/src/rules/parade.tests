@@ -1,3 +1,4 @@
+import ./scissors { snip }
 import ./helpers { run_for, strip_of }
 import ./petal { Grip }
 
@@ -41,4 +42,37 @@ test "once the petal is put down, the rain slowly rinses her" {
   expect march.column.ants[2].outfit.newest(:cap) is not none
   run_for(edit march, 60)
   expect march.column.ants[2].outfit.stains.is_empty()
+}
+
+fn run_until(edit march: Parade, is_done: fn(Parade) -> Bool) {
+  for _ in 0..30 * ticks_per_second {
+    if is_done(march) { return }
+    march.tick()
+  }
+
+  panic("it hadn't happened after thirty seconds")
+}
+
+test "an ant with a full bowl wobbles until her sister comes, who leaves when it's tipped out" {
+  (heavy, helper, home) = each((2, 3, 692.0), (3, 2, 544.0))
+  var march = Parade(1)
+  march.column.hand(heavy, snip(:poppy, :bowl))
+  run_until(edit march, now => now.column.ants[heavy].effort is :wobbling(_))
+  expect march.water.drips.count(drip => drip.is_pooled()) >= 36
+  expect march.column.ants[helper].stance.x == home
+
+  run_until(edit march, now => now.column.ants[heavy].effort is not :wobbling(_))
+  expect march.column.ants[heavy].effort == :steadied
+  expect march.column.ants[3].stance.x - march.column.ants[2].stance.x == 88.0
+
+  march.column.hold(heavy, Grip { tilt: 70 })
+  run_for(edit march, 4)
+  expect march.column.ants[heavy].effort == :easy and march.column.ants[helper].stance.x == home
+}
+
+test "if all six have too much to carry, all six are helped" {
+  set_time_limit(120s)
+  var march = Parade(1)
+  for id in 0..sisters { march.column.hand(id, snip(:poppy, :bowl)) }
+  run_until(edit march, now => now.column.ants.all(ant => ant.effort == :steadied))
 }

@@ -49,7 +49,7 @@ pub fn Pattern.stroke(self) -> List<Point> {
   match self {
     :roof => curve(-120.0, 120.0, -4.0, -40.0)
     :gutter => curve(-120.0, 120.0, -32.0, -26.0) + curve(120.0, -120.0, -16.0, 6.0)
-    :bowl => curve(-120.0, 120.0, -12.0, 46.0) + curve(120.0, -120.0, 4.0, 88.0)
+    :bowl => curve(-120.0, 120.0, -30.0, 38.0) + curve(120.0, -120.0, -18.0, 76.0)
   }
 }
 

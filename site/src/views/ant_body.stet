@@ -32,13 +32,14 @@ const cap_spots = [
   (32.0, -98.5, 2.2),
 ]
 
-pub view AntBody(outfit: Outfit) {
+pub view AntBody(outfit: Outfit, is_worried: Bool = false) {
   <Stockings marks={marks_on(outfit, :stockings)}/>
   <Banded garment={:skirt} marks={marks_on(outfit, :skirt)}/>
   <Banded garment={:vest} marks={marks_on(outfit, :vest)}/>
   <g class="head">
     <Feelers marks={marks_on(outfit, :feelers)}/>
     <Head marks={marks_on(outfit, :cap)}/>
+    <Face is_worried={is_worried}/>
   </g>
 }
 
@@ -143,6 +144,14 @@ view Head(marks: [Mark]) {
     }
     <Oval garment={:cap} class="pen"/>
   </g>
+}
+
+view Face(is_worried: Bool) {
   <ellipse class="eye" cx="27" cy="-88" rx="2.5" ry="3.2"/>
-  <path class="pen mouth" d="M21-80Q26-76 31-80"/>
+  if is_worried {
+    <circle class="pen mouth" cx="25" cy="-79" r="2.6"/>
+    <path class="pen mouth" d="M-68-68q-7 14 0 28M-76-63q-4 9 0 18M47-98q6 10 0 20M55-94q3 6 0 12"/>
+  } else {
+    <path class="pen mouth" d="M21-80Q26-76 31-80"/>
+  }
 }

@@ -1,9 +1,10 @@
 // The picture of the march.
+import ../rules/column { partner_of }
 import ../arranging
 import ../play
 import ./rain { Rain }
 import ./scenery { Cloud, Meadow, Shelter, Splashes }
-import ./sisters { HeldPetal, Knob, NameTag, Sister, Stalk }
+import ./sisters { HeldPetal, HelpingArm, Knob, NameTag, Sister, Stalk }
 
 pub view Scene() {
   <div class="window" on.touchmove={if arranging.drag.is_pressed { event.prevent_default() }}>
@@ -30,13 +31,23 @@ pub view Scene() {
 }
 
 view Marchers() {
-  for ant in play.march.column.ants {
-    if ant.petal is some(petal) { <Stalk stance={ant.stance} petal={petal}/> }
+  live ants = play.march.column.ants
+
+  for ant in @ants {
+    if ant.petal is some(petal) {
+      <Stalk stance={ant.stance} sway={ant.effort.sway()} petal={petal}/>
+    }
   }
-  for ant in play.march.column.ants {
+  for ant in @ants {
     <Sister ant={ant}/>
     if ant.petal is some(petal) {
-      <HeldPetal id={ant.id} name={ant.name()} petal={petal}/>
+      <HeldPetal id={ant.id} name={ant.name()} sway={ant.effort.sway()} petal={petal}/>
+    }
+  }
+  for rank, ant in @ants {
+    partner = @ants[partner_of(rank)]
+    if ant.is_holding_up(partner) {
+      <HelpingArm helper={ant.stance} helped={partner.stance}/>
     }
   }
 }

@@ -27,8 +27,12 @@ pub view Sister(ant: Ant) {
     on.pointerdown={arranging.grab_from(ant.id, :ant, event)}
   >
     <rect class="reach" x="-60" y="-132" width="112" height="140"/>
-    <g class="body">
-      <AntBody outfit={ant.outfit}/>
+    <g
+      class="body"
+      class.wobbling={ant.effort is :wobbling(_)}
+      transform="rotate({ant.effort.sway()})"
+    >
+      <AntBody outfit={ant.outfit} is_worried={ant.effort is :wobbling(_)}/>
       if ant.petal is none and garden.in_hand is not none {
         <path class="arms waving" d="M-2-68Q-20-76-20-104M7-65Q42-62 48-92"/>
       } else if ant.petal is none {
@@ -55,9 +59,20 @@ pub view NameTag(id: Int, name: Str, x: F64) {
   </button>
 }
 
-pub view Stalk(stance: Stance, petal: Petal) {
+// A sister's arm, reaching for the bottom of her partner's stalk.
+pub view HelpingArm(helper: Stance, helped: Stance) {
+  live shoulder = helper.to_scene(Point(8.0, -62.0))
+  live stalk = helped.to_scene(hands + Point(0.0, 10.0))
+
+  <path
+    class="arms helping"
+    d="M{pair(@shoulder)}Q{pair((@shoulder + @stalk) / 2.0 + Point(0.0, 14.0))} {pair(@stalk)}a3 3 0 1 1 1-1"
+  />
+}
+
+pub view Stalk(stance: Stance, sway: F64, petal: Petal) {
   live stem = stem_of(petal.piece.shape.rings)
-  live foot = stance.to_scene(hands + Point(0.0, 12.0))
+  live foot = stance.to_scene((hands + Point(0.0, 12.0)).turned(sway))
   live top = petal.pose.to_scene(@stem)
 
   <path
@@ -71,12 +86,13 @@ fn stem_of(rings: [List<Point>]) -> Point {
   rings[0].min_by(corner => corner.distance_to(Point(-8.0, 30.0))) else Point {}
 }
 
-pub view HeldPetal(id: Int, name: Str, petal: Petal) {
+// A wobble only shakes the drawing, and by less than a drip's width, so it spills nothing.
+pub view HeldPetal(id: Int, name: Str, sway: F64, petal: Petal) {
   <g
     class="petal"
     on.pointerdown={arranging.grab_from(id, :petal, event)}
     data-name={name}
-    transform="translate({pair(petal.pose.middle)}) rotate({petal.pose.tilt})"
+    transform="translate({pair(petal.pose.middle)}) rotate({petal.pose.tilt + sway / 5.0})"
   >
     <Cutting piece={petal.piece} id={id}/>
   </g>
