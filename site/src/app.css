@@ -5,7 +5,7 @@ main {
   gap: 8px;
   align-content: start;
   min-height: 100dvh;
-  max-width: clamp(1020px, (100dvh - 130px) * 1.72, 1700px);
+  max-width: clamp(1020px, (100dvh - 50px) * 1.5, 1700px);
   margin: 0 auto;
   padding: 10px 14px;
 }

@@ -1,5 +1,5 @@
 import test_tabs { becomes_true, css, wait }
-import ./helpers { caption, open_page, x_of }
+import ./helpers { caption, numbers_in, open_page, x_of }
 
 with test_tabs
 
@@ -24,4 +24,14 @@ test "Bea wobbles under a full bowl until Ada steps in" {
   wait(3s)
   expect tab.count(css(".wobbling")) == 0 and tab.count(css(".helping")) == 1
   expect x_of(tab, "Ada") == 840.0 + 88.0
+}
+
+test "Pip greets Fern, and then waits where the buttercup drips" {
+  tab = open_page()
+  tab.click("Cut a daisy roof")
+  tab.click("Hand it to Ada")
+  wait(7s)
+  expect caption(tab).starts_with("Little Pip can’t get to Edie without a soaking.")
+  expect 302.0 <= numbers_in(tab, ".pip", "transform")[0] < 320.0
+  expect tab.count(css(".rainbow")) == 0
 }

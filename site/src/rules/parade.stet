@@ -1,5 +1,6 @@
 // The whole march: the ants, their petals and the rain, a tick at a time.
 import random
+import ./smallest { Smallest }
 import ./ground { Ground }
 import ./column { Column, sisters }
 import ./field { Cell, columns, rows }
@@ -19,7 +20,8 @@ pub table Weather | label: Str | drips_per_second: Int {
 data Tile { piece: Frozen<Piece>, pose: Pose }
 
 pub type Parade {
-  pub column: Column = Column(),
+  pub column: Column,
+  pub smallest: Smallest,
   pub weather: Weather = :shower,
   pub readonly water: Water = Water(),
   pub readonly ground: Ground = Ground(),
@@ -28,7 +30,10 @@ pub type Parade {
   cloud: random.Rng,
 }
 
-pub fn Parade.new(seed: Int) -> Parade { Parade { cloud: random.new(seed) } }
+pub fn Parade.new(seed: Int) -> Parade {
+  column = Column()
+  Parade { column, smallest: Smallest(column), cloud: random.new(seed) }
+}
 
 pub fn Parade.tick(edit self) {
   @ticks += 1
@@ -37,8 +42,12 @@ pub fn Parade.tick(edit self) {
   landed = @water.flow(cell => is_on_an_ant(@column, cell))
   @ground.tick(@water.is_rained_on, landed)
   @column.bear(loads_in(@water))
+  @smallest.tick(@column, @ground)
   for drip in @water.drips {
-    if drip.ticks_still == 0 and drip.cell.row >= rows { @column.meet(drip) }
+    if drip.ticks_still == 0 and drip.cell.row >= rows {
+      @column.meet(drip)
+      @smallest.meet(drip)
+    }
   }
 }
 

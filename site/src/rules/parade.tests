@@ -44,24 +44,24 @@ test "once the petal is put down, the rain slowly rinses her" {
   expect march.column.ants[2].outfit.stains.is_empty()
 }
 
-fn run_until(edit march: Parade, is_done: fn(Parade) -> Bool) {
+fn run_until(edit march: Parade, is_done: fn(Parade) -> Bool) -> Bool {
   for _ in 0..30 * ticks_per_second {
-    if is_done(march) { return }
+    if is_done(march) { return true }
     march.tick()
   }
 
-  panic("it hadn't happened after thirty seconds")
+  false
 }
 
 test "an ant with a full bowl wobbles until her sister comes, who leaves when it's tipped out" {
   (heavy, helper, home) = each((2, 3, 692.0), (3, 2, 544.0))
   var march = Parade(1)
   march.column.hand(heavy, snip(:poppy, :bowl))
-  run_until(edit march, now => now.column.ants[heavy].effort is :wobbling(_))
+  expect run_until(edit march, now => now.column.ants[heavy].effort is :wobbling(_))
   expect march.water.drips.count(drip => drip.is_pooled()) >= 36
   expect march.column.ants[helper].stance.x == home
 
-  run_until(edit march, now => now.column.ants[heavy].effort is not :wobbling(_))
+  expect run_until(edit march, now => now.column.ants[heavy].effort is not :wobbling(_))
   expect march.column.ants[heavy].effort == :steadied
   expect march.column.ants[3].stance.x - march.column.ants[2].stance.x == 88.0
 
@@ -74,5 +74,5 @@ test "if all six have too much to carry, all six are helped" {
   set_time_limit(120s)
   var march = Parade(1)
   for id in 0..sisters { march.column.hand(id, snip(:poppy, :bowl)) }
-  run_until(edit march, now => now.column.ants.all(ant => ant.effort == :steadied))
+  expect run_until(edit march, now => now.column.ants.all(ant => ant.effort == :steadied))
 }

@@ -25,21 +25,25 @@ const legs: List<Text> = [
   "M8-46Q27-38 29-28T31-2",
 ]
 
-const feelers: List<Text> = ["M13-106Q14-131 37-129", "M25-106Q33-126 54-118"]
+pub type Mood = content | worried | bowing
+
+// Each feeler is a curve from her head, and the x and y of its tip.
+const raised_feelers = [("M13-106Q14-131", 37, -129), ("M25-106Q33-126", 54, -118)]
+const lowered_feelers = [("M13-106Q62-132", 64, -87), ("M25-106Q54-112", 55, -78)]
 
 const cap_spots = [
   (12.0, -102.0, 4.6), (2.5, -93.0, 4.0), (24.0, -102.0, 4.0), (13.0, -93.5, 2.8),
   (32.0, -98.5, 2.2),
 ]
 
-pub view AntBody(outfit: Outfit, is_worried: Bool = false) {
+pub view AntBody(outfit: Outfit, mood: Mood = :content) {
   <Stockings marks={marks_on(outfit, :stockings)}/>
   <Banded garment={:skirt} marks={marks_on(outfit, :skirt)}/>
   <Banded garment={:vest} marks={marks_on(outfit, :vest)}/>
-  <g class="head">
-    <Feelers marks={marks_on(outfit, :feelers)}/>
+  <g class="head" class.bowing={mood == :bowing}>
+    <Feelers is_lowered={mood == :bowing} marks={marks_on(outfit, :feelers)}/>
     <Head marks={marks_on(outfit, :cap)}/>
-    <Face is_worried={is_worried}/>
+    <Face is_worried={mood == :worried}/>
   </g>
 }
 
@@ -70,18 +74,18 @@ view Stockings(marks: [Mark]) {
   </g>
 }
 
-view Feelers(marks: [Mark]) {
+view Feelers(is_lowered: Bool, marks: [Mark]) {
   <g class="feelers">
-    for index, feeler in feelers key index {
+    for index in 0..2 {
+      (curve, x, y) = if is_lowered { lowered_feelers[index] } else { raised_feelers[index] }
+      feeler = "{curve} {x} {y}"
       <path class="pen" d={feeler}/>
       for mark in marks {
         <Stripe along={feeler} from={74 - mark.patch * 20} to={94 - mark.patch * 20} mark={mark}/>
       }
-    }
-    for index, tip in [(37, -129), (54, -118)] key index {
-      <circle class="pen skin" cx={tip.0} cy={tip.1} r="5"/>
+      <circle class="pen skin" cx={x} cy={y} r="5"/>
       if marks.first() is some(mark) {
-        <circle cx={tip.0} cy={tip.1} r="4.2" fill={mark.hue.color} fill-opacity={mark.opacity}/>
+        <circle cx={x} cy={y} r="4.2" fill={mark.hue.color} fill-opacity={mark.opacity}/>
       }
     }
   </g>

@@ -16,7 +16,25 @@ fn advice() -> Text {
     return "{ants[rank].name()}’s puddle is too heavy! Here comes {ants[partner_of(rank)].name()} to help."
   }
 
-  "Draw a bite out of a flower, and hand the piece to an ant."
+  if garden.is_untouched and play.march.smallest.activity is not :leading {
+    return "Draw a bite out of a flower, and hand the piece to an ant."
+  }
+
+  news_of_pip()
+}
+
+fn news_of_pip() -> Text {
+  pip = play.march.smallest
+  goal = pip.next_to_greet(play.march.column)?.name() else "the front"
+  match pip.activity {
+    :waiting if not pip.is_sheltered(play.march.ground) =>
+      "Little Pip is out in the rain at the back. Can you lean a petal over her?"
+    :waiting => "Little Pip can’t get to {goal} without a soaking. Overlap the petals so that nothing drips through."
+    :trotting | :greeting(_, _) => "Pip trots up the dry corridor, touching feelers as she goes."
+    :leading => "Pip has touched feelers with everyone, and now she leads the way!"
+    :fleeing => "Drips! Pip runs back for shelter."
+    :going_back => "Pip scampers to the back, to do it all again."
+  }
 }
 
 pub view Caption() {

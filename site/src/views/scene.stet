@@ -1,4 +1,5 @@
 // The picture of the march.
+import ./pip { Pip, Rainbow }
 import ../rules/column { partner_of }
 import ../arranging
 import ../play
@@ -16,9 +17,11 @@ pub view Scene() {
         role="group"
         aria-label="The ants in the rain"
       >
+        if play.march.smallest.activity is :leading { <Rainbow/> }
         <Shelter/>
         <Splashes/>
         <Marchers/>
+        <Pip/>
         <Rain/>
         <Cloud/>
         if arranging.chosen_petal is some(petal) { <Knob piece={petal.piece} pose={petal.pose}/> }
@@ -38,7 +41,9 @@ view Marchers() {
       <Stalk stance={ant.stance} sway={ant.effort.sway()} petal={petal}/>
     }
   }
-  for ant in @ants {
+
+  // The front ant is drawn first, so that no skirt hides the face behind it.
+  for ant in reverse @ants {
     <Sister ant={ant}/>
     if ant.petal is some(petal) {
       <HeldPetal id={ant.id} name={ant.name()} sway={ant.effort.sway()} petal={petal}/>

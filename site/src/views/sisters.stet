@@ -1,4 +1,5 @@
 // The six who carry, and what they're carrying.
+import ../play
 import ../rules/scissors { Piece }
 import ../arranging
 import ../garden
@@ -7,7 +8,7 @@ import ../rules/ant { Ant }
 import ../rules/figure { Stance, ground_y }
 import ../rules/petal { Petal, Pose }
 import ../rules/point { Point }
-import ./ant_body { AntBody }
+import ./ant_body { AntBody, Mood }
 import ./blossom { Cutting }
 import ./paths { pair }
 
@@ -19,6 +20,15 @@ pub fn placement(stance: Stance) -> Text {
 }
 
 pub view Sister(ant: Ant) {
+  live is_greeted = play.march.smallest.activity is :greeting(id, _) and id == ant.id
+  live mood: Mood = if @is_greeted {
+    :bowing
+  } else if ant.effort is :wobbling(_) {
+    :worried
+  } else {
+    :content
+  }
+
   <g
     class="sister"
     data-name={ant.name()}
@@ -32,11 +42,11 @@ pub view Sister(ant: Ant) {
       class.wobbling={ant.effort is :wobbling(_)}
       transform="rotate({ant.effort.sway()})"
     >
-      <AntBody outfit={ant.outfit} is_worried={ant.effort is :wobbling(_)}/>
+      <AntBody outfit={ant.outfit} mood={@mood}/>
       if ant.petal is none and garden.in_hand is not none {
         <path class="arms waving" d="M-2-68Q-20-76-20-104M7-65Q42-62 48-92"/>
       } else if ant.petal is none {
-        <path class="arms" d="M6-64Q14-52 25-58"/>
+        <path class="arms" d="M5-65Q10-50 24-54"/>
       } else {
         <path class="arms" d="M0-65Q-14-66-16-80M-3-70Q-9-80-16-90"/>
       }

@@ -1,0 +1,50 @@
+import ./flower { Flower }
+import ./helpers { run_for }
+import ./parade { Parade, ticks_per_second }
+import ./petal { Grip }
+import ./scissors { snip }
+
+// Six gutters, laid like tiles on the two sides of a ridge.
+fn under_a_gable() -> Parade {
+  var march = Parade(1)
+  for id, height in [50, 110, 170, 150, 100, 50] {
+    march.column.hand(id, snip(Flower.all[id % 4], :gutter))
+    lean = [-24, -12, 0, 0, 0, 8][id]
+    march.column.hold(id, Grip { tilt: if id < 3 { -14 } else { 14 }, lean, height })
+  }
+
+  march
+}
+
+test "under a well laid roof she touches feelers with each in turn, and gets to the front unstained" {
+  set_time_limit(120s)
+  var march = under_a_gable(), touched = List<Int>()
+  for _ in 0..20 * ticks_per_second {
+    march.tick()
+    if march.smallest.activity is :greeting(id, 0) { touched.push(id) }
+  }
+
+  expect touched == [0, 1, 2, 3, 4, 5]
+  expect march.smallest.activity == :leading and march.smallest.stance.x == 988.0 + 66.0
+  expect march.smallest.outfit.stains.is_empty()
+}
+
+test "she waits at a gap in the roof, and runs back when her own shelter goes" {
+  set_time_limit(120s)
+  var march = under_a_gable()
+  march.column.put_down(4)
+  run_for(edit march, 16)
+  expect march.smallest.activity == :waiting and 692.0 < march.smallest.stance.x < 790.0
+
+  for id in 0..sisters { march.column.put_down(id) }
+  run_for(edit march, 4)
+  expect march.smallest.stance.x == 248.0 - 80.0 and march.smallest.greeted.is_empty()
+}
+
+test "a tile that's lapped the wrong way stops her, though no sky shows" {
+  set_time_limit(120s)
+  var march = under_a_gable()
+  march.column.hold(4, Grip { tilt: 14, height: 200 })
+  run_for(edit march, 20)
+  expect march.smallest.activity == :waiting and march.smallest.stance.x < 790.0
+}
