@@ -16,8 +16,7 @@ pub type Ground {
 
 pub fn Ground.new() -> Ground { Ground {} }
 
-// A column is wet if the rain has a way down to it, or if a drip has landed there lately, as one
-// does when a puddle overflows.
+// A column is wet if the rain has a way down to it, or if a drip has landed there lately.
 pub fn Ground.tick(edit self, is_rained_on: [Bool], landed: [Drip]) {
   for edit splash in @splashes { splash.age += 1 }
   @splashes.retain(splash => splash.age < ticks_to_dry)

@@ -9,6 +9,7 @@ import ./scissors { Piece }
 import ./water { Water }
 
 pub const ticks_per_second = 60
+const ticks_per_forecast = 30
 
 pub table Weather | label: Str | drips_per_second: Int {
   drizzle         | "Drizzle"  | 18
@@ -40,6 +41,7 @@ pub fn Parade.tick(edit self) {
   @move_ants()
   @rain()
   landed = @water.flow(cell => is_on_an_ant(@column, cell))
+  if @ticks % ticks_per_forecast == 0 { @water.forecast() }
   @ground.tick(@water.is_rained_on, landed)
   @column.bear(loads_in(@water))
   @smallest.tick(@column, @ground)

@@ -9,8 +9,7 @@ pub type Water {
   pub readonly drips: List<Drip> = [],
   pub readonly fallen: Int = 0,
 
-  // For each column, whether rain gets to the ground there, from the sky or off a petal's edge.
-  // That leaves out the overflow from puddles.
+  // For each column, whether rain gets to the ground there, as of the latest forecast.
   pub readonly is_rained_on: List<Bool> = List.filled(columns, true),
 }
 
@@ -54,7 +53,6 @@ pub fn Water.bearer_of(self, drop: Drip) -> Int? {
 pub fn Water.move_petals(edit self, take petals: Field, carried: fn(Surface, Point) -> Point) {
   claim @drips.size == old @drips.size
 
-  @is_rained_on = where_rain_lands(petals)
   before = replace(edit @field, petals)
   for edit drop in @drips {
     var cell = drop.cell
@@ -66,15 +64,27 @@ pub fn Water.move_petals(edit self, take petals: Field, carried: fn(Surface, Poi
     drop.carry_to(cell)
     @field.put(cell, :water)
   }
+
+  @forecast()
+}
+
+// Works out where the rain can get to. The puddles count, since a full one spills.
+pub fn Water.forecast(edit self) {
+  var settled = copy @field
+  for drop in @drips {
+    if not drop.is_pooled() { settled.put(drop.cell, :air) }
+  }
+
+  @is_rained_on = where_rain_lands(settled)
 }
 
 // Follows an imaginary drip down from every part of the cloud.
-fn where_rain_lands(petals: Field) -> List<Bool> {
+fn where_rain_lands(roof: Field) -> List<Bool> {
   var lands = List.filled(columns, false)
   for column in 0..columns {
     for tie in Side.all {
       var cell = Cell { column, row: 0 }
-      while cell.row < rows and next_cell(petals, cell, tie) is some(next) { cell = next }
+      while cell.row < rows and next_cell(roof, cell, tie) is some(next) { cell = next }
       if cell.row == rows and 0 <= cell.column < columns { lands[cell.column] = true }
     }
   }

@@ -79,3 +79,19 @@ test "no drip passes through a petal of any shape, or shares a cell" (corners: [
     expect not petal.contains(cell.middle())
   }
 }
+
+test "the ground below a cup's lip is forecast to be wet once the cup is full" {
+  // A funnel sends all the rain into the cup, so none falls past its lip.
+  var water = water_over([
+    (:daisy, cup()),
+    (:daisy, plank(61.0, 30.0, 107.0, 60.0)),
+    (:daisy, plank(117.0, 60.0, 163.0, 30.0)),
+  ])
+
+  _ = pour(edit water, 27, 10)
+  water.forecast()
+  expect not water.is_rained_on[32]
+  _ = pour(edit water, 27, 5)
+  water.forecast()
+  expect water.is_rained_on[32]
+}
