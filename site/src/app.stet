@@ -1,5 +1,6 @@
 // A Roof of Petals: cut petals for a column of ants to carry through the rain.
 import widgets/tooltips { Tooltips }
+import ./views/panel { Panel }
 import ./garden
 import ./views/caption { Caption }
 import ./views/flower_bed { DraggedPiece, FlowerBed }
@@ -14,6 +15,7 @@ view Page() {
     <Caption/>
     <div class="bench">
       <FlowerBed/>
+      <Panel/>
     </div>
     <DraggedPiece/>
     <Tooltips/>

@@ -12,9 +12,10 @@ import ./rules/point { Point, turn_between }
 // What can be dragged. The last three are the chosen ant's.
 pub type Handle = piece | ant | petal | knob
 
-// The id of the ant that the controls are for.
-pub var chosen = 2
-pub live chosen_petal = play.sister(@chosen).petal
+// Who the controls are for.
+pub type Choice = sister(id: Int) | pip
+
+pub var chosen = Choice.sister(2)
 
 // Where a drag began, and how the chosen ant was then.
 data Press { spot: Point, ant: Ant }
@@ -31,7 +32,7 @@ pub live drag = dragging.drag<Handle>(
 
 // If there's a piece in hand, she's given it.
 pub fn choose(id: Int) {
-  @chosen = id
+  @chosen = :sister(id)
   piece = garden.give_away() else return
   play.hand(id, piece.value)
   narrator.announce(
@@ -39,19 +40,22 @@ pub fn choose(id: Int) {
   )
 }
 
-pub fn grab(handle: Handle, event: PointerEvent) { _ = begin(handle, @chosen, event) }
+pub fn choose_pip() {
+  @chosen = :pip
+  if garden.in_hand is not none {
+    narrator.announce("Pip is too little to carry that. Try one of her sisters.")
+  }
+}
+
+pub fn grab_piece(event: PointerEvent) { @drag.begin(:piece, event.handle, on_handle: true) }
 
 // While there's a piece in hand, a press on an ant is left to become the click that gives it to
 // her.
 pub fn grab_from(id: Int, handle: Handle, event: PointerEvent) {
   if handle == :ant and garden.in_hand is not none { return }
-  if begin(handle, id, event) { @chosen = id }
-}
-
-fn begin(handle: Handle, id: Int, event: PointerEvent) -> Bool {
-  if not @drag.begin(handle, event.handle, on_handle: true) { return false }
+  if not @drag.begin(handle, event.handle, on_handle: true) { return }
+  @chosen = :sister(id)
   @press = Press { spot: in_scene(event.client_x, event.client_y), ant: play.sister(id) }
-  true
 }
 
 fn follow() {

@@ -14,6 +14,9 @@ pub fn hand(id: Int, piece: Piece) { @march.column.hand(id, piece) }
 pub fn hold(id: Int, grip: Grip) { @march.column.hold(id, grip) }
 pub fn carry_to(id: Int, spot: Point) { @march.column.carry_to(id, spot) }
 pub fn move(id: Int, place: Int) { @march.column.move(id, place) }
+pub fn step(id: Int, is_forward: Bool) { @march.column.step(id, is_forward) }
+pub fn put_down(id: Int) { @march.column.put_down(id) }
+pub fn send_pip_back() { @march.smallest.send_back() }
 
 task keep_time {
   tick_ms = 1000.0 / F64(ticks_per_second)

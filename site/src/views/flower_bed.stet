@@ -60,7 +60,7 @@ view CuttingMat(flower: Flower) {
         class="lifted"
         class.away={arranging.dragged == :piece}
         transform="translate({paths.pair(piece.source)})"
-        on.pointerdown={arranging.grab(:piece, event)}
+        on.pointerdown={arranging.grab_piece(event)}
       >
         <g class="bobbing"><Cutting piece={piece} id={lifted_id}/></g>
       </g>

@@ -1,4 +1,5 @@
 // The smallest ant, and the rainbow that comes out when she gets to the front.
+import ../arranging
 import ../rules/figure { ground_y }
 import ../play
 import ../rules/ink { Hue }
@@ -10,9 +11,16 @@ pub view Pip() {
 
   <g
     class="pip"
+    role="button"
+    tabindex="0"
+    aria-label="Little Pip"
+    on.click={arranging.choose_pip()}
+    on.keydown.enter={arranging.choose_pip()}
+    on.keydown.space.prevent={arranging.choose_pip()}
     class.hurrying={@activity is :trotting | :fleeing | :going_back}
     transform={placement(play.march.smallest.stance)}
   >
+    <rect class="reach" x="-60" y="-130" width="120" height="170"/>
     // She walks on the near side of the path.
     <g transform="translate(0 8)"><AntBody outfit={play.march.smallest.outfit}/></g>
     if @activity is :greeting(_, _) {

@@ -24,7 +24,9 @@ pub view Scene() {
         <Pip/>
         <Rain/>
         <Cloud/>
-        if arranging.chosen_petal is some(petal) { <Knob piece={petal.piece} pose={petal.pose}/> }
+        if arranging.chosen is :sister(id) and play.sister(id).petal is some(petal) {
+          <Knob id={id} piece={petal.piece} pose={petal.pose}/>
+        }
       </svg>
       for ant in play.march.column.ants {
         <NameTag id={ant.id} name={ant.name()} x={ant.stance.x}/>

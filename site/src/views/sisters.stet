@@ -62,7 +62,7 @@ pub view NameTag(id: Int, name: Str, x: F64) {
     class.offered={@is_offered}
     style.left="{x * 100.0 / F64(scenery.width)}%"
     aria-label={if @is_offered { "Hand it to {name}" } else { name }}
-    aria-pressed={arranging.chosen == id and not @is_offered}
+    aria-pressed={arranging.chosen == :sister(id) and not @is_offered}
     on.click={arranging.choose(id)}
   >
     {name}
@@ -109,7 +109,7 @@ pub view HeldPetal(id: Int, name: Str, sway: F64, petal: Petal) {
 }
 
 // A knob to tilt the chosen petal by. It's above the petal, where it hides none of the pouring.
-pub view Knob(piece: Frozen<Piece>, pose: Pose) {
+pub view Knob(id: Int, piece: Frozen<Piece>, pose: Pose) {
   live top = Point(0.0, piece.shape.bounds().top)
   live end = pose.to_scene(@top - Point(0.0, 52.0))
   live spot = Point(@end.x.clamp(16.0, F64(scenery.width) - 16.0), max(@end.y, 16.0))
@@ -118,7 +118,7 @@ pub view Knob(piece: Frozen<Piece>, pose: Pose) {
   <g
     class="knob"
     transform="translate({pair(@spot)}) rotate({pose.tilt})"
-    on.pointerdown={arranging.grab(:knob, event)}
+    on.pointerdown={arranging.grab_from(id, :knob, event)}
   >
     <circle class="reach" r="30"/>
     <circle class="dial" r="14"/>

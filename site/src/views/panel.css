@@ -1,0 +1,16 @@
+.panel {
+  display: grid;
+  gap: 6px;
+  align-content: start;
+  min-height: 212px;
+  padding: 10px 14px;
+  border: 2px solid var(--pen);
+  border-radius: 14px 20px 13px 18px;
+  background: var(--white);
+}
+
+header { display: flex; gap: 6px; align-items: center }
+h2 { margin: 0 auto 0 0; color: var(--pen); font-size: 1.4rem; font-style: italic }
+.sliders, .idle { display: grid; align-content: center; min-height: 78px; margin: 0 }
+label { grid-template-columns: 3.6em 1fr; align-items: center; min-height: 26px }
+input { width: 100%; min-height: 0 }
