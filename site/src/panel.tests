@@ -50,3 +50,24 @@ test "a whole roof brings Pip to the front under a rainbow, and she can go round
   wait(3800ms)
   expect tab.has_text(css(".panel"), "with 0 of her 6 sisters") and tab.count(css(".rainbow")) == 0
 }
+
+test "a stain's drip can be followed from the cloud, over the petals, to the garment" {
+  tab = open_page()
+  tab.click("Clover")
+  expect tab.is_disabled("Follow the drip on her skirt")
+
+  // Blue drips land on her too, and the button is for the latest.
+  purple_blot = css("[aria-label$=cap] .blot[data-hue=purple]")
+  expect becomes_true(5s, () => tab.count(purple_blot) == 1)
+  tab.click("Follow the drip on her cap")
+  expect caption(tab)
+    == "This drip fell clear, ran across poppy, then cornflower, and dyed Clover’s cap purple."
+
+  wait(3s)
+  expect numbers_in(tab, ".trail [data-hue=clear]", "d")[1] < 10.0
+  expect tab.count(css(".trail [data-hue=clear] + [data-hue=red] + [data-hue=purple]")) == 1
+  expect numbers_in(tab, ".trail circle", "cx")[0].is_near(652.0 + 17.0, 21.0)
+  expect numbers_in(tab, ".trail circle", "cy")[0].is_near(448.0 - 99.0, 10.0)
+  wait(4s)
+  expect tab.count(css(".trail")) == 0
+}

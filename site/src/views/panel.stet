@@ -1,5 +1,6 @@
 // The chosen ant's controls. They do all that dragging does, for a keyboard or a careful hand.
 import icons { Icon }
+import ./wardrobe { Wardrobe }
 import ../arranging
 import ../play
 import ../rules/petal { Grip }
@@ -43,6 +44,7 @@ view SisterControls(id: Int) {
   } else {
     <p class="idle">"Her hands are free. Cut her a piece of a flower."</p>
   }
+  <Wardrobe wearer={@ant.name()} outfit={@ant.outfit}/>
 }
 
 view GripSliders(id: Int, grip: Grip) {
@@ -85,4 +87,5 @@ view PipControls() {
   <p class="idle">
     "She’s too little to carry anything. On this trip she has touched feelers with {play.march.smallest.greeted.size} of her 6 sisters."
   </p>
+  <Wardrobe wearer="Pip" outfit={play.march.smallest.outfit}/>
 }

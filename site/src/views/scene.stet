@@ -1,4 +1,5 @@
 // The picture of the march.
+import ./wardrobe { Trail }
 import ./pip { Pip, Rainbow }
 import ../rules/column { partner_of }
 import ../arranging
@@ -23,6 +24,7 @@ pub view Scene() {
         <Marchers/>
         <Pip/>
         <Rain/>
+        <Trail/>
         <Cloud/>
         if arranging.chosen is :sister(id) and play.sister(id).petal is some(petal) {
           <Knob id={id} piece={petal.piece} pose={petal.pose}/>

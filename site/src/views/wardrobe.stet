@@ -1,0 +1,75 @@
+// What the chosen ant is wearing, and the trail of a drip that dressed her.
+import ../following
+import ../rules/drip { Step }
+import ../rules/figure { Garment }
+import ../rules/ink { Hue }
+import ../rules/outfit { Outfit }
+import ../rules/point { Point }
+import ./paths
+
+// Every garment keeps its button, dyed or not, so that none moves as it's about to be pressed.
+pub view Wardrobe(wearer: Str, outfit: Outfit) {
+  <p>
+    if outfit.stains.is_empty() {
+      "Plain, so far. Aim a gutter at her."
+    } else {
+      "Pick a stain to follow the drip that made it."
+    }
+  </p>
+  <div class="garments">
+    for garment in Garment.all {
+      stain = outfit.newest(garment)
+      <button
+        class="plain"
+        disabled={stain is none}
+        aria-label="Follow the drip on her {garment.name}"
+        on.click={if stain is some(newest) { following.follow(wearer, newest) }}
+      >
+        <span
+          class="blot"
+          data-hue={stain?.hue().name}
+          style.background-color={stain?.hue().color else "transparent"}
+        ></span>
+        {garment.name}
+      </button>
+    }
+  </div>
+}
+
+data Stretch { hue: Hue, points: List<Point> }
+
+// Divides a route wherever the drip changed color.
+fn stretches(route: [Step]) -> List<Stretch> {
+  var found = List<Stretch>()
+  for index, step in route {
+    // Going between the steps smooths away the stairs of the grid.
+    spot = (step.cell.middle() + route[min(index + 1, route.size - 1)].cell.middle()) / 2.0
+    if not found.is_empty() { found[found.size - 1].points.push(spot) }
+    if found.last()?.hue != step.ink.hue() {
+      found.push(Stretch { hue: step.ink.hue(), points: [spot] })
+    }
+  }
+
+  found
+}
+
+pub view Trail() {
+  live parts = stretches(following.route)
+
+  if following.route.last() is some(end) {
+    <g class="trail">
+      whole = paths.line(@parts.flat_map(stretch => stretch.points))
+      <path class="edging" d={whole}/>
+      <path class="halo" d={whole}/>
+      for index, stretch in @parts key index {
+        <path
+          class="stretch"
+          data-hue={stretch.hue.name}
+          d={paths.line(stretch.points)}
+          stroke={stretch.hue.color}
+        />
+      }
+      <circle cx={end.cell.middle().x} cy={end.cell.middle().y} r="9" fill={end.ink.hue().color}/>
+    </g>
+  }
+}
