@@ -23,3 +23,5 @@ html, body, main { background: var(--paper) }
   -webkit-user-select: none;
   -webkit-tap-highlight-color: transparent;
 }
+
+.paused :is(.leg, .meadow, .waving, .suggestion, .bobbing) { animation-play-state: paused !important }

@@ -1,5 +1,8 @@
 // A Roof of Petals: cut petals for a column of ants to carry through the rain.
+import widgets/dialog { ConfirmDialog }
 import widgets/tooltips { Tooltips }
+import ./play
+import ./views/toolbar { Toolbar }
 import ./views/panel { Panel }
 import ./garden
 import ./views/caption { Caption }
@@ -7,9 +10,10 @@ import ./views/flower_bed { DraggedPiece, FlowerBed }
 import ./views/scene { Scene }
 
 view Page() {
-  <main class="light" on.keydown.escape={garden.put_back()}>
+  <main class="light" class.paused={play.is_paused} on.keydown.escape={garden.put_back()}>
     <header>
       <h1>"A Roof of Petals"</h1>
+      <Toolbar/>
     </header>
     <Scene/>
     <Caption/>
@@ -19,5 +23,6 @@ view Page() {
     </div>
     <DraggedPiece/>
     <Tooltips/>
+    <ConfirmDialog/>
   </main>
 }

@@ -1,5 +1,5 @@
 import test_tabs { becomes_true, css, wait }
-import ./helpers { caption, numbers_in, open_page, x_of }
+import ./helpers { caption, numbers_in, open_page, pose_of, x_of }
 
 with test_tabs
 
@@ -34,4 +34,46 @@ test "Pip greets Fern, and then waits where the buttercup drips" {
   expect caption(tab).starts_with("Little Pip can’t get to Edie without a soaking.")
   expect 302.0 <= numbers_in(tab, ".pip", "transform")[0] < 320.0
   expect tab.count(css(".rainbow")) == 0
+}
+
+test "a pause holds the rain still, but a petal can still be tilted" {
+  tab = open_page()
+  rain = css(".rain [data-hue=clear] .moving")
+  tab.click("Pause")
+  before = tab.attribute(rain, "d")
+  wait(1s)
+  expect tab.attribute(rain, "d") == before
+  tab.type("Tilt", "-10")
+  wait(1s)
+  expect pose_of(tab, "Dot")[2] == -10.0
+
+  tilted = tab.attribute(rain, "d")
+  tab.click("March on")
+  wait(1s)
+  expect tab.attribute(rain, "d") != tilted
+}
+
+test "starting over asks first, leaves the ants plain, and keeps the weather" {
+  tab = open_page()
+  tab.click("Drizzle")
+  tab.click("Start over")
+  tab.click("Cancel")
+  expect tab.count(css(".petal")) == 3
+  tab.click("Cut a daisy roof")
+  tab.click("Start over")
+  tab.click("Rinse everyone")
+  wait(4s)
+  expect tab.count(css(".petal, .stain, .lifted, .shelter")) == 0 and tab.count(css(".sister")) == 6
+
+  // Eighteen drips land each second, and each splash lasts for a second and a half.
+  expect 22 <= tab.count(css(".splashes path")) <= 32
+}
+
+test "the page fits a phone, and survives random use" {
+  set_time_limit(180s)
+  tab = open_page()
+  tab.resize(390, 800)
+  expect not tab.overflows_horizontally(css("html"))
+  tab.click("Pause")
+  tab.run_random_steps(25)
 }

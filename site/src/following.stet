@@ -23,3 +23,8 @@ pub action follow(wearer: Text, stain: Stain) {
   await sleep(3500ms)
   @route = []
 }
+
+pub fn forget() {
+  follow.stop()
+  @route = []
+}

@@ -4,9 +4,10 @@ import ./rules/point { Point }
 import ./rules/ant { Ant }
 import ./rules/scissors { Piece }
 import ./rules/opening
-import ./rules/parade { ticks_per_second }
+import ./rules/parade { Parade, Weather, ticks_per_second }
 
 pub var march = opening.parade(Random.below(1_000_000))
+pub var is_paused = Window.matches_media("(prefers-reduced-motion: reduce)")
 
 pub fn sister(id: Int) -> Ant { @march.column.ants[@march.column.rank_of(id)] }
 
@@ -17,6 +18,14 @@ pub fn move(id: Int, place: Int) { @march.column.move(id, place) }
 pub fn step(id: Int, is_forward: Bool) { @march.column.step(id, is_forward) }
 pub fn put_down(id: Int) { @march.column.put_down(id) }
 pub fn send_pip_back() { @march.smallest.send_back() }
+pub fn set_weather(weather: Weather) { @march.weather = weather }
+pub fn toggle_pause() { @is_paused = not @is_paused }
+
+pub fn start_over() {
+  weather = copy @march.weather
+  @march = Parade(Random.below(1_000_000))
+  @march.weather = weather
+}
 
 task keep_time {
   tick_ms = 1000.0 / F64(ticks_per_second)
@@ -32,7 +41,9 @@ task keep_time {
     last_frame = now
     while owed_ms >= tick_ms {
       owed_ms -= tick_ms
-      @march.tick()
+
+      // In a pause the rain hangs in the air, but the ants still go where they're put.
+      if @is_paused { @march.move_ants() } else { @march.tick() }
     }
   }
 }

@@ -11,6 +11,10 @@ fn advice() -> Text {
     return "Who will carry this piece of {piece.flower.name}? Drag it to an ant, or just pick her."
   }
 
+  if play.is_paused {
+    return "The rain is holding its breath. Arrange things as you like, and then march on."
+  }
+
   ants = play.march.column.ants
   if ants.find_where(ant => ant.effort is :wobbling(_)) is some(rank) {
     return "{ants[rank].name()}’s puddle is too heavy! Here comes {ants[partner_of(rank)].name()} to help."

@@ -1,0 +1,43 @@
+// The weather, the pause button, and starting over.
+import icons { Icon }
+import widgets/dialog
+import ../following
+import ../garden
+import ../narrator
+import ../play
+import ../rules/parade { Weather }
+
+action start_over() {
+  skip if running
+
+  detail = "Everyone puts down her petal, and is rinsed plain."
+  if not await dialog.confirm("Start over?", detail: detail, accept: "Rinse everyone") { return }
+  play.start_over()
+  garden.put_back()
+  following.forget()
+  narrator.hush()
+}
+
+pub view Toolbar() {
+  <div class="row">
+    <div class="segmented" role="group" aria-label="Weather">
+      for weather in Weather.all {
+        <button aria-pressed={play.march.weather == weather} on.click={play.set_weather(weather)}>
+          {weather.label}
+        </button>
+      }
+    </div>
+    label = if play.is_paused { "March on" } else { "Pause" }
+    <button class="ghost icon" aria-label={label} data-tip={label} on.click={play.toggle_pause()}>
+      <Icon name={if play.is_paused { icons.play } else { icons.pause }}/>
+    </button>
+    <button
+      class="ghost icon"
+      aria-label="Start over"
+      data-tip="Start over"
+      on.click={start_over()}
+    >
+      <Icon name={icons.rotate_ccw}/>
+    </button>
+  </div>
+}
