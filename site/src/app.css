@@ -13,8 +13,14 @@ main {
 header { display: flex; flex-wrap: wrap; gap: 8px 16px; align-items: center; justify-content: space-between }
 h1 { margin: 0; color: var(--pen); font-size: 1.9rem; font-style: italic }
 
+.stage { display: grid; grid-template-columns: minmax(0, 1fr); gap: 8px }
 .bench { display: grid; grid-template-columns: minmax(0, 1fr) 340px; gap: 14px; align-items: start }
 
 @media (width < 1020px) {
   .bench { grid-template-columns: minmax(0, 1fr) }
+}
+
+/* On a phone the flowers and the controls scroll under the ants, who stay in sight. */
+@media (width < 700px) and (height >= 680px) {
+  .stage { position: sticky; top: 0; z-index: 2; background: var(--paper) }
 }

@@ -15,8 +15,10 @@ view Page() {
       <h1>"A Roof of Petals"</h1>
       <Toolbar/>
     </header>
-    <Scene/>
-    <Caption/>
+    <div class="stage">
+      <Scene/>
+      <Caption/>
+    </div>
     <div class="bench">
       <FlowerBed/>
       <Panel/>

@@ -10,7 +10,7 @@
 }
 
 header { display: flex; gap: 6px; align-items: center }
-h2 { margin: 0 auto 0 0; color: var(--pen); font-size: 1.4rem; font-style: italic }
+h2 { margin: 0 auto 0 0; color: var(--pen); font: italic bold 1.5rem var(--font-heading) }
 .sliders, .idle { display: grid; align-content: center; min-height: 78px; margin: 0 }
-label { grid-template-columns: 3.6em 1fr; align-items: center; min-height: 26px }
-input { width: 100%; min-height: 0 }
+label { display: flex; justify-content: space-between; align-items: center; min-height: 26px }
+input { width: calc(100% - 4em); min-height: 0 }

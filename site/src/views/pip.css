@@ -1,7 +1,7 @@
 /* She's drawn small, so she needs a thicker pen, and quicker steps to keep up. */
-.pip { --nib: 4.6; --stride: .24s; filter: drop-shadow(0 0 5px #fff) drop-shadow(0 0 5px #fff) }
+.pip { --nib: 4.6; --stride: .24s }
 .tag { fill: var(--pen); font: italic 13px var(--font-heading); text-anchor: middle }
-.reach { pointer-events: all; cursor: pointer }
+.glow { cursor: pointer }
 .hurrying { --stride: .1s }
 .heart { fill: #f2668b; animation: float .75s ease-out forwards }
 

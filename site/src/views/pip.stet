@@ -20,7 +20,12 @@ pub view Pip() {
     class.hurrying={@activity is :trotting | :fleeing | :going_back}
     transform={placement(play.march.smallest.stance)}
   >
-    <rect class="reach" x="-60" y="-130" width="120" height="170"/>
+    // A glow sets her apart from the legs of whoever she's passing.
+    <radialGradient id="glow">
+      <stop offset="0.6" stop-color="#fffbe8" stop-opacity="0.9"/>
+      <stop offset="1" stop-color="#fffbe8" stop-opacity="0"/>
+    </radialGradient>
+    <circle class="glow" cx="-4" cy="-52" r="90" fill="url(#glow)"/>
     // She walks on the near side of the path.
     <g transform="translate(0 8)"><AntBody outfit={play.march.smallest.outfit}/></g>
     if @activity is :greeting(_, _) {

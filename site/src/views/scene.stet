@@ -12,6 +12,7 @@ pub view Scene() {
   <div class="window" on.touchmove={if arranging.drag.is_pressed { event.prevent_default() }}>
     <div class="picture">
       <Meadow/>
+      <p class="swipe">"Swipe the sky to see the others →"</p>
       <svg
         class="scene drawing"
         viewBox="0 0 {scenery.width} {scenery.height}"
