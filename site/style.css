@@ -24,4 +24,4 @@ html, body, main { background: var(--paper) }
   -webkit-tap-highlight-color: transparent;
 }
 
-.paused :is(.leg, .meadow, .waving, .suggestion, .bobbing) { animation-play-state: paused !important }
+.paused :is(.leg, .meadow, .waving, .bobbing) { animation-play-state: paused !important }

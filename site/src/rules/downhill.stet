@@ -20,7 +20,7 @@ pub fn next_cell(field: Field, cell: Cell, tie: Side) -> Cell? {
   claim if result == cell.beside(1) { has_drop(field, cell, :right) }
 
   if field.is_free(cell.below()) { return cell.below() }
-  if not field.is_free(cell.beside(-1)) and not field.is_free(cell.beside(1)) { return none }
+  if field.hems_in(cell) { return none }
 
   // A drip that has caught up with another in midair waits its turn.
   if field.surface_under(cell) is none { return none }

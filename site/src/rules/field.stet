@@ -30,16 +30,21 @@ pub type Field { contents: List<Content> }
 
 pub fn Field.new() -> Field { Field { contents: List.filled(columns * rows, Content.air) } }
 
-fn Cell.is_on_grid(self) -> Bool { 0 <= @column < columns and 0 <= @row < rows }
+pub fn Cell.is_on_grid(self) -> Bool { 0 <= @column < columns and 0 <= @row < rows }
+pub fn Cell.index(self) -> Int { @row * columns + @column }
 
 pub fn Field.at(self, cell: Cell) -> Content {
-  if cell.is_on_grid() { @contents[cell.row * columns + cell.column] } else { :air }
+  if cell.is_on_grid() { @contents[cell.index()] } else { :air }
 }
 
 pub fn Field.is_free(self, cell: Cell) -> Bool { @at(cell) is :air }
 
+pub fn Field.hems_in(self, cell: Cell) -> Bool {
+  not (@is_free(cell.below()) or @is_free(cell.beside(-1)) or @is_free(cell.beside(1)))
+}
+
 pub fn Field.put(edit self, cell: Cell, content: Content) {
-  if cell.is_on_grid() { @contents[cell.row * columns + cell.column] = content }
+  if cell.is_on_grid() { @contents[cell.index()] = content }
 }
 
 // Fills the cells inside the shape, and also those along its outline, so that even a sliver is

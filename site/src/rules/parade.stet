@@ -9,7 +9,9 @@ import ./scissors { Piece }
 import ./water { Water }
 
 pub const ticks_per_second = 60
-const ticks_per_forecast = 30
+
+// Weighing the puddles and forecasting the rain are too slow to do at every tick.
+const ticks_per_survey = 12
 
 pub table Weather | label: Str | drips_per_second: Int {
   drizzle         | "Drizzle"  | 18
@@ -28,6 +30,7 @@ pub type Parade {
   pub readonly ground: Ground = Ground(),
   pub readonly ticks: Int = 0,
   tiles: Map<Int, Tile> = Map(),
+  loads: List<Int> = List.filled(sisters, 0),
   cloud: random.Rng,
 }
 
@@ -41,9 +44,13 @@ pub fn Parade.tick(edit self) {
   @move_ants()
   @rain()
   landed = @water.flow(cell => is_on_an_ant(@column, cell))
-  if @ticks % ticks_per_forecast == 0 { @water.forecast() }
+  if @ticks % ticks_per_survey == 0 {
+    @water.forecast()
+    @loads = loads_in(@water)
+  }
+
   @ground.tick(@water.is_rained_on, landed)
-  @column.bear(loads_in(@water))
+  @column.bear(@loads)
   @smallest.tick(@column, @ground)
   for drip in @water.drips {
     if drip.ticks_still == 0 and drip.cell.row >= rows {

@@ -30,6 +30,8 @@ pub fn Water.flow(edit self, is_on_an_ant: fn(Cell) -> Bool) -> List<Drip> {
   claim every landed in result { landed.cell.row >= ground_row }
 
   for edit drop in @drips {
+    // Most of a deep puddle has nowhere to go, and is left in peace.
+    if drop.is_pooled() and @field.hems_in(drop.cell) { continue }
     from = copy drop.cell
     drop.flow(@field, is_on_an_ant(from))
     if drop.cell != from {
@@ -64,8 +66,6 @@ pub fn Water.move_petals(edit self, take petals: Field, carried: fn(Surface, Poi
     drop.carry_to(cell)
     @field.put(cell, :water)
   }
-
-  @forecast()
 }
 
 // Works out where the rain can get to. The puddles count, since a full one spills.
@@ -78,14 +78,19 @@ pub fn Water.forecast(edit self) {
   @is_rained_on = where_rain_lands(settled)
 }
 
-// Follows an imaginary drip down from every part of the cloud.
+// Follows an imaginary drip down from every part of the cloud, until it joins another's track.
 fn where_rain_lands(roof: Field) -> List<Bool> {
   var lands = List.filled(columns, false)
-  for column in 0..columns {
-    for tie in Side.all {
+  for tie in Side.all {
+    var is_tracked = List.filled(columns * rows, false)
+    for column in 0..columns {
       var cell = Cell { column, row: 0 }
-      while cell.row < rows and next_cell(roof, cell, tie) is some(next) { cell = next }
-      if cell.row == rows and 0 <= cell.column < columns { lands[cell.column] = true }
+      while cell.is_on_grid() and not is_tracked[cell.index()] {
+        is_tracked[cell.index()] = true
+        cell = next_cell(roof, cell, tie) else break
+      }
+
+      if cell.row == rows { lands[cell.column] = true }
     }
   }
 

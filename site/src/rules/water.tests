@@ -5,6 +5,7 @@ import ./shape { Shape }
 fn water_over(petals: [(Flower, List<Point>)]) -> Water {
   var water = Water()
   water.move_petals(field_with(petals), (_, spot) => spot)
+  water.forecast()
   water
 }
 

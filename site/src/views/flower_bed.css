@@ -10,7 +10,6 @@ figcaption button { position: relative; width: 28px; min-width: 0; padding: 0 }
 .healing { animation: regrow 1s 11s forwards }
 .lasso { fill: #fff; fill-opacity: .45; fill-rule: evenodd }
 .cut-line { stroke: var(--pen); stroke-width: 3.5; stroke-dasharray: 7 9 }
-.suggestion { animation: crawl 1s linear infinite }
 .invitation { fill: #fff; font: italic bold 23px var(--font-heading); text-anchor: middle; stroke: #a51f1c; stroke-width: 5; paint-order: stroke }
 
 .lifted { cursor: grab }
@@ -20,7 +19,6 @@ figcaption button { position: relative; width: 28px; min-width: 0; padding: 0 }
 .dragged { position: fixed; z-index: 5; width: min(240px, 45vw); translate: -50% -50%; pointer-events: none }
 
 @keyframes regrow { to { opacity: 0 } }
-@keyframes crawl { to { stroke-dashoffset: -16 } }
 @keyframes hover { to { translate: 0 -20px; rotate: 3deg } }
 
 @media (width < 700px) {

@@ -69,7 +69,7 @@ view CuttingMat(flower: Flower) {
       <path class="lasso" d={paths.line(scissors.closed(stroke.points))}/>
       <path class="cut-line" d={paths.line(stroke.points)}/>
     } else if flower == :poppy and garden.is_untouched {
-      <path class="cut-line suggestion" d="M-116-44Q0 14 116-44"/>
+      <path class="cut-line" d="M-116-44Q0 14 116-44"/>
       <text class="invitation" y="-50">"draw a bite"</text>
     }
   </svg>
