@@ -36,7 +36,7 @@ pub fn Smallest.new(column: Column) -> Smallest {
 }
 
 fn back_of(column: Column) -> F64 { F64(column.places[0]) - 80.0 }
-fn front_of(column: Column) -> F64 { F64(column.places[sisters - 1]) + greeting_distance }
+fn front_of(column: Column) -> F64 { column.ants[sisters - 1].stance.x + greeting_distance }
 
 fn is_dry_at(ground: Ground, x: F64) -> Bool {
   ground.is_dry_between(x - half_width, x + half_width)

@@ -48,3 +48,13 @@ test "a tile that's lapped the wrong way stops her, though no sky shows" {
   run_for(edit march, 20)
   expect march.smallest.activity == :waiting and march.smallest.stance.x < 790.0
 }
+
+test "she leads from just ahead of the first ant, even if that one has stepped back to help" {
+  set_time_limit(120s)
+  var march = Parade(1)
+  for id in 0..sisters { march.column.hand(id, snip(:poppy, :bowl)) }
+  march.column.hold(5, Grip { lean: -40 })
+  march.column.hold(0, Grip { lean: -20 })
+  run_for(edit march, 25)
+  expect march.column.ants[5].is_helping and march.smallest.activity == :leading
+}
