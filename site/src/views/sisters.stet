@@ -29,8 +29,10 @@ pub view Sister(ant: Ant) {
     :content
   }
 
+  // Her name tag does the same as a click on her, and that one has the keyboard.
   <g
     class="sister"
+    role="presentation"
     data-name={ant.name()}
     transform={placement(ant.stance)}
     on.click={arranging.choose(ant.id)}
