@@ -19,8 +19,6 @@ html, body, main { background: var(--paper) }
   fill: none;
   stroke-linecap: round;
   stroke-linejoin: round;
-  user-select: none;
-  -webkit-user-select: none;
   -webkit-tap-highlight-color: transparent;
 }
 

@@ -8,6 +8,10 @@ main {
   max-width: clamp(1020px, (100dvh - 50px) * 1.5, 1700px);
   margin: 0 auto;
   padding: 10px 14px;
+
+  /* A stroke that begins beside a flower would otherwise select the words round it. */
+  user-select: none;
+  -webkit-user-select: none;
 }
 
 header { display: flex; flex-wrap: wrap; gap: 8px 16px; align-items: center; justify-content: space-between }

@@ -22,7 +22,7 @@ pub view Pip() {
   >
     // A glow sets her apart from the legs of whoever she's passing.
     <radialGradient id="glow">
-      <stop offset="0.6" stop-color="#fffbe8" stop-opacity="0.9"/>
+      <stop offset="0.6" stop-color="#fffbe8" stop-opacity="0.7"/>
       <stop offset="1" stop-color="#fffbe8" stop-opacity="0"/>
     </radialGradient>
     <circle class="glow" cx="-4" cy="-52" r="90" fill="url(#glow)"/>
