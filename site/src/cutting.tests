@@ -60,3 +60,10 @@ test "a stroke ignores a second finger, and cuts nothing if it's interrupted" {
   tab.cancel_touch()
   expect tab.count(css(".lasso, .lifted")) == 0
 }
+
+test "a stroke that begins beside one flower cuts the next one, which it crosses" {
+  tab = open_page()
+  trace_over(tab, mat("poppy"), [(125.0, -30.0), (200.0, -30.0), (380.0, -30.0), (450.0, -30.0)])
+  tab.pointer_up()
+  expect caption(tab).starts_with("Who will carry this piece of cornflower?")
+}

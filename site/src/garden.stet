@@ -24,10 +24,22 @@ pub fn begin_stroke(flower: Flower, pointer: Int, spot: Point) {
   }
 }
 
-pub fn extend_stroke(pointer: Int, spot: Point) {
+pub fn extend_stroke(spot: Point) {
   if edit @stroke is some(drawn) {
     has_moved = drawn.points[drawn.points.size - 1].distance_to(spot) >= 2.0
-    if drawn.pointer == pointer and has_moved { drawn.points.push(spot) }
+    if has_moved { drawn.points.push(spot) }
+  }
+}
+
+// A stroke that began between two flowers belongs to the first that it touches. `shift` turns a
+// spot on the one where it began into a spot on this one.
+pub fn stray_onto(flower: Flower, shift: Point) {
+  drawn = @stroke else return
+  if drawn.points.any(spot => drawn.flower.contains(spot)) { return }
+  @stroke = Stroke {
+    flower,
+    pointer: drawn.pointer,
+    points: drawn.points.map(spot => spot + shift),
   }
 }
 

@@ -1,4 +1,5 @@
 // The four flowers to cut from.
+import page
 import ../arranging
 import ../garden
 import ../rules/flower { Flower }
@@ -29,22 +30,35 @@ pub view FlowerBed() {
   </section>
 }
 
-fn on_flower(event: PointerEvent) -> Point {
-  Point(event.x / event.width - 0.5, event.y / event.height - 0.5) * square
+fn spot_on(flower: Flower, event: PointerEvent) -> Point {
+  mat = page.rect("#mat-{flower.name}") else panic("every flower is always drawn")
+  (Point(event.client_x - mat.x, event.client_y - mat.y) / mat.width - Point(0.5, 0.5)) * square
+}
+
+fn draw(event: PointerEvent) {
+  if garden.stroke?.pointer != event.id { return }
+  current = garden.stroke?.flower else return
+  spot = spot_on(current, event)
+  garden.extend_stroke(spot)
+  for other in Flower.all {
+    there = spot_on(other, event)
+    if other != current and other.contains(there) { garden.stray_onto(other, there - spot) }
+  }
 }
 
 view CuttingMat(flower: Flower) {
   <svg
+    id="mat-{flower.name}"
     class="mat drawing"
     viewBox={view_box}
     role="img"
     aria-label="A {flower.name} to draw on"
     on.pointerdown={
       if event.button == 0 and not arranging.drag.is_pressed {
-        garden.begin_stroke(flower, event.id, on_flower(event))
+        garden.begin_stroke(flower, event.id, spot_on(flower, event))
       }
     }
-    on.pointermove={garden.extend_stroke(event.id, on_flower(event))}
+    on.pointermove={draw(event)}
     on.pointerup={garden.finish_stroke(event.id)}
     on.pointercancel={garden.cancel_stroke(event.id)}
   >
