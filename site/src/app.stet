@@ -1,13 +1,13 @@
 // A Roof of Petals: cut petals for a column of ants to carry through the rain.
 import widgets/dialog { ConfirmDialog }
 import widgets/tooltips { Tooltips }
-import ./play
-import ./views/toolbar { Toolbar }
-import ./views/panel { Panel }
 import ./garden
+import ./play
 import ./views/caption { Caption }
 import ./views/flower_bed { DraggedPiece, FlowerBed }
+import ./views/panel { Panel }
 import ./views/scene { Scene }
+import ./views/toolbar { Toolbar }
 
 view Page() {
   <main class="light" class.paused={play.is_paused} on.keydown.escape={garden.put_back()}>

@@ -1,12 +1,12 @@
 // Choosing an ant, handing her a piece, and dragging things about in the picture.
 import page
 import extra/sortable/dragging
-import ./rules/petal { Grip }
-import ./rules/ant { Ant }
 import ./garden
 import ./narrator
 import ./play
+import ./rules/ant { Ant }
 import ./rules/field { cell_size, columns }
+import ./rules/petal { Grip }
 import ./rules/point { Point, turn_between }
 
 // What can be dragged. The last three are the chosen ant's.
@@ -49,8 +49,7 @@ pub fn choose_pip() {
 
 pub fn grab_piece(event: PointerEvent) { @drag.begin(:piece, event.handle, on_handle: true) }
 
-// While there's a piece in hand, a press on an ant is left to become the click that gives it to
-// her.
+// While there's a piece in hand, a press on an ant is left to become the click that hands it over.
 pub fn grab_from(id: Int, handle: Handle, event: PointerEvent) {
   if handle == :ant and garden.in_hand is not none { return }
   if not @drag.begin(handle, event.handle, on_handle: true) { return }

@@ -1,10 +1,10 @@
 // The march that's on the page, and the clock that drives it.
-import ./rules/petal { Grip }
-import ./rules/point { Point }
 import ./rules/ant { Ant }
-import ./rules/scissors { Piece }
 import ./rules/opening
 import ./rules/parade { Parade, Weather, ticks_per_second }
+import ./rules/petal { Grip }
+import ./rules/point { Point }
+import ./rules/scissors { Piece }
 
 pub var march = opening.parade(Random.below(1_000_000))
 pub var is_paused = Window.matches_media("(prefers-reduced-motion: reduce)")

@@ -1,9 +1,9 @@
 // One of the six sisters who carry petals.
 import ./effort { Effort }
-import ./point { approach }
 import ./figure { Stance }
 import ./outfit { Outfit }
 import ./petal { Petal }
+import ./point { approach }
 
 const names: List<Text> = ["Fern", "Edie", "Dot", "Clover", "Bea", "Ada"]
 const arms_length = 88.0

@@ -3,10 +3,10 @@
 import ./ant { Ant }
 import ./drip { Drip }
 import ./field { Field, Surface }
+import ./figure { Stance }
 import ./petal { Grip, Petal, eaves_y, most_lean }
 import ./point { Point, approach }
 import ./scissors { Piece }
-import ./figure { Stance }
 
 pub const sisters = 6
 const rearmost = 184

@@ -1,9 +1,9 @@
 // The march as someone first finds it, with half a roof to show the idea: a poppy pours onto a
 // cornflower, which pours onto the next ant's head.
-import ./smallest { Smallest }
 import ./parade { Parade, ticks_per_second }
 import ./petal { Grip }
 import ./scissors { snip }
+import ./smallest { Smallest }
 
 pub fn parade(seed: Int) -> Parade {
   var march = Parade(seed)

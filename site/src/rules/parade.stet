@@ -1,11 +1,11 @@
 // The whole march: the ants, their petals and the rain, a tick at a time.
 import random
-import ./smallest { Smallest }
-import ./ground { Ground }
 import ./column { Column, sisters }
 import ./field { Cell, columns, rows }
+import ./ground { Ground }
 import ./petal { Pose }
 import ./scissors { Piece }
+import ./smallest { Smallest }
 import ./water { Water }
 
 pub const ticks_per_second = 60

@@ -1,6 +1,6 @@
-import ./scissors { snip }
 import ./helpers { run_for, strip_of }
 import ./petal { Grip }
+import ./scissors { snip }
 
 // The second ant's poppy ends at about x = 550, which is over the head of the third.
 fn gutter_onto_a_neighbor() -> Parade {

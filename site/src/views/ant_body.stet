@@ -1,8 +1,8 @@
 // An ant in outline, with her stains. She stands at the origin and faces right, and each garment is
 // drawn where rules/figure.stet says that it is.
 import ../rules/figure { Garment }
-import ../rules/outfit { Outfit }
 import ../rules/ink { Hue }
+import ../rules/outfit { Outfit }
 
 // All that a drawing needs to know of a stain.
 pub data Mark { key patch: Int, hue: Hue, opacity: F64 }

@@ -1,8 +1,8 @@
 // The line under the picture, which tells the story and says what to try.
-import ../play
-import ../rules/column { partner_of }
 import ../garden
 import ../narrator
+import ../play
+import ../rules/column { partner_of }
 
 live words = narrator.remark else advice()
 

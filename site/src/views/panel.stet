@@ -1,9 +1,9 @@
 // The chosen ant's controls. They do all that dragging does, for a keyboard or a careful hand.
 import icons { Icon }
-import ./wardrobe { Wardrobe }
 import ../arranging
 import ../play
 import ../rules/petal { Grip }
+import ./wardrobe { Wardrobe }
 
 pub view Panel() {
   <section class="panel" aria-label="The chosen ant" tabindex="-1">

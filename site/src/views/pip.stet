@@ -1,7 +1,7 @@
 // The smallest ant, and the rainbow that comes out when she gets to the front.
 import ../arranging
-import ../rules/figure { ground_y }
 import ../play
+import ../rules/figure { ground_y }
 import ../rules/ink { Hue }
 import ./ant_body { AntBody }
 import ./sisters { placement }

@@ -1,7 +1,7 @@
 // Every drip, as a dab of felt-tip. Those of one color share a path, since there are hundreds.
-import ../rules/field { Cell }
 import ../play
 import ../rules/drip { Drip }
+import ../rules/field { Cell }
 import ../rules/ink { Hue }
 import ../rules/point { Point }
 import ./paths

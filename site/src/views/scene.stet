@@ -1,12 +1,12 @@
 // The picture of the march.
-import ./wardrobe { Trail }
-import ./pip { Pip, Rainbow }
-import ../rules/column { partner_of }
 import ../arranging
 import ../play
+import ../rules/column { partner_of }
+import ./pip { Pip, Rainbow }
 import ./rain { Rain }
 import ./scenery { Cloud, Meadow, Shelter, Splashes }
 import ./sisters { HeldPetal, HelpingArm, Knob, NameTag, Sister, Stalk }
+import ./wardrobe { Trail }
 
 pub view Scene() {
   <div class="window" on.touchmove={if arranging.drag.is_pressed { event.prevent_default() }}>

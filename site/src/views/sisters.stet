@@ -1,16 +1,16 @@
 // The six who carry, and what they're carrying.
-import ../play
-import ../rules/scissors { Piece }
 import ../arranging
 import ../garden
-import ./scenery
+import ../play
 import ../rules/ant { Ant }
 import ../rules/figure { Stance, ground_y }
 import ../rules/petal { Petal, Pose }
 import ../rules/point { Point }
+import ../rules/scissors { Piece }
 import ./ant_body { AntBody, Mood }
 import ./blossom { Cutting }
 import ./paths { pair }
+import ./scenery
 
 // Where she holds her stalk, over her shoulder like a parasol.
 const hands = Point { x: -16.0, y: -84.0 }
