@@ -76,3 +76,16 @@ test "if all six have too much to carry, all six are helped" {
   for id in 0..sisters { march.column.hand(id, snip(:poppy, :bowl)) }
   expect run_until(edit march, now => now.column.ants.all(ant => ant.effort == :steadied))
 }
+
+test "an ant who hurries along with a bowl takes all of its puddle with her" {
+  var march = Parade(1)
+  march.column.hand(2, snip(:poppy, :bowl))
+  run_for(edit march, 5)
+  puddle = march.water.drips.filter(drip => drip.is_pooled()).map(drip => drip.id)
+  expect puddle.size > 15
+
+  march.column.move(2, 900)
+  march.column.hold(2, Grip { height: 200 })
+  run_for(edit march, 4)
+  expect march.water.drips.count(drip => puddle.has(drip.id)) == puddle.size
+}

@@ -1,0 +1,33 @@
+import test_tabs { css, wait }
+import ./helpers { mat, numbers_in, open_page, trace_over }
+
+with test_tabs
+
+test "a piece shows the part of the flower that it was cut from" {
+  tab = open_page()
+  trace_over(tab, mat("poppy"), [(10.0, -60.0), (70.0, -60.0), (70.0, 0.0), (10.0, 0.0)])
+  tab.pointer_up()
+  shift = numbers_in(tab, ".lifted g:has(> .blossom)", "transform")
+  expect shift[0].is_near(-40.0, 1.5) and shift[1].is_near(30.0, 1.5)
+}
+
+test "drips and stains are drawn in their own colors, on the garments that were splashed" {
+  tab = open_page()
+  wait(1s)
+  expect tab.attribute(css(".rain [data-hue=purple]"), "stroke") == "#8e3fc4"
+  expect tab.attribute(css(".rain [data-hue=clear]"), "stroke") == "#a9cbd8"
+  expect tab.count(css("[data-name=Edie] .skirt :is([fill='#f6c21a'], [fill='#f5821f'])")) == 4
+  expect tab.count(css("[data-name=Edie] .stain")) == 4
+}
+
+test "the path glows under a lone petal, from one end of it to the other" {
+  tab = open_page()
+  tab.click("Start over")
+  tab.click("Rinse everyone")
+  trace_over(tab, mat("daisy"), [(-50.0, -20.0), (50.0, -20.0), (50.0, 20.0), (-50.0, 20.0)])
+  tab.pointer_up()
+  tab.click("Hand it to Bea")
+  wait(2s)
+  expect numbers_in(tab, ".shelter", "x")[0].is_near(840.0 - 50.0, 4.0)
+  expect numbers_in(tab, ".shelter", "width")[0].is_near(100.0, 8.0)
+}
