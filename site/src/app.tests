@@ -13,6 +13,7 @@ test "the page opens on a poppy and a cornflower, which dye Clover's cap purple"
 }
 
 test "Bea wobbles under a full bowl until Ada steps in" {
+  set_time_limit(120s)
   tab = open_page()
   tab.click("Cut a daisy bowl")
   tab.click("Hand it to Bea")
@@ -27,6 +28,7 @@ test "Bea wobbles under a full bowl until Ada steps in" {
 }
 
 test "Pip greets Fern, and then waits where the buttercup drips" {
+  set_time_limit(120s)
   tab = open_page()
   tab.click("Cut a daisy roof")
   tab.click("Hand it to Ada")

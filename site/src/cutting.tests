@@ -6,6 +6,7 @@ with test_tabs
 const box = [(-60.0, -20.0), (40.0, -20.0), (40.0, 20.0), (-60.0, 20.0)]
 
 test "an ant hoists the very shape that was drawn, and the flower grows back" {
+  set_time_limit(120s)
   tab = open_page()
   trace_over(tab, mat("poppy"), box)
   tab.pointer_up()

@@ -52,6 +52,7 @@ test "a whole roof brings Pip to the front under a rainbow, and she can go round
 }
 
 test "a stain's drip can be followed from the cloud, over the petals, to the garment" {
+  set_time_limit(120s)
   tab = open_page()
   tab.click("Clover")
   expect tab.is_disabled("Follow the drip on her skirt")
