@@ -3,6 +3,7 @@ import ./flower { Flower }
 import ./outline
 import ./point { Point, polar, turn_between }
 import ./shape { Shape }
+import ./stencil { Stencil }
 
 // Anything smaller than this is taken for a slip of the hand.
 const least_area = 200.0
@@ -19,9 +20,10 @@ pub fn Piece.bite(self) -> Shape { @shape.moved(@source) }
 // Cuts out whatever the stroke surrounds of the flower, apart from the earlier bites. If that falls
 // into several parts, the piece is the largest.
 pub fn cut(from: Flower, bites: [Shape], stroke: [Point]) -> Piece? {
-  lasso = Shape { rings: [closed(stroke)] }
+  lasso = Stencil(Shape { rings: [closed(stroke)] })
+  holes = bites.map(earlier => Stencil(earlier))
   bite = try outline.largest_part(flower.radius, least_area, spot => {
-    lasso.contains(spot) and from.contains(spot) and not bites.any(hole => hole.contains(spot))
+    lasso.contains(spot) and from.contains(spot) and not holes.any(hole => hole.contains(spot))
   })
 
   source = bite.bounds().middle()

@@ -5,15 +5,19 @@ import ./point { Point }
 pub data Shape { rings: List<List<Point>> }
 pub data Bounds { left: F64, top: F64, right: F64, bottom: F64 }
 
+// Where a level line at `y` crosses one edge.
+pub fn crossing(from: Point, to: Point, y: F64) -> F64? {
+  if (from.y <= y) == (to.y <= y) { return none }
+  from.x + (to.x - from.x) * (y - from.y) / (to.y - from.y)
+}
+
 // Where a level line at `y` crosses the outline, from left to right.
 pub fn Shape.crossings(self, y: F64) -> List<F64> {
   var found = List<F64>()
   for ring in @rings {
     for index, from in ring {
       to = ring[(index + 1) % ring.size]
-      if (from.y <= y) != (to.y <= y) {
-        found.push(from.x + (to.x - from.x) * (y - from.y) / (to.y - from.y))
-      }
+      if crossing(from, to, y) is some(x) { found.push(x) }
     }
   }
 
