@@ -1,0 +1,31 @@
+import test_tabs { BrowserTab, css }
+import ./helpers { mat, open_page, trace_over }
+import ./rules/point { Point }
+import ./rules/shape { Shape }
+
+with test_tabs
+
+// Reads back a path that's filled by the even-odd rule. If it isn't there, the shape is empty.
+fn shape_of(tab: BrowserTab, selector: Str) -> Shape {
+  if tab.count(css(selector)) == 0 { return Shape { rings: [] } }
+  path = (tab.attribute(css(selector), "d") else "").replace("Z", "")
+  rings = path.split('M').list().filter(ring => not ring.is_empty())
+  Shape { rings: rings.map(ring => ring.split('L').list().map(pair => point_in(pair))) }
+}
+
+fn point_in(pair: Str) -> Point {
+  numbers = pair.words().list().filter_map(word => word.to_float())
+  Point(numbers[0], numbers[1])
+}
+
+const uneven_bow = [(-60.0, -40.0), (30.0, 20.0), (30.0, -20.0), (-60.0, 40.0), (-60.0, -40.0)]
+
+test "of two separate parts, only the one that will come away is shaded" {
+  tab = open_page()
+  trace_over(tab, mat("poppy"), [(-8.0, -70.0), (8.0, -70.0), (8.0, 70.0), (-8.0, 70.0)])
+  tab.pointer_up()
+  trace_over(tab, mat("poppy"), uneven_bow)
+  shaded = shape_of(tab, ".lasso")
+  expect shaded.contains(Point(-40.0, 0.0))
+  expect not shaded.contains(Point(22.0, 0.0))
+}
