@@ -1,3 +1,4 @@
+import random
 import test_tabs { BrowserTab, css }
 import ./helpers { mat, open_page, trace_over }
 import ./rules/point { Point }
@@ -28,4 +29,25 @@ test "of two separate parts, only the one that will come away is shaded" {
   shaded = shape_of(tab, ".lasso")
   expect shaded.contains(Point(-40.0, 0.0))
   expect not shaded.contains(Point(22.0, 0.0))
+}
+
+test "whatever is shaded is just what comes away" {
+  set_time_limit(120s)
+  tab = open_page()
+  var dice = random.new(1), pieces = 0
+  for flower in ["poppy", "cornflower", "buttercup", "daisy"] {
+    for corners in [2, 4, 7] {
+      stroke =
+        List.filled_by(corners, _ => (F64(dice.below(200) - 100), F64(dice.below(200) - 100)))
+      trace_over(tab, mat(flower), stroke)
+      shaded = shape_of(tab, ".lasso")
+      tab.pointer_up()
+      expect shaded == shape_of(tab, ".bite")
+      if shaded.rings.is_empty() { continue }
+      pieces += 1
+      tab.press_in("Hand it to Ada", "escape")
+    }
+  }
+
+  expect pieces >= 8
 }
