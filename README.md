@@ -10,8 +10,9 @@ and this one has only been tried in Chromium.
 
 ## How to play
 
-- **Cut.** Draw a loop on a flower, or a line right across it. The buttons under each flower cut a
-  ready-made roof, gutter or bowl. Escape puts a piece back, and flowers grow again.
+- **Cut.** Draw a loop on a flower, or a line right across it. The shading shows the piece that you'd
+  get by letting go. The buttons under each flower cut a ready-made roof, gutter or bowl. Escape puts
+  a piece back, and flowers grow again.
 - **Hand it over.** Drag the piece to an ant, or pick her.
 - **Arrange.** Drag an ant or her petal, and tilt the petal by its knob. The panel does the same from
   a keyboard.

@@ -17,6 +17,9 @@ var bites_taken = 0
 
 pub live is_untouched = @bites_taken == 0 and @in_hand is none and @stroke is none
 
+// What would come away if the stroke ended now.
+pub live promised: Piece? = if @stroke is some(drawn) { piece_cut_by(drawn) } else { none }
+
 // A second finger doesn't take the scissors from the first.
 pub fn begin_stroke(flower: Flower, pointer: Int, spot: Point) {
   if @stroke is none or @stroke?.pointer == pointer {
@@ -51,16 +54,19 @@ pub fn cancel_stroke(pointer: Int) {
 pub fn finish_stroke(pointer: Int) {
   if @stroke?.pointer != pointer { return }
   drawn = @stroke.take() else return
-
-  var missing = @healing.map(bite => bite.piece)
-  if @in_hand is some(piece) { missing.push(piece) }
-  holes = missing.filter(piece => piece.flower == drawn.flower).map(piece => piece.bite())
-  match scissors.cut(drawn.flower, holes, drawn.points) {
+  match piece_cut_by(drawn) {
     some(piece) => pick_up(piece)
     none => narrator.announce(
       "Nothing came away. Draw a bigger loop on the flower, or a line right across it."
     )
   }
+}
+
+fn piece_cut_by(drawn: Stroke) -> Piece? {
+  var missing = @healing.map(bite => bite.piece)
+  if @in_hand is some(piece) { missing.push(piece) }
+  holes = missing.filter(piece => piece.flower == drawn.flower).map(piece => piece.bite())
+  scissors.cut(drawn.flower, holes, drawn.points)
 }
 
 // A pattern needs a whole flower, so this one grows back at once.

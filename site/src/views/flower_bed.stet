@@ -80,7 +80,7 @@ view CuttingMat(flower: Flower) {
       </g>
     }
     if garden.stroke is some(stroke) and stroke.flower == flower {
-      <path class="lasso" d={paths.line(scissors.closed(stroke.points))}/>
+      <path class="lasso" d={garden.promised.map(piece => paths.outline(piece.bite()))}/>
       <path class="cut-line" d={paths.line(stroke.points)}/>
     } else if flower == :poppy and garden.is_untouched {
       <path class="cut-line" d="M-116-44Q0 14 116-44"/>
