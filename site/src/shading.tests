@@ -19,6 +19,15 @@ fn point_in(pair: Str) -> Point {
   Point(numbers[0], numbers[1])
 }
 
+test "a star's middle is shaded like its tips, and the space between its legs isn't" {
+  tab = open_page()
+  star = [(0.0, -75.0), (44.0, 61.0), (-71.0, -23.0), (71.0, -23.0), (-44.0, 61.0), (0.0, -75.0)]
+  trace_over(tab, mat("poppy"), star)
+  shaded = shape_of(tab, ".lasso")
+  expect shaded.contains(Point(0.0, 0.0)) and shaded.contains(Point(0.0, -50.0))
+  expect not shaded.contains(Point(0.0, 50.0))
+}
+
 const uneven_bow = [(-60.0, -40.0), (30.0, 20.0), (30.0, -20.0), (-60.0, 40.0), (-60.0, -40.0)]
 
 test "of two separate parts, only the one that will come away is shaded" {

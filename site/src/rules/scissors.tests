@@ -4,6 +4,41 @@ fn bite_from(stroke: [Point], bites: [Shape] = []) -> Shape {
   (cut(:poppy, bites, stroke) else panic("nothing was cut")).bite()
 }
 
+// A test that calls this runs twice, the second time with the stroke drawn backward.
+fn bite_either_way(from: Flower, stroke: List<Point>, bites: [Shape] = []) -> Shape {
+  drawn = if each(false, true) { stroke.reversed() } else { stroke }
+  (cut(from, bites, drawn) else panic("nothing was cut")).bite()
+}
+
+fn through(corners: [(Int, Int)]) -> List<Point> { corners.map(((x, y)) => Point(F64(x), F64(y))) }
+
+// Clockwise round the heart from straight above it, while the radius changes evenly.
+fn spiral(from: F64, to: F64, turns: F64) -> List<Point> {
+  steps = (turns * 72.0).to_int_clamped()
+  List.filled_by(steps + 1, step => {
+    polar(from + (to - from) * F64(step) / F64(steps), F64(step) * 5.0 - 90.0)
+  })
+}
+
+fn circle(size: F64, turns: F64) -> List<Point> { spiral(size, size, turns) }
+
+fn measures(bite: Shape, width: F64, height: F64) -> Bool {
+  bounds = bite.bounds()
+  (bounds.right - bounds.left).is_near(width, 2.0)
+    and (bounds.bottom - bounds.top).is_near(height, 2.0)
+}
+
+const all_over = List.filled_by(37 * 37, at => Point(F64(at % 37 - 18), F64(at / 37 - 18)) * 6.0)
+const nudges = List.filled_by(32, at => polar(F64(1 + at / 16), F64(at) * 22.5))
+
+// The spots where a bite isn't what was meant, other than those within 2 of being right.
+fn mistakes(bite: Shape, is_meant: fn(Point) -> Bool) -> List<Point> {
+  all_over.filter(spot => {
+    is_cut = bite.contains(spot)
+    is_meant(spot) != is_cut and nudges.all(nudge => is_meant(spot + nudge) != is_cut)
+  })
+}
+
 test "a loop inside the flower gives just the shape that was drawn" {
   bounds = bite_from(rectangle(-41.0, -21.0, 31.0, 11.0)).bounds()
   expect bounds.left.is_near(-41.0, 0.2) and bounds.right.is_near(31.0, 0.2)
@@ -63,4 +98,30 @@ test "any scribble's piece is inside both the scribble and the flower" (
 test "a bowl is hollow above its middle" {
   bite = snip(Flower.all[each(0..4)], :bowl).bite()
   expect bite.contains(Point(0.0, 55.0)) and not bite.contains(Point(0.0, 30.0))
+}
+
+test "a circle that runs past its start gives the whole disc" {
+  disc = bite_either_way(:poppy, circle(60.0, each(1.25, 1.5, 2.0)))
+  expect measures(disc, 120.0, 120.0)
+  expect through([(0, 0), (38, -38), (30, 30)]).all(spot => disc.contains(spot))
+  expect mistakes(disc, spot => spot.length() < 60.0) == []
+}
+
+test "twice round in a widening spiral leaves no hole" {
+  disc = bite_either_way(:daisy, spiral(60.0, 70.0, 2.0))
+  expect disc.rings.size == 1
+  expect all_over.all(spot => spot.length() > 60.0 or disc.contains(spot))
+}
+
+const star = through([(0, -75), (44, 61), (-71, -23), (71, -23), (-44, 61), (0, -75)])
+
+test "a star in one stroke gives the whole star" {
+  bite = bite_either_way(:poppy, star)
+  expect star.all(tip => bite.contains(tip * 0.9))
+  expect bite.contains(Point(0.0, 0.0)) and not bite.contains(Point(0.0, 50.0))
+}
+
+test "a loop round the whole flower takes all of it, whether it's short of its start or far past" {
+  bite = bite_either_way(:poppy, circle(115.0, each(0.9, 0.96, 1.3, 2.0)))
+  expect mistakes(bite, spot => Flower.poppy.contains(spot)) == []
 }
