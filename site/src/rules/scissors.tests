@@ -1,3 +1,4 @@
+import random { Rng }
 import ./helpers { rectangle }
 
 fn bite_from(stroke: [Point], bites: [Shape] = []) -> Shape {
@@ -124,4 +125,35 @@ test "a star in one stroke gives the whole star" {
 test "a loop round the whole flower takes all of it, whether it's short of its start or far past" {
   bite = bite_either_way(:poppy, circle(115.0, each(0.9, 0.96, 1.3, 2.0)))
   expect mistakes(bite, spot => Flower.poppy.contains(spot)) == []
+}
+
+// The corners of a jagged outline, each of which can be reached straight from the heart.
+fn jagged(edit dice: Rng) -> List<Point> {
+  (count, turn) = (5 + dice.below(6), dice.float() * 360.0)
+  List.filled_by(
+    count,
+    at => polar(25.0 + dice.float() * 95.0, turn + F64(at) * 360.0 / F64(count)),
+  )
+}
+
+type Detour = round_again | back_round | across_the_inside
+
+test "an outline gives all that's in it, however the stroke goes round and over it" (
+  from: Flower,
+  seed: u64,
+  detours: [Detour; 3],
+) {
+  set_time_limit(120s)
+  var dice = random.new(seed)
+  ring = jagged(edit dice)
+  lap = ring + [ring[0]]
+  stroke = lap + detours.flat_map(detour => match detour {
+    :round_again => lap
+    :back_round => lap.reversed()
+    :across_the_inside => [Point {}] + lap[dice.below(lap.size)..]
+  })
+
+  meant = Shape { rings: [ring] }
+  bite = bite_either_way(from, stroke)
+  expect mistakes(bite, spot => meant.contains(spot) and from.contains(spot)) == []
 }
