@@ -23,6 +23,13 @@ and this one has only been tried in Chromium.
 
 Nothing is saved. If your device asks for reduced motion, the page opens paused.
 
+## What a stroke cuts
+
+- A stroke takes all of the flower that it surrounds, however often and whichever way it goes round.
+- A loop that's left open is closed by a straight line.
+- An earlier bite that hasn't grown back leaves a hole. A cut that falls into separate parts gives
+  the largest, and a tap, a scratch or a crumb gives nothing.
+
 ## The rules that it keeps
 
 Water moves on a grid whose cells are each one drip wide, so it follows a cut to within a cell. It

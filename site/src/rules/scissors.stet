@@ -1,5 +1,6 @@
 // Turns a stroke that someone drew into a piece of a flower.
 import ./flower { Flower }
+import ./lasso { Lasso }
 import ./outline
 import ./point { Point, polar, turn_between }
 import ./shape { Shape }
@@ -20,10 +21,10 @@ pub fn Piece.bite(self) -> Shape { @shape.moved(@source) }
 // Cuts out whatever the stroke surrounds of the flower, apart from the earlier bites. If that falls
 // into several parts, the piece is the largest.
 pub fn cut(from: Flower, bites: [Shape], stroke: [Point]) -> Piece? {
-  lasso = Stencil(Shape { rings: [closed(stroke)] })
+  lasso = Lasso([closed(stroke)])
   holes = bites.map(earlier => Stencil(earlier))
   bite = try outline.largest_part(flower.radius, least_area, spot => {
-    lasso.contains(spot) and from.contains(spot) and not holes.any(hole => hole.contains(spot))
+    lasso.surrounds(spot) and from.contains(spot) and not holes.any(hole => hole.contains(spot))
   })
 
   source = bite.bounds().middle()
@@ -32,16 +33,18 @@ pub fn cut(from: Flower, bites: [Shape], stroke: [Point]) -> Piece? {
 
 // Makes a loop of a stroke. One that goes in at the flower's edge and out somewhere else is closed
 // round the outside, by the shorter way. Any other is closed by a straight line.
-pub fn closed(stroke: [Point]) -> List<Point> {
+fn closed(stroke: [Point]) -> List<Point> {
   first = stroke.first() else return []
   last = stroke[stroke.size - 1]
   is_right_across = min(first.length(), last.length()) > flower.radius * 0.9
-  if not is_right_across or first.distance_to(last) < closing_gap { return stroke }
+  if not is_right_across or first.distance_to(last) < closing_gap { return stroke + [first] }
 
   sweep = turn_between(last.degrees(), first.degrees())
-  stroke + List.filled_by(13, step => {
+  way_round = List.filled_by(13, step => {
     polar(flower.radius * 1.1, last.degrees() + sweep * F64(step) / 12.0)
   })
+
+  stroke + way_round + [first]
 }
 
 // Ready-made strokes, for someone who can't draw one or would rather not.

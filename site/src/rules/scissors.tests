@@ -87,11 +87,11 @@ test "any scribble's piece is inside both the scribble and the flower" (
   set_time_limit(120s)
   stroke = corners.map(((x, y)) => Point(F64(x), F64(y)))
   bite = (cut(from, [], stroke) else return).bite()
-  lasso = Shape { rings: [closed(stroke)] }
+  lasso = Lasso([closed(stroke)])
   for y in -110..=110 by 10 {
     for x in -110..=110 by 10 {
       spot = Point(F64(x), F64(y))
-      if bite.contains(spot) { expect lasso.contains(spot) and from.contains(spot) }
+      if bite.contains(spot) { expect lasso.surrounds(spot) and from.contains(spot) }
     }
   }
 }
