@@ -118,6 +118,7 @@ const star = through([(0, -75), (44, 61), (-71, -23), (71, -23), (-44, 61), (0, 
 
 test "a star in one stroke gives the whole star" {
   bite = bite_either_way(:poppy, star)
+  expect measures(bite, 142.0, 136.0)
   expect star.all(tip => bite.contains(tip * 0.9))
   expect bite.contains(Point(0.0, 0.0)) and not bite.contains(Point(0.0, 50.0))
 }
