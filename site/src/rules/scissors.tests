@@ -158,3 +158,11 @@ test "an outline gives all that's in it, however the stroke goes round and over 
   bite = bite_either_way(from, stroke)
   expect mistakes(bite, spot => meant.contains(spot) and from.contains(spot)) == []
 }
+
+test "a sharp tip comes away too, wherever it is and whichever way it points" (seed: u64) {
+  set_time_limit(120s)
+  var dice = random.new(seed)
+  (tip, turn) = (Point(dice.float(), dice.float()) * 8.0, dice.float() * 360.0)
+  wedge = bite_from([tip + polar(60.0, turn), tip, tip + polar(60.0, turn + 36.0)])
+  expect wedge.rings[0].any(corner => corner.distance_to(tip) < 2.0)
+}
