@@ -3,6 +3,7 @@
 import ./dots { Dot, Marks, dot_spacing, sides }
 import ./point { Point }
 import ./shape { Shape }
+import ./stencil { Stencil }
 
 // The largest connected part of the region that's within `reach` of the origin each way. It's none
 // if that has less than `least_area`.
@@ -88,3 +89,45 @@ fn Edge.locate(self, is_inside: fn(Point) -> Bool) -> Point {
 
   (inner + outer) / 2.0
 }
+
+// A sharp tip slips between the dots, and comes out blunt. This draws the outline out to those of
+// `corners` that are tips of the region.
+pub fn sharpened(blunt: Shape, corners: [Point], is_inside: fn(Point) -> Bool) -> Shape {
+  within = Stencil(blunt)
+  var sharp = copy blunt
+  for corner in corners {
+    if within.contains(corner) { continue }
+    for edit ring in sharp.rings { reach_for(corner, edit ring, is_inside) }
+  }
+
+  sharp
+}
+
+fn reach_for(tip: Point, edit ring: List<Point>, is_inside: fn(Point) -> Bool) {
+  var nearest = 0, least_way = F64.max_value()
+  for index, corner in ring {
+    way = corner.distance_to(tip) + tip.distance_to(ring[(index + 1) % ring.size])
+    if way < least_way { (nearest, least_way) = (index, way) }
+  }
+
+  // The nearest edge may run along one side of the tip, so its neighbors help to find the middle.
+  stump = List.filled_by(4, at => ring[(nearest + at - 1).floor_mod(ring.size)])
+  is_just_beyond = 0.5 < least_way - stump[1].distance_to(stump[2]) < dot_spacing * 6.0
+  if not is_just_beyond { return }
+  base = (stump[0] + stump[1] + stump[2] + stump[3]) / 4.0
+  spine = [0.2, 0.45, 0.7, 0.95].map(along => base + (tip - base) * along)
+  added = Shape { rings: [[stump[1], spine[3], stump[2]]] }
+  if spine.all(is_inside) and dots_in(added).all(is_inside) { ring.insert(nearest + 1, spine[3]) }
+}
+
+fn dots_in(patch: Shape) -> List<Point> {
+  bounds = patch.bounds()
+  var spots = List<Point>()
+  for y in nearest_dot(bounds.top)..=nearest_dot(bounds.bottom) {
+    for x in nearest_dot(bounds.left)..=nearest_dot(bounds.right) { spots.push(Dot { x, y }.point()) }
+  }
+
+  spots.filter(spot => patch.contains(spot))
+}
+
+fn nearest_dot(position: F64) -> Int { (position / dot_spacing).round().to_int_clamped() }

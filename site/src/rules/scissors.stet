@@ -18,15 +18,24 @@ pub data Piece { flower: Flower, shape: Shape, source: Point }
 // The hole that the piece left in its flower.
 pub fn Piece.bite(self) -> Shape { @shape.moved(@source) }
 
+// What earlier bites have left of a flower.
+data Remains { flower: Flower, holes: List<Stencil> }
+
+fn Remains.contains(self, spot: Point) -> Bool {
+  @flower.contains(spot) and not @holes.any(hole => hole.contains(spot))
+}
+
 // Cuts out whatever the stroke surrounds of the flower, apart from the earlier bites. If that falls
 // into several parts, the piece is the largest.
 pub fn cut(from: Flower, bites: [Shape], stroke: [Point]) -> Piece? {
+  remains = Remains { flower: from, holes: bites.map(earlier => Stencil(earlier)) }
   lasso = Lasso([closed(stroke)])
-  holes = bites.map(earlier => Stencil(earlier))
-  bite = try outline.largest_part(flower.radius, least_area, spot => {
-    lasso.surrounds(spot) and from.contains(spot) and not holes.any(hole => hole.contains(spot))
+  blunt = try outline.largest_part(flower.radius, least_area, spot => {
+    lasso.surrounds(spot) and remains.contains(spot)
   })
 
+  corners = stroke.filter(corner => remains.contains(corner))
+  bite = outline.sharpened(blunt, corners, spot => lasso.surrounds(spot) and remains.contains(spot))
   source = bite.bounds().middle()
   Piece { flower: from, shape: bite.moved(-source), source }
 }

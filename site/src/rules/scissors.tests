@@ -166,3 +166,8 @@ test "a sharp tip comes away too, wherever it is and whichever way it points" (s
   wedge = bite_from([tip + polar(60.0, turn), tip, tip + polar(60.0, turn + 36.0)])
   expect wedge.rings[0].any(corner => corner.distance_to(tip) < 2.0)
 }
+
+test "a knot at a tip doesn't bring in a spot that's outside the stroke" {
+  knotted = through([(22, 21), (22, 18), (18, 22), (21, 16), (0, -18), (1, 0)])
+  expect not bite_from(knotted).contains(Point(20.0, 20.0))
+}
