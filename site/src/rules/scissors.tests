@@ -171,3 +171,41 @@ test "a knot at a tip doesn't bring in a spot that's outside the stroke" {
   knotted = through([(22, 21), (22, 18), (18, 22), (21, 16), (0, -18), (1, 0)])
   expect not bite_from(knotted).contains(Point(20.0, 20.0))
 }
+
+test "going on round a star doesn't fill in between its tips" {
+  bite = bite_either_way(:poppy, star + star[1..=2])
+  expect bite.contains(Point(0.0, 0.0)) and not bite.contains(Point(-28.0, -38.0))
+}
+
+test "a bowl stays hollow if the stroke runs on beside its start, and never touches its own line" {
+  lip = through([(-70, 10), (-70, -30), (-35, -30), (-35, 30), (35, 30), (35, -30), (70, -30)])
+  lip_again = through([(-64, -24), (-41, -24), (-41, 36), (41, 36), (41, -10)])
+  bite = bite_either_way(:poppy, lip + through([(70, 55), (-64, 55)]) + lip_again)
+  expect measures(bite, 140.0, 85.0) and bite.contains(Point(-67.0, 0.0))
+  expect bite.contains(Point(0.0, 45.0)) and not bite.contains(Point(0.0, 15.0))
+}
+
+test "a loop that's left open is closed by a straight line, even if it has a curl" {
+  open = circle(70.0, 0.75)
+  at = each(0, 20, open.size - 1)
+  middle = open[at] * 0.8
+  curl = List.filled_by(25, step => middle + polar(14.0, middle.degrees() + F64(step) * 15.0))
+  has_curl = each(false, true)
+  bite = bite_either_way(:poppy, if has_curl { open[..at] + curl + open[at..] } else { open })
+  wrong = mistakes(bite, spot => {
+    is_in_curl = has_curl and spot.distance_to(middle) < 14.0
+    is_in_curl or (spot.length() < 70.0 and spot.x + spot.y > -70.0)
+  })
+
+  expect wrong == []
+}
+
+test "a star that stops short of its start still has all its tips" {
+  stop = star[4] + (star[5] - star[4]) * each(0.2, 0.5, 0.65, 0.8, 0.95)
+  bite = bite_either_way(:poppy, star[..5] + [stop])
+  expect star.all(tip => bite.contains(tip * 0.9))
+}
+
+test "a curved scratch that's retraced cuts nothing" {
+  expect cut(:poppy, [], circle(60.0, 0.5) + circle(60.0, 0.5).reversed()) is none
+}
