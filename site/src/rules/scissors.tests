@@ -1,5 +1,6 @@
 import random { Rng }
 import ./helpers { rectangle }
+import ./line { in_steps }
 
 fn bite_from(stroke: [Point], bites: [Shape] = []) -> Shape {
   (cut(:poppy, bites, stroke) else panic("nothing was cut")).bite()
@@ -208,4 +209,45 @@ test "a star that stops short of its start still has all its tips" {
 
 test "a curved scratch that's retraced cuts nothing" {
   expect cut(:poppy, [], circle(60.0, 0.5) + circle(60.0, 0.5).reversed()) is none
+}
+
+test "a closed loop gives just what's in it, wherever the stroke begins and stops going round" (
+  from: Flower,
+  seed: u64,
+) {
+  set_time_limit(120s)
+  var dice = random.new(seed)
+  ring = jagged(edit dice)
+  lap = in_steps(ring + [ring[0]])
+  start = dice.below(lap.size)
+  stroke = List.filled_by(lap.size + dice.below(lap.size * 2), at => lap[(start + at) % lap.size])
+
+  meant = Shape { rings: [ring] }
+  bite = bite_either_way(from, stroke)
+  expect mistakes(bite, spot => meant.contains(spot) and from.contains(spot)) == []
+}
+
+test "going on round a loop with a shaky hand never loses any of the piece" (seed: u64) {
+  set_time_limit(120s)
+  var dice = random.new(seed)
+  ring = jagged(edit dice)
+  lap = in_steps(ring + [ring[0]])
+  shake = 2.0 + dice.float() * 6.0
+  shaky = List.filled_by(lap.size * 3, at => lap[at % lap.size] + polar(3.0, F64(at) * shake))
+
+  stop = lap.size + dice.below(lap.size)
+  sooner = Stencil(bite_from(shaky[..stop]))
+  later = bite_from(shaky[..stop + dice.below(lap.size)])
+  expect mistakes(later, spot => sooner.contains(spot)).filter(spot => sooner.contains(spot)) == []
+}
+
+test "a long lead-in adds nothing to a small loop, however far the stroke goes on round it" {
+  bite = bite_either_way(:poppy, [Point(-90.0, -13.0)] + circle(13.0, each(1.0, 1.25, 1.5, 2.6)))
+  expect mistakes(bite, spot => spot.length() < 13.0) == []
+}
+
+test "the tails of a loop whose ends cross aren't joined to each other" {
+  shift = Point(each(0.0, 0.3, 1.0), 1.0)
+  fish = through([(-30, -70), (50, 10), (0, 60), (-50, 10), (30, -70)])
+  expect measures(bite_either_way(:poppy, fish.map(corner => corner + shift)), 100.0, 100.0)
 }
