@@ -27,6 +27,10 @@ Nothing is saved. If your device asks for reduced motion, the page opens paused.
 
 - A stroke takes all of the flower that it surrounds, however often and whichever way it goes round.
 - A loop that's left open is closed by a straight line.
+- A loop is closed where the stroke meets its own line, or passes within 15 of its start. (A flower
+  is 216 across.) Going on round within 15 of the line adds only the strip between the two lines.
+- An end that strays further outside is loose. Loose ends are joined as an open loop's are, unless
+  the stroke has just one loop, and that's longer than they are.
 - An earlier bite that hasn't grown back leaves a hole. A cut that falls into separate parts gives
   the largest, and a tap, a scratch or a crumb gives nothing.
 

@@ -3,6 +3,14 @@ import ./point { Point }
 
 pub const longest_step = 2.0
 
+pub fn ends(line: [Point]) -> (Point, Point) { (line[0], line[line.size - 1]) }
+
+pub fn length(line: [Point]) -> F64 {
+  var total = 0.0
+  for at in 1..line.size { total += line[at - 1].distance_to(line[at]) }
+  total
+}
+
 // The same line, with points added so that none is more than `longest_step` from the next.
 pub fn in_steps(line: [Point]) -> List<Point> {
   var spots = List<Point>()

@@ -5,9 +5,12 @@ import ./point { Point }
 import ./shape { Shape }
 import ./stencil { Stencil }
 
+// Anything smaller than this is taken for a slip of the hand.
+pub const least_area = 200.0
+
 // The largest connected part of the region that's within `reach` of the origin each way. It's none
 // if that has less than `least_area`.
-pub fn largest_part(reach: F64, least_area: F64, is_inside: fn(Point) -> Bool) -> Shape? {
+pub fn largest_part(reach: F64, is_inside: fn(Point) -> Bool) -> Shape? {
   last = (reach / dot_spacing).ceil().to_int_clamped()
   blank = Marks(Dot { x: -last, y: -last }, Dot { x: last, y: last })
   var inside = copy blank, found = List<Dot>()

@@ -1,13 +1,12 @@
 // Turns a stroke that someone drew into a piece of a flower.
 import ./flower { Flower }
 import ./lasso { Lasso }
+import ./line
+import ./loops
 import ./outline
 import ./point { Point, polar, turn_between }
 import ./shape { Shape }
 import ./stencil { Stencil }
-
-// Anything smaller than this is taken for a slip of the hand.
-const least_area = 200.0
 
 // A stroke whose ends are this close was meant as a loop.
 const closing_gap = 40.0
@@ -29,8 +28,8 @@ fn Remains.contains(self, spot: Point) -> Bool {
 // into several parts, the piece is the largest.
 pub fn cut(from: Flower, bites: [Shape], stroke: [Point]) -> Piece? {
   remains = Remains { flower: from, holes: bites.map(earlier => Stencil(earlier)) }
-  lasso = Lasso([closed(stroke)])
-  blunt = try outline.largest_part(flower.radius, least_area, spot => {
+  lasso = Lasso(closed(stroke))
+  blunt = try outline.largest_part(flower.radius, spot => {
     lasso.surrounds(spot) and remains.contains(spot)
   })
 
@@ -40,21 +39,39 @@ pub fn cut(from: Flower, bites: [Shape], stroke: [Point]) -> Piece? {
   Piece { flower: from, shape: bite.moved(-source), source }
 }
 
-// Makes a loop of a stroke. One that goes in at the flower's edge and out somewhere else is closed
-// round the outside, by the shorter way. Any other is closed by a straight line.
-fn closed(stroke: [Point]) -> List<Point> {
-  first = stroke.first() else return []
-  last = stroke[stroke.size - 1]
-  is_right_across = min(first.length(), last.length()) > flower.radius * 0.9
-  if not is_right_across or first.distance_to(last) < closing_gap { return stroke + [first] }
+// The stroke, and the lines that close it. One that goes in at the flower's edge and out somewhere
+// else is closed round the outside, and any other by a straight line. An end that has run on round
+// a loop counts from where the loop closed, so running on never moves that line.
+fn closed(stroke: [Point]) -> List<List<Point>> {
+  if stroke.is_empty() { return [] }
+  drawn = line.in_steps(stroke)
+  once_round = loops.without_overruns(drawn)
+  (first, last) = line.ends(once_round)
+  closing: List<Point> = if is_right_across(first, last) {
+    round_the_outside(first, last)
+  } else {
+    (from, to) = line.ends(loops.without_tails(once_round))
+    [from, to]
+  }
 
-  sweep = turn_between(last.degrees(), first.degrees())
-  way_round = List.filled_by(13, step => {
-    polar(flower.radius * 1.1, last.degrees() + sweep * F64(step) / 12.0)
-  })
-
-  stroke + way_round + [first]
+  // An end that this leaves out is tied to the line beside it, if there is one.
+  loops.ties(drawn).filter(tie => not closing.has(tie[0])) + [drawn, closing]
 }
+
+fn is_right_across(first: Point, last: Point) -> Bool {
+  is_near_the_tips = min(first.length(), last.length()) > flower.radius * 0.9
+  is_near_the_tips and first.distance_to(last) >= closing_gap
+}
+
+// Carries both ends outward, and joins them by the shorter way round.
+fn round_the_outside(first: Point, last: Point) -> List<Point> {
+  sweep = turn_between(last.degrees(), first.degrees())
+  [last]
+    + List.filled_by(13, step => past_the_tips(last.degrees() + sweep * F64(step) / 12.0))
+    + [first]
+}
+
+fn past_the_tips(degrees: F64) -> Point { polar(flower.radius * 1.1, degrees) }
 
 // Ready-made strokes, for someone who can't draw one or would rather not.
 pub type Pattern = roof | gutter | bowl

@@ -88,7 +88,7 @@ test "any scribble's piece is inside both the scribble and the flower" (
   set_time_limit(120s)
   stroke = corners.map(((x, y)) => Point(F64(x), F64(y)))
   bite = (cut(from, [], stroke) else return).bite()
-  lasso = Lasso([closed(stroke)])
+  lasso = Lasso(closed(stroke))
   for y in -110..=110 by 10 {
     for x in -110..=110 by 10 {
       spot = Point(F64(x), F64(y))
@@ -198,7 +198,10 @@ test "a loop that's left open is closed by a straight line, even if it has a cur
     is_in_curl or (spot.length() < 70.0 and spot.x + spot.y > -70.0)
   })
 
-  expect wrong == []
+  // A curl at an end touches the line along a stretch, and the straight line may start anywhere on
+  // it.
+  slack = if has_curl and at != 20 { 6.0 } else { 0.0 }
+  expect wrong.all(spot => (spot.x + spot.y + 70.0).abs() < slack)
 }
 
 test "a star that stops short of its start still has all its tips" {
@@ -227,8 +230,8 @@ test "a closed loop gives just what's in it, wherever the stroke begins and stop
   expect mistakes(bite, spot => meant.contains(spot) and from.contains(spot)) == []
 }
 
-test "going on round a loop with a shaky hand never loses any of the piece" (seed: u64) {
-  set_time_limit(120s)
+// What a shaky hand would have cut by stopping soon after one lap, but doesn't by stopping later.
+fn lost_by_going_on(seed: u64) -> List<Point> {
   var dice = random.new(seed)
   ring = jagged(edit dice)
   lap = in_steps(ring + [ring[0]])
@@ -238,7 +241,16 @@ test "going on round a loop with a shaky hand never loses any of the piece" (see
   stop = lap.size + dice.below(lap.size)
   sooner = Stencil(bite_from(shaky[..stop]))
   later = bite_from(shaky[..stop + dice.below(lap.size)])
-  expect mistakes(later, spot => sooner.contains(spot)).filter(spot => sooner.contains(spot)) == []
+  mistakes(later, spot => sooner.contains(spot)).filter(spot => sooner.contains(spot))
+}
+
+test "going on round a loop with a shaky hand never loses any of the piece" (seed: u64) {
+  set_time_limit(120s)
+  expect lost_by_going_on(seed) == []
+}
+
+test "a corner stays on when a shaky second lap stops just short of it" {
+  expect lost_by_going_on(12884901892) == []
 }
 
 test "a long lead-in adds nothing to a small loop, however far the stroke goes on round it" {
@@ -250,4 +262,13 @@ test "the tails of a loop whose ends cross aren't joined to each other" {
   shift = Point(each(0.0, 0.3, 1.0), 1.0)
   fish = through([(-30, -70), (50, 10), (0, 60), (-50, 10), (30, -70)])
   expect measures(bite_either_way(:poppy, fish.map(corner => corner + shift)), 100.0, 100.0)
+}
+
+test "a closed bowl stays hollow if the stroke goes on to scribble in it, or bulges out of it" {
+  lip = through([(-70, -30), (-20, -30), (-20, 20), (20, 20), (20, -30), (80, -30)])
+  bowl = lip + through([(80, 55), (-70, 55), (-70, -30)])
+  scribble = through([(40, -10), (62, 35), (38, 35), (62, -10)])
+  bulge = through([(99, -10), (80, 10), (80, 20)])
+  bite = bite_either_way(:poppy, bowl + lip + each(scribble, bulge))
+  expect bite.contains(Point(0.0, 40.0)) and not bite.contains(Point(0.0, 10.0))
 }
