@@ -119,8 +119,14 @@ fn reach_for(tip: Point, edit ring: List<Point>, is_inside: fn(Point) -> Bool) {
   if not is_just_beyond { return }
   base = (stump[0] + stump[1] + stump[2] + stump[3]) / 4.0
   spine = [0.2, 0.45, 0.7, 0.95].map(along => base + (tip - base) * along)
-  added = Shape { rings: [[stump[1], spine[3], stump[2]]] }
-  if spine.all(is_inside) and dots_in(added).all(is_inside) { ring.insert(nearest + 1, spine[3]) }
+  if not spine.all(is_inside) { return }
+
+  // It goes as far as it can without taking in a dot that's outside.
+  furthest = spine.last_where(spot => {
+    dots_in(Shape { rings: [[stump[1], spot, stump[2]]] }).all(is_inside)
+  })
+
+  if furthest is some(spot) { ring.insert(nearest + 1, spot) }
 }
 
 fn dots_in(patch: Shape) -> List<Point> {

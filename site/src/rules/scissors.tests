@@ -160,12 +160,20 @@ test "an outline gives all that's in it, however the stroke goes round and over 
   expect mistakes(bite, spot => meant.contains(spot) and from.contains(spot)) == []
 }
 
-test "a sharp tip comes away too, wherever it is and whichever way it points" (seed: u64) {
-  set_time_limit(120s)
+fn wedge_keeps_its_tip(seed: u64) -> Bool {
   var dice = random.new(seed)
   (tip, turn) = (Point(dice.float(), dice.float()) * 8.0, dice.float() * 360.0)
   wedge = bite_from([tip + polar(60.0, turn), tip, tip + polar(60.0, turn + 36.0)])
-  expect wedge.rings[0].any(corner => corner.distance_to(tip) < 2.0)
+  wedge.rings[0].any(corner => corner.distance_to(tip) < 2.0)
+}
+
+test "a sharp tip comes away too, wherever it is and whichever way it points" (seed: u64) {
+  set_time_limit(120s)
+  expect wedge_keeps_its_tip(seed)
+}
+
+test "a tip whose side grazes a dot still comes away" {
+  expect wedge_keeps_its_tip(10004104853672484569)
 }
 
 test "a knot at a tip doesn't bring in a spot that's outside the stroke" {
