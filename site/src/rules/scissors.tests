@@ -280,3 +280,31 @@ test "a closed bowl stays hollow if the stroke goes on to scribble in it, or bul
   bite = bite_either_way(:poppy, bowl + lip + each(scribble, bulge))
   expect bite.contains(Point(0.0, 40.0)) and not bite.contains(Point(0.0, 10.0))
 }
+
+test "a line from gap to gap takes a petal's tip, as a longer line does" {
+  tip = bite_either_way(:buttercup, through([(-54, -74), (54, -74)]))
+  longer = bite_either_way(:buttercup, through([(-80, -74), (80, -74)]))
+  expect measures(tip, 90.0, 34.0) and mistakes(tip, spot => longer.contains(spot)) == []
+}
+
+test "a V from gap to gap takes the petal, with its round tip" {
+  petal = bite_either_way(:buttercup, through([(-54, -74), (0, -20), (54, -74)]))
+  expect measures(petal, 92.0, 88.0)
+  expect petal.contains(Point(0.0, -30.0)) and petal.contains(Point(0.0, -100.0))
+}
+
+test "a snip across a narrow petal isn't taken for a loop" {
+  expect measures(bite_either_way(:daisy, through([(-19, -89), (19, -89)])), 32.0, 19.0)
+}
+
+test "a stroke can begin on the bare paper where a petal has been plucked" {
+  plucked = bite_either_way(:buttercup, through([(-88, -108), (0, -20), (88, -108)]))
+  next = bite_either_way(:buttercup, through([(20, -60), (30, -10), (88, 28)]), bites: [plucked])
+  expect next.contains(Point(40.0, -15.0)) and next.contains(Point(98.0, -32.0))
+}
+
+test "a stroke that never comes out, or only into a hole, cuts nothing off" {
+  expect cut(:buttercup, [], through([(-54, -74), (20, -74)])) is none
+  holes = [-40.0, 20.0].map(left => bite_from(rectangle(left, -50.0, left + 20.0, -30.0)))
+  expect cut(:poppy, holes, through([(-30, -40), (30, -40)])) is none
+}
