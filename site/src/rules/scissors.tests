@@ -308,3 +308,36 @@ test "a stroke that never comes out, or only into a hole, cuts nothing off" {
   holes = [-40.0, 20.0].map(left => bite_from(rectangle(left, -50.0, left + 20.0, -30.0)))
   expect cut(:poppy, holes, through([(-30, -40), (30, -40)])) is none
 }
+
+// A spot of bare paper between this petal and the next, anywhere from the bottom of the gap
+// outward.
+fn in_gap(from: Flower, petal: Int, edit dice: Rng) -> Point {
+  angle = (from.petal_angle(petal) + from.petal_angle(petal + 1)) / 2.0 + dice.float() * 4.0 - 2.0
+  var depth = 0.0
+  while from.contains(polar(depth, angle)) { depth += 1.0 }
+  polar(depth + dice.float() * 25.0, angle)
+}
+
+test "a stroke from any gap to another takes all that lies beyond it" (from: Flower, seed: u64) {
+  set_time_limit(120s)
+  var dice = random.new(seed)
+  petal = dice.below(from.petal_count)
+  way_in = in_gap(from, petal, edit dice)
+  way_out = in_gap(from, petal + 1 + dice.below(from.petal_count / 2), edit dice)
+  sweep = turn_between(way_in.degrees(), way_out.degrees())
+  stroke = [way_in]
+    + [0.25, 0.5, 0.75].map(along => {
+      polar(20.0 + dice.float() * 45.0, way_in.degrees() + sweep * along)
+    })
+    + [way_out]
+
+  meant = Shape { rings: [[way_in * 100.0] + stroke + [way_out * 100.0]] }
+  bite = bite_either_way(from, stroke)
+  expect mistakes(bite, spot => meant.contains(spot) and from.contains(spot)) == []
+}
+
+test "a loop that begins in one gap and runs on to another takes no petal's tip" {
+  stroke = circle(90.0, 1.0 + F64(each(0, 5, 10)) / 15.0).map(spot => spot.turned(12.0))
+  bite = bite_either_way(:daisy, stroke)
+  expect mistakes(bite, spot => spot.length() < 90.0 and Flower.daisy.contains(spot)) == []
+}
