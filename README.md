@@ -10,9 +10,9 @@ and this one has only been tried in Chromium.
 
 ## How to play
 
-- **Cut.** Draw a loop on a flower, or a line right across it. The shading shows the piece that you'd
-  get by letting go. The buttons under each flower cut a ready-made roof, gutter or bowl. Escape puts
-  a piece back, and flowers grow again.
+- **Cut.** Draw a loop on a flower, or a line right across it or one of its petals. The shading shows
+  the piece that you'd get by letting go. The buttons under each flower cut a ready-made roof, gutter
+  or bowl. Escape puts a piece back, and flowers grow again.
 - **Hand it over.** Drag the piece to an ant, or pick her.
 - **Arrange.** Drag an ant or her petal, and tilt the petal by its knob. The panel does the same from
   a keyboard.
@@ -31,6 +31,11 @@ Nothing is saved. If your device asks for reduced motion, the page opens paused.
   is 216 across.) Going on round within 15 of the line adds only the strip between the two lines.
 - An end that strays further outside is loose. Loose ends are joined as an open loop's are, unless
   the stroke has just one loop, and that's longer than they are.
+- A stroke from bare paper to bare paper takes what it cuts off. Its ends are carried straight out
+  from the heart, and joined by the shorter way round. So are ends that stop in the outer tenth of
+  the flower, if they're at least 40 apart.
+- Bare paper is any spot with no flower on it or straight outward of it. So the gaps between petals
+  count, and so does a bite from the edge, but a hole in the middle doesn't.
 - An earlier bite that hasn't grown back leaves a hole. A cut that falls into separate parts gives
   the largest, and a tap, a scratch or a crumb gives nothing.
 
@@ -41,7 +46,8 @@ only rises when an ant moves a petal that's under it, or moves one into it.
 
 | Rule | Proved | Only tested |
 |-|-|-|
-| Water runs downhill along the shapes you cut | Each step of a drip is one cell down or one cell level, into an empty cell. It falls if it can, and only runs level toward a drop. | That a piece is what the stroke surrounded, that the grid matches the petal as it moves, and that water does run off slopes, fill hollows and spill at the lower lip. |
+| The piece is all that your stroke surrounded or cut off, and going on round a loop never makes it smaller | Nothing. | All of it, to within 2, and that the shading is the piece. |
+| Water runs downhill along the shapes you cut | Each step of a drip is one cell down or one cell level, into an empty cell. It falls if it can, and only runs level toward a drop. | That the grid matches the petal as it moves, and that water does run off slopes, fill hollows and spill at the lower lip. |
 | The ink runs | As a drip flows, it takes the dye of the petal under it and no other. Poppy makes clear water red, and cornflower then makes it purple. | Finding which petal is under it, and the other mixtures. |
 | Every stain comes from a drip you could follow | Each stain holds a colored drip. Each drip holds a route that starts as clear rain at the top of the sky, and is unbroken and downhill except where an ant moved it. A drip that isn't on one of an ant's garments leaves her as she was. | Where the garments are, that a gutter dyes whoever is below it, and that the replay draws the route. |
 | Nobody is hurt or washed away | There are always six different sisters, each with a place of her own within the column's limits. | That they're drawn there. |

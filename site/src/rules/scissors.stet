@@ -8,7 +8,7 @@ import ./point { Point, polar, turn_between }
 import ./shape { Shape }
 import ./stencil { Stencil }
 
-// A stroke whose ends are this close was meant as a loop.
+// A stroke whose ends are this close was meant as a loop, unless both are on bare paper.
 const closing_gap = 40.0
 
 // The shape is centered on the origin, and `source` is where that was on the flower.
@@ -24,11 +24,20 @@ fn Remains.contains(self, spot: Point) -> Bool {
   @flower.contains(spot) and not @holes.any(hole => hole.contains(spot))
 }
 
-// Cuts out whatever the stroke surrounds of the flower, apart from the earlier bites. If that falls
+// Bare paper has a clear way outward, which a hole in the middle of the flower hasn't.
+fn Remains.is_bare_at(self, spot: Point) -> Bool {
+  if @contains(spot) { return false }
+  way_out = line.in_steps([spot, past_the_tips(spot.degrees())])
+
+  // A bite's outline can miss a hair of the flower's edge.
+  way_out.count(further => @contains(further)) <= 1
+}
+
+// Cuts out whatever the stroke surrounds or cuts off, apart from the earlier bites. If that falls
 // into several parts, the piece is the largest.
 pub fn cut(from: Flower, bites: [Shape], stroke: [Point]) -> Piece? {
   remains = Remains { flower: from, holes: bites.map(earlier => Stencil(earlier)) }
-  lasso = Lasso(closed(stroke))
+  lasso = Lasso(closed(stroke, remains))
   blunt = try outline.largest_part(flower.radius, spot => {
     lasso.surrounds(spot) and remains.contains(spot)
   })
@@ -42,12 +51,12 @@ pub fn cut(from: Flower, bites: [Shape], stroke: [Point]) -> Piece? {
 // The stroke, and the lines that close it. One that goes in at the flower's edge and out somewhere
 // else is closed round the outside, and any other by a straight line. An end that has run on round
 // a loop counts from where the loop closed, so running on never moves that line.
-fn closed(stroke: [Point]) -> List<List<Point>> {
+fn closed(stroke: [Point], remains: Remains) -> List<List<Point>> {
   if stroke.is_empty() { return [] }
   drawn = line.in_steps(stroke)
   once_round = loops.without_overruns(drawn)
   (first, last) = line.ends(once_round)
-  closing: List<Point> = if is_right_across(first, last) {
+  closing: List<Point> = if is_right_across(first, last, remains) {
     round_the_outside(first, last)
   } else {
     (from, to) = line.ends(loops.without_tails(once_round))
@@ -58,7 +67,10 @@ fn closed(stroke: [Point]) -> List<List<Point>> {
   loops.ties(drawn).filter(tie => not closing.has(tie[0])) + [drawn, closing]
 }
 
-fn is_right_across(first: Point, last: Point) -> Bool {
+fn is_right_across(first: Point, last: Point, remains: Remains) -> Bool {
+  if remains.is_bare_at(first) and remains.is_bare_at(last) { return true }
+
+  // A long line still counts if it stops just short of the petals' tips.
   is_near_the_tips = min(first.length(), last.length()) > flower.radius * 0.9
   is_near_the_tips and first.distance_to(last) >= closing_gap
 }

@@ -88,7 +88,7 @@ test "any scribble's piece is inside both the scribble and the flower" (
   set_time_limit(120s)
   stroke = corners.map(((x, y)) => Point(F64(x), F64(y)))
   bite = (cut(from, [], stroke) else return).bite()
-  lasso = Lasso(closed(stroke))
+  lasso = Lasso(closed(stroke, Remains { flower: from, holes: [] }))
   for y in -110..=110 by 10 {
     for x in -110..=110 by 10 {
       spot = Point(F64(x), F64(y))
