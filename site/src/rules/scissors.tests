@@ -341,3 +341,13 @@ test "a loop that begins in one gap and runs on to another takes no petal's tip"
   bite = bite_either_way(:daisy, stroke)
   expect mistakes(bite, spot => spot.length() < 90.0 and Flower.daisy.contains(spot)) == []
 }
+
+test "a snip that overshoots onto the next petals still takes the tip that it cut off" {
+  tip = bite_either_way(:daisy, through([(each(-19, -28), -89), (28, -89)]))
+  expect measures(tip, 32.0, 19.0)
+}
+
+test "a loop left open on the flower is closed by a straight line, even if it crosses gaps" {
+  bite = bite_either_way(:daisy, circle(90.0, 0.75))
+  expect bite.contains(Point(-40.0, -40.0)) and not bite.contains(Point(-50.0, -50.0))
+}
