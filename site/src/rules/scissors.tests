@@ -351,3 +351,14 @@ test "a loop left open on the flower is closed by a straight line, even if it cr
   bite = bite_either_way(:daisy, circle(90.0, 0.75))
   expect bite.contains(Point(-40.0, -40.0)) and not bite.contains(Point(-50.0, -50.0))
 }
+
+test "a snip takes the same tip of any petal, however far it runs on at either end" (seed: u64) {
+  set_time_limit(120s)
+  var dice = random.new(seed)
+  turn = F64(dice.below(15)) * 24.0
+  snip_across = through([(-19, -89), (19, -89)]).map(spot => spot.turned(turn))
+  along = polar(30.0, turn)
+  longer = [snip_across[0] - along * dice.float(), snip_across[1] + along * dice.float()]
+  tip = Stencil((cut(:daisy, [], snip_across) else panic("nothing was cut")).bite())
+  expect mistakes(bite_either_way(:daisy, longer), spot => tip.contains(spot)) == []
+}
