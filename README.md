@@ -33,7 +33,7 @@ Nothing is saved. If your device asks for reduced motion, the page opens paused.
   the stroke has just one loop, and that's longer than they are.
 - A stroke from bare paper to bare paper takes what it cuts off. Its ends are carried straight out
   from the heart, and joined by the shorter way round. So are ends that stop in the outer tenth of
-  the flower, if they're at least 40 apart.
+  the flower, if they're at least 40 apart. A nearly straight snip may run on into the next petal.
 - Bare paper is any spot with no flower on it or straight outward of it. So the gaps between petals
   count, and so does a bite from the edge, but a hole in the middle doesn't.
 - An earlier bite that hasn't grown back leaves a hole. A cut that falls into separate parts gives

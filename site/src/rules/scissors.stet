@@ -53,7 +53,7 @@ pub fn cut(from: Flower, bites: [Shape], stroke: [Point]) -> Piece? {
 // a loop counts from where the loop closed, so running on never moves that line.
 fn closed(stroke: [Point], remains: Remains) -> List<List<Point>> {
   if stroke.is_empty() { return [] }
-  drawn = line.in_steps(stroke)
+  drawn = without_overshoot(line.in_steps(stroke), remains)
   once_round = loops.without_overruns(drawn)
   (first, last) = line.ends(once_round)
   closing: List<Point> = if is_right_across(first, last, remains) {
@@ -67,6 +67,17 @@ fn closed(stroke: [Point], remains: Remains) -> List<List<Point>> {
   loops.ties(drawn).filter(tie => not closing.has(tie[0])) + [drawn, closing]
 }
 
+// A snip may begin or end on the next petal. If it's too straight to be an open loop, this is the
+// part of it from bare paper to bare paper.
+fn without_overshoot(drawn: [Point], remains: Remains) -> List<Point> {
+  (first, last) = line.ends(drawn)
+  is_straight = first.distance_to(last) > line.length(drawn) * 0.9
+  if not is_straight or is_right_across(first, last, remains) { return drawn }
+  from = drawn.find_where(spot => remains.is_bare_at(spot)) else return drawn
+  to = drawn.find_last_where(spot => remains.is_bare_at(spot)) else return drawn
+  if drawn[from..=to].any(spot => remains.contains(spot)) { drawn[from..=to] } else { drawn }
+}
+
 fn is_right_across(first: Point, last: Point, remains: Remains) -> Bool {
   if remains.is_bare_at(first) and remains.is_bare_at(last) { return true }
 
@@ -78,9 +89,8 @@ fn is_right_across(first: Point, last: Point, remains: Remains) -> Bool {
 // Carries both ends outward, and joins them by the shorter way round.
 fn round_the_outside(first: Point, last: Point) -> List<Point> {
   sweep = turn_between(last.degrees(), first.degrees())
-  [last]
-    + List.filled_by(13, step => past_the_tips(last.degrees() + sweep * F64(step) / 12.0))
-    + [first]
+  way_round = List.filled_by(13, step => past_the_tips(last.degrees() + sweep * F64(step) / 12.0))
+  [last] + way_round + [first]
 }
 
 fn past_the_tips(degrees: F64) -> Point { polar(flower.radius * 1.1, degrees) }
