@@ -27,11 +27,24 @@ fn without_overrun(stroke: [Point]) -> List<Point> {
     if is_loop and keeps_to(lap, stroke[stroke.size - 1..]) { return lap }
   }
 
-  // A loop that has a lead-in is closed at the first touch after which the stroke stays close to
-  // what it has already drawn.
-  last_new = stroke.filter_map(spot => first_within(stray, spot, stroke)).max() else 0
+  // A loop that has a lead-in is closed by the first touch after which nothing is new.
+  last_new = last_new_ground(stroke)
   closed = loops.first_where(found => found.to >= last_new) else return stroke
   stroke[..=closed.to] + [stroke[closed.from]]
+}
+
+// After this position, the stroke stays close to what had already been drawn.
+fn last_new_ground(stroke: [Point]) -> Int {
+  var last = 0, near = 0
+  for spot in stroke {
+    // Searching is slow, and a point is usually near the same part of the stroke as the one before.
+    near = min(near + 1, last)
+    if stroke[near].distance_to(spot) <= stray { continue }
+    near = first_within(stray, spot, stroke) else panic("a point is near itself")
+    last = max(last, near)
+  }
+
+  last
 }
 
 // Whether every spot is beside the lap or inside it.
@@ -64,9 +77,18 @@ fn tie_start(stroke: [Point]) -> List<Point>? { [stroke[0], stroke[try return_to
 fn return_to_start(stroke: [Point]) -> Int? {
   gaps = stroke.map(spot => spot.distance_to(stroke[0]))
   away = try gaps.find_where(gap => gap > stray * 2.0)
-  least = try gaps[away..].min()
-  if least > stray { return none }
-  away + try gaps[away..].find(least)
+  if gaps[away..].all(gap => gap > stray) { return none }
+
+  last_new = last_new_ground(stroke)
+  var nearest = away
+  for at in away + 1..gaps.size {
+    if gaps[at] < gaps[nearest] { nearest = at }
+
+    // A later lap may come nearer still, but the loop stays closed where this one closed it.
+    if at > last_new and gaps[at - 1] <= stray < gaps[at] { break }
+  }
+
+  nearest
 }
 
 // Each place where the stroke comes back to its own line, from the first that surrounds anything.

@@ -261,6 +261,10 @@ test "a corner stays on when a shaky second lap stops just short of it" {
   expect lost_by_going_on(12884901892) == []
 }
 
+test "a corner stays on when a third lap passes nearer to the start than the second did" {
+  expect lost_by_going_on(6703713623388782115) == []
+}
+
 test "a long lead-in adds nothing to a small loop, however far the stroke goes on round it" {
   bite = bite_either_way(:poppy, [Point(-90.0, -13.0)] + circle(13.0, each(1.0, 1.25, 1.5, 2.6)))
   expect mistakes(bite, spot => spot.length() < 13.0) == []
