@@ -60,3 +60,12 @@ test "whatever is shaded is just what comes away" {
 
   expect pieces >= 8
 }
+
+test "a V from gap to gap shades the whole petal, and that's what comes away" {
+  tab = open_page()
+  trace_over(tab, mat("buttercup"), [(-54.0, -74.0), (0.0, -20.0), (54.0, -74.0)])
+  shaded = shape_of(tab, ".lasso")
+  expect shaded.contains(Point(0.0, -30.0)) and shaded.contains(Point(0.0, -100.0))
+  tab.pointer_up()
+  expect shape_of(tab, ".bite") == shaded
+}
