@@ -133,7 +133,9 @@ fn dots_in(patch: Shape) -> List<Point> {
   bounds = patch.bounds()
   var spots = List<Point>()
   for y in nearest_dot(bounds.top)..=nearest_dot(bounds.bottom) {
-    for x in nearest_dot(bounds.left)..=nearest_dot(bounds.right) { spots.push(Dot { x, y }.point()) }
+    for x in nearest_dot(bounds.left)..=nearest_dot(bounds.right) {
+      spots.push(Dot { x, y }.point())
+    }
   }
 
   spots.filter(spot => patch.contains(spot))
