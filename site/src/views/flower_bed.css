@@ -9,6 +9,7 @@ figcaption button { position: relative; width: 28px; min-width: 0; padding: 0 }
 .bite { fill: var(--paper); fill-rule: evenodd; stroke: var(--paper); stroke-width: 4 }
 .healing { animation: regrow 1s 11s forwards }
 .lasso { fill: #fff; fill-opacity: .45; fill-rule: evenodd }
+#mat-daisy .lasso { fill: var(--pen); fill-opacity: .2 }
 .cut-line { stroke: var(--pen); stroke-width: 3.5; stroke-dasharray: 7 9 }
 .invitation { fill: #fff; font: italic bold 23px var(--font-heading); text-anchor: middle; stroke: #a51f1c; stroke-width: 5; paint-order: stroke }
 
