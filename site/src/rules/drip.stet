@@ -22,6 +22,33 @@ pub type Drip {
   claim every index in 1..@route.size {
     @route[index].was_carried or is_downhill(@route[index - 1].cell, @route[index].cell)
   }
+  // Its color is just that of the flowers that it names, and it names each once.
+  claim every flower: Flower { has_dye(@ink, flower) == @crossed.has(flower) }
+  claim every later in 0..@crossed.size {
+    every earlier in 0..later { @crossed[earlier] != @crossed[later] }
+  }
+  // Its route gains those dyes in the order that they're named, loses none, and shows no other.
+  claim every step in @route { is_within(step.ink, @ink) and is_dyed_in_order(step.ink, @crossed) }
+  claim every index in 1..@route.size { is_within(@route[index - 1].ink, @route[index].ink) }
+  // A dye shows on the route as soon as the drip moves on.
+  claim @ticks_still > 0 or (@ticks_still == 0 and @route[@route.size - 1].ink == @ink)
+
+spec fn has_dye(ink: Ink, flower: Flower) -> Bool {
+  match flower {
+    :poppy => ink.red
+    :cornflower => ink.blue
+    :buttercup => ink.yellow
+    :daisy => ink.white
+  }
+}
+
+spec fn is_within(part: Ink, whole: Ink) -> Bool {
+  every flower: Flower { if has_dye(part, flower) { has_dye(whole, flower) } }
+}
+
+spec fn is_dyed_in_order(ink: Ink, flowers: [Flower]) -> Bool {
+  every at in 1..flowers.size { if has_dye(ink, flowers[at]) { has_dye(ink, flowers[at - 1]) } }
+}
 
 pub fn Drip.new(id: Int, column: Int) -> Drip {
   cell = Cell { column, row: 0 }
@@ -42,6 +69,16 @@ pub fn Drip.flow(edit self, field: Field, is_trickling: Bool) {
     none => old @ink
   }
 
+  // Its route and its list of flowers record just what has happened.
+  claim has_flowed(old self, self)
+
+  // It falls at once if it can, unless it's on an ant, where it waits for at most a tick.
+  claim if field.is_free((old @cell).below()) and (not is_trickling or old @ticks_still % 2 == 1) {
+    @cell == (old @cell).below()
+  }
+
+  claim @ticks_still == if @cell == old @cell { old @ticks_still + 1 } else { 0 }
+
   if field.surface_under(@cell) is some(surface) {
     @ink = @ink.mixed_with(dye_of(surface.flower))
     if not @crossed.has(surface.flower) { @crossed.push(surface.flower) }
@@ -57,10 +94,34 @@ pub fn Drip.flow(edit self, field: Field, is_trickling: Bool) {
   @ticks_still = 0
 }
 
+// It's the same drip, and has stayed put or taken one step downhill by itself.
+pub spec fn has_flowed(was: Drip, now: Drip) -> Bool {
+  now.id == was.id
+    and was.crossed.size <= now.crossed.size
+    and now.crossed[..was.crossed.size] == was.crossed
+    and if now.cell == was.cell {
+      now.route == was.route
+    } else {
+      is_downhill(was.cell, now.cell)
+        and now.route == was.route + [Step { cell: now.cell, ink: now.ink }]
+    }
+}
+
 pub fn Drip.carry_to(edit self, cell: Cell) {
   claim @id == old @id and @ink == old @ink and @cell == cell
+  claim has_only_moved(old self, self)
 
   if cell == @cell { return }
   @cell = cell
   @route.push(Step { cell, ink: @ink, was_carried: true })
+}
+
+// It's the same drip in the same color, and if it's somewhere else, its route says it was carried.
+pub spec fn has_only_moved(was: Drip, now: Drip) -> Bool {
+  now.id == was.id and now.ink == was.ink and now.crossed == was.crossed
+    and if now.cell == was.cell {
+      now.route == was.route
+    } else {
+      now.route == was.route + [Step { cell: now.cell, ink: now.ink, was_carried: true }]
+    }
 }

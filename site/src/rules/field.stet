@@ -73,7 +73,27 @@ fn Field.add_line(edit self, from: Point, to: Point, surface: Surface) {
 
 // The petal that holds up whatever is in this cell, either directly or through a puddle.
 pub fn Field.surface_under(self, cell: Cell) -> Surface? {
+  // The first thing below that isn't water settles it.
+  claim any under: Cell {
+    has_only_water_between(self, cell, under)
+      and match result {
+        some(surface) => @at(under) == :petal(surface)
+        none => @is_free(under)
+      }
+  }
+
   var under = cell.below()
-  while @at(under) is :water { under = under.below() }
+  while @at(under) is :water {
+    invariant has_only_water_between(self, cell, under)
+
+    under = under.below()
+  }
+
   if @at(under) is :petal(surface) { surface } else { none }
+}
+
+spec fn has_only_water_between(field: Field, cell: Cell, under: Cell) -> Bool {
+  under.column == cell.column
+    and under.row > cell.row
+    and every row in cell.row + 1..under.row { field.at(Cell { ..cell, row }) is :water }
 }
