@@ -106,6 +106,8 @@ pub fn Column.bear(edit self, loads: [Int]) {
 }
 
 pub fn Column.meet(edit self, drip: Drip) {
+  proved require drip.ticks_still == 0
+
   for edit ant in @ants { ant.outfit.meet(drip, ant.stance) }
 }
 

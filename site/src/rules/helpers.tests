@@ -34,10 +34,11 @@ pub fn field_with(petals: [(Flower, List<Point>)]) -> Field {
   built
 }
 
-// A drip that has just met a petal of this flower.
+// A drip that has just taken a step along a petal of this flower.
 pub fn drip_from(flower: Flower) -> Drip {
   var drop = Drip(0, 5)
-  drop.flow(field_with([(flower, rectangle(1.0, 5.0, 50.0, 9.0))]), false)
+  roof = field_with([(flower, rectangle(1.0, 5.0, 50.0, 9.0))])
+  while drop.route.size == 1 { drop.flow(roof, false) }
   drop
 }
 

@@ -16,6 +16,21 @@ pub fn Stain.depth(self) -> F64 { F64(@strength) / F64(@garment.dose * drips_to_
 // The oldest stain is first.
 pub type Outfit { pub readonly stains: List<Stain> = [] }
   claim every stain in @stains { stain.strength > 0 and not stain.drip.ink.is_clear() }
+  // A replay ends in the color of its stain.
+  claim every stain in @stains {
+    stain.drip.route[stain.drip.route.size - 1].ink == stain.drip.ink
+  }
+  // No stain is too deep to rinse out, and each has one of its garment's patches to itself.
+  claim every stain in @stains {
+    stain.strength <= 3 * stain.garment.dose and 0 <= stain.patch < stain.garment.patches
+  }
+  claim every later in 0..@stains.size {
+    every earlier in 0..later { not @stains[earlier].is_on_the_patch_of(@stains[later]) }
+  }
+
+spec fn Stain.is_on_the_patch_of(self, other: Stain) -> Bool {
+  @garment == other.garment and @patch == other.patch
+}
 
 pub fn Outfit.new() -> Outfit { Outfit {} }
 
@@ -26,27 +41,58 @@ pub fn Outfit.newest(self, garment: Garment) -> Stain? {
 // A drip that has just moved splashes the garment that it has come onto, if any. So as it trickles
 // down an ant, it counts once for each.
 pub fn Outfit.meet(edit self, drip: Drip, wearer: Stance) {
+  proved require drip.ticks_still == 0
+
   // A drip that isn't touching her changes nothing.
   claim if wearer.garment_at(drip.cell.middle()) is none { identical(self, old self) }
+
+  // A colored drip dyes the garment that it enters, and a clear one rinses it.
+  claim match garment_entered(drip, wearer) {
+    none => identical(self, old self)
+    some(entered) if drip.ink.is_clear() => @stains == faded(old @stains, entered)
+    some(entered) => is_dyed_by(drip, entered, old @stains, @stains)
+  }
 
   garment = wearer.garment_at(drip.cell.middle()) else return
   before = drip.route[max(drip.route.size - 2, 0)].cell
   if wearer.garment_at(before.middle()) != garment { @splash(garment, drip) }
 }
 
+// The garment that the drip is on, unless it was on that one a step ago.
+pub spec fn garment_entered(drip: Drip, wearer: Stance) -> Garment? {
+  if drip.route.size < 2 { return none }
+  now = wearer.garment_at(drip.cell.middle())
+  if wearer.garment_at(drip.route[drip.route.size - 2].cell.middle()) == now { none } else { now }
+}
+
+// Each stain on the garment is one unit weaker, and any that this uses up has gone.
+spec fn faded(stains: [Stain], garment: Garment) -> [Stain] {
+  stains
+    .map(stain => Stain {
+      ..stain,
+      strength: if stain.garment == garment { stain.strength - 1 } else { stain.strength },
+    })
+    .filter(stain => stain.strength > 0)
+}
+
+// The newest stain is this drip's, with at least its dose. Every other patch is as it was.
+spec fn is_dyed_by(drip: Drip, garment: Garment, before: [Stain], after: [Stain]) -> Bool {
+  made = after.last() else return false
+  made.garment == garment
+    and made.drip.value == drip
+    and made.strength >= garment.dose
+    and after[..after.size - 1] == before.filter(stain => not stain.is_on_the_patch_of(made))
+}
+
 fn Outfit.splash(edit self, garment: Garment, drip: Drip) {
+  proved require drip.ticks_still == 0
+
   if drip.ink.is_clear() { @rinse(garment) } else { @dye(garment, drip) }
 }
 
 fn Outfit.rinse(edit self, garment: Garment) {
   // Clear rain adds nothing, and fades the garment that it lands on by the least that it can.
-  claim @stains
-    == (old @stains)
-      .map(stain => Stain {
-        ..stain,
-        strength: if stain.garment == garment { stain.strength - 1 } else { stain.strength },
-      })
-      .filter(stain => stain.strength > 0)
+  claim @stains == faded(old @stains, garment)
 
   @stains = @stains.map(stain => stain.rinsed(garment)).filter(stain => stain.strength > 0)
 }
@@ -57,11 +103,12 @@ fn Stain.rinsed(self, garment: Garment) -> Stain {
 
 // A drip deepens a patch of its own color if one has room, and otherwise begins another.
 fn Outfit.dye(edit self, garment: Garment, drip: Drip) {
-  proved require not drip.ink.is_clear()
+  proved require not drip.ink.is_clear() and drip.ticks_still == 0
 
   // The garment is stained by this very drip, and no other stain is new.
   claim @stains.last() is some(made) and made.garment == garment and made.drip.value == drip
   claim every index in 0..@stains.size - 1 { (old @stains).has(@stains[index]) }
+  claim is_dyed_by(drip, garment, old @stains, @stains)
 
   unfinished = @stains.first_where(stain => {
     stain.garment == garment

@@ -1,3 +1,4 @@
+import ./field { Field, ground_row }
 import ./helpers { drip_from }
 
 fn splash_times(edit outfit: Outfit, garment: Garment, drop: Drip, count: Int) {
@@ -24,4 +25,27 @@ test "sixty clear drips rinse a soaked cap, and leave the skirt alone" {
   expect stripes(outfit) == [:red, :yellow]
   outfit.splash(:cap, drip_from(:daisy))
   expect stripes(outfit) == [:yellow]
+}
+
+// Lets a drip fall all the way down an ant, this far ahead of her middle.
+fn trickle_down(edit outfit: Outfit, take drop: Drip, ahead: F64) {
+  (wearer, open_air) = (Stance { x: drop.cell.middle().x - ahead }, Field())
+  while drop.cell.row < ground_row {
+    drop.flow(open_air, false)
+    outfit.meet(drop, wearer)
+  }
+}
+
+fn strengths(outfit: Outfit) -> List<(Garment, Int)> {
+  outfit.stains.map(stain => (stain.garment, stain.strength))
+}
+
+test "a drip counts once for each garment on its way down, and for none that it misses" {
+  var outfit = Outfit()
+  trickle_down(edit outfit, drip_from(:poppy), 8.0)
+  expect strengths(outfit) == [(:cap, 20), (:vest, 12), (:stockings, 40)]
+  trickle_down(edit outfit, Drip(0, 5), 30.0)
+  expect strengths(outfit) == [(:cap, 19), (:vest, 12), (:stockings, 39)]
+  for ahead in [-62.0, -55.0, 55.0, 61.0] { trickle_down(edit outfit, drip_from(:poppy), ahead) }
+  expect strengths(outfit)[3..] == [(:skirt, 25), (:feelers, 20)]
 }
