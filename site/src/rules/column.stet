@@ -2,7 +2,7 @@
 // position in that order, and her place is where she belongs on the path.
 import ./ant { Ant }
 import ./drip { Drip }
-import ./field { Field, Surface }
+import ./field { Cell, Field, Surface }
 import ./figure { Stance }
 import ./petal { Grip, Petal, eaves_y, most_lean }
 import ./point { Point, approach }
@@ -112,6 +112,16 @@ pub fn Column.meet(edit self, drip: Drip) {
 }
 
 pub fn Column.roof(self) -> Field {
+  // All that's in it is some ant's petal, with that petal's flower.
+  claim result.is_dry()
+  claim every cell: Cell {
+    if result.at(cell) is :petal(surface) {
+      any ant in @ants {
+        ant.id == surface.bearer and ant.petal?.piece.flower == surface.flower
+      }
+    }
+  }
+
   var petals = Field()
   for ant in @ants {
     petal = ant.petal else continue

@@ -28,7 +28,9 @@ pub type Drip {
     every earlier in 0..later { @crossed[earlier] != @crossed[later] }
   }
   // Its route gains those dyes in the order that they're named, loses none, and shows no other.
-  claim every step in @route { is_within(step.ink, @ink) and is_dyed_in_order(step.ink, @crossed) }
+  claim every step in @route {
+    is_within(step.ink, @ink) and is_dyed_in_order(step.ink, @crossed)
+  }
   claim every index in 1..@route.size { is_within(@route[index - 1].ink, @route[index].ink) }
   // A dye shows on the route as soon as the drip moves on.
   claim @ticks_still > 0 or (@ticks_still == 0 and @route[@route.size - 1].ink == @ink)
@@ -43,11 +45,15 @@ spec fn has_dye(ink: Ink, flower: Flower) -> Bool {
 }
 
 spec fn is_within(part: Ink, whole: Ink) -> Bool {
-  every flower: Flower { if has_dye(part, flower) { has_dye(whole, flower) } }
+  every flower: Flower {
+    if has_dye(part, flower) { has_dye(whole, flower) }
+  }
 }
 
 spec fn is_dyed_in_order(ink: Ink, flowers: [Flower]) -> Bool {
-  every at in 1..flowers.size { if has_dye(ink, flowers[at]) { has_dye(ink, flowers[at - 1]) } }
+  every at in 1..flowers.size {
+    if has_dye(ink, flowers[at]) { has_dye(ink, flowers[at - 1]) }
+  }
 }
 
 pub fn Drip.new(id: Int, column: Int) -> Drip {
@@ -118,7 +124,9 @@ pub fn Drip.carry_to(edit self, cell: Cell) {
 
 // It's the same drip in the same color, and if it's somewhere else, its route says it was carried.
 pub spec fn has_only_moved(was: Drip, now: Drip) -> Bool {
-  now.id == was.id and now.ink == was.ink and now.crossed == was.crossed
+  now.id == was.id
+    and now.ink == was.ink
+    and now.crossed == was.crossed
     and if now.cell == was.cell {
       now.route == was.route
     } else {

@@ -39,17 +39,27 @@ pub fn Field.at(self, cell: Cell) -> Content {
 
 pub fn Field.is_free(self, cell: Cell) -> Bool { @at(cell) is :air }
 
+pub spec fn Field.is_dry(self) -> Bool {
+  every cell: Cell { @at(cell) is not :water }
+}
+
 pub fn Field.hems_in(self, cell: Cell) -> Bool {
   not (@is_free(cell.below()) or @is_free(cell.beside(-1)) or @is_free(cell.beside(1)))
 }
 
 pub fn Field.put(edit self, cell: Cell, content: Content) {
+  claim every other: Cell {
+    @at(other) == if other == cell and cell.is_on_grid() { content } else { (old self).at(other) }
+  }
+
   if cell.is_on_grid() { @contents[cell.index()] = content }
 }
 
 // Fills the cells inside the shape, and also those along its outline, so that even a sliver is
 // watertight.
 pub fn Field.add_petal(edit self, shape: Shape, surface: Surface) {
+  claim has_only_gained(old self, self, surface)
+
   bounds = shape.bounds()
   for row in line_at(bounds.top)..=line_at(bounds.bottom) {
     for span in shape.crossings((F64(row) + 0.5) * cell_size).chunks(2) {
@@ -64,7 +74,15 @@ pub fn Field.add_petal(edit self, shape: Shape, surface: Surface) {
   }
 }
 
+spec fn has_only_gained(was: Field, now: Field, surface: Surface) -> Bool {
+  every cell: Cell {
+    now.at(cell) == was.at(cell) or now.at(cell) == :petal(surface)
+  }
+}
+
 fn Field.add_line(edit self, from: Point, to: Point, surface: Surface) {
+  claim has_only_gained(old self, self, surface)
+
   steps = from.distance_to(to).ceil().to_int_clamped()
   for step in 0..steps {
     @put(cell_at(from + (to - from) * (F64(step) / F64(steps))), :petal(surface))
@@ -75,11 +93,10 @@ fn Field.add_line(edit self, from: Point, to: Point, surface: Surface) {
 pub fn Field.surface_under(self, cell: Cell) -> Surface? {
   // The first thing below that isn't water settles it.
   claim any under: Cell {
-    has_only_water_between(self, cell, under)
-      and match result {
-        some(surface) => @at(under) == :petal(surface)
-        none => @is_free(under)
-      }
+    has_only_water_between(self, cell, under) and match result {
+      some(surface) => @at(under) == :petal(surface)
+      none => @is_free(under)
+    }
   }
 
   var under = cell.below()
@@ -96,4 +113,35 @@ spec fn has_only_water_between(field: Field, cell: Cell, under: Cell) -> Bool {
   under.column == cell.column
     and under.row > cell.row
     and every row in cell.row + 1..under.row { field.at(Cell { ..cell, row }) is :water }
+}
+
+pub spec fn has_same_petals(one: Field, other: Field) -> Bool {
+  every index, content in one.contents {
+    if content is :petal(_) or other.contents[index] is :petal(_) {
+      content == other.contents[index]
+    }
+  }
+}
+
+// This is the first petal that's straight below the cell, whatever water there is.
+pub spec fn Field.has_below(self, cell: Cell, surface: Surface) -> Bool {
+  any under: Cell {
+    has_no_petal_between(self, cell, under) and @at(under) == :petal(surface)
+  }
+}
+
+spec fn has_no_petal_between(field: Field, cell: Cell, under: Cell) -> Bool {
+  under.column == cell.column
+    and under.row > cell.row
+    and every row in cell.row + 1..under.row { field.at(Cell { ..cell, row }) is not :petal(_) }
+}
+
+pub proof fn supports_are_below(field: Field, petals: Field, cell: Cell) {
+  require has_same_petals(field, petals)
+
+  claim if field.surface_under(cell) is some(surface) { petals.has_below(cell, surface) }
+
+  prove every under: Cell {
+    if has_only_water_between(field, cell, under) { has_no_petal_between(petals, cell, under) }
+  }
 }

@@ -43,6 +43,7 @@ fn is_dry_at(ground: Ground, x: F64) -> Bool {
 }
 
 pub fn Smallest.is_sheltered(self, ground: Ground) -> Bool { is_dry_at(ground, @stance.x) }
+
 pub fn Smallest.meet(edit self, drip: Drip) {
   proved require drip.ticks_still == 0
 

@@ -1,21 +1,52 @@
 // All the water between the cloud and the ground, and the petals that are in its way.
 import ./downhill { Side, next_cell }
-import ./drip { Drip }
-import ./field { Cell, Field, Surface, cell_at, columns, ground_row, rows }
+import ./drip { Drip, has_flowed, has_only_moved }
+import ./field {
+  Cell, Field, Surface, cell_at, columns, ground_row, has_same_petals, rows, supports_are_below,
+}
+import ./flower { dye_of }
 import ./point { Point }
 
 pub type Water {
-  field: Field = Field(),
+  pub readonly field: Field = Field(),
   pub readonly drips: List<Drip> = [],
   pub readonly fallen: Int = 0,
 
   // For each column, whether rain gets to the ground there, as of the latest forecast.
   pub readonly is_rained_on: List<Bool> = List.filled(columns, true),
 }
+  // No drip is inside a petal or another drip, and the grid has water only where there's a drip.
+  claim is_map_of(@field, @drips)
+  // No drip is there twice.
+  claim every later, drop in @drips {
+    drop.id < @fallen and every earlier in 0..later { @drips[earlier].id < drop.id }
+  }
+
+spec fn is_map_of(field: Field, drips: [Drip]) -> Bool {
+  (every later, drop in drips {
+    if drop.cell.is_on_grid() {
+      field.at(drop.cell) is :water
+        and every earlier in 0..later { drips[earlier].cell != drop.cell }
+    }
+  })
+    and every cell: Cell {
+      if field.at(cell) is :water {
+        any drop in drips { drop.cell == cell }
+      }
+    }
+}
 
 pub fn Water.new() -> Water { Water {} }
 
 pub fn Water.rain_on(edit self, column: Int) {
+  claim has_same_petals(@field, old @field)
+  claim @drips
+    == if (old @field).is_free(Cell { column, row: 0 }) {
+      old @drips + [Drip(old @fallen, column)]
+    } else {
+      old @drips
+    }
+
   raindrop = Drip(@fallen, column)
   if not @field.is_free(raindrop.cell) { return }
   @field.put(raindrop.cell, :water)
@@ -28,21 +59,74 @@ pub fn Water.flow(edit self, is_on_an_ant: fn(Cell) -> Bool) -> List<Drip> {
   // No drip appears from nowhere, and none vanishes before it lands.
   claim @drips.size + result.size == old @drips.size
   claim every landed in result { landed.cell.row >= ground_row }
+  claim every drop in @drips { drop.cell.row < ground_row }
 
-  for edit drop in @drips {
+  // Each drip goes on from where it was, by at most one step downhill, and there are no others.
+  claim every was in old @drips {
+    (any now in @drips { has_run(old @field, was, now) })
+      or any now in result { has_run(old @field, was, now) }
+  }
+
+  claim every now in @drips {
+    any was in old @drips { has_run(old @field, was, now) }
+  }
+
+  claim every now in result {
+    any was in old @drips { has_run(old @field, was, now) }
+  }
+
+  claim has_same_petals(@field, old @field)
+
+  @run_downhill(is_on_an_ant)
+  on_the_ground = @drips.filter(drop => drop.cell.row >= ground_row)
+  @drips.retain(drop => drop.cell.row < ground_row)
+  on_the_ground
+}
+
+fn Water.run_downhill(edit self, is_on_an_ant: fn(Cell) -> Bool) {
+  claim has_same_petals(@field, old @field)
+  claim @drips.size == old @drips.size
+  claim every at, was in old @drips { has_run(old @field, was, @drips[at]) }
+
+  // Nothing hangs in the air. A drip falls into a free cell, unless another gets there first.
+  claim every was in old @drips {
+    if (old @field).is_free(was.cell.below()) and not is_on_an_ant(was.cell) {
+      any now in @drips { now.cell == was.cell.below() }
+    }
+  }
+
+  for at, edit drop in @drips {
+    invariant is_map_of(@field, @drips) and has_same_petals(@field, old @field)
+    invariant every done in 0..at { has_run(old @field, (old @drips)[done], @drips[done]) }
+    invariant every was in (old @drips)[..at] {
+      if (old @field).is_free(was.cell.below()) and not is_on_an_ant(was.cell) {
+        any now in @drips[..at] { now.cell == was.cell.below() }
+      }
+    }
+
     // Most of a deep puddle has nowhere to go, and is left in peace.
     if drop.is_pooled() and @field.hems_in(drop.cell) { continue }
     from = copy drop.cell
+    spec was = drop
+    proof supports_are_below(@field, old @field, from)
     drop.flow(@field, is_on_an_ant(from))
+    prove has_run(old @field, was, drop)
     if drop.cell != from {
       @field.put(from, :air)
       @field.put(drop.cell, :water)
     }
   }
+}
 
-  on_the_ground = @drips.filter(drop => drop.cell.row >= ground_row)
-  @drips.retain(drop => drop.cell.row < ground_row)
-  on_the_ground
+// It has flowed for a tick. It can't leave a petal without its dye, and takes none from elsewhere.
+pub spec fn has_run(petals: Field, was: Drip, now: Drip) -> Bool {
+  has_flowed(was, now)
+    and (if now.cell != was.cell and petals.at(was.cell.below()) is :petal(surface) {
+      now.ink == was.ink.mixed_with(dye_of(surface.flower))
+    })
+    and (now.ink == was.ink or any surface: Surface {
+      petals.has_below(was.cell, surface) and now.ink == was.ink.mixed_with(dye_of(surface.flower))
+    })
 }
 
 // The ant whose petal has this drip in a puddle.
@@ -53,10 +137,16 @@ pub fn Water.bearer_of(self, drop: Drip) -> Int? {
 // Puts the petals in new places. `carried` says where a spot on one of them has gone, and the water
 // there goes with it. Any drip whose cell is now taken is scooped up on top.
 pub fn Water.move_petals(edit self, take petals: Field, carried: fn(Surface, Point) -> Point) {
+  proved require petals.is_dry()
+
   claim @drips.size == old @drips.size
+  claim has_same_petals(@field, old petals)
 
   before = replace(edit @field, petals)
-  for edit drop in @drips {
+  for at, edit drop in @drips {
+    invariant is_map_of(@field, @drips[..at]) and has_same_petals(@field, old petals)
+    invariant every done in 0..at { has_only_moved((old @drips)[done], @drips[done]) }
+
     var cell = drop.cell
     if before.surface_under(cell) is some(surface) {
       cell = cell_at(carried(surface, cell.middle()))
