@@ -1,12 +1,13 @@
 // The whole march: the ants, their petals and the rain, a tick at a time.
 import random
 import ./column { Column, sisters }
-import ./field { Cell, columns, rows }
+import ./drip { has_only_moved }
+import ./field { Cell, cell_at, columns, has_same_petals, rows }
 import ./ground { Ground }
 import ./petal { Pose }
 import ./scissors { Piece }
 import ./smallest { Smallest }
-import ./water { Water }
+import ./water { Water, is_scooped_from }
 
 pub const ticks_per_second = 60
 
@@ -62,6 +63,20 @@ pub fn Parade.tick(edit self) {
 
 // The ants go where they've been asked to, and take their petals and puddles along.
 pub fn Parade.move_ants(edit self) {
+  // If no petal has moved, nor has any water.
+  claim if tiles_of(@column) == old @tiles {
+    identical(@water, old @water) and identical(@tiles, old @tiles)
+  } else {
+    identical(@tiles, tiles_of(@column)) and has_same_petals(@water.field, @column.roof())
+  }
+
+  // A drip goes only where its petal takes it, and then up out of anything that's in its way.
+  claim @water.drips.size == old @water.drips.size
+  claim every at, was in old @water.drips {
+    has_only_moved(was, @water.drips[at])
+      and is_scooped_from(@water.field, @water.drips[at].cell, aim_of(was.cell, old self, self))
+  }
+
   @column.march()
   tiles = tiles_of(@column)
   if tiles == @tiles { return }
@@ -76,7 +91,25 @@ pub fn Parade.move_ants(edit self) {
   })
 }
 
+// Water keeps its place on a petal that's still being carried, and otherwise its place in the air.
+spec fn aim_of(cell: Cell, before: Parade, after: Parade) -> Cell {
+  if tiles_of(after.column) == before.tiles { return cell }
+  surface = before.water.field.surface_under(cell) else return cell
+  match (before.tiles.get(surface.bearer), after.tiles.get(surface.bearer)) {
+    (some(was), some(now)) if was.piece == now.piece =>
+      cell_at(now.pose.to_scene(was.pose.from_scene(cell.middle())))
+    else => cell_at(cell.middle())
+  }
+}
+
 fn tiles_of(column: Column) -> Map<Int, Tile> {
+  claim every ant in column.ants {
+    identical(
+      result.get(ant.id),
+      ant.petal.map(petal => Tile { piece: petal.piece, pose: petal.pose }),
+    )
+  }
+
   var tiles = Map<Int, Tile>()
   for ant in column.ants {
     if ant.petal is some(petal) {

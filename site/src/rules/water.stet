@@ -142,20 +142,53 @@ pub fn Water.move_petals(edit self, take petals: Field, carried: fn(Surface, Poi
   claim @drips.size == old @drips.size
   claim has_same_petals(@field, old petals)
 
+  // A drip goes where the petal that held it has taken it, if one did, and from there only upward.
+  claim every at, was in old @drips {
+    has_only_moved(was, @drips[at])
+      and is_scooped_from(@field, @drips[at].cell, match (old @field).surface_under(was.cell) {
+        some(surface) => cell_at(carried(surface, was.cell.middle()))
+        none => was.cell
+      })
+  }
+
   before = replace(edit @field, petals)
+  spec var aims: [Cell] = []
   for at, edit drop in @drips {
     invariant is_map_of(@field, @drips[..at]) and has_same_petals(@field, old petals)
     invariant every done in 0..at { has_only_moved((old @drips)[done], @drips[done]) }
+    invariant aims.size == at
+    invariant every done, aim in aims { is_scooped_from(@field, @drips[done].cell, aim) }
+    invariant every done, aim in aims {
+      was = (old @drips)[done].cell
+      aim == match before.surface_under(was) {
+        some(surface) => cell_at(carried(surface, was.middle()))
+        none => was
+      }
+    }
 
     var cell = drop.cell
     if before.surface_under(cell) is some(surface) {
       cell = cell_at(carried(surface, cell.middle()))
     }
 
-    while not @field.is_free(cell) { cell = cell.above() }
+    spec aim = cell
+    spec aims += [aim]
+    while not @field.is_free(cell) {
+      invariant is_scooped_from(@field, cell, aim)
+
+      cell = cell.above()
+    }
+
     drop.carry_to(cell)
     @field.put(cell, :water)
   }
+}
+
+// The cell is `aim`, or else is straight above it, with no room for a drip anywhere lower.
+pub spec fn is_scooped_from(field: Field, cell: Cell, aim: Cell) -> Bool {
+  cell.column == aim.column
+    and cell.row <= aim.row
+    and every row in cell.row + 1..=aim.row { not field.is_free(Cell { ..aim, row }) }
 }
 
 // Works out where the rain can get to. The puddles count, since a full one spills.
