@@ -12,6 +12,8 @@ pub data Ant {
   key id: Int,
   stance: Stance,
   petal: Petal? = none,
+  // This tells her petal from an earlier one that was cut just the same.
+  pieces_handed: Int = 0,
   outfit: Outfit = Outfit(),
   effort: Effort = :easy,
   is_helping: Bool = false,

@@ -37,6 +37,7 @@ pub fn Column.rank_of(self, id: Int) -> Int {
 pub fn Column.hand(edit self, id: Int, piece: Piece) {
   rank = @rank_of(id)
   @ants[rank].petal = Petal(piece, @ants[rank].petal?.grip else Grip {}, @places[rank])
+  @ants[rank].pieces_handed += 1
 }
 
 pub fn Column.put_down(edit self, id: Int) { @ants[@rank_of(id)].petal = none }

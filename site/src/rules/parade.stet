@@ -21,7 +21,7 @@ pub table Weather | label: Str | drips_per_second: Int {
 }
 
 // A petal, as the water last saw it.
-data Tile { piece: Frozen<Piece>, pose: Pose }
+data Tile { number: Int, piece: Frozen<Piece>, pose: Pose }
 
 pub type Parade {
   pub column: Column,
@@ -84,7 +84,7 @@ pub fn Parade.move_ants(edit self) {
   before = replace(edit @tiles, tiles)
   @water.move_petals(@column.roof(), (surface, spot) => {
     match (before.get(surface.bearer), tiles.get(surface.bearer)) {
-      (some(was), some(now)) if was.piece == now.piece =>
+      (some(was), some(now)) if was.number == now.number =>
         now.pose.to_scene(was.pose.from_scene(spot))
       else => spot
     }
@@ -96,7 +96,7 @@ spec fn aim_of(cell: Cell, before: Parade, after: Parade) -> Cell {
   if tiles_of(after.column) == before.tiles { return cell }
   surface = before.water.field.surface_under(cell) else return cell
   match (before.tiles.get(surface.bearer), after.tiles.get(surface.bearer)) {
-    (some(was), some(now)) if was.piece == now.piece =>
+    (some(was), some(now)) if was.number == now.number =>
       cell_at(now.pose.to_scene(was.pose.from_scene(cell.middle())))
     else => cell_at(cell.middle())
   }
@@ -106,14 +106,18 @@ fn tiles_of(column: Column) -> Map<Int, Tile> {
   claim every ant in column.ants {
     identical(
       result.get(ant.id),
-      ant.petal.map(petal => Tile { piece: petal.piece, pose: petal.pose }),
+      ant.petal.map(petal => Tile {
+        number: ant.pieces_handed,
+        piece: petal.piece,
+        pose: petal.pose,
+      }),
     )
   }
 
   var tiles = Map<Int, Tile>()
   for ant in column.ants {
     if ant.petal is some(petal) {
-      tiles[ant.id] = Tile { piece: petal.piece, pose: petal.pose }
+      tiles[ant.id] = Tile { number: ant.pieces_handed, piece: petal.piece, pose: petal.pose }
     }
   }
 

@@ -89,3 +89,16 @@ test "an ant who hurries along with a bowl takes all of its puddle with her" {
   run_for(edit march, 4)
   expect march.water.drips.count(drip => puddle.has(drip.id)) == puddle.size
 }
+
+test "a puddle doesn't jump down into a new bowl, even one that's just like the old" {
+  var march = Parade(1)
+  march.column.hand(2, snip(:poppy, :bowl))
+  march.column.hold(2, Grip { lean: 60, height: 220 })
+  run_for(edit march, 4)
+  puddle = march.water.drips.filter(drip => drip.is_pooled()).map(drip => (drip.id, drip.cell))
+  expect puddle.size > 10
+
+  march.column.hand(2, snip(each(:daisy, :poppy), :bowl))
+  march.move_ants()
+  expect march.water.drips.count(drip => puddle.has((drip.id, drip.cell))) == puddle.size
+}
