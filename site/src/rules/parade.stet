@@ -1,13 +1,13 @@
 // The whole march: the ants, their petals and the rain, a tick at a time.
 import random
 import ./column { Column, sisters }
-import ./drip { has_only_moved }
-import ./field { Cell, cell_at, columns, has_same_petals, rows }
+import ./drip { Drip, has_only_moved }
+import ./field { Cell, cell_at, columns, ground_row, has_same_petals, rows }
 import ./ground { Ground }
 import ./petal { Pose }
 import ./scissors { Piece }
 import ./smallest { Smallest }
-import ./water { Water, is_scooped_from }
+import ./water { Water, has_run, is_scooped_from, runs_alike }
 
 pub const ticks_per_second = 60
 
@@ -41,10 +41,12 @@ pub fn Parade.new(seed: Int) -> Parade {
 }
 
 pub fn Parade.tick(edit self) {
-  @ticks += 1
+  // The ants move their petals, and after that the water only runs downhill.
+  claim has_rained_and_run((old self).with_ants_moved().water, @water.drips)
+
   @move_ants()
-  @rain()
-  landed = @water.flow(cell => is_on_an_ant(@column, cell))
+  @ticks += 1
+  landed = @pour()
   if @ticks % ticks_per_survey == 0 {
     @water.forecast()
     @loads = loads_in(@water)
@@ -59,6 +61,24 @@ pub fn Parade.tick(edit self) {
       @smallest.meet(drip)
     }
   }
+}
+
+fn Parade.with_ants_moved(self) -> Parade {
+  var moved = copy self
+  moved.move_ants()
+  moved
+}
+
+// Each drip has run on by at most a step, or landed. The only others are new, at the top of the
+// sky.
+spec fn has_rained_and_run(before: Water, after: [Drip]) -> Bool {
+  (every was in before.drips {
+    was.cell.row >= ground_row - 1 or any now in after { has_run(before.field, was, now) }
+  })
+    and every now in after {
+      (now.id >= before.fallen and now.cell.row <= 1 and now.route.size <= 2)
+        or any was in before.drips { has_run(before.field, was, now) }
+    }
 }
 
 // The ants go where they've been asked to, and take their petals and puddles along.
@@ -124,7 +144,28 @@ fn tiles_of(column: Column) -> Map<Int, Tile> {
   tiles
 }
 
+// Returns the drips that reached the ground.
+fn Parade.pour(edit self) -> List<Drip> {
+  claim identical(self, Parade { ..old self, water: @water, cloud: @cloud })
+  claim has_rained_and_run(old @water, @water.drips)
+
+  @rain()
+  proof runs_alike(@water.field, old @water.field)
+  @water.flow(cell => is_on_an_ant(@column, cell))
+}
+
 fn Parade.rain(edit self) {
+  claim identical(self, Parade { ..old self, water: @water, cloud: @cloud })
+  claim has_same_petals(@water.field, old @water.field)
+  claim @water.drips.size >= old @water.drips.size and @water.fallen >= old @water.fallen
+  claim every at, now in @water.drips {
+    if at < old @water.drips.size {
+      now == (old @water.drips)[at]
+    } else {
+      now.id >= old @water.fallen and now.route.size == 1
+    }
+  }
+
   rate = @weather.drips_per_second
   due = @ticks * rate / ticks_per_second - (@ticks - 1) * rate / ticks_per_second
   for _ in 0..due { @water.rain_on(@cloud.below(columns)) }

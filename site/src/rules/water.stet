@@ -129,6 +129,22 @@ pub spec fn has_run(petals: Field, was: Drip, now: Drip) -> Bool {
     })
 }
 
+pub proof fn runs_alike(one: Field, other: Field) {
+  require has_same_petals(one, other)
+
+  claim every was: Drip {
+    every now: Drip {
+      if has_run(one, was, now) { has_run(other, was, now) }
+    }
+  }
+
+  prove every cell: Cell {
+    every surface: Surface {
+      if one.has_below(cell, surface) { other.has_below(cell, surface) }
+    }
+  }
+}
+
 // The ant whose petal has this drip in a puddle.
 pub fn Water.bearer_of(self, drop: Drip) -> Int? {
   if drop.is_pooled() { @field.surface_under(drop.cell)?.bearer } else { none }
