@@ -4,6 +4,7 @@ import ./ant { Ant }
 import ./drip { Drip }
 import ./field { Cell, Field, Surface }
 import ./figure { Stance }
+import ./outfit { is_dressed }
 import ./petal { Grip, Petal, eaves_y, most_lean }
 import ./point { Point, approach }
 import ./scissors { Piece }
@@ -92,6 +93,11 @@ pub fn partner_of(rank: Int) -> Int {
 
 // Lets one tick pass.
 pub fn Column.march(edit self) {
+  claim @places == old @places
+  claim every rank, was in old @ants {
+    @ants[rank].id == was.id and identical(@ants[rank].outfit, was.outfit)
+  }
+
   for rank in 0..sisters {
     partner_effort = copy @ants[partner_of(rank)].effort
     @ants[rank].march(@places[rank], @places[partner_of(rank)], partner_effort)
@@ -100,16 +106,28 @@ pub fn Column.march(edit self) {
 
 // `loads` has the size of each ant's puddle, by her id.
 pub fn Column.bear(edit self, loads: [Int]) {
+  claim @places == old @places
+
+  // Each bears her own load, and is helped only if her partner is holding her up.
+  claim every rank, was in old @ants {
+    has_help = (old @ants)[partner_of(rank)].is_holding_up(was)
+    identical(@ants[rank], Ant { ..was, effort: was.effort.after_tick(loads[was.id], has_help) })
+  }
+
   for rank in 0..sisters {
     has_help = @ants[partner_of(rank)].is_holding_up(@ants[rank])
     @ants[rank].effort = @ants[rank].effort.after_tick(loads[@ants[rank].id], has_help)
   }
 }
 
-pub fn Column.meet(edit self, drip: Drip) {
-  proved require drip.ticks_still == 0
+pub fn Column.stand_in(edit self, drips: [Drip]) {
+  claim @places == old @places
+  claim every rank, was in old @ants {
+    identical(@ants[rank], Ant { ..was, outfit: @ants[rank].outfit })
+      and is_dressed(was.outfit, @ants[rank].outfit, drips, was.stance)
+  }
 
-  for edit ant in @ants { ant.outfit.meet(drip, ant.stance) }
+  for edit ant in @ants { ant.outfit.stand_in(drips, ant.stance) }
 }
 
 pub fn Column.roof(self) -> Field {

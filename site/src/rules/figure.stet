@@ -1,5 +1,5 @@
 // The parts of an ant that can be dyed, and where they are.
-import ./field { cell_size, ground_row }
+import ./field { Cell, cell_size, columns, ground_row, rows }
 import ./point { Point }
 
 pub const ground_y = F64(ground_row) * cell_size
@@ -46,4 +46,13 @@ test "garments turn and shrink with their ant" {
   expect Stance { x: 134.0, is_facing_back: true }.garment_at(head) == :cap
   expect Stance { x: 100.0, scale: 0.5 }.garment_at(head) is none
   expect Stance { x: 100.0, scale: 0.5 }.garment_at(Point(83.0, ground_y - 26.0)) == :skirt
+}
+
+test "no garment reaches up into the grid, where drips aren't looked for" {
+  wearer = Stance { x: each(100.0, 101.0, 102.0, 103.0) }
+  for row in 0..rows {
+    for column in 0..columns {
+      expect wearer.garment_at(Cell { column, row }.middle()) is none
+    }
+  }
 }

@@ -1,5 +1,6 @@
 // What an ant is wearing. The only way to change it is for a drip to land on her.
 import ./drip { Drip }
+import ./field { rows }
 import ./figure { Garment, Stance }
 import ./ink { Hue }
 
@@ -38,36 +39,82 @@ pub fn Outfit.newest(self, garment: Garment) -> Stain? {
   @stains.last_where(stain => stain.garment == garment)
 }
 
+pub fn Outfit.stand_in(edit self, drips: [Drip], wearer: Stance) {
+  claim is_dressed(old self, self, drips, wearer)
+
+  for at, drip in drips {
+    invariant has_stood_in(old self, self, drips[..at], wearer)
+    invariant is_only_stained_by(old self, self, drips, wearer)
+
+    if drip.ticks_still == 0 and drip.cell.row >= rows { @meet(drip, wearer) }
+  }
+}
+
+// The drips have done all that they should to her, and nothing else has stained her.
+pub spec fn is_dressed(before: Outfit, after: Outfit, drips: [Drip], wearer: Stance) -> Bool {
+  opaque
+
+  has_stood_in(before, after, drips, wearer) and is_only_stained_by(before, after, drips, wearer)
+}
+
+// She has met, once and in order, each drip that has just moved and is lower than the grid.
+spec fn has_stood_in(before: Outfit, after: Outfit, drips: [Drip], wearer: Stance) -> Bool {
+  last = drips.last() else return after == before
+  earlier = drips[..drips.size - 1]
+  if last.ticks_still > 0 or last.cell.row < rows {
+    return has_stood_in(before, after, earlier, wearer)
+  }
+
+  any between: Outfit {
+    has_stood_in(before, between, earlier, wearer) and has_met(between, after, last, wearer)
+  }
+}
+
+// Each stain is an old one that's no deeper, or was made by one of these drips, which is on it.
+spec fn is_only_stained_by(before: Outfit, after: Outfit, drips: [Drip], wearer: Stance) -> Bool {
+  every stain in after.stains {
+    (any was in before.stains {
+      was.is_on_the_patch_of(stain) and was.drip == stain.drip and was.strength >= stain.strength
+    })
+      or (drips.has(stain.drip.value)
+        and wearer.garment_at(stain.drip.cell.middle()) == stain.garment)
+  }
+}
+
 // A drip that has just moved splashes the garment that it has come onto, if any. So as it trickles
 // down an ant, it counts once for each.
-pub fn Outfit.meet(edit self, drip: Drip, wearer: Stance) {
+fn Outfit.meet(edit self, drip: Drip, wearer: Stance) {
   proved require drip.ticks_still == 0
 
   // A drip that isn't touching her changes nothing.
   claim if wearer.garment_at(drip.cell.middle()) is none { identical(self, old self) }
 
   // A colored drip dyes the garment that it enters, and a clear one rinses it.
-  claim match garment_entered(drip, wearer) {
-    none => identical(self, old self)
-    some(entered) if drip.ink.is_clear() => @stains == faded(old @stains, entered)
-    some(entered) => is_dyed_by(drip, entered, old @stains, @stains)
-  }
+  claim has_met(old self, self, drip, wearer)
 
   garment = wearer.garment_at(drip.cell.middle()) else return
   before = drip.route[max(drip.route.size - 2, 0)].cell
   if wearer.garment_at(before.middle()) != garment { @splash(garment, drip) }
 }
 
+spec fn has_met(before: Outfit, after: Outfit, drip: Drip, wearer: Stance) -> Bool {
+  match garment_entered(drip, wearer) {
+    none => after == before
+    some(entered) if drip.ink.is_clear() => after.stains == faded(before, entered)
+    some(entered) => is_dyed_by(drip, entered, before.stains, after.stains)
+  }
+}
+
 // The garment that the drip is on, unless it was on that one a step ago.
-pub spec fn garment_entered(drip: Drip, wearer: Stance) -> Garment? {
+spec fn garment_entered(drip: Drip, wearer: Stance) -> Garment? {
   if drip.route.size < 2 { return none }
   now = wearer.garment_at(drip.cell.middle())
   if wearer.garment_at(drip.route[drip.route.size - 2].cell.middle()) == now { none } else { now }
 }
 
 // Each stain on the garment is one unit weaker, and any that this uses up has gone.
-spec fn faded(stains: [Stain], garment: Garment) -> [Stain] {
-  stains
+spec fn faded(outfit: Outfit, garment: Garment) -> [Stain] {
+  outfit.stains
     .map(stain => Stain {
       ..stain,
       strength: if stain.garment == garment { stain.strength - 1 } else { stain.strength },
@@ -92,7 +139,7 @@ fn Outfit.splash(edit self, garment: Garment, drip: Drip) {
 
 fn Outfit.rinse(edit self, garment: Garment) {
   // Clear rain adds nothing, and fades the garment that it lands on by the least that it can.
-  claim @stains == faded(old @stains, garment)
+  claim @stains == faded(old self, garment)
 
   @stains = @stains.map(stain => stain.rinsed(garment)).filter(stain => stain.strength > 0)
 }

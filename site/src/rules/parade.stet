@@ -4,6 +4,7 @@ import ./column { Column, sisters }
 import ./drip { Drip, has_only_moved }
 import ./field { Cell, cell_at, columns, ground_row, has_same_petals, rows }
 import ./ground { Ground }
+import ./outfit { is_dressed }
 import ./petal { Pose }
 import ./scissors { Piece }
 import ./smallest { Smallest }
@@ -44,6 +45,14 @@ pub fn Parade.tick(edit self) {
   // The ants move their petals, and after that the water only runs downhill.
   claim has_rained_and_run((old self).with_ants_moved().water, @water.drips)
 
+  // Everyone is dyed and rinsed by the drips that you can see, where she stands, and by nothing
+  // else.
+  claim every rank, ant in @column.ants {
+    is_dressed((old @column).ants[rank].outfit, ant.outfit, @water.drips, ant.stance)
+  }
+
+  claim is_dressed(old @smallest.outfit, @smallest.outfit, @water.drips, @smallest.stance)
+
   @move_ants()
   @ticks += 1
   landed = @pour()
@@ -55,12 +64,8 @@ pub fn Parade.tick(edit self) {
   @ground.tick(@water.is_rained_on, landed)
   @column.bear(@loads)
   @smallest.tick(@column, @ground)
-  for drip in @water.drips {
-    if drip.ticks_still == 0 and drip.cell.row >= rows {
-      @column.meet(drip)
-      @smallest.meet(drip)
-    }
-  }
+  @column.stand_in(@water.drips)
+  @smallest.stand_in(@water.drips)
 }
 
 fn Parade.with_ants_moved(self) -> Parade {

@@ -44,12 +44,7 @@ fn is_dry_at(ground: Ground, x: F64) -> Bool {
 
 pub fn Smallest.is_sheltered(self, ground: Ground) -> Bool { is_dry_at(ground, @stance.x) }
 
-pub fn Smallest.meet(edit self, drip: Drip) {
-  proved require drip.ticks_still == 0
-
-  @outfit.meet(drip, @stance)
-}
-
+pub fn Smallest.stand_in(edit self, drips: [Drip]) { @outfit.stand_in(drips, @stance) }
 pub fn Smallest.send_back(edit self) { @activity = :going_back }
 
 pub fn Smallest.next_to_greet(self, column: Column) -> read Ant? {

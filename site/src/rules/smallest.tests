@@ -1,5 +1,5 @@
 import ./flower { Flower }
-import ./helpers { run_for }
+import ./helpers { run_for, strip_of }
 import ./parade { Parade, ticks_per_second }
 import ./petal { Grip }
 import ./scissors { snip }
@@ -57,4 +57,18 @@ test "she leads from just ahead of the first ant, even if that one has stepped b
   march.column.hold(0, Grip { lean: -20 })
   run_for(edit march, 25)
   expect march.column.ants[5].is_helping and march.smallest.activity == :leading
+}
+
+test "a gutter dyes her too, and the rain rinses her" {
+  set_time_limit(120s)
+  var march = Parade(1)
+  march.weather = :downpour
+  march.column.hand(0, strip_of(:cornflower))
+  march.column.hold(0, Grip { tilt: -12, lean: 28 })
+  run_for(edit march, 6)
+  expect march.smallest.outfit.newest(:cap)?.hue() == :blue
+
+  march.column.put_down(0)
+  run_for(edit march, 100)
+  expect march.smallest.outfit.newest(:cap) is none
 }
