@@ -8,6 +8,11 @@ import ./point { approach }
 const names: List<Text> = ["Fern", "Edie", "Dot", "Clover", "Bea", "Ada"]
 const arms_length = 88.0
 
+// The limits of a sister's place, and how far it has to be from the next.
+pub const rearmost = 184
+pub const foremost = 1040
+pub const elbow_room = 104
+
 pub data Ant {
   key id: Int,
   stance: Stance,
@@ -28,6 +33,13 @@ pub fn Ant.is_holding_up(self, sister: Ant) -> Bool {
 // Lets one tick pass. She keeps to her place unless her partner needs her, and either way her petal
 // stays where it was put, since its stalk bends.
 pub fn Ant.march(edit self, place: Int, partner_place: Int, partner_effort: Effort) {
+  proved require rearmost <= place <= foremost and rearmost <= partner_place <= foremost
+  proved require (place - partner_place).abs() >= elbow_room
+  proved require F64(rearmost) <= @stance.x <= F64(foremost)
+
+  claim F64(rearmost) <= @stance.x <= F64(foremost)
+  claim old @stance.x - 12.0 <= @stance.x <= old @stance.x + 12.0
+
   if edit @petal is some(petal) { petal.glide(place) }
   @is_helping = partner_effort.calls_for_help()
   @stance.is_facing_back = @is_helping and partner_place < place

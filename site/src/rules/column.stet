@@ -1,6 +1,6 @@
 // The six sisters in their marching order, from the back to the front. An ant's rank is her
 // position in that order, and her place is where she belongs on the path.
-import ./ant { Ant }
+import ./ant { Ant, elbow_room, foremost, rearmost }
 import ./drip { Drip }
 import ./field { Cell, Field, Surface }
 import ./figure { Stance }
@@ -10,9 +10,6 @@ import ./point { Point, approach }
 import ./scissors { Piece }
 
 pub const sisters = 6
-const rearmost = 184
-const foremost = 1040
-const elbow_room = 104
 const step_length = 16
 
 pub type Column { pub readonly ants: List<Ant>, pub readonly places: List<Int> }
@@ -23,6 +20,10 @@ pub type Column { pub readonly ants: List<Ant>, pub readonly places: List<Int> }
   }
   claim every place in @places { rearmost <= place <= foremost }
   claim every rank in 1..sisters { @places[rank - 1] + elbow_room <= @places[rank] }
+  // That goes for where they really stand, too, even on the way to a place or to help a sister.
+  claim every ant in @ants {
+    F64(rearmost) <= ant.stance.x <= F64(foremost) and ant.stance.is_in_the_picture()
+  }
 
 pub fn Column.new() -> Column {
   places: List<Int> = [248, 396, 544, 692, 840, 988]
@@ -96,6 +97,14 @@ pub fn Column.march(edit self) {
   claim @places == old @places
   claim every rank, was in old @ants {
     @ants[rank].id == was.id and identical(@ants[rank].outfit, was.outfit)
+  }
+
+  // Each goes at a walk. She answers her partner's call, and otherwise makes for her own place.
+  claim every rank, was in old @ants {
+    now = @ants[rank]
+    was.stance.x - 12.0 <= now.stance.x <= was.stance.x + 12.0
+      and now.is_helping == (old @ants)[partner_of(rank)].effort.calls_for_help()
+      and (now.is_helping or now.stance.x == approach(was.stance.x, F64(@places[rank]), 12.0))
   }
 
   for rank in 0..sisters {

@@ -18,6 +18,11 @@ pub table Garment | patches: Int | dose: Int | x: F64 | y: F64 | half_width: F64
 // Where an ant stands on the path. A garment's place is measured from her feet, as she faces right.
 pub data Stance { x: F64, is_facing_back: Bool = false, scale: F64 = 1.0 }
 
+// All of her shows, from her skirt to her feelers.
+pub spec fn Stance.is_in_the_picture(self) -> Bool {
+  0.0 < @scale <= 1.0 and 64.0 <= @x <= F64(columns) * cell_size - 64.0
+}
+
 pub fn Stance.facing(self) -> F64 {
   if @is_facing_back { -1.0 } else { 1.0 }
 }

@@ -53,6 +53,11 @@ pub fn Parade.tick(edit self) {
 
   claim is_dressed(old @smallest.outfit, @smallest.outfit, @water.drips, @smallest.stance)
 
+  // The rain moves nobody. Each sister is where she walked to.
+  claim every rank, walked in (old self).with_ants_moved().column.ants {
+    @column.ants[rank].id == walked.id and identical(@column.ants[rank].stance, walked.stance)
+  }
+
   @move_ants()
   @ticks += 1
   landed = @pour()

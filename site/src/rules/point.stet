@@ -19,7 +19,15 @@ pub fn Point.turned(self, degrees: F64) -> Point {
 // The shorter way round from one angle to another, between -180 and 180.
 pub fn turn_between(from: F64, to: F64) -> F64 { (to - from + 180.0).floor_mod(360.0) - 180.0 }
 
-pub fn approach(from: F64, to: F64, most: F64) -> F64 { to.clamp(from - most, from + most) }
+pub fn approach(from: F64, to: F64, most: F64) -> F64 {
+  // On anything like the picture's scale, it gets nearer by up to `most` and never overshoots.
+  claim if from.abs() <= 1e6 and to.abs() <= 1e6 and 1.0 <= most <= 1e6 {
+    (from < result < to or to < result < from or result == to)
+      and from - most <= result <= from + most
+  }
+
+  to.clamp(from - most, from + most)
+}
 
 expect polar(2.0, 90.0).distance_to(Point(0.0, 2.0)) < 1e-9
 expect turn_between(170.0, -170.0) == 20.0 and turn_between(10.0, 350.0) == -20.0

@@ -1,6 +1,6 @@
 // Pip, who is too little to carry anything. She walks at the back, and goes forward wherever it's
 // dry.
-import ./ant { Ant }
+import ./ant { Ant, foremost, rearmost }
 import ./column { Column, sisters }
 import ./drip { Drip }
 import ./figure { Stance }
@@ -30,6 +30,10 @@ pub type Smallest {
   // The ids of those she has touched feelers with on this trip.
   pub readonly greeted: List<Int> = [],
 }
+  // She isn't washed away either, and never strays far beyond the column's limits.
+  claim is_near_the_column(@stance.x) and @stance.is_in_the_picture()
+
+spec fn is_near_the_column(x: F64) -> Bool { F64(rearmost - 80) <= x <= F64(foremost + 80) }
 
 pub fn Smallest.new(column: Column) -> Smallest {
   Smallest { stance: Stance { x: back_of(column), scale } }
@@ -52,6 +56,9 @@ pub fn Smallest.next_to_greet(self, column: Column) -> read Ant? {
 }
 
 pub fn Smallest.tick(edit self, column: Column, ground: Ground) {
+  // She never moves faster than she can run.
+  claim old @stance.x - 4.0 <= @stance.x <= old @stance.x + 4.0
+
   // Apart from keeping up with the back of the column, she never steps forward into the wet.
   claim if @stance.x > old @stance.x and @stance.x > back_of(column) {
     is_dry_at(ground, @stance.x)
@@ -85,6 +92,8 @@ fn Smallest.scamper_back(edit self, column: Column) {
 }
 
 fn Smallest.visit(edit self, sister: Ant, ground: Ground) {
+  proved require F64(rearmost) <= sister.stance.x <= F64(foremost)
+
   if not @trot_to(sister.stance.x + greeting_distance * sister.stance.facing(), ground) { return }
 
   @stance.is_facing_back = not sister.stance.is_facing_back
@@ -95,6 +104,8 @@ fn Smallest.visit(edit self, sister: Ant, ground: Ground) {
 
 // Takes a step toward `goal` if that's dry. Returns true if she's there already.
 fn Smallest.trot_to(edit self, goal: F64, ground: Ground) -> Bool {
+  proved require is_near_the_column(goal)
+
   if @stance.x == goal { return true }
 
   x = approach(@stance.x, goal, 2.0)
