@@ -18,19 +18,53 @@ pub fn Ground.new() -> Ground { Ground {} }
 
 // A column is wet if the rain has a way down to it, or if a drip has landed there lately.
 pub fn Ground.tick(edit self, is_rained_on: [Bool], landed: [Drip]) {
-  for edit splash in @splashes { splash.age += 1 }
+  claim every column in 0..columns {
+    @is_dry(column)
+      == (is_rained_on.get(column) == false
+        and (every drip in landed { drip.cell.column != column })
+        and every splash in old @splashes {
+          splash.column != column or splash.age + 1 >= ticks_to_dry
+        })
+  }
+
+  for at, edit splash in @splashes {
+    invariant every index, was in old @splashes {
+      @splashes[index].column == was.column
+        and @splashes[index].age == was.age + if index < at { 1 } else { 0 }
+    }
+
+    splash.age += 1
+  }
+
   @splashes.retain(splash => splash.age < ticks_to_dry)
-  for drip in landed {
+  spec kept = @splashes
+  for at, drip in landed {
+    invariant @splashes.size == kept.size + at
+    invariant every index, splash in kept { @splashes[index] == splash }
+    invariant every index in 0..at {
+      @splashes[kept.size + index].column == landed[index].cell.column
+    }
+
     @splashes.push(Splash { id: drip.id, column: drip.cell.column, hue: drip.ink.hue() })
   }
 
   @is_wet = is_rained_on
-  for splash in @splashes {
+  for at, splash in @splashes {
+    invariant every column in 0..columns {
+      @is_dry(column)
+        == (is_rained_on.get(column) == false
+          and every done in @splashes[..at] { done.column != column })
+    }
+
     if 0 <= splash.column < columns { @is_wet[splash.column] = true }
   }
 }
 
+pub spec fn Ground.is_dry(self, column: Int) -> Bool { @is_wet.get(column) == false }
+
 pub fn Ground.is_dry_between(self, left: F64, right: F64) -> Bool {
+  claim result == every column in line_at(left)..=line_at(right) { @is_dry(column) }
+
   for column in line_at(left)..=line_at(right) {
     if @is_wet.get(column) != false { return false }
   }

@@ -7,7 +7,7 @@ import ./ground { Ground }
 import ./outfit { is_dressed }
 import ./petal { Pose }
 import ./scissors { Piece }
-import ./smallest { Smallest }
+import ./smallest { Smallest, has_greeted_truly, has_kept_dry }
 import ./water { Water, has_run, is_scooped_from, runs_alike }
 
 pub const ticks_per_second = 60
@@ -57,6 +57,10 @@ pub fn Parade.tick(edit self) {
   claim every rank, walked in (old self).with_ants_moved().column.ants {
     @column.ants[rank].id == walked.id and identical(@column.ants[rank].stance, walked.stance)
   }
+
+  // Pip goes by this tick's ground, and by where her sisters are now.
+  claim has_kept_dry(old @smallest, @smallest, @column, @ground)
+  claim has_greeted_truly(old @smallest, @smallest, @column)
 
   @move_ants()
   @ticks += 1

@@ -32,10 +32,16 @@ pub type Smallest {
 }
   // She isn't washed away either, and never strays far beyond the column's limits.
   claim is_near_the_column(@stance.x) and @stance.is_in_the_picture()
+  // She counts no sister twice.
+  claim every later, id in @greeted {
+    0 <= id < sisters and every earlier in 0..later { @greeted[earlier] != id }
+  }
 
 spec fn is_near_the_column(x: F64) -> Bool { F64(rearmost - 80) <= x <= F64(foremost + 80) }
 
 pub fn Smallest.new(column: Column) -> Smallest {
+  claim result.greeted.is_empty() and result.activity is :waiting
+
   Smallest { stance: Stance { x: back_of(column), scale } }
 }
 
@@ -59,14 +65,22 @@ pub fn Smallest.tick(edit self, column: Column, ground: Ground) {
   // She never moves faster than she can run.
   claim old @stance.x - 4.0 <= @stance.x <= old @stance.x + 4.0
 
-  // Apart from keeping up with the back of the column, she never steps forward into the wet.
-  claim if @stance.x > old @stance.x and @stance.x > back_of(column) {
-    is_dry_at(ground, @stance.x)
-  }
+  claim has_kept_dry(old self, self, column, ground)
 
   // She doesn't lead until she has touched feelers with everyone.
   claim if @activity is :leading {
     every ant in column.ants { @greeted.has(ant.id) }
+  }
+
+  claim has_greeted_truly(old self, self, column)
+
+  // She doesn't dawdle. She only waits at the back or a step from the wet, and only flees the wet.
+  claim match @activity {
+    :waiting => @stance.x == back_of(column) or is_a_step_from_the_wet(ground, @stance.x)
+    :trotting => @stance.x != old @stance.x
+    :fleeing => not (old self).is_sheltered(ground)
+    :going_back => old @activity is :going_back
+    :greeting(_, _) | :leading => true
   }
 
   if @activity is :going_back or not @is_sheltered(ground) {
@@ -77,6 +91,38 @@ pub fn Smallest.tick(edit self, column: Column, ground: Ground) {
     @stance.is_facing_back = false
     @activity = :leading
   }
+}
+
+spec fn is_a_step_from_the_wet(ground: Ground, x: F64) -> Bool {
+  any next: F64 { x - 2.0 <= next <= x + 2.0 and not is_dry_at(ground, next) }
+}
+
+// Apart from keeping up with the back of the column, she never steps forward into the wet.
+pub spec fn has_kept_dry(was: Smallest, now: Smallest, column: Column, ground: Ground) -> Bool {
+  if now.stance.x > was.stance.x and now.stance.x > back_of(column) {
+    is_dry_at(ground, now.stance.x)
+  }
+}
+
+// She only greets a sister, or begins to count her as greeted, while their feelers touch. And she
+// only leads from the front.
+pub spec fn has_greeted_truly(was: Smallest, now: Smallest, column: Column) -> Bool {
+  (every id in now.greeted { was.greeted.has(id) or now.is_touching(id, column) })
+    and (if now.activity is :greeting(id, _) { now.is_touching(id, column) })
+    and (if now.activity is :leading {
+      now.stance.x > column.ants[sisters - 1].stance.x
+        and every ant in column.ants { now.greeted.has(ant.id) }
+    })
+}
+
+spec fn Smallest.is_touching(self, id: Int, column: Column) -> Bool {
+  any sister in column.ants { sister.id == id and is_face_to_face(@stance, sister.stance) }
+}
+
+// A sister's feelers reach 60 ahead of her.
+spec fn is_face_to_face(pip: Stance, sister: Stance) -> Bool {
+  ahead = if sister.is_facing_back { sister.x - pip.x } else { pip.x - sister.x }
+  60.0 <= ahead <= 70.0 and pip.is_facing_back != sister.is_facing_back
 }
 
 // She'll greet each sister that she passes all over again.
@@ -93,6 +139,13 @@ fn Smallest.scamper_back(edit self, column: Column) {
 
 fn Smallest.visit(edit self, sister: Ant, ground: Ground) {
   proved require F64(rearmost) <= sister.stance.x <= F64(foremost)
+  proved require 0 <= sister.id < sisters and not @greeted.has(sister.id)
+
+  claim if @activity is :greeting(id, _) {
+    id == sister.id and is_face_to_face(@stance, sister.stance)
+  } else {
+    @activity is :trotting | :waiting and @greeted == old @greeted
+  }
 
   if not @trot_to(sister.stance.x + greeting_distance * sister.stance.facing(), ground) { return }
 

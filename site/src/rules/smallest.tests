@@ -72,3 +72,24 @@ test "a gutter dyes her too, and the rain rinses her" {
   run_for(edit march, 100)
   expect march.smallest.outfit.newest(:cap) is none
 }
+
+test "she meets each sister face to face, even while they change places" (moves: [(u8, u8); 4]) {
+  var column = Column(), pip = Smallest(column), ground = Ground()
+  ground.tick(List.filled(300, false), [])
+  for tick in 0..4000 {
+    if tick % 150 == 0 and moves.get(tick / 150) is some((who, place)) {
+      column.move(Int(who) % sisters, Int(place) * 5)
+    }
+
+    column.march()
+    counted = pip.greeted.size
+    pip.tick(column, ground)
+    for id in pip.greeted[counted..] {
+      expect pip.stance.x - column.ants[column.rank_of(id)].stance.x == 66.0
+    }
+  }
+
+  expect pip.activity == :leading and pip.greeted.sorted() == [0, 1, 2, 3, 4, 5]
+  expect column.ants.all(ant => ant.stance.x < pip.stance.x)
+  expect column.ants.map(ant => ant.stance.x) == column.places.map(place => F64(place))
+}
