@@ -61,6 +61,9 @@ pub fn Parade.tick(edit self) {
   // Pip goes by this tick's ground, and by where her sisters are now.
   claim has_kept_dry(old @smallest, @smallest, @column, @ground)
   claim has_greeted_truly(old @smallest, @smallest, @column)
+  claim every column in 0..columns {
+    if @ground.is_dry(column) { @water.is_rained_on.get(column) == false }
+  }
 
   @move_ants()
   @ticks += 1
@@ -190,8 +193,17 @@ fn is_on_an_ant(column: Column, cell: Cell) -> Bool {
 }
 
 fn loads_in(water: Water) -> List<Int> {
+  claim result.size == sisters
+  claim every id, load in result {
+    load == water.drips.count(drip => water.bearer_of(drip) == id)
+  }
+
   var loads = List.filled(sisters, 0)
-  for drip in water.drips {
+  for at, drip in water.drips {
+    invariant every id, load in loads {
+      load == water.drips[..at].count(done => water.bearer_of(done) == id)
+    }
+
     if water.bearer_of(drip) is some(id) { loads[id] += 1 }
   }
 

@@ -96,3 +96,24 @@ test "the ground below a cup's lip is forecast to be wet once the cup is full" {
   water.forecast()
   expect water.is_rained_on[32]
 }
+
+test "the forecast is wet just where a real drip would land" (rings: [[(u8, u8); 3]; 2]) {
+  set_time_limit(120s)
+  roofed = water_over(
+    rings.map(
+      ring => (Flower.daisy, ring.map(((x, y)) => Point(F64(x) / 4.0 + 8.3, F64(y) + 40.3)))
+    )
+  )
+  var is_wet = List.filled_by(columns, column => column >= 20)
+
+  // Successive drips go opposite ways from the middle of a ridge.
+  for is_second in [false, true] {
+    for column in 0..20 {
+      var water = copy roofed
+      if is_second { water.rain_on(columns - 1) }
+      for drop in pour(edit water, column, 1) { is_wet[drop.cell.column] = true }
+    }
+  }
+
+  expect roofed.is_rained_on == is_wet
+}

@@ -1,8 +1,9 @@
 // What the chosen ant is wearing, and the trail of a drip that dressed her.
 import ../following
 import ../rules/drip { Step }
+import ../rules/field { Cell }
 import ../rules/figure { Garment }
-import ../rules/ink { Hue }
+import ../rules/ink { Hue, Ink }
 import ../rules/outfit { Outfit }
 import ../rules/point { Point }
 import ./paths
@@ -72,4 +73,13 @@ pub view Trail() {
       <circle cx={end.cell.middle().x} cy={end.cell.middle().y} r="9" fill={end.ink.hue().color}/>
     </g>
   }
+}
+
+test "a trail changes color just where its route does, with no break" {
+  inks = [Ink {}, Ink {}, Ink { red: true }, Ink { red: true, white: true }]
+  route = List.filled_by(4, row => Step { cell: Cell { column: 0, row }, ink: inks[row] })
+  parts = stretches(route)
+  expect parts.map(part => part.hue) == [:clear, :red, :pink]
+  expect parts.map(part => part.points.map(spot => spot.y))
+    == [[4.0, 8.0, 12.0], [12.0, 14.0], [14.0]]
 }
