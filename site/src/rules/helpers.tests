@@ -1,3 +1,4 @@
+import random
 import ./drip { Drip }
 import ./field { Field, Surface }
 import ./flower { Flower }
@@ -51,4 +52,28 @@ pub fn strip_of(flower: Flower) -> Piece { piece_of(flower, rectangle(-99.0, -5.
 
 pub fn run_for(edit march: Parade, seconds: Int) {
   for _ in 0..seconds * ticks_per_second { march.tick() }
+}
+
+// A slow model: a line surrounds just what's inside the loops from each crossing back to itself.
+pub fn loops_of(drawn: [Point]) -> List<Shape> {
+  var found = List<Shape>()
+  for late in 2..drawn.size - 1 {
+    for early in 0..late - 1 {
+      (one, other) = (drawn[early + 1] - drawn[early], drawn[late + 1] - drawn[late])
+      apart = drawn[late] - drawn[early]
+      along_one = cross(apart, other) / cross(one, other)
+      along_other = cross(apart, one) / cross(one, other)
+      if 0.0 < along_one < 1.0 and 0.0 < along_other < 1.0 {
+        found.push(Shape { rings: [drawn[early + 1..=late] + [drawn[early] + one * along_one]] })
+      }
+    }
+  }
+
+  found
+}
+
+pub fn cross(one: Point, other: Point) -> F64 { one.x * other.y - one.y * other.x }
+
+pub fn anywhere(edit dice: random.Rng) -> Point {
+  Point(dice.float() - 0.5, dice.float() - 0.5) * 260.0
 }

@@ -1,29 +1,6 @@
 import random
+import ./helpers { anywhere, loops_of }
 import ./point { polar }
-
-// A slow model: a line surrounds just what's inside the loops from each crossing back to itself.
-fn loops_of(drawn: [Point]) -> List<Shape> {
-  var found = List<Shape>()
-  for late in 2..drawn.size - 1 {
-    for early in 0..late - 1 {
-      (one, other) = (drawn[early + 1] - drawn[early], drawn[late + 1] - drawn[late])
-      apart = drawn[late] - drawn[early]
-      along_one = cross(apart, other) / cross(one, other)
-      along_other = cross(apart, one) / cross(one, other)
-      if 0.0 < along_one < 1.0 and 0.0 < along_other < 1.0 {
-        found.push(Shape { rings: [drawn[early + 1..=late] + [drawn[early] + one * along_one]] })
-      }
-    }
-  }
-
-  found
-}
-
-fn cross(one: Point, other: Point) -> F64 { one.x * other.y - one.y * other.x }
-
-fn anywhere(edit dice: random.Rng) -> Point {
-  Point(dice.float() - 0.5, dice.float() - 0.5) * 260.0
-}
 
 // Puts a blot at each corner, so that one which all but touches another line crosses it.
 fn blotted(drawn: [Point]) -> List<Point> {
