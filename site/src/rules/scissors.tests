@@ -1,5 +1,5 @@
 import random { Rng }
-import ./helpers { rectangle }
+import ./helpers { cross, rectangle }
 import ./line { in_steps }
 
 fn bite_from(stroke: [Point], bites: [Shape] = []) -> Shape {
@@ -30,7 +30,10 @@ fn measures(bite: Shape, width: F64, height: F64) -> Bool {
     and (bounds.bottom - bounds.top).is_near(height, 2.0)
 }
 
-const all_over = List.filled_by(37 * 37, at => Point(F64(at % 37 - 18), F64(at / 37 - 18)) * 6.0)
+const lattice = List.filled_by(37 * 37, at => Point(F64(at % 37 - 18), F64(at / 37 - 18)) * 6.0)
+
+// The slanted copy keeps a long, thin mistake from hiding between two rows.
+const all_over = lattice + lattice.map(spot => spot.turned(20.0))
 const nudges = List.filled_by(32, at => polar(F64(1 + at / 16), F64(at) * 22.5))
 
 // The spots where a bite isn't what was meant, other than those within 2 of being right.
@@ -201,15 +204,16 @@ test "a loop that's left open is closed by a straight line, even if it has a cur
   curl = List.filled_by(25, step => middle + polar(14.0, middle.degrees() + F64(step) * 15.0))
   has_curl = each(false, true)
   bite = bite_either_way(:poppy, if has_curl { open[..at] + curl + open[at..] } else { open })
+
+  // A curl at an end meets the line where it first comes within 2, which is 7 degrees sooner.
+  start = polar(70.0, if has_curl and at == 0 { -83.0 } else { -90.0 })
+  end = polar(70.0, if has_curl and at == open.size - 1 { 173.0 } else { 180.0 })
   wrong = mistakes(bite, spot => {
     is_in_curl = has_curl and spot.distance_to(middle) < 14.0
-    is_in_curl or (spot.length() < 70.0 and spot.x + spot.y > -70.0)
+    is_in_curl or (spot.length() < 70.0 and cross(start - end, spot - end) > 0.0)
   })
 
-  // A curl at an end touches the line along a stretch, and the straight line may start anywhere on
-  // it.
-  slack = if has_curl and at != 20 { 6.0 } else { 0.0 }
-  expect wrong.all(spot => (spot.x + spot.y + 70.0).abs() < slack)
+  expect wrong == []
 }
 
 test "a star that stops short of its start still has all its tips" {
