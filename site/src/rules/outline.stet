@@ -1,194 +1,130 @@
 // Finds the outline of a region, given only a way to ask whether a point is in it. It asks at each
 // dot of a fine grid, so a stroke may cross itself or wander off the flower and do no harm.
 import ./dots { Dot, Marks, dot_spacing, sides }
+import ./islands { is_in_reach, is_island, is_largest_island, largest_island, survey }
 import ./point { Point }
 import ./shape { Shape }
 import ./stencil { Stencil }
 
 // Anything smaller than this is taken for a slip of the hand.
 pub const least_area = 200.0
+const fewest_dots = (least_area / (dot_spacing * dot_spacing)).ceil().to_int_clamped()
 
 // The largest connected part of the region that's within `reach` of the origin each way. It's none
 // if that has less than `least_area`.
 pub fn largest_part(reach: F64, is_inside: fn(Point) -> Bool) -> Shape? {
+  // Each dot stands for an area of 4. The outline has a corner for each edge of the island.
+  claim any inside: Marks {
+    (every dot: Dot {
+      inside.has(dot) == (is_in_reach(dot, reach) and is_inside(dot.point()))
+    }) and is_outline_of_the_largest(result, inside)
+  }
+
   (inside, found) = survey(reach, is_inside)
-  largest = largest_island(inside, found)
-  if F64(largest.size) * dot_spacing * dot_spacing < least_area { return none }
+  outline_of(largest_island(inside, found), inside, is_inside)
+}
+
+fn outline_of(largest: List<Dot>, inside: Marks, is_inside: fn(Point) -> Bool) -> Shape? {
+  proved require is_largest_island(largest, inside)
+
+  claim is_outline_of_the_largest(result, inside)
+
+  if largest.size < fewest_dots { return none }
   Shape { rings: shores(largest, inside).map(shore => shore.map(edge => edge.locate(is_inside))) }
 }
 
-// The dots that are inside, both marked and listed.
-fn survey(reach: F64, is_inside: fn(Point) -> Bool) -> (Marks, List<Dot>) {
-  claim every dot: Dot {
-    result.0.has(dot) == (is_in_reach(dot, reach) and is_inside(dot.point()))
-  }
-
-  claim every dot: Dot { result.0.has(dot) == result.1.has(dot) }
-
-  last = (reach / dot_spacing).ceil().to_int_clamped()
-  var inside = Marks(Dot { x: -last, y: -last }, Dot { x: last, y: last }), found = List<Dot>()
-  for y in -last..last + 1 {
-    invariant every dot: Dot { inside.has(dot) == found.has(dot) }
-    invariant every dot: Dot {
-      inside.has(dot) == (is_in_reach(dot, reach) and dot.y < y and is_inside(dot.point()))
-    }
-
-    for x in -last..last + 1 {
-      invariant every dot: Dot { inside.has(dot) == found.has(dot) }
-      invariant every dot: Dot {
-        inside.has(dot)
-          == (is_in_reach(dot, reach)
-            and (dot.y < y or (dot.y == y and dot.x < x))
-            and is_inside(dot.point()))
-      }
-
-      dot = Dot { x, y }
-      if not is_inside(dot.point()) { continue }
-      inside.add(dot)
-      found.push(dot)
-    }
-  }
-
-  (inside, found)
-}
-
-spec fn is_in_reach(dot: Dot, reach: F64) -> Bool {
-  last = (reach / dot_spacing).ceil().to_int_clamped()
-  -last <= dot.x <= last and -last <= dot.y <= last
-}
-
-spec fn is_largest_island(dots: [Dot], inside: Marks) -> Bool {
-  is_island(dots, inside) and every dot: Dot {
-    if inside.has(dot) { is_on_island_of(dots.size, dot, inside) }
-  }
-}
-
-spec fn is_on_island_of(at_most: Int, dot: Dot, inside: Marks) -> Bool {
+spec fn is_outline_of_the_largest(part: Shape?, inside: Marks) -> Bool {
   any island: List<Dot> {
-    is_island(island, inside) and island.has(dot) and island.size <= at_most
-  }
-}
-
-fn largest_island(inside: Marks, found: [Dot]) -> List<Dot> {
-  proved require every dot: Dot { inside.has(dot) == found.has(dot) }
-
-  claim is_largest_island(result, inside)
-
-  var visited = inside.cleared(), largest = List<Dot>()
-  for at, start in found {
-    invariant is_island(largest, inside) and has_whole_islands(visited, inside)
-    invariant every done in found[..at] { visited.has(done) }
-    invariant every dot: Dot {
-      if visited.has(dot) { is_on_island_of(largest.size, dot, inside) }
-    }
-
-    if visited.has(start) { continue }
-    island = explore(start, inside, edit visited)
-    if island.size > largest.size { largest = island }
-  }
-
-  largest
-}
-
-// The dots are all inside and joined to one another, and no other dot that's inside is beside them.
-spec fn is_island(dots: [Dot], inside: Marks) -> Bool {
-  is_joined_up(dots) and every dot in dots {
-    inside.has(dot) and every next: Dot {
-      if next.is_beside(dot) and inside.has(next) { dots.has(next) }
-    }
-  }
-}
-
-// Each is there once, and is beside an earlier one unless it's the first.
-spec fn is_joined_up(dots: [Dot]) -> Bool {
-  every at in 1..dots.size {
-    (every earlier in 0..at { dots[earlier] != dots[at] })
-      and any earlier in 0..at { dots[at].is_beside(dots[earlier]) }
-  }
-}
-
-spec fn has_whole_islands(visited: Marks, inside: Marks) -> Bool {
-  every dot: Dot {
-    every next: Dot {
-      if visited.has(dot) and next.is_beside(dot) and inside.has(next) { visited.has(next) }
-    }
-  }
-}
-
-// Visits the island that `start` is on, and returns its dots.
-fn explore(start: Dot, inside: Marks, edit visited: Marks) -> List<Dot> {
-  proved require inside.has(start) and not visited.has(start) and has_whole_islands(visited, inside)
-
-  claim result.has(start) and is_island(result, inside)
-  claim every dot: Dot {
-    visited.has(dot) == ((old visited).has(dot) or result.has(dot))
-  }
-
-  var island = List<Dot>(), waiting: List<Dot> = [start]
-  visited.add(start)
-  while waiting.pop() is some(dot) {
-    invariant if island.is_empty() { waiting == [start] } else { island[0] == start }
-    invariant is_exploring(island, waiting, inside, old visited, visited)
-    invariant every done in island { is_explored(done, inside, visited) }
-
-    island.push(dot)
-    for turn, side in sides {
-      invariant is_exploring(island, waiting, inside, old visited, visited)
-      invariant every done in island[..island.size - 1] { is_explored(done, inside, visited) }
-      invariant every tried in 0..turn {
-        if inside.has(dot.plus(sides[tried])) { visited.has(dot.plus(sides[tried])) }
+    is_largest_island(island, inside) and match part {
+      none => island.size < 50
+      some(shape) => island.size >= 50 and any rings: List<List<Edge>> {
+        are_shores_of(rings, island, inside)
+          and shape.rings.size == rings.size
+          and every at, ring in rings { shape.rings[at].size == ring.size }
       }
-
-      next = dot.plus(side)
-      if visited.has(next) or not inside.has(next) { continue }
-      visited.add(next)
-      waiting.push(next)
     }
   }
-
-  island
-}
-
-spec fn is_explored(dot: Dot, inside: Marks, visited: Marks) -> Bool {
-  every next: Dot {
-    if next.is_beside(dot) and inside.has(next) { visited.has(next) }
-  }
-}
-
-// Each dot that has been visited since `before` is either on the island or waiting beside it.
-spec fn is_exploring(
-  island: [Dot],
-  waiting: [Dot],
-  inside: Marks,
-  before: Marks,
-  visited: Marks,
-) -> Bool {
-  is_joined_up(island)
-    and (every dot in island { inside.has(dot) and visited.has(dot) and not before.has(dot) })
-    and (every at, dot in waiting {
-      inside.has(dot)
-        and visited.has(dot)
-        and not before.has(dot)
-        and not island.has(dot)
-        and (every earlier in 0..at { waiting[earlier] != dot })
-        and (island.is_empty() or any other in island { dot.is_beside(other) })
-    })
-    and every dot: Dot {
-      visited.has(dot) == (before.has(dot) or island.has(dot) or waiting.has(dot))
-    }
 }
 
 // A dot of an island, and a side on which its neighbor is outside.
 data Edge { dot: Dot, side: Dot }
 
+spec fn Edge.is_of(self, island: [Dot], inside: Marks) -> Bool {
+  island.has(@dot) and @is_leaving(inside)
+}
+
+spec fn Edge.is_leaving(self, inside: Marks) -> Bool {
+  inside.has(@dot) and sides.has(@side) and not inside.has(@dot.plus(@side))
+}
+
+// It begins at the corner between four dots where the other ends.
+spec fn Edge.follows(self, other: Edge) -> Bool {
+  2 * @dot.x + @side.x + @side.y == 2 * other.dot.x + other.side.x - other.side.y
+    and 2 * @dot.y + @side.y - @side.x == 2 * other.dot.y + other.side.y + other.side.x
+}
+
+spec fn are_shores_of(rings: [List<Edge>], island: [Dot], inside: Marks) -> Bool {
+  (every ring in rings { is_along_the_shore(ring, island, inside) }) and every edge: Edge {
+    if edge.is_of(island, inside) {
+      any ring in rings { ring.has(edge) }
+    }
+  }
+}
+
+spec fn is_along_the_shore(edges: [Edge], island: [Dot], inside: Marks) -> Bool {
+  every at, edge in edges {
+    edge.is_of(island, inside) and (at == 0 or edge.follows(edges[at - 1]))
+  }
+}
+
 // The edges of an island, in order round its outside and round each hole.
 fn shores(island: [Dot], inside: Marks) -> List<List<Edge>> {
+  proved require is_island(island, inside)
+
+  claim are_shores_of(result, island, inside)
+
   var found = List<List<Edge>>(), seen = Set<Edge>()
-  for dot in island {
-    for side in sides {
+  for at, dot in island {
+    invariant every ring in found { is_along_the_shore(ring, island, inside) }
+    invariant every old_edge in seen {
+      any ring in found { ring.has(old_edge) }
+    }
+
+    invariant every other: Edge {
+      if other.is_of(island[..at], inside) { seen.has(other) }
+    }
+
+    for turn, side in sides {
+      invariant every ring in found { is_along_the_shore(ring, island, inside) }
+      invariant every old_edge in seen {
+        any ring in found { ring.has(old_edge) }
+      }
+
+      invariant every other: Edge {
+        if other.is_of(island[..at], inside) { seen.has(other) }
+      }
+
+      invariant every tried in sides[..turn] {
+        inside.has(dot.plus(tried)) or seen.has(Edge { dot, side: tried })
+      }
+
       if inside.has(dot.plus(side)) { continue }
       var edge = Edge { dot, side }, shore = List<Edge>()
+      spec seen_before = seen
       while not seen.has(edge) {
+        invariant edge.is_of(island, inside) and is_along_the_shore(shore, island, inside)
+        invariant edge
+          == if shore.is_empty() {
+            Edge { dot, side }
+          } else {
+            shore[shore.size - 1].next_round(inside)
+          }
+
+        invariant shore.is_empty() or shore[0] == Edge { dot, side }
+        invariant every other: Edge {
+          seen.has(other) == (seen_before.has(other) or shore.has(other))
+        }
+
         seen.add(edge)
         shore.push(edge)
         edge = edge.next_round(inside)
@@ -202,15 +138,30 @@ fn shores(island: [Dot], inside: Marks) -> List<List<Edge>> {
 }
 
 fn Edge.next_round(self, inside: Marks) -> Edge {
+  proved require @is_leaving(inside)
+
+  // It's another edge of the same island.
+  claim result.is_leaving(inside)
+  claim every island: List<Dot> {
+    if is_island(island, inside) and island.has(@dot) { island.has(result.dot) }
+  }
+
+  claim result.follows(self)
+
   forward = Dot { x: -@side.y, y: @side.x }
   ahead = @dot.plus(forward)
+  prove ahead.is_beside(@dot)
   if not inside.has(ahead) { return Edge { dot: @dot, side: forward } }
-  if not inside.has(ahead.plus(@side)) { return Edge { dot: ahead, side: @side } }
-  Edge { dot: ahead.plus(@side), side: Dot { x: -forward.x, y: -forward.y } }
+  beyond = ahead.plus(@side)
+  prove beyond.is_beside(ahead)
+  if not inside.has(beyond) { return Edge { dot: ahead, side: @side } }
+  Edge { dot: beyond, side: Dot { x: -forward.x, y: -forward.y } }
 }
 
 // Closes in on where the region ends between the two dots, so that the outline has no stairs.
 fn Edge.locate(self, is_inside: fn(Point) -> Bool) -> Point {
+  tested claim if sides.has(@side) { @holds(result) }
+
   var inner = @dot.point(), outer = @dot.plus(@side).point()
   for _ in 0..4 {
     middle = (inner + outer) / 2.0
@@ -218,6 +169,13 @@ fn Edge.locate(self, is_inside: fn(Point) -> Bool) -> Point {
   }
 
   (inner + outer) / 2.0
+}
+
+// The spot is between the edge's two dots.
+spec fn Edge.holds(self, spot: Point) -> Bool {
+  (inner, outer) = (@dot.point(), @dot.plus(@side).point())
+  min(inner.x, outer.x) <= spot.x <= max(inner.x, outer.x)
+    and min(inner.y, outer.y) <= spot.y <= max(inner.y, outer.y)
 }
 
 // A sharp tip slips between the dots, and comes out blunt. This draws the outline out to those of
