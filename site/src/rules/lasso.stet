@@ -38,6 +38,8 @@ fn Segment.blocks(self, path: Segment) -> Bool {
 pub type Lasso { outside: Marks, fences: Map<Int, List<Segment>> = Map() }
 
 pub fn Lasso.new(lines: List<List<Point>>) -> Lasso {
+  claim result.is_explored_from(result.outside.first)
+
   bounds = Shape { rings: lines }.bounds()
   first = square_at(bounds.left - dot_spacing, bounds.top - dot_spacing)
   last = square_at(bounds.right + dot_spacing, bounds.bottom + dot_spacing)
@@ -60,19 +62,76 @@ fn Lasso.add_fence(edit self, from: Point, to: Point) {
   }
 }
 
+// The outside is just those posts that can be reached from `start` without crossing a fence.
+spec fn Lasso.is_explored_from(self, start: Dot) -> Bool {
+  (every dot: Dot {
+    if @outside.has(dot) { @has_all_beside(dot) }
+  }) and any tour: Tour { @was_reached_in(tour.order, start) }
+}
+
+spec data Tour { order: [Dot] }
+
+spec fn Lasso.has_all_beside(self, dot: Dot) -> Bool {
+  every next: Dot {
+    if @is_open(dot, next) { @outside.has(next) }
+  }
+}
+
+spec fn Lasso.was_reached_in(self, order: [Dot], start: Dot) -> Bool {
+  order.first() == start
+    and (every dot: Dot { @outside.has(dot) == order.has(dot) })
+    and every at in 1..order.size {
+      any earlier in 0..at { @is_open(order[earlier], order[at]) }
+    }
+}
+
+spec fn Lasso.is_open(self, dot: Dot, next: Dot) -> Bool {
+  next.is_beside(dot) and @outside.has_room_for(next) and not @is_fenced_off(dot, next)
+}
+
 fn Lasso.explore_from(edit self, start: Dot) {
+  proved require every dot: Dot { not @outside.has(dot) }
+
+  claim @is_explored_from(start)
+
   var waiting: List<Dot> = [start]
+  spec var order: [Dot] = [start]
   @outside.add(start)
   while waiting.pop() is some(dot) {
-    for side in sides {
+    invariant @was_reached_in(order, start) and every other in waiting { order.has(other) }
+    invariant every other in order { waiting.has(other) or @has_all_beside(other) }
+
+    for turn, side in sides {
+      invariant @was_reached_in(order, start) and every other in waiting { order.has(other) }
+      invariant order.has(dot)
+      invariant every other in order {
+        other == dot or waiting.has(other) or @has_all_beside(other)
+      }
+
+      invariant every tried in 0..turn {
+        if @is_open(dot, dot.plus(sides[tried])) { @outside.has(dot.plus(sides[tried])) }
+      }
+
       next = dot.plus(side)
       if @outside.has(next) or not @outside.has_room_for(next) { continue }
-      square = Dot { x: min(dot.x, next.x), y: min(dot.y, next.y) }
-      if @is_blocked(square, post_at(dot), post_at(next)) { continue }
+      if @is_fenced_off(dot, next) { continue }
       @outside.add(next)
       waiting.push(next)
+      spec order += [next]
     }
   }
+
+  prove every dot: Dot {
+    if @outside.has(dot) { @has_all_beside(dot) }
+  }
+
+  spec tour = Tour { order }
+  prove @was_reached_in(tour.order, start)
+}
+
+fn Lasso.is_fenced_off(self, dot: Dot, next: Dot) -> Bool {
+  square = Dot { x: min(dot.x, next.x), y: min(dot.y, next.y) }
+  @is_blocked(square, post_at(dot), post_at(next))
 }
 
 // Both points have to be in the square, or on its edge.

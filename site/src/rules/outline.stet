@@ -59,6 +59,8 @@ spec fn Edge.is_leaving(self, inside: Marks) -> Bool {
 
 // It begins at the corner between four dots where the other ends.
 spec fn Edge.follows(self, other: Edge) -> Bool {
+  opaque
+
   2 * @dot.x + @side.x + @side.y == 2 * other.dot.x + other.side.x - other.side.y
     and 2 * @dot.y + @side.y - @side.x == 2 * other.dot.y + other.side.y + other.side.x
 }
@@ -113,12 +115,11 @@ fn shores(island: [Dot], inside: Marks) -> List<List<Edge>> {
       spec seen_before = seen
       while not seen.has(edge) {
         invariant edge.is_of(island, inside) and is_along_the_shore(shore, island, inside)
-        invariant edge
-          == if shore.is_empty() {
-            Edge { dot, side }
-          } else {
-            shore[shore.size - 1].next_round(inside)
-          }
+        invariant if shore.last() is some(previous) {
+          edge.follows(previous)
+        } else {
+          edge == Edge { dot, side }
+        }
 
         invariant shore.is_empty() or shore[0] == Edge { dot, side }
         invariant every other: Edge {

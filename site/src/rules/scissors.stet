@@ -1,5 +1,7 @@
 // Turns a stroke that someone drew into a piece of a flower.
+import ./dots { Dot, Marks }
 import ./flower { Flower }
+import ./islands { is_in_reach, is_largest_island }
 import ./lasso { Lasso }
 import ./line
 import ./loops
@@ -36,6 +38,23 @@ fn Remains.is_bare_at(self, spot: Point) -> Bool {
 // Cuts out whatever the stroke surrounds or cuts off, apart from the earlier bites. If that falls
 // into several parts, the piece is the largest.
 pub fn cut(from: Flower, bites: [Shape], stroke: [Point]) -> Piece? {
+  claim if result is some(piece) { piece.flower == from }
+
+  // Something comes away just if the closed stroke surrounds 50 joined dots of unbitten flower.
+  claim any inside: Marks {
+    rest = Remains { flower: from, holes: bites.map(earlier => Stencil(earlier)) }
+    (every dot: Dot {
+      inside.has(dot)
+        == (is_in_reach(dot, flower.radius)
+          and Lasso(closed(stroke, rest)).surrounds(dot.point())
+          and from.contains(dot.point())
+          and every hole in rest.holes { not hole.contains(dot.point()) })
+    })
+      and any island: List<Dot> {
+        is_largest_island(island, inside) and (result is none) == (island.size < 50)
+      }
+  }
+
   remains = Remains { flower: from, holes: bites.map(earlier => Stencil(earlier)) }
   lasso = Lasso(closed(stroke, remains))
   blunt = try outline.largest_part(flower.radius, spot => {
