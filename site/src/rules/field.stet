@@ -140,8 +140,4 @@ pub proof fn supports_are_below(field: Field, petals: Field, cell: Cell) {
   require has_same_petals(field, petals)
 
   claim if field.surface_under(cell) is some(surface) { petals.has_below(cell, surface) }
-
-  prove every under: Cell {
-    if has_only_water_between(field, cell, under) { has_no_petal_between(petals, cell, under) }
-  }
 }

@@ -27,20 +27,11 @@ pub fn Ground.tick(edit self, is_rained_on: [Bool], landed: [Drip]) {
         })
   }
 
-  for at, edit splash in @splashes {
-    invariant every index, was in old @splashes {
-      @splashes[index].column == was.column
-        and @splashes[index].age == was.age + if index < at { 1 } else { 0 }
-    }
-
-    splash.age += 1
-  }
-
+  for edit splash in @splashes { splash.age += 1 }
   @splashes.retain(splash => splash.age < ticks_to_dry)
   spec kept = @splashes
   for at, drip in landed {
     invariant @splashes.size == kept.size + at
-    invariant every index, splash in kept { @splashes[index] == splash }
     invariant every index in 0..at {
       @splashes[kept.size + index].column == landed[index].cell.column
     }

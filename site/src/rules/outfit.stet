@@ -43,6 +43,7 @@ pub fn Outfit.stand_in(edit self, drips: [Drip], wearer: Stance) {
   claim is_dressed(old self, self, drips, wearer)
 
   for at, drip in drips {
+    // She has met the drips so far.
     invariant has_stood_in(old self, self, drips[..at], wearer)
     invariant is_only_stained_by(old self, self, drips, wearer)
 

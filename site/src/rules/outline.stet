@@ -151,10 +151,8 @@ fn Edge.next_round(self, inside: Marks) -> Edge {
 
   forward = Dot { x: -@side.y, y: @side.x }
   ahead = @dot.plus(forward)
-  prove ahead.is_beside(@dot)
   if not inside.has(ahead) { return Edge { dot: @dot, side: forward } }
   beyond = ahead.plus(@side)
-  prove beyond.is_beside(ahead)
   if not inside.has(beyond) { return Edge { dot: ahead, side: @side } }
   Edge { dot: beyond, side: Dot { x: -forward.x, y: -forward.y } }
 }

@@ -199,11 +199,7 @@ fn loads_in(water: Water) -> List<Int> {
   }
 
   var loads = List.filled(sisters, 0)
-  for at, drip in water.drips {
-    invariant every id, load in loads {
-      load == water.drips[..at].count(done => water.bearer_of(done) == id)
-    }
-
+  for drip in water.drips {
     if water.bearer_of(drip) is some(id) { loads[id] += 1 }
   }
 

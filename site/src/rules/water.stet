@@ -97,6 +97,8 @@ fn Water.run_downhill(edit self, is_on_an_ant: fn(Cell) -> Bool) {
 
   for at, edit drop in @drips {
     invariant is_map_of(@field, @drips) and has_same_petals(@field, old @field)
+
+    // Those that have had their turn have run on, and filled any free cell below them.
     invariant every done in 0..at { has_run(old @field, (old @drips)[done], @drips[done]) }
     invariant every was in (old @drips)[..at] {
       if (old @field).is_free(was.cell.below()) and not is_on_an_ant(was.cell) {
@@ -107,10 +109,8 @@ fn Water.run_downhill(edit self, is_on_an_ant: fn(Cell) -> Bool) {
     // Most of a deep puddle has nowhere to go, and is left in peace.
     if drop.is_pooled() and @field.hems_in(drop.cell) { continue }
     from = copy drop.cell
-    spec was = drop
     proof supports_are_below(@field, old @field, from)
     drop.flow(@field, is_on_an_ant(from))
-    prove has_run(old @field, was, drop)
     if drop.cell != from {
       @field.put(from, :air)
       @field.put(drop.cell, :water)
