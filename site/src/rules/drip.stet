@@ -68,6 +68,7 @@ pub fn Drip.is_pooled(self) -> Bool { @ticks_still >= 6 }
 pub fn Drip.flow(edit self, field: Field, is_trickling: Bool) {
   claim @id == old @id
   claim @cell == old @cell or (is_downhill(old @cell, @cell) and field.is_free(@cell))
+  claim @cell == old @cell or any tie: Side { next_cell(field, old @cell, tie) == @cell }
 
   // It takes the dye of the petal that it's on, and changes color in no other way.
   claim @ink == match field.surface_under(old @cell) {

@@ -102,3 +102,16 @@ test "a puddle doesn't jump down into a new bowl, even one that's just like the 
   march.move_ants()
   expect march.water.drips.count(drip => puddle.has((drip.id, drip.cell))) == puddle.size
 }
+
+test "the ground is marked wet where a drip lands, even under a roof that's just gone up" {
+  var march = Parade(1)
+  march.weather = :downpour
+  run_for(edit march, 2)
+  march.column.hand(2, strip_of(:daisy))
+  run_for(edit march, 1)
+  under = march.ground.splashes.filter(splash => 460.0 < splash.x() < 630.0)
+  expect under.size > 5 and under.all(splash => not march.water.is_rained_on[splash.column])
+  expect under.all(splash => not march.ground.is_dry_between(splash.x(), splash.x()))
+  run_for(edit march, 3)
+  expect march.ground.is_dry_between(460.0, 630.0)
+}

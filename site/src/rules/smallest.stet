@@ -55,7 +55,12 @@ fn is_dry_at(ground: Ground, x: F64) -> Bool {
 pub fn Smallest.is_sheltered(self, ground: Ground) -> Bool { is_dry_at(ground, @stance.x) }
 
 pub fn Smallest.stand_in(edit self, drips: [Drip]) { @outfit.stand_in(drips, @stance) }
-pub fn Smallest.send_back(edit self) { @activity = :going_back }
+
+pub fn Smallest.send_back(edit self) {
+  claim identical(self, Smallest { ..old self, activity: :going_back })
+
+  @activity = :going_back
+}
 
 pub fn Smallest.next_to_greet(self, column: Column) -> read Ant? {
   column.ants.first_where(ant => not @greeted.has(ant.id))
