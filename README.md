@@ -29,34 +29,128 @@ Nothing is saved. If your device asks for reduced motion, the page opens paused.
 - A loop that's left open is closed by a straight line.
 - A loop is closed where the stroke meets its own line, or passes within 15 of its start. (A flower
   is 216 across.) Going on round within 15 of the line adds only the strip between the two lines.
-- An end that strays further outside is loose. Loose ends are joined as an open loop's are, unless
-  the stroke has just one loop, and that's longer than they are.
+- A stroke meets its own line by coming within 2 of it. Once it has made a loop, an end that meets
+  the line and stays beside it counts from where they met. So an open loop that ends in a curl is
+  closed from where the curl first meets the line.
+- An end that strays more than 15 outside is loose. Loose ends are joined as an open loop's are,
+  unless the stroke has just one loop, and that's longer than they are.
 - A stroke from bare paper to bare paper takes what it cuts off. Its ends are carried straight out
   from the heart, and joined by the shorter way round. So are ends that stop in the outer tenth of
   the flower, if they're at least 40 apart. A nearly straight snip may run on into the next petal.
-- Bare paper is any spot with no flower on it or straight outward of it. So the gaps between petals
-  count, and so does a bite from the edge, but a hole in the middle doesn't.
+- Bare paper is any spot with no flower on it, and no more than a hair straight outward of it. So the
+  gaps between petals count, and so does a bite from the edge, but a hole in the middle doesn't.
 - An earlier bite that hasn't grown back leaves a hole. A cut that falls into separate parts gives
   the largest, and a tap, a scratch or a crumb gives nothing.
 
 ## The rules that it keeps
 
 Water moves on a grid whose cells are each one drip wide, so it follows a cut to within a cell. It
-only rises when an ant moves a petal that's under it, or moves one into it.
+only rises when an ant moves a petal that's under it, or moves a petal or a puddle into it. A new
+piece never takes over the old one's puddle, which falls.
 
-| Rule | Proved | Only tested |
-|-|-|-|
-| The piece is all that your stroke surrounded or cut off, and going on round a loop never makes it smaller | Nothing. | All of it, to within 2, and that the shading is the piece. |
-| Water runs downhill along the shapes you cut | Each step of a drip is one cell down or one cell level, into an empty cell. It falls if it can, and only runs level toward a drop. | That the grid matches the petal as it moves, and that water does run off slopes, fill hollows and spill at the lower lip. |
-| The ink runs | As a drip flows, it takes the dye of the petal under it and no other. Poppy makes clear water red, and cornflower then makes it purple. | Finding which petal is under it, and the other mixtures. |
-| Every stain comes from a drip you could follow | Each stain holds a colored drip. Each drip holds a route that starts as clear rain at the top of the sky, and is unbroken and downhill except where an ant moved it. A drip that isn't on one of an ant's garments leaves her as she was. | Where the garments are, that a gutter dyes whoever is below it, and that the replay draws the route. |
-| Nobody is hurt or washed away | There are always six different sisters, each with a place of her own within the column's limits. | That they're drawn there. |
-| Clear rain slowly rinses | A rinse takes one unit from each stain on one garment, and adds nothing. | That clear drips do the rinsing, and how long it takes. |
-| A heavy puddle makes her wobble until a sister helps | Given too heavy a load she wobbles if she has no help, and is steady if she has. | Weighing the puddle, and that her partner comes, even if all six need help. |
-| Pip trots up the dry corridor | Apart from keeping up with the back, she only steps forward onto ground that's marked dry. She doesn't lead until all six are on her list of those greeted. | Marking the ground, that she visits each in turn, and that a good roof gets her to the front while a leaky one doesn't. |
+The proofs are about calls that return, so none rules out a panic or a hang. No claim covers the
+drawing or the controls, which have page tests.
 
-No claim covers the drawing or the controls, which have page tests. A replay shows the way that the
-drip really came, even if the petals have moved since.
+### The piece is all that your stroke surrounded or cut off
+
+**Proved,** on a grid of dots that are 2 apart:
+
+- Something comes away if, and only if, 50 joined dots are found to be inside the stroke, on the
+  flower and in no earlier bite. It's a piece of the flower that you drew on.
+- The part that's picked is in one piece, leaves no neighboring dot behind, and is the largest. Its
+  outline is traced along all of its edge, and nowhere else.
+- What's marked as outside the stroke is just what can be reached from a corner of the grid, by
+  steps that aren't found to cross a line.
+
+**Only tested:** how a stroke is closed, whether a step crosses a line, whether a spot is inside the
+stroke, the flower or a bite, and where the outline's corners and sharp tips are put. So the piece's
+final shape is only tested, as is that going on round a loop never makes it smaller, and that the
+shading is the piece.
+
+The shape is tested to within 2, at sample spots that are at most 6 apart. A slow model gives the
+answer for generated strokes that can only be read one way, on bitten flowers. Any other scribble
+has to take what its own loops surround, and to stay among its corners unless it may cut something
+off.
+
+### Water runs downhill along the shapes you cut
+
+**Proved:**
+
+- In each tick the ants move their petals, and then every drip stays put, or goes one cell down or
+  one cell level. None appears except at the top of the sky, or vanishes except at the ground.
+- A drip is only carried when some petal has moved or changed, and that goes for a pause too. It
+  goes where the petal that held it takes it, if one did, and from there only straight up, past
+  cells that are taken.
+- No cell of the grid holds two drips, or a drip and a petal.
+- When the water flows, a drip falls if it can, though it's slower on an ant. It only runs level
+  toward a drop.
+
+**Only tested:** that the grid matches the petal as it moves, and the sums that turn a spot with its
+petal. So it's only tested that water keeps its place there, and never goes more than ten cells down
+or across in a tick. Also that it does rain and flow, and that water runs off slopes, fills hollows
+and spills at the lower lip.
+
+### The ink runs
+
+**Proved:** A drip can't run on from a petal without its dye, and only takes dye from the first petal
+straight below it. Poppy makes clear water red, and cornflower then makes it purple.
+
+**Only tested:** the other mixtures.
+
+### Every stain comes from a drip you could follow
+
+**Proved:**
+
+- In each tick, Pip and her sisters each meet every drip that has just moved below the grid. A
+  colored one dyes one patch of the garment that it has entered, and leaves the rest as they were.
+- No stain appears or deepens in a tick, unless its drip is in the rain and on that garment.
+- Each stain holds its drip's route. That starts as clear rain at the top of the sky, and is unbroken
+  and downhill except where the drip was carried.
+- A drip has the dyes of just the flowers that it names. Its route gains them in that order, loses
+  none, and ends in the color of the stain.
+
+**Only tested:** where the garments are, that they're all below the grid, that a gutter dyes whoever
+is below it, and that the replay draws the route and reads out those flowers. A replay shows the way
+that the drip really came, even if the petals have moved since.
+
+### Nobody is hurt or washed away
+
+**Proved:** There are always six different sisters, each with a place of her own. Each really stands
+within the column's limits, and Pip within 80 of them, so all are in the picture. A sister's step is at
+most 12, and Pip's 4. A sister makes for her place unless her partner has called for help, and the
+rain never moves her.
+
+**Only tested:** that they're drawn there.
+
+### Clear rain slowly rinses
+
+**Proved:** A clear drip that enters a garment takes one unit from each stain on it, and does nothing
+else. No stain is deeper than three colored drips make it.
+
+**Only tested:** how long it takes.
+
+### A heavy puddle makes her wobble until a sister helps
+
+**Proved:** Weighing counts the still drips that each sister's petal holds up. Given too heavy a load
+she wobbles unless her partner is holding her up, and then she's steady. A partner who's called
+always answers.
+
+**Only tested:** that the ticks keep the weights up to date, and that her partner is called and gets
+there, even if all six need help.
+
+### Pip trots up the dry corridor
+
+**Proved:**
+
+- Apart from keeping up with the back, she only steps forward onto ground that's marked dry. Ground
+  is marked dry just where it's been told of no rain in the forecast, and no recent splash.
+- She only waits at the back or a step from the wet, and only flees when she's in the wet.
+- She only greets a sister, or adds her to those greeted, while they're face to face and a feeler's
+  length apart. She counts none twice.
+- She only leads from ahead of the first sister, with all six greeted.
+
+**Only tested:** the forecast, that she visits each in turn, and that a good roof gets her to the
+front while a leaky one doesn't.
 
 ## The code
 
