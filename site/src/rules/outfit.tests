@@ -49,3 +49,13 @@ test "a drip counts once for each garment on its way down, and for none that it 
   for ahead in [-62.0, -55.0, 55.0, 61.0] { trickle_down(edit outfit, drip_from(:poppy), ahead) }
   expect strengths(outfit)[3..] == [(:skirt, 25), (:feelers, 20)]
 }
+
+test "more of the same color keeps a soaked vest soaked" {
+  var outfit = Outfit()
+  splash_times(edit outfit, :vest, drip_from(:poppy), 7)
+  expect strengths(outfit) == [(:vest, 36), (:vest, 36)]
+
+  splash_times(edit outfit, :vest, Drip(0, 0), 2)
+  outfit.splash(:vest, drip_from(:poppy))
+  expect strengths(outfit) == [(:vest, 34), (:vest, 36)]
+}
