@@ -123,13 +123,17 @@ spec fn faded(outfit: Outfit, garment: Garment) -> [Stain] {
     .filter(stain => stain.strength > 0)
 }
 
-// The newest stain is this drip's, with at least its dose. Every other patch is as it was.
+// The newest stain is this drip's, with at least its dose. Every other patch is as it was, and
+// nothing that she already wore in this color has faded.
 spec fn is_dyed_by(drip: Drip, garment: Garment, before: [Stain], after: [Stain]) -> Bool {
   made = after.last() else return false
   made.garment == garment
     and made.drip.value == drip
     and made.strength >= garment.dose
     and after[..after.size - 1] == before.filter(stain => not stain.is_on_the_patch_of(made))
+    and every was in before {
+      if was.is_on_the_patch_of(made) and was.hue() == made.hue() { made.strength >= was.strength }
+    }
 }
 
 fn Outfit.splash(edit self, garment: Garment, drip: Drip) {
