@@ -153,7 +153,7 @@ fn Stain.rinsed(self, garment: Garment) -> Stain {
   if @garment == garment { Stain { ..self, strength: @strength - 1 } } else { self }
 }
 
-// A drip deepens a patch of its own color if one has room, and otherwise begins another.
+// A drip deepens a patch of its own color if one has room, and otherwise goes to the next patch.
 fn Outfit.dye(edit self, garment: Garment, drip: Drip) {
   proved require not drip.ink.is_clear() and drip.ticks_still == 0
 
@@ -169,7 +169,9 @@ fn Outfit.dye(edit self, garment: Garment, drip: Drip) {
   })
 
   patch = unfinished?.patch else @next_patch(garment)
-  strength = (unfinished?.strength else 0) + garment.dose
+  under = @stains.first_where(stain => stain.garment == garment and stain.patch == patch)
+  kept = if under is some(stain) and stain.hue() == drip.ink.hue() { stain.strength } else { 0 }
+  strength = min(kept + garment.dose, garment.dose * drips_to_soak)
   @stains.retain(stain => stain.garment != garment or stain.patch != patch)
   @stains.push(Stain { garment, patch, strength, drip: Frozen.of(drip) })
 }
