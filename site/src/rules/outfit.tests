@@ -32,7 +32,7 @@ fn trickle_down(edit outfit: Outfit, take drop: Drip, ahead: F64) {
   (wearer, open_air) = (Stance { x: drop.cell.middle().x - ahead }, Field())
   while drop.cell.row < ground_row {
     drop.flow(open_air, false)
-    outfit.meet(drop, wearer)
+    outfit.stand_in([drop], wearer)
   }
 }
 
@@ -58,4 +58,15 @@ test "more of the same color keeps a soaked vest soaked" {
   splash_times(edit outfit, :vest, Drip(0, 0), 2)
   outfit.splash(:vest, drip_from(:poppy))
   expect strengths(outfit) == [(:vest, 34), (:vest, 36)]
+}
+
+test "an ant who walks into a red drip is dyed by it" {
+  var outfit = Outfit(), drop = drip_from(:poppy)
+  while drop.cell.row < 89 { drop.flow(Field(), false) }
+  for ahead in [46.0, 34.0, 22.0] {
+    drop.flow(Field(), false)
+    outfit.stand_in([drop], Stance { x: drop.cell.middle().x - ahead })
+  }
+
+  expect strengths(outfit) == [(:cap, 20)]
 }
