@@ -1,4 +1,4 @@
-import ./field { Field, ground_row }
+import ./field { Field, ground_row, rows }
 import ./helpers { drip_from }
 
 fn splash_times(edit outfit: Outfit, garment: Garment, drop: Drip, count: Int) {
@@ -69,4 +69,30 @@ test "an ant who walks into a red drip is dyed by it" {
   }
 
   expect strengths(outfit) == [(:cap, 20)]
+}
+
+test "a drip counts each time that it comes onto a garment, however she walks and turns" (
+  start: i8,
+  walk: [(i8, Bool); 8],
+) {
+  var outfit = Outfit(), drop = drip_from(:poppy), doses = Map<Garment, Int>()
+  open_air = Field()
+  while drop.cell.row < rows { drop.flow(open_air, false) }
+
+  var wearer = Stance { x: drop.cell.middle().x + F64(start) / 2.0 }, was_on: Garment? = none
+  while drop.cell.row < ground_row {
+    (pace, is_facing_back) = walk[(drop.cell.row - rows) / 5]
+    wearer = Stance { x: wearer.x + F64(pace % 13), is_facing_back }
+    drop.flow(open_air, wearer.garment_at(drop.cell.middle()) is not none)
+    outfit.stand_in([drop], wearer)
+
+    is_on = wearer.garment_at(drop.cell.middle())
+    if is_on is some(garment) and is_on != was_on { doses.get_or_insert(garment, 0) += 1 }
+    was_on = is_on
+  }
+
+  for garment in Garment.all {
+    soaked = outfit.stains.filter(stain => stain.garment == garment).sum(stain => stain.strength)
+    expect soaked == (doses.get(garment) else 0) * garment.dose
+  }
 }
