@@ -1,6 +1,6 @@
 // One drop of rain, which remembers all of its way down from the cloud.
 import ./downhill { Side, is_downhill, next_cell }
-import ./field { Cell, Field }
+import ./field { Cell, Field, rows }
 import ./flower { Flower, dye_of }
 import ./ink { Ink, clear }
 
@@ -32,8 +32,11 @@ pub type Drip {
     is_within(step.ink, @ink) and is_dyed_in_order(step.ink, @crossed)
   }
   claim every index in 1..@route.size { is_within(@route[index - 1].ink, @route[index].ink) }
-  // A dye shows on the route as soon as the drip moves on.
-  claim @ticks_still > 0 or (@ticks_still == 0 and @route[@route.size - 1].ink == @ink)
+  // A dye shows on the route as soon as the drip moves on, and so before it can reach an ant.
+  claim @ticks_still >= 0
+  claim if @ticks_still == 0 or @cell.row >= rows { @route[@route.size - 1].ink == @ink }
+
+pub spec fn Drip.ends_in_its_color(self) -> Bool { @route.last()?.ink == @ink }
 
 spec fn has_dye(ink: Ink, flower: Flower) -> Bool {
   match flower {

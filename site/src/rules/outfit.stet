@@ -14,13 +14,14 @@ const drips_to_soak = 3
 // How deep the dye is, where 1 is soaked through.
 pub fn Stain.depth(self) -> F64 { F64(@strength) / F64(@garment.dose * drips_to_soak) }
 
-// The oldest stain is first.
-pub type Outfit { pub readonly stains: List<Stain> = [] }
+// The drip with this id is on this garment.
+data Touch { id: Int, garment: Garment }
+
+// The oldest stain is first. `touches` has the drips that were on her at the last tick.
+pub type Outfit { pub readonly stains: List<Stain> = [], touches: List<Touch> = [] }
   claim every stain in @stains { stain.strength > 0 and not stain.drip.ink.is_clear() }
   // A replay ends in the color of its stain.
-  claim every stain in @stains {
-    stain.drip.route[stain.drip.route.size - 1].ink == stain.drip.ink
-  }
+  claim every stain in @stains { stain.drip.ends_in_its_color() }
   // No stain is too deep to rinse out, and each has one of its garment's patches to itself.
   claim every stain in @stains {
     stain.strength <= 3 * stain.garment.dose and 0 <= stain.patch < stain.garment.patches
@@ -42,32 +43,58 @@ pub fn Outfit.newest(self, garment: Garment) -> Stain? {
 pub fn Outfit.stand_in(edit self, drips: [Drip], wearer: Stance) {
   claim is_dressed(old self, self, drips, wearer)
 
+  earlier = replace(edit @touches, touches_by(drips, wearer))
   for at, drip in drips {
     // She has met the drips so far.
     invariant has_stood_in(old self, self, drips[..at], wearer)
     invariant is_only_stained_by(old self, self, drips, wearer)
+    invariant are_touches_by(@touches, drips, wearer)
 
-    if drip.ticks_still == 0 and drip.cell.row >= rows { @meet(drip, wearer) }
+    if drip.cell.row >= rows { @meet(drip, wearer, earlier) }
   }
+}
+
+fn touches_by(drips: [Drip], wearer: Stance) -> List<Touch> {
+  claim are_touches_by(result, drips, wearer)
+
+  var touches = List<Touch>()
+  for drip in drips {
+    if drip.cell.row >= rows and wearer.garment_at(drip.cell.middle()) is some(garment) {
+      touches.push(Touch { id: drip.id, garment })
+    }
+  }
+
+  touches
 }
 
 // The drips have done all that they should to her, and nothing else has stained her.
 pub spec fn is_dressed(before: Outfit, after: Outfit, drips: [Drip], wearer: Stance) -> Bool {
   opaque
 
-  has_stood_in(before, after, drips, wearer) and is_only_stained_by(before, after, drips, wearer)
+  has_stood_in(before, after, drips, wearer)
+    and is_only_stained_by(before, after, drips, wearer)
+    and are_touches_by(after.touches, drips, wearer)
 }
 
-// She has met, once and in order, each drip that has just moved and is lower than the grid.
-spec fn has_stood_in(before: Outfit, after: Outfit, drips: [Drip], wearer: Stance) -> Bool {
-  last = drips.last() else return after == before
-  earlier = drips[..drips.size - 1]
-  if last.ticks_still > 0 or last.cell.row < rows {
-    return has_stood_in(before, after, earlier, wearer)
+spec fn are_touches_by(touches: [Touch], drips: [Drip], wearer: Stance) -> Bool {
+  every touch: Touch {
+    touches.has(touch) == any drip in drips {
+      drip.id == touch.id
+        and drip.cell.row >= rows
+        and wearer.garment_at(drip.cell.middle()) == touch.garment
+    }
   }
+}
+
+// She has met, once and in order, each drip that's lower than the grid.
+spec fn has_stood_in(before: Outfit, after: Outfit, drips: [Drip], wearer: Stance) -> Bool {
+  last = drips.last() else return after.stains == before.stains
+  earlier = drips[..drips.size - 1]
+  if last.cell.row < rows { return has_stood_in(before, after, earlier, wearer) }
 
   any between: Outfit {
-    has_stood_in(before, between, earlier, wearer) and has_met(between, after, last, wearer)
+    has_stood_in(before, between, earlier, wearer)
+      and has_met(between, after, last, garment_entered(last, wearer, before.touches))
   }
 }
 
@@ -82,35 +109,34 @@ spec fn is_only_stained_by(before: Outfit, after: Outfit, drips: [Drip], wearer:
   }
 }
 
-// A drip that has just moved splashes the garment that it has come onto, if any. So as it trickles
-// down an ant, it counts once for each.
-fn Outfit.meet(edit self, drip: Drip, wearer: Stance) {
-  proved require drip.ticks_still == 0
+// A drip splashes the garment that it has come onto, whether it fell there or she walked into it.
+// So as it trickles down an ant, it counts once for each.
+fn Outfit.meet(edit self, drip: Drip, wearer: Stance, earlier: [Touch]) {
+  proved require drip.cell.row >= rows
 
   // A drip that isn't touching her changes nothing.
   claim if wearer.garment_at(drip.cell.middle()) is none { identical(self, old self) }
+  claim @touches == old @touches
 
   // A colored drip dyes the garment that it enters, and a clear one rinses it.
-  claim has_met(old self, self, drip, wearer)
+  claim has_met(old self, self, drip, garment_entered(drip, wearer, earlier))
 
   garment = wearer.garment_at(drip.cell.middle()) else return
-  before = drip.route[max(drip.route.size - 2, 0)].cell
-  if wearer.garment_at(before.middle()) != garment { @splash(garment, drip) }
+  if not earlier.has(Touch { id: drip.id, garment }) { @splash(garment, drip) }
 }
 
-spec fn has_met(before: Outfit, after: Outfit, drip: Drip, wearer: Stance) -> Bool {
-  match garment_entered(drip, wearer) {
-    none => after == before
+spec fn has_met(before: Outfit, after: Outfit, drip: Drip, garment: Garment?) -> Bool {
+  match garment {
+    none => after.stains == before.stains
     some(entered) if drip.ink.is_clear() => after.stains == faded(before, entered)
     some(entered) => is_dyed_by(drip, entered, before.stains, after.stains)
   }
 }
 
-// The garment that the drip is on, unless it was on that one a step ago.
-spec fn garment_entered(drip: Drip, wearer: Stance) -> Garment? {
-  if drip.route.size < 2 { return none }
-  now = wearer.garment_at(drip.cell.middle())
-  if wearer.garment_at(drip.route[drip.route.size - 2].cell.middle()) == now { none } else { now }
+// The garment that the drip is on, unless it was on that one a tick ago.
+spec fn garment_entered(drip: Drip, wearer: Stance, earlier: [Touch]) -> Garment? {
+  garment = try wearer.garment_at(drip.cell.middle())
+  if earlier.has(Touch { id: drip.id, garment }) { none } else { garment }
 }
 
 // Each stain on the garment is one unit weaker, and any that this uses up has gone.
@@ -137,7 +163,7 @@ spec fn is_dyed_by(drip: Drip, garment: Garment, before: [Stain], after: [Stain]
 }
 
 fn Outfit.splash(edit self, garment: Garment, drip: Drip) {
-  proved require drip.ticks_still == 0
+  proved require drip.ends_in_its_color()
 
   if drip.ink.is_clear() { @rinse(garment) } else { @dye(garment, drip) }
 }
@@ -155,7 +181,7 @@ fn Stain.rinsed(self, garment: Garment) -> Stain {
 
 // A drip deepens a patch of its own color if one has room, and otherwise goes to the next patch.
 fn Outfit.dye(edit self, garment: Garment, drip: Drip) {
-  proved require not drip.ink.is_clear() and drip.ticks_still == 0
+  proved require not drip.ink.is_clear() and drip.ends_in_its_color()
 
   // The garment is stained by this very drip, and no other stain is new.
   claim @stains.last() is some(made) and made.garment == garment and made.drip.value == drip
