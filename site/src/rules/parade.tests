@@ -1,4 +1,5 @@
 import ./helpers { run_for, strip_of }
+import ./ink { Hue }
 import ./petal { Grip }
 import ./scissors { snip }
 
@@ -114,4 +115,20 @@ test "the ground is marked wet where a drip lands, even under a roof that's just
   expect under.all(splash => not march.ground.is_dry_between(splash.x(), splash.x()))
   run_for(edit march, 3)
   expect march.ground.is_dry_between(460.0, 630.0)
+}
+
+test "where two petals overlap, water takes the dye of the one that shows" {
+  var march = Parade(1), hues = Set<Hue>()
+  march.column.hand(1, strip_of(:poppy))
+  march.column.hand(2, strip_of(:cornflower))
+  for _ in 0..8 * ticks_per_second {
+    march.tick()
+
+    // The poppy is drawn over the cornflower, and this is what runs off its free end.
+    for splash in march.ground.splashes {
+      if 290.0 < splash.x() < 300.0 and splash.hue != :clear { hues.add(splash.hue) }
+    }
+  }
+
+  expect hues == Set.of([Hue.red])
 }
