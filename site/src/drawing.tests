@@ -31,3 +31,9 @@ test "the path glows under a lone petal, from one end of it to the other" {
   expect numbers_in(tab, ".shelter", "x")[0].is_near(840.0 - 50.0, 4.0)
   expect numbers_in(tab, ".shelter", "width")[0].is_near(100.0, 8.0)
 }
+
+test "a sister's petal is drawn over those of the sisters ahead of her, as the water has it" {
+  tab = open_page()
+  in_order = ".petal[data-name=Dot] ~ .petal[data-name=Edie] ~ .petal[data-name=Fern]"
+  expect tab.count(css(in_order)) == 1
+}

@@ -1,6 +1,6 @@
 // Whatever someone does, in any order and at any speed, the march keeps its rules.
 import ./column { sisters }
-import ./field { Cell, columns, rows }
+import ./field { Cell, columns, line_at, rows }
 import ./flower { Flower }
 import ./helpers { piece_of }
 import ./parade { Parade }
@@ -118,6 +118,29 @@ test "no drip goes more than ten cells down or across in a tick, and the grid ke
       cell = Cell { column: index % columns, row: index / columns }
       content = march.water.field.at(cell)
       expect roof.at(cell) == if content is :water { :air } else { content }
+    }
+  }
+}
+
+test "the water never meets a petal that's hidden behind that of a sister further back" (
+  deeds: [(u8, Deed); 5],
+) {
+  var march = copy in_a_downpour
+  for (who, deed) in deeds {
+    perform(edit march, Int(who) % sisters, deed)
+    for _ in 0..5 { march.move_ants() }
+  }
+
+  for rank, ant in march.column.ants {
+    outline = ant.petal?.outline() else continue
+    bounds = outline.bounds()
+    for row in line_at(bounds.top)..=line_at(bounds.bottom) {
+      for column in line_at(bounds.left)..=line_at(bounds.right) {
+        cell = Cell { column, row }
+        if not outline.contains(cell.middle()) { continue }
+        expect march.water.field.at(cell) is :petal(surface)
+          and march.column.rank_of(surface.bearer) <= rank
+      }
     }
   }
 }
