@@ -150,8 +150,9 @@ pub fn Column.roof(self) -> Field {
     }
   }
 
+  // Where petals overlap, the rearmost is on top, as it is in the picture.
   var petals = Field()
-  for ant in @ants {
+  for ant in reverse @ants {
     petal = ant.petal else continue
     petals.add_petal(petal.outline(), Surface { bearer: ant.id, flower: petal.piece.flower })
   }
