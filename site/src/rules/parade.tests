@@ -1,7 +1,7 @@
-import ./helpers { run_for, strip_of }
+import ./helpers { rectangle, run_for, strip_of }
 import ./ink { Hue }
 import ./petal { Grip }
-import ./scissors { snip }
+import ./scissors { cut, snip }
 
 // The second ant's poppy ends at about x = 550, which is over the head of the third.
 fn gutter_onto_a_neighbor() -> Parade {
@@ -131,4 +131,18 @@ test "where two petals overlap, water takes the dye of the one that shows" {
   }
 
   expect hues == Set.of([Hue.red])
+}
+
+test "no drip falls through a whole poppy that's leaned out at the very front" {
+  var march = Parade(1)
+  march.weather = :downpour
+  march.column.hand(5, cut(:poppy, [], rectangle(-120.0, -120.0, 120.0, 120.0)) else panic("uncut"))
+  march.column.move(5, 1040)
+  march.column.hold(5, Grip { tilt: 20, lean: 60 })
+  run_for(edit march, 1)
+  poppy = march.column.ants[5].petal?.outline() else panic("she dropped it")
+  for _ in 0..3 * ticks_per_second {
+    march.tick()
+    expect not march.water.drips.any(drip => poppy.contains(drip.cell.middle()))
+  }
 }
