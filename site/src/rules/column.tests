@@ -1,4 +1,9 @@
+import ./field { cell_at }
+import ./flower
+import ./helpers { piece_of }
+import ./point { polar }
 import ./scissors { snip }
+import ./shape { Shape }
 
 fn order(column: Column) -> List<Int> { column.ants.map(ant => ant.id) }
 
@@ -28,5 +33,25 @@ test "a petal stays between the cloud and the feelers, however it's held" {
     column.march()
     bounds = (column.ants[2].petal else panic("she dropped it")).outline().bounds()
     expect bounds.top > 30.0 and bounds.bottom < 312.0
+  }
+}
+
+test "any piece stays on the water's grid, with room for a drip at each side" (
+  corners: [u8; 4],
+  grip: (i16, i8, u8),
+  is_at_the_front: Bool,
+) {
+  ring = corners.map(at => polar(flower.radius, F64(at) * 360.0 / 256.0))
+  middle = Shape { rings: [ring] }.bounds().middle()
+  var column = Column()
+  id = if is_at_the_front { 5 } else { 0 }
+  column.hand(id, piece_of(:poppy, ring.map(corner => corner - middle)))
+  column.move(id, if is_at_the_front { foremost } else { rearmost })
+  column.hold(id, Grip { tilt: grip.0, lean: grip.1, height: grip.2 })
+  for _ in 0..40 {
+    column.march()
+    bounds = (column.ants[id].petal else panic("she dropped it")).outline().bounds()
+    expect cell_at(Point(bounds.left, bounds.top)).beside(-1).is_on_grid()
+    expect cell_at(Point(bounds.right, bounds.bottom)).beside(1).is_on_grid()
   }
 }
