@@ -1,5 +1,5 @@
 // A piece of flower that an ant is holding up on a grass stalk.
-import ./field { cell_size, rows }
+import ./field { cell_size, columns, rows }
 import ./point { Point, approach, turn_between }
 import ./scissors { Piece }
 import ./shape { Shape }
@@ -12,6 +12,10 @@ pub const most_height = 250
 // Petals stay between the cloud and the ants' feelers.
 const ceiling_y = 36.0
 pub const eaves_y = F64(rows - 1) * cell_size
+
+// They also stay far enough inside the picture for a drip to run off either end.
+const left_x = 2.0 * cell_size
+const right_x = F64(columns - 2) * cell_size
 
 // How she has been asked to hold it: turned clockwise, leaning ahead of her, and above the eaves.
 pub data Grip { tilt: Int = 0, lean: Int = 0, height: Int = 80 }
@@ -26,7 +30,7 @@ pub type Petal {
   pub readonly piece: Frozen<Piece>,
   pub readonly grip: Grip,
   pub readonly pose: Pose,
-  // Where it would be if the cloud and the feelers weren't in the way.
+  // Where it would be if the cloud, the feelers and the picture's sides weren't in the way.
   free_pose: Pose,
 }
 
@@ -66,8 +70,9 @@ pub fn Petal.glide(edit self, place: Int) {
 // Keeps the shape in the open air. Its middle moves by whole cells, as a puddle on it has to.
 fn fitted(shape: Shape, pose: Pose) -> Pose {
   bounds = shape.turned(pose.tilt).bounds()
+  x = min(max(pose.middle.x, left_x - bounds.left), right_x - bounds.right)
   y = min(max(pose.middle.y, ceiling_y - bounds.top), eaves_y - bounds.bottom)
-  Pose { middle: Point(snapped(pose.middle.x), snapped(y)), tilt: pose.tilt }
+  Pose { middle: Point(snapped(x), snapped(y)), tilt: pose.tilt }
 }
 
 fn snapped(position: F64) -> F64 { (position / cell_size).round() * cell_size }
