@@ -146,3 +146,14 @@ test "no drip falls through a whole poppy that's leaned out at the very front" {
     expect not march.water.drips.any(drip => poppy.contains(drip.cell.middle()))
   }
 }
+
+test "a helper keeps up with a sister who takes a step, and doesn't run home" {
+  var march = Parade(1)
+  march.column.hand(2, snip(:poppy, :bowl))
+  expect run_until(edit march, now => now.column.ants[2].effort == :steadied)
+  run_for(edit march, 1)
+
+  march.column.step(2, false)
+  for _ in 0..10 { march.tick() }
+  expect march.column.ants[3].stance.x == 528.0 + 88.0 and march.column.ants[2].effort == :steadied
+}
