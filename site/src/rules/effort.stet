@@ -16,6 +16,9 @@ pub fn Effort.after_tick(self, load: Int, has_help: Bool) -> Effort {
 
   claim if load < light_again or (self is :easy and load < too_heavy) { result is :easy }
 
+  // Once she has called for help, she isn't left alone until her load is light again.
+  claim if @calls_for_help() and load >= light_again { result.calls_for_help() }
+
   if load < (if self is :easy { too_heavy } else { light_again }) { return :easy }
   if has_help { return :steadied }
   :wobbling(if self is :wobbling(ticks) { ticks + 1 } else { 0 })
