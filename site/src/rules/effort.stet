@@ -21,7 +21,11 @@ pub fn Effort.after_tick(self, load: Int, has_help: Bool) -> Effort {
 
   if load < (if self is :easy { too_heavy } else { light_again }) { return :easy }
   if has_help { return :steadied }
-  :wobbling(if self is :wobbling(ticks) { ticks + 1 } else { 0 })
+  match self {
+    :easy => :wobbling(0)
+    :wobbling(ticks) => :wobbling(ticks + 1)
+    :steadied => :wobbling(ticks_to_notice)
+  }
 }
 
 pub fn Effort.calls_for_help(self) -> Bool {
