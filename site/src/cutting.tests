@@ -68,3 +68,18 @@ test "a stroke that begins beside one flower cuts the next one, which it crosses
   tab.pointer_up()
   expect caption(tab).starts_with("Who will carry this piece of cornflower?")
 }
+
+test "a loop round the whole poppy takes it, even if it brushes the cornflower on the way" {
+  tab = open_page()
+  corners = [(-120.0, -120.0), (120.0, -120.0), (170.0, -30.0), (120.0, 120.0), (-120.0, 120.0)]
+  trace_over(tab, mat("poppy"), corners + [corners[0]])
+  tab.pointer_up()
+  expect caption(tab).starts_with("Who will carry this piece of poppy?")
+}
+
+test "a quick line across the poppy cuts the poppy, even if it ends on the cornflower" {
+  tab = open_page()
+  trace_over(tab, mat("poppy"), [(-125.0, -40.0), (190.0, -40.0)])
+  tab.pointer_up()
+  expect caption(tab).starts_with("Who will carry this piece of poppy?")
+}
