@@ -1,5 +1,7 @@
+import random
 import test_tabs { css, wait }
 import ./helpers { caption, mat, numbers_in, open_page, trace_over }
+import ./rules/point { polar }
 
 with test_tabs
 
@@ -82,4 +84,37 @@ test "a quick line across the poppy cuts the poppy, even if it ends on the cornf
   trace_over(tab, mat("poppy"), [(-125.0, -40.0), (190.0, -40.0)])
   tab.pointer_up()
   expect caption(tab).starts_with("Who will carry this piece of poppy?")
+}
+
+test "a loop round any one flower takes all of it, wherever it begins and however loose it is" {
+  set_time_limit(120s)
+  tab = open_page()
+  tab.click("Pause")
+  var dice = random.new(1)
+  flowers = ["poppy", "cornflower", "buttercup", "daisy"]
+  for at, flower in flowers {
+    for begun_on in max(at - 1, 0)..=min(at + 1, 3) {
+      // It begins in the gap between the two flowers, or else just to the left of this one.
+      (start, facing) = if begun_on > at {
+        (135.0, 0.0)
+      } else if begun_on < at {
+        (135.0, 180.0)
+      } else {
+        (125.0, 180.0)
+      }
+
+      way = if dice.below(2) == 0 { 45.0 } else { -45.0 }
+      ring =
+        List.filled_by(7, step => polar(125.0 + dice.float() * 70.0, facing + way * F64(step + 1)))
+      stroke = [polar(start, facing)] + ring + [polar(start + 40.0, facing)]
+      shift = F64(at - begun_on) * 260.0
+      trace_over(tab, mat(flowers[begun_on]), stroke.map(spot => (spot.x + shift, spot.y)))
+      tab.pointer_up()
+
+      expect caption(tab).starts_with("Who will carry this piece of {flower}?")
+      xs = numbers_in(tab, ".bite", "d").chunks(2).map(corner => corner[0])
+      expect xs.any(x => x < -100.0) and xs.any(x => x > 100.0)
+      tab.press_in("Hand it to Ada", "escape")
+    }
+  }
 }
