@@ -1,5 +1,6 @@
 // The flowers as they're being cut: the stroke so far, the piece that's in hand, and the bites.
 import ./narrator
+import ./rules/bed { Plot }
 import ./rules/flower { Flower }
 import ./rules/point { Point }
 import ./rules/scissors { Pattern, Piece }
@@ -27,22 +28,15 @@ pub fn begin_stroke(flower: Flower, pointer: Int, spot: Point) {
   }
 }
 
-pub fn extend_stroke(spot: Point) {
+// `spot` and `plots` are measured from the heart of the stroke's flower, which this may change.
+pub fn extend_stroke(spot: Point, plots: [Plot]) {
   if edit @stroke is some(drawn) {
-    has_moved = drawn.points[drawn.points.size - 1].distance_to(spot) >= 2.0
-    if has_moved { drawn.points.push(spot) }
-  }
-}
-
-// A stroke that began between two flowers belongs to the first that it touches. `shift` turns a
-// spot on the one where it began into a spot on this one.
-pub fn stray_onto(flower: Flower, shift: Point) {
-  drawn = @stroke else return
-  if drawn.points.any(spot => drawn.flower.contains(spot)) { return }
-  @stroke = Stroke {
-    flower,
-    pointer: drawn.pointer,
-    points: drawn.points.map(spot => spot + shift),
+    if drawn.points[drawn.points.size - 1].distance_to(spot) < 2.0 { return }
+    drawn.points.push(spot)
+    if bed.meant_by(drawn.points, plots) is some(meant) and meant.flower != drawn.flower {
+      drawn.flower = meant.flower
+      drawn.points = drawn.points.map(point => point - meant.heart)
+    }
   }
 }
 

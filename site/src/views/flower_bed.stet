@@ -2,6 +2,7 @@
 import page
 import ../arranging
 import ../garden
+import ../rules/bed { Plot }
 import ../rules/flower { Flower }
 import ../rules/point { Point }
 import ../rules/scissors { Pattern }
@@ -39,11 +40,8 @@ fn draw(event: PointerEvent) {
   if garden.stroke?.pointer != event.id { return }
   current = garden.stroke?.flower else return
   spot = spot_on(current, event)
-  garden.extend_stroke(spot)
-  for other in Flower.all {
-    there = spot_on(other, event)
-    if other != current and other.contains(there) { garden.stray_onto(other, there - spot) }
-  }
+  plots = Flower.all.map(flower => Plot { flower, heart: spot - spot_on(flower, event) })
+  garden.extend_stroke(spot, plots)
 }
 
 view CuttingMat(flower: Flower) {
