@@ -1,4 +1,4 @@
-import test_tabs { css, wait }
+import test_tabs { becomes_true, css, wait }
 import ./helpers { numbers_in, open_page, pose_of, trace_over, x_of }
 
 with test_tabs
@@ -41,4 +41,18 @@ test "a click on an ant herself hands her the piece" {
   tab.click(css(".sister[data-name=Edie]"))
   expect tab.count(css(".petal[data-name=Edie] .cutting.daisy")) == 1
     and tab.count(css(".petal")) == 3
+}
+
+test "a helper's petal goes the way that she's dragged" {
+  set_time_limit(120s)
+  tab = open_page()
+  tab.click("Cut a daisy bowl")
+  tab.click("Hand it to Bea")
+  tab.click("Cut a daisy roof")
+  tab.click("Hand it to Ada")
+  expect becomes_true(20s, () => x_of(tab, "Ada") == 840.0 + 88.0)
+  trace_over(tab, css(".scene"), [(928.0, 390.0), (938.0, 390.0), (960.0, 390.0)])
+  tab.pointer_up()
+  wait(1s)
+  expect pose_of(tab, "Ada")[0] == 988.0 + 32.0
 }
