@@ -56,3 +56,30 @@ test "a helper's petal goes the way that she's dragged" {
   wait(1s)
   expect pose_of(tab, "Ada")[0] == 988.0 + 32.0
 }
+
+test "dragging any ant moves her petal just as far, wherever she's standing" {
+  set_time_limit(180s)
+  tab = open_page()
+  tab.click("Start over")
+  tab.click("Rinse everyone")
+  tab.click("Downpour")
+
+  // Fern and Edie help each other, Dot helps Clover, and Ada helps Bea.
+  names = ["Fern", "Edie", "Dot", "Clover", "Bea", "Ada"]
+  for rank, name in names {
+    tab.click(if rank is 2 | 5 { "Cut a poppy roof" } else { "Cut a poppy bowl" })
+    tab.click("Hand it to {name}")
+    if rank is 2 | 5 { tab.type("Height", "250") }
+  }
+
+  expect becomes_true(20s, () => tab.count(css(".helping")) == 4)
+  tab.click("Pause")
+  for rank, name in names {
+    (x, before) = (x_of(tab, name), pose_of(tab, name)[0])
+    by = if rank % 2 == 0 { -12.0 } else { 12.0 }
+    trace_over(tab, css(".scene"), [(x, 370.0), (x + by * 0.75, 370.0), (x + by, 370.0)])
+    tab.pointer_up()
+    wait(500ms)
+    expect pose_of(tab, name)[0] == before + by
+  }
+}
