@@ -17,8 +17,8 @@ pub type Choice = sister(id: Int) | pip
 
 pub var chosen = Choice.sister(2)
 
-// Where a drag began, and how the chosen ant was then.
-data Press { spot: Point, ant: Ant }
+// Where a drag began, and how the chosen ant was then. She isn't at her place while she's helping.
+data Press { spot: Point, ant: Ant, place: Int }
 
 var press: Press? = none
 pub var dragged: Handle? = none
@@ -54,15 +54,15 @@ pub fn grab_from(id: Int, handle: Handle, event: PointerEvent) {
   if handle == :ant and garden.in_hand is not none { return }
   if not @drag.begin(handle, event.handle, on_handle: true) { return }
   @chosen = :sister(id)
-  @press = Press { spot: in_scene(event.client_x, event.client_y), ant: play.sister(id) }
+  spot = in_scene(event.client_x, event.client_y)
+  @press = Press { spot, ant: play.sister(id), place: play.place_of(id) }
 }
 
 fn follow() {
-  Press { spot: start, ant: held } = @press else return
+  Press { spot: start, ant: held, place } = @press else return
   spot = in_scene(@drag.pointer.x, @drag.pointer.y)
   match (@dragged, held.petal) {
-    (some(:ant), _) =>
-      play.move(held.id, (held.stance.x + spot.x - start.x).round().to_int_clamped())
+    (some(:ant), _) => play.move(held.id, place + (spot.x - start.x).round().to_int_clamped())
     (some(:petal), some(petal)) => play.carry_to(held.id, petal.pose.middle + spot - start)
     (some(:knob), some(petal)) => {
       turn = (spot - petal.pose.middle).degrees() - (start - petal.pose.middle).degrees()

@@ -10,6 +10,7 @@ pub var march = opening.parade(Random.below(1_000_000))
 pub var is_paused = Window.matches_media("(prefers-reduced-motion: reduce)")
 
 pub fn sister(id: Int) -> Ant { @march.column.ants[@march.column.rank_of(id)] }
+pub fn place_of(id: Int) -> Int { @march.column.places[@march.column.rank_of(id)] }
 
 pub fn hand(id: Int, piece: Piece) { @march.column.hand(id, piece) }
 pub fn hold(id: Int, grip: Grip) { @march.column.hold(id, grip) }
