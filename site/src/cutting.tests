@@ -118,3 +118,12 @@ test "a loop round any one flower takes all of it, wherever it begins and howeve
     }
   }
 }
+
+test "a piece that's dropped on Pip stays in hand, and costs Fern nothing" {
+  tab = open_page()
+  tab.click("Pause")
+  tab.click("Cut a daisy gutter")
+  tab.drag(css(".lifted .cut-edge"), css(".pip"))
+  expect tab.count(css(".petal[data-name=Fern] .cutting.buttercup")) == 1
+  expect caption(tab).starts_with("Pip is too little") and tab.count(css(".lifted")) == 1
+}
