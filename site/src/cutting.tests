@@ -127,3 +127,18 @@ test "a piece that's dropped on Pip stays in hand, and costs Fern nothing" {
   expect tab.count(css(".petal[data-name=Fern] .cutting.buttercup")) == 1
   expect caption(tab).starts_with("Pip is too little") and tab.count(css(".lifted")) == 1
 }
+
+test "dropping a piece on any ant does what picking her does" {
+  set_time_limit(120s)
+  tab = open_page()
+  tab.click("Pause")
+  sisters = ["Fern", "Edie", "Dot", "Clover", "Bea", "Ada"]
+  for ant in sisters.map(name => css(".sister[data-name={name}]")) + [css(".pip")] {
+    tab.click("Cut a daisy gutter")
+    tab.click(ant)
+    picked = (caption(tab), tab.texts(css(".panel h2")), tab.count(css(".lifted")))
+    tab.click("Cut a daisy gutter")
+    tab.drag(css(".lifted .cut-edge"), ant)
+    expect (caption(tab), tab.texts(css(".panel h2")), tab.count(css(".lifted"))) == picked
+  }
+}
