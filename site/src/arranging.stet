@@ -73,16 +73,19 @@ fn follow() {
   }
 }
 
-// A piece that's dropped anywhere in the picture goes to the nearest ant.
+// A piece that's dropped in the picture goes to the nearest sister, unless it's dropped on Pip.
 fn let_go() {
-  if @dragged.take() != :piece { return }
-  frame = page.rect(".window") else return
-  (x, y) = (@drag.pointer.x, @drag.pointer.y)
-  if not (0.0 <= x - frame.x <= frame.width and 0.0 <= y - frame.y <= frame.height) { return }
+  if @dragged.take() != :piece or not is_over(".window") { return }
+  if is_over(".pip .glow") { return choose_pip() }
 
-  spot = in_scene(x, y)
+  spot = in_scene(@drag.pointer.x, @drag.pointer.y)
   nearest = play.march.column.ants.min_by(ant => (ant.stance.x - spot.x).abs())?.id else return
   choose(nearest)
+}
+
+fn is_over(selector: Literal) -> Bool {
+  frame = page.rect(selector) else panic("the picture and Pip are always drawn")
+  0.0 <= @drag.pointer.x - frame.x <= frame.width and 0.0 <= @drag.pointer.y - frame.y <= frame.height
 }
 
 fn in_scene(client_x: F64, client_y: F64) -> Point {
