@@ -85,7 +85,8 @@ fn let_go() {
 
 fn is_over(selector: Literal) -> Bool {
   frame = page.rect(selector) else panic("the picture and Pip are always drawn")
-  0.0 <= @drag.pointer.x - frame.x <= frame.width and 0.0 <= @drag.pointer.y - frame.y <= frame.height
+  (x, y) = (@drag.pointer.x, @drag.pointer.y)
+  0.0 <= x - frame.x <= frame.width and 0.0 <= y - frame.y <= frame.height
 }
 
 fn in_scene(client_x: F64, client_y: F64) -> Point {

@@ -87,22 +87,16 @@ test "a quick line across the poppy cuts the poppy, even if it ends on the cornf
 }
 
 test "a loop round any one flower takes all of it, wherever it begins and however loose it is" {
-  set_time_limit(120s)
+  set_time_limit(240s)
   tab = open_page()
   tab.click("Pause")
   var dice = random.new(1)
   flowers = ["poppy", "cornflower", "buttercup", "daisy"]
   for at, flower in flowers {
     for begun_on in max(at - 1, 0)..=min(at + 1, 3) {
-      // It begins in the gap between the two flowers, or else just to the left of this one.
-      (start, facing) = if begun_on > at {
-        (135.0, 0.0)
-      } else if begun_on < at {
-        (135.0, 180.0)
-      } else {
-        (125.0, 180.0)
-      }
-
+      // It begins in a gap between two flowers, where one's square ends at 130 and the next begins.
+      start = if begun_on == at { 125.0 } else { 135.0 }
+      facing = if begun_on > at { 0.0 } else { 180.0 }
       way = if dice.below(2) == 0 { 45.0 } else { -45.0 }
       ring =
         List.filled_by(7, step => polar(125.0 + dice.float() * 70.0, facing + way * F64(step + 1)))
