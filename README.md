@@ -8,16 +8,38 @@ and this one has only been tried in Chromium.
     stet test           # runs the tests, some of them in Chromium
     stet prove          # proves the claims
 
+## Open questions for the owner
+
+1. **May a moving petal lift water through itself?** The spec says that water always runs downhill.
+   A drip that a petal is moved into comes out on top of it, even if it was hit from the side or from
+   above. A whole poppy that's walked through the rain lifts drips by 120 in a tick. The
+   alternative is to push the drip aside or down.
+2. **Does a line that has crossed a flower still cut it off, if it then doubles back?** Only a
+   stroke's ends count. So on the poppy, (-120, -40) to (120, -40) takes a slab, and going on back
+   to (80, -40) takes nothing. If the stroke had made a loop first, it keeps the slab. The
+   alternative is to keep it always, but a thin gutter is also cut by going across and back.
+3. **Should every stain have a replay?** Each keeps its drip's route, but the panel only offers the
+   newest on each garment. The alternative is a button for each stripe and spot.
+4. **Should a replaced piece be kept?** Handing an ant another piece, putting hers down, or cutting a
+   second piece loses the first, and a reload loses everything. The alternatives are an undo and
+   saving.
+5. **Are the ready-made pieces enough for a keyboard?** Only a pointer can cut a shape of your own.
+   The alternative is scissors that the arrow keys steer.
+6. **Should the rain meet a wobbling or bowing ant where she's drawn?** It meets her as if she stood
+   upright. A wobble moves her feelers by 19, and a bow by more, so a drip can dye what it seems to
+   miss. The alternative is to turn her garments with her.
+
 ## How to play
 
 - **Cut.** Draw a loop on a flower, or a line right across it or one of its petals. The shading shows
   the piece that you'd get by letting go. The buttons under each flower cut a ready-made roof, gutter
   or bowl. Escape puts a piece back, and flowers grow again.
-- **Hand it over.** Drag the piece to an ant, or pick her.
+- **Hand it over.** Drag the piece to an ant, or pick her. If it's dropped anywhere else in the
+  picture, the nearest sister takes it. Pip takes nothing.
 - **Arrange.** Drag an ant or her petal, and tilt the petal by its knob. The panel does the same from
-  a keyboard.
+  a keyboard. Where petals overlap, the one nearer the back of the column is on top.
 - **Dye.** Poppies run red, cornflowers blue and buttercups yellow, and they mix as paints do. A
-  daisy makes any color pale. Pick a stain in the panel to replay its drip's way down.
+  daisy makes any color pale. Pick a garment in the panel to replay the drip that last dyed it.
 - **Shelter Pip.** The path glows where it's dry. Roof all of it, and the smallest ant trots to the
   front.
 
@@ -25,6 +47,8 @@ Nothing is saved. If your device asks for reduced motion, the page opens paused.
 
 ## What a stroke cuts
 
+- A stroke cuts one flower. That's the first whose heart it goes three quarters of the way round, or
+  else the first that it touches.
 - A stroke takes all of the flower that it surrounds, however often and whichever way it goes round.
 - A loop that's left open is closed by a straight line.
 - A loop is closed where the stroke meets its own line, or passes within 15 of its start. (A flower
@@ -62,10 +86,10 @@ drawing or the controls, which have page tests.
 - What's marked as outside the stroke is just what can be reached from a corner of the grid, by
   steps that aren't found to cross a line.
 
-**Only tested:** how a stroke is closed, whether a step crosses a line, whether a spot is inside the
-stroke, the flower or a bite, and where the outline's corners and sharp tips are put. So the piece's
-final shape is only tested, as is that going on round a loop never makes it smaller, and that the
-shading is the piece.
+**Only tested:** which flower a stroke is for, how it's closed, whether a step crosses a line,
+whether a spot is inside the stroke, the flower or a bite, and where the outline's corners and sharp
+tips are put. So the piece's final shape is only tested, as is that going on round a loop never
+makes it smaller, and that the shading is the piece.
 
 The shape is tested to within 2, at sample spots that are at most 6 apart. A slow model gives the
 answer for generated strokes that can only be read one way, on bitten flowers. Any other scribble
@@ -82,13 +106,14 @@ off.
   goes where the petal that held it takes it, if one did, and from there only straight up, past
   cells that are taken.
 - No cell of the grid holds two drips, or a drip and a petal.
-- When the water flows, a drip falls if it can, though it's slower on an ant. It only runs level
+- When the water flows, a drip falls if it can, though it's slower on a sister. It only runs level
   toward a drop.
 
-**Only tested:** that the grid matches the petal as it moves, and the sums that turn a spot with its
-petal. So it's only tested that water keeps its place there, and never goes more than ten cells down
-or across in a tick. Also that it does rain and flow, and that water runs off slopes, fills hollows
-and spills at the lower lip.
+**Only tested:** that a petal stays on the grid, that the grid matches it as it moves and has the
+same petal on top as the picture, and the sums that turn a spot with its petal. So it's only tested
+that water keeps its place there, and never goes more than ten cells down or across in a tick. Also
+that it does rain and flow, and that water runs off slopes, fills hollows and spills at the lower
+lip.
 
 ### The ink runs
 
@@ -101,8 +126,10 @@ straight below it. Poppy makes clear water red, and cornflower then makes it pur
 
 **Proved:**
 
-- In each tick, Pip and her sisters each meet every drip that has just moved below the grid. A
-  colored one dyes one patch of the garment that it has entered, and leaves the rest as they were.
+- In each tick, Pip and her sisters each meet every drip that's below the grid. It enters a garment
+  if it's on it now and wasn't a tick ago, whether it fell there or she walked into it.
+- A colored drip dyes one patch of the garment that it enters, and leaves the rest as they were. It
+  never fades a stain of its own color.
 - No stain appears or deepens in a tick, unless its drip is in the rain and on that garment.
 - Each stain holds its drip's route. That starts as clear rain at the top of the sky, and is unbroken
   and downhill except where the drip was carried.
@@ -116,9 +143,9 @@ that the drip really came, even if the petals have moved since.
 ### Nobody is hurt or washed away
 
 **Proved:** There are always six different sisters, each with a place of her own. Each really stands
-within the column's limits, and Pip within 80 of them, so all are in the picture. A sister's step is at
-most 12, and Pip's 4. A sister makes for her place unless her partner has called for help, and the
-rain never moves her.
+within the column's limits, and Pip within 80 of them, so all are in the picture. A sister's step is
+at most 12, and Pip's 4. A sister makes for her place unless her partner has called for help, and
+the rain never moves her.
 
 **Only tested:** that they're drawn there.
 
@@ -132,11 +159,11 @@ else. No stain is deeper than three colored drips make it.
 ### A heavy puddle makes her wobble until a sister helps
 
 **Proved:** Weighing counts the still drips that each sister's petal holds up. Given too heavy a load
-she wobbles unless her partner is holding her up, and then she's steady. A partner who's called
-always answers.
+she wobbles unless her partner is holding her up, and then she's steady. Once she has called for
+help, the call stands until her load is light, and a partner who's called always answers.
 
-**Only tested:** that the ticks keep the weights up to date, and that her partner is called and gets
-there, even if all six need help.
+**Only tested:** that the ticks keep the weights up to date, and that she does call, and that her
+partner gets there, even if all six need help.
 
 ### Pip trots up the dry corridor
 
