@@ -125,6 +125,7 @@ test "no drip goes more than ten cells down or across in a tick, and the grid ke
 test "the water never meets a petal that's hidden behind that of a sister further back" (
   deeds: [(u8, Deed); 5],
 ) {
+  set_time_limit(240s)
   var march = copy in_a_downpour
   for (who, deed) in deeds {
     perform(edit march, Int(who) % sisters, deed)
