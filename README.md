@@ -8,27 +8,6 @@ and this one has only been tried in Chromium.
     stet test           # runs the tests, some of them in Chromium
     stet prove          # proves the claims
 
-## Open questions for the owner
-
-1. **May a moving petal lift water through itself?** The spec says that water always runs downhill.
-   A drip that a petal is moved into comes out on top of it, even if it was hit from the side or from
-   above. A whole poppy that's walked through the rain lifts drips by 120 in a tick. The
-   alternative is to push the drip aside or down.
-2. **Does a line that has crossed a flower still cut it off, if it then doubles back?** Only a
-   stroke's ends count. So on the poppy, (-120, -40) to (120, -40) takes a slab, and going on back
-   to (80, -40) takes nothing. If the stroke had made a loop first, it keeps the slab. The
-   alternative is to keep it always, but a thin gutter is also cut by going across and back.
-3. **Should every stain have a replay?** Each keeps its drip's route, but the panel only offers the
-   newest on each garment. The alternative is a button for each stripe and spot.
-4. **Should a replaced piece be kept?** Handing an ant another piece, putting hers down, or cutting a
-   second piece loses the first, and a reload loses everything. The alternatives are an undo and
-   saving.
-5. **Are the ready-made pieces enough for a keyboard?** Only a pointer can cut a shape of your own.
-   The alternative is scissors that the arrow keys steer.
-6. **Should the rain meet a wobbling or bowing ant where she's drawn?** It meets her as if she stood
-   upright. A wobble moves her feelers by 19, and a bow by more, so a drip can dye what it seems to
-   miss. The alternative is to turn her garments with her.
-
 ## How to play
 
 - **Cut.** Draw a loop on a flower, or a line right across it or one of its petals. The shading shows
@@ -43,7 +22,16 @@ and this one has only been tried in Chromium.
 - **Shelter Pip.** The path glows where it's dry. Roof all of it, and the smallest ant trots to the
   front.
 
-Nothing is saved. If your device asks for reduced motion, the page opens paused.
+If your device asks for reduced motion, the page opens paused.
+
+## Limits
+
+- A piece that's replaced is lost. That goes for handing an ant another, putting hers down, and
+  cutting a second before the first is handed over.
+- Nothing is saved, so a reload loses everything.
+- Only a pointer can cut a shape of your own. A keyboard has the ready-made pieces.
+- Rain meets a wobbling or bowing ant as if she stood upright, so a drip can dye what it seems to
+  miss.
 
 ## What a stroke cuts
 
@@ -61,6 +49,8 @@ Nothing is saved. If your device asks for reduced motion, the page opens paused.
 - A stroke from bare paper to bare paper takes what it cuts off. Its ends are carried straight out
   from the heart, and joined by the shorter way round. So are ends that stop in the outer tenth of
   the flower, if they're at least 40 apart. A nearly straight snip may run on into the next petal.
+- Only a stroke's ends count, also where it doubles back, with or without a loop. So a line that
+  crosses a flower and comes back onto it may take nothing. The shading shows that beforehand.
 - Bare paper is any spot with no flower on it, and no more than a hair straight outward of it. So the
   gaps between petals count, and so does a bite from the edge, but a hole in the middle doesn't.
 - An earlier bite that hasn't grown back leaves a hole. A cut that falls into separate parts gives
