@@ -4,7 +4,7 @@ import ./field { Field, Surface }
 import ./flower { Flower }
 import ./parade { Parade, ticks_per_second }
 import ./point { Point }
-import ./scissors { Piece }
+import ./scissors { Piece, cut }
 import ./shape { Shape }
 
 pub fn rectangle(left: F64, top: F64, right: F64, bottom: F64) -> List<Point> {
@@ -49,6 +49,10 @@ pub fn piece_of(flower: Flower, ring: [Point]) -> Piece {
 }
 
 pub fn strip_of(flower: Flower) -> Piece { piece_of(flower, rectangle(-99.0, -5.0, 99.0, 5.0)) }
+
+pub fn whole(flower: Flower) -> Piece {
+  cut(flower, [], rectangle(-120.0, -120.0, 120.0, 120.0)) else panic("it wasn't cut")
+}
 
 pub fn run_for(edit march: Parade, seconds: Int) {
   for _ in 0..seconds * ticks_per_second { march.tick() }

@@ -1,7 +1,9 @@
-import ./helpers { rectangle, run_for, strip_of }
+import ./helpers { piece_of, rectangle, run_for, strip_of, whole }
 import ./ink { Hue }
 import ./petal { Grip }
-import ./scissors { cut, snip }
+import ./point { Point }
+import ./scissors { snip }
+import ./shape { Shape }
 
 // The second ant's poppy ends at about x = 550, which is over the head of the third.
 fn gutter_onto_a_neighbor() -> Parade {
@@ -136,7 +138,7 @@ test "where two petals overlap, water takes the dye of the one that shows" {
 test "no drip falls through a whole poppy that's leaned out at the very front" {
   var march = Parade(1)
   march.weather = :downpour
-  march.column.hand(5, cut(:poppy, [], rectangle(-120.0, -120.0, 120.0, 120.0)) else panic("uncut"))
+  march.column.hand(5, whole(:poppy))
   march.column.move(5, 1040)
   march.column.hold(5, Grip { tilt: 20, lean: 60 })
   run_for(edit march, 1)
@@ -156,4 +158,137 @@ test "a helper keeps up with a sister who takes a step, and doesn't run home" {
   march.column.step(2, false)
   for _ in 0..10 { march.tick() }
   expect march.column.ants[3].stance.x == 528.0 + 88.0 and march.column.ants[2].effort == :steadied
+}
+
+// In a pause, the ants go where they're put and the rain hangs still.
+fn settle(edit march: Parade) {
+  for _ in 0..50 { march.move_ants() }
+}
+
+fn outline_of(march: Parade, id: Int) -> Shape {
+  march.column.ants[march.column.rank_of(id)].petal?.outline() else panic("she has no petal")
+}
+
+// Dot's square spans x 494 to 594 and y 138 to 238, and one drip hangs at the spot.
+fn square_and_drip(spot: Point) -> Parade {
+  var march = Parade(1)
+  march.column.hand(2, piece_of(:poppy, rectangle(-50.0, -50.0, 50.0, 50.0)))
+  march.column.carry_to(2, Point(440.0, 188.0))
+  settle(edit march)
+  march.water.rain_on(cell_at(spot).column)
+  for _ in 0..cell_at(spot).row { _ = march.water.flow(_ => false) }
+
+  march.column.move(2, 544)
+  march.column.hold(2, Grip { height: 120 })
+  settle(edit march)
+  expect march.water.drips.map(drip => drip.cell.middle()) == [spot]
+  march
+}
+
+test "a square pushes a drip ahead of it or under it, and only lifts one that's above it" {
+  (spot, grip, end) = each(
+    (Point(606.0, 222.0), Grip { height: 120, lean: 16 }, Point(614.0, 222.0)),
+    (Point(546.0, 250.0), Grip { height: 100 }, Point(546.0, 262.0)),
+    (Point(546.0, 126.0), Grip { height: 140 }, Point(546.0, 114.0)),
+  )
+
+  var march = square_and_drip(spot)
+  march.column.hold(2, grip)
+  settle(edit march)
+  expect march.water.drips.map(drip => drip.cell.middle()) == [end]
+  expect march.water.drips[0].route.last()?.cell == cell_at(end)
+}
+
+test "a whole poppy that's walked through a shower lifts no drip from its lower half" {
+  set_time_limit(120s)
+  var march = Parade(1)
+  march.column.hand(2, whole(:poppy))
+  march.column.hold(2, Grip { height: 120 })
+  run_for(edit march, 3)
+  middle = outline_of(march, 2).bounds().middle().y
+
+  march.column.move(2, 1040)
+  for _ in 0..60 {
+    lower = Map.of(
+      march.water.drips.filter(drip => drip.cell.middle().y > middle),
+      drip => (drip.id, drip.cell.row),
+    )
+
+    march.tick()
+    expect march.water.drips.all(drip => drip.cell.row >= (lower.get(drip.id) else 0))
+  }
+}
+
+fn with_a_full_bowl() -> Parade {
+  var march = Parade(1)
+  march.weather = :downpour
+  march.column.hand(2, snip(:cornflower, :bowl))
+  run_for(edit march, 40)
+  march
+}
+
+fn puddle_of(march: Parade, id: Int) -> List<Int> {
+  march.water.drips.filter(drip => march.water.bearer_of(drip) == id).map(drip => drip.id)
+}
+
+// The ids of the drips that are straight above some of the outline, and below none of it.
+fn drips_over(march: Parade, outline: Shape) -> List<Int> {
+  on_its_side = Shape { rings: outline.rings.map(ring => ring.map(spot => Point(spot.y, spot.x))) }
+  march.water.drips
+    .filter(drip => {
+      spot = drip.cell.middle()
+      on_its_side.crossings(spot.x).first() is some(top) and spot.y < top
+    })
+    .map(drip => drip.id)
+}
+
+test "a roof that's lowered into a full bowl has the water go round it, and loses none" {
+  set_time_limit(180s)
+  var march = with_a_full_bowl()
+  march.column.hand(1, snip(:poppy, :roof))
+  march.column.hold(1, Grip { height: 250 })
+  settle(edit march)
+  march.column.move(1, 440)
+  march.column.hold(1, Grip { height: 250, lean: 60 })
+  settle(edit march)
+  (puddle, before) = (puddle_of(march, 2), copy march.water.drips)
+  expect puddle.size > 200
+
+  march.column.hold(1, Grip { height: 80, lean: 60 })
+  settle(edit march)
+  expect march.water.drips.map(drip => drip.id) == before.map(drip => drip.id)
+
+  // Whatever is over the roof has been past its tip.
+  roof = outline_of(march, 1)
+  (over, tip) = (drips_over(march, roof), roof.bounds().right)
+  for at, drip in march.water.drips {
+    if not (puddle.has(drip.id) and over.has(drip.id)) { continue }
+    expect drip.route[before[at].route.size - 1..].any(step => step.cell.middle().x > tip)
+  }
+}
+
+test "a puddle falls when its bowl is swapped for a whole poppy, and none gets on top" {
+  set_time_limit(180s)
+  var march = with_a_full_bowl()
+  puddle = puddle_of(march, 2)
+  march.column.hand(2, whole(:poppy))
+  for _ in 0..40 {
+    march.tick()
+    expect drips_over(march, outline_of(march, 2)).count(id => puddle.has(id)) == 0
+  }
+
+  expect not march.water.drips.any(drip => puddle.has(drip.id))
+}
+
+test "in a pause, a full bowl keeps every drip as it's carried, raised and lowered" {
+  set_time_limit(180s)
+  var march = with_a_full_bowl()
+  puddle = puddle_of(march, 2)
+  march.column.move(2, 1040)
+  for height in [80, 200, 20] {
+    march.column.hold(2, Grip { height })
+    settle(edit march)
+    kept = puddle_of(march, 2)
+    expect puddle.count(id => not kept.has(id)) == 0
+  }
 }
