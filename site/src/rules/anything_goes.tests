@@ -1,11 +1,13 @@
 // Whatever someone does, in any order and at any speed, the march keeps its rules.
 import ./column { sisters }
-import ./field { Cell, columns, line_at, rows }
+import ./drip { Drip }
+import ./field { Cell, cell_size, columns, line_at, rows }
 import ./flower { Flower }
-import ./helpers { piece_of }
+import ./helpers { crosses, piece_of, plank, rectangle }
 import ./parade { Parade }
 import ./petal { Grip, Petal }
 import ./point { Point }
+import ./shape { Shape }
 
 type Deed =
   | hand(Flower, [(i8, i8); 5])
@@ -40,6 +42,15 @@ fn under_troughs() -> Parade {
 }
 
 const in_a_downpour = under_troughs()
+
+fn with_no_petals() -> Parade {
+  var march = Parade(1)
+  march.weather = :downpour
+  for _ in 0..80 { march.tick() }
+  march
+}
+
+const in_open_rain = with_no_petals()
 
 test "moving petals never traps a drip inside one, or puts two in a cell" (deeds: [(u8, Deed); 5]) {
   set_time_limit(240s)
@@ -141,6 +152,113 @@ test "the water never meets a petal that's hidden behind that of a sister furthe
         if not outline.contains(cell.middle()) { continue }
         expect march.water.field.at(cell) is :petal(surface)
           and march.column.rank_of(surface.bearer) <= rank
+      }
+    }
+  }
+}
+
+// A petal's outline before and after a tick. A new piece counts as having been there already.
+data Stir { was: Shape, now: Shape }
+
+fn stirs(before: Parade, after: Parade) -> List<Stir> {
+  after.column.ants.filter_map(ant => {
+    now = try ant.petal?.outline()
+    earlier = before.column.ants[before.column.rank_of(ant.id)]
+    is_the_same = earlier.pieces_handed == ant.pieces_handed
+    Stir { was: if is_the_same { try earlier.petal?.outline() } else { now }, now }
+  })
+}
+
+fn Stir.takes(self, spot: Point) -> Point {
+  (old_ring, ring) = (@was.rings[0], @now.rings[0])
+  far = List.filled_by(ring.size, at => at).max_by(at => ring[at].distance_to(ring[0])) else 0
+  if ring[far].distance_to(ring[0]) < 0.1 { return spot + ring[0] - old_ring[0] }
+  moved_with(spot, (old_ring[0], old_ring[far]), (ring[0], ring[far]))
+}
+
+// The spots that a drip's replay goes through in a tick, from where it was.
+fn trail(was: Drip, now: Drip) -> List<Point> {
+  now.route[was.route.size - 1..].map(step => step.cell.middle())
+}
+
+// Seen from the petal, the drip begins where the petal would have taken it. It may first go back to
+// where it was, as one does that the petal leaves alone.
+fn Stir.is_passed_through(self, spots: [Point]) -> Bool {
+  start = @takes(spots[0])
+  crosses(@now, [start] + spots) and (spots.size == 1 or crosses(@now, [start] + spots[1..]))
+}
+
+// Lets the ants move for a tick, and checks each drip against each petal.
+fn expect_none_to_climb(edit march: Parade, before: Parade) {
+  march.move_ants()
+  petals = stirs(before, march)
+  wet = Set.of(march.water.drips.map(drip => drip.cell))
+  for at, now in march.water.drips {
+    spots = trail(before.water.drips[at], now)
+    (start, end) = (spots[0], now.cell.middle())
+
+    // The only way through a petal is straight down, and right out from under it.
+    for petal in petals.filter(petal => petal.is_passed_through(spots)) {
+      expect end.x == start.x and end.y >= start.y
+      expect not crosses(petal.now, [end, end + Point(0.0, 500.0)])
+    }
+
+    // It rises with a petal that's under it, to within a cell, or else in a crowd.
+    lift = petals
+        .filter(
+          petal => crosses(petal.was, [start, start + Point(0.0, 500.0)])
+            or crosses(petal.now, [petal.takes(start), start])
+        )
+        .map(petal => start.y - petal.takes(start).y)
+        .max()
+      else 0.0
+    if start.y - end.y > max(lift, 0.0) + cell_size + 0.001 {
+      expect [now.cell.below(), now.cell.above(), now.cell.beside(-1), now.cell.beside(1)].any(
+        cell => wet.has(cell)
+      )
+    }
+  }
+}
+
+test "no drip comes up through a petal, or rises unless it's lifted or crowded" (
+  deeds: [(u8, Deed); 5],
+  is_paused: Bool,
+) {
+  set_time_limit(240s)
+  var march = copy in_a_downpour
+  for (who, deed) in deeds {
+    var before = copy march
+    perform(edit march, Int(who) % sisters, deed)
+    for _ in 0..5 {
+      expect_none_to_climb(edit march, before)
+      if not is_paused { march.tick() }
+      before = march
+    }
+  }
+}
+
+test "a lone petal never gets past a drip, however thin it is" (
+  is_thin: Bool,
+  grips: [(i16, i8, u8); 3],
+) {
+  set_time_limit(240s)
+  var march = copy in_open_rain
+  march.column.hand(
+    2,
+    piece_of(
+      :poppy,
+      if is_thin { plank(-90.0, 0.0, 90.0, 0.0) } else { rectangle(-50.0, -50.0, 50.0, 50.0) },
+    ),
+  )
+  march.move_ants()
+  for (tilt, lean, height) in grips {
+    march.column.hold(2, Grip { tilt, lean, height })
+    for _ in 0..12 {
+      before = copy march
+      expect_none_to_climb(edit march, before)
+      petal = stirs(before, march)[0]
+      for at, now in march.water.drips {
+        expect not petal.is_passed_through(trail(before.water.drips[at], now))
       }
     }
   }

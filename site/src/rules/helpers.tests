@@ -76,6 +76,23 @@ pub fn loops_of(drawn: [Point]) -> List<Shape> {
   found
 }
 
+// A slow model: whether the line through these spots crosses any edge of the shape.
+pub fn crosses(shape: Shape, spots: [Point]) -> Bool {
+  for at in 1..spots.size {
+    for ring in shape.rings {
+      for index, corner in ring {
+        (step, edge) = (spots[at] - spots[at - 1], ring[(index + 1) % ring.size] - corner)
+        apart = corner - spots[at - 1]
+        along_step = cross(apart, edge) / cross(step, edge)
+        along_edge = cross(apart, step) / cross(step, edge)
+        if 0.0 < along_step < 1.0 and 1e-9 < along_edge < 1.0 - 1e-9 { return true }
+      }
+    }
+  }
+
+  false
+}
+
 pub fn cross(one: Point, other: Point) -> F64 { one.x * other.y - one.y * other.x }
 
 pub fn anywhere(edit dice: random.Rng) -> Point {
