@@ -15,6 +15,10 @@ pub data Cell { column: Int, row: Int }
 pub fn Cell.above(self) -> Cell { Cell { column: @column, row: @row - 1 } }
 pub fn Cell.below(self) -> Cell { Cell { column: @column, row: @row + 1 } }
 pub fn Cell.beside(self, across: Int) -> Cell { Cell { column: @column + across, row: @row } }
+
+// The cells that share a side with it, from the lowest to the highest.
+pub fn Cell.neighbors(self) -> [Cell; 4] { [@below(), @beside(-1), @beside(1), @above()] }
+
 pub fn Cell.middle(self) -> Point { Point(F64(@column) + 0.5, F64(@row) + 0.5) * cell_size }
 
 // The column that an x is in, or the row that a y is in.
@@ -31,6 +35,7 @@ pub type Field { contents: List<Content> }
 pub fn Field.new() -> Field { Field { contents: List.filled(columns * rows, Content.air) } }
 
 pub fn Cell.is_on_grid(self) -> Bool { 0 <= @column < columns and 0 <= @row < rows }
+pub fn Cell.is_in_the_picture(self) -> Bool { 0 <= @column < columns and 0 <= @row }
 pub fn Cell.index(self) -> Int { @row * columns + @column }
 
 pub fn Field.at(self, cell: Cell) -> Content {
@@ -45,6 +50,10 @@ pub spec fn Field.is_dry(self) -> Bool {
 
 pub fn Field.hems_in(self, cell: Cell) -> Bool {
   not (@is_free(cell.below()) or @is_free(cell.beside(-1)) or @is_free(cell.beside(1)))
+}
+
+pub fn Field.has_water_beside(self, cell: Cell) -> Bool {
+  cell.neighbors().any(next => @at(next) is :water)
 }
 
 pub fn Field.put(edit self, cell: Cell, content: Content) {

@@ -1,0 +1,131 @@
+// How the petals have moved in one tick, and where that leaves a drip. A thin petal can go right
+// past a drip in a tick, so this goes by the outlines, and not just by which cells are taken.
+import ./field { Cell, Field, cell_at, cell_size, rows }
+import ./petal { Pose }
+import ./point { Point, polar }
+import ./shape { Shape }
+import ./stencil { Stencil }
+
+// No part of a petal moves by this many cells in a tick.
+const longest_push = 10
+
+// `turn` has the cosine and the sine of the angle that it has turned through.
+pub type Sweep { bearer: Int, is_new: Bool, from: Point, to: Point, turn: Point, outline: Stencil }
+
+// `was` is none for a piece that has only just appeared.
+pub fn Sweep.new(bearer: Int, shape: Shape, was: Pose?, now: Pose) -> Sweep {
+  start = was else now
+  Sweep {
+    bearer,
+    is_new: was is none,
+    from: start.middle,
+    to: now.middle,
+    turn: polar(1.0, now.tilt - start.tilt),
+    outline: Stencil(shape.turned(now.tilt).moved(now.middle)),
+  }
+}
+
+// Where the middle of a cell would be if it had kept its place beside the petal.
+fn Sweep.takes(self, cell: Cell) -> Point {
+  arm = cell.middle() - @from
+  @to + Point(arm.x * @turn.x - arm.y * @turn.y, arm.x * @turn.y + arm.y * @turn.x)
+}
+
+// Whether a drip that went from one cell to the other in this tick would go through the petal.
+pub fn Sweep.parts(self, from: Cell, to: Cell) -> Bool {
+  @outline.is_crossed_by(@takes(from), to.middle())
+}
+
+pub fn Sweep.is_under(self, cell: Cell) -> Bool {
+  @outline.is_crossed_by(cell.middle(), Cell { ..cell, row: rows }.middle())
+}
+
+// How many cells it has risen by at this cell, rounded up.
+fn Sweep.rise_at(self, cell: Cell) -> Int {
+  ((cell.middle().y - @takes(cell).y) / cell_size).ceil().to_int_clamped()
+}
+
+fn Sweep.is_at(self, petals: Field, cell: Cell) -> Bool {
+  petals.at(cell) is :petal(surface) and surface.bearer == @bearer
+}
+
+// The petal that was holding up the drip in this cell, if it's still being carried.
+fn holder_of(cell: Cell, before: Field, sweeps: [Sweep]) -> read Sweep? {
+  bearer = try before.surface_under(cell)?.bearer
+  sweeps.first_where(sweep => sweep.bearer == bearer and not sweep.is_new)
+}
+
+// Water keeps its place on a petal that's still being carried, and otherwise its place in the air.
+fn aim_of(cell: Cell, before: Field, sweeps: [Sweep]) -> Cell {
+  if holder_of(cell, before, sweeps) is some(holder) { cell_at(holder.takes(cell)) } else { cell }
+}
+
+// Where the petals leave the drip that was in `cell`, whatever other drips are there. That's as
+// near to its aim as it can be on its own side of each. It's none if they've closed on it, or if a
+// new piece has appeared there.
+pub fn pushed_to(cell: Cell, before: Field, petals: Field, sweeps: [Sweep]) -> Cell? {
+  if sweeps.any(sweep => sweep.is_new and sweep.is_at(petals, cell)) { return none }
+  aim = aim_of(cell, before, sweeps)
+  if can_go(cell, aim, petals, sweeps) { return aim }
+
+  holder = holder_of(cell, before, sweeps)
+  var lift = 0
+  for sweep in sweeps {
+    if sweep.bearer == holder?.bearer or sweep.is_at(petals, aim) or sweep.parts(cell, aim) {
+      lift = max(lift, sweep.rise_at(cell))
+    }
+  }
+
+  // A crowded puddle may rise. So may a lone drip, by a cell, since a turning hollow's cells
+  // change.
+  is_turning = holder is some(sweep) and sweep.turn.y != 0.0
+  most = if holder is not none and before.has_water_beside(cell) {
+    longest_push
+  } else if is_turning {
+    lift + 1
+  } else {
+    lift
+  }
+
+  for rise in [lift, most] {
+    for nudge in nudges {
+      next = Cell { column: aim.column + nudge.column, row: aim.row + nudge.row }
+      if next.row >= cell.row - rise and can_go(cell, next, petals, sweeps) { return next }
+    }
+  }
+
+  none
+}
+
+fn can_go(from: Cell, to: Cell, petals: Field, sweeps: [Sweep]) -> Bool {
+  to.is_in_the_picture()
+    and petals.at(to) is not :petal(_)
+    and (to.column - from.column).abs() <= longest_push
+    and (to.row - from.row).abs() <= longest_push
+    and not sweeps.any(sweep => sweep.parts(from, to))
+}
+
+const nudges = nearest_first()
+
+// Every move within a push's length. Of two that are equally long, the lower comes first.
+fn nearest_first() -> List<Cell> {
+  width = 2 * longest_push + 1
+  List
+    .filled_by(width * width, at => Cell {
+      column: at % width - longest_push,
+      row: at / width - longest_push,
+    })
+    .sorted_by(move => (move.column * move.column + move.row * move.row, -move.row))
+}
+
+// Where a drip comes out that has no way out: the first free cell straight below that's clear of
+// the petals that were in its way.
+pub fn soaked_to(cell: Cell, field: Field, sweeps: [Sweep]) -> Cell {
+  var out = cell
+  while not field.is_free(out)
+      or sweeps.any(sweep => sweep.parts(cell, out) and sweep.is_under(out)) {
+    out = out.below()
+  }
+
+  out
+}
