@@ -56,11 +56,24 @@ If your device asks for reduced motion, the page opens paused.
 - An earlier bite that hasn't grown back leaves a hole. A cut that falls into separate parts gives
   the largest, and a tap, a scratch or a crumb gives nothing.
 
-## The rules that it keeps
+## What a moving petal does to water
 
 Water moves on a grid whose cells are each one drip wide, so it follows a cut to within a cell. It
-only rises when an ant moves a petal that's under it, or moves a petal or a puddle into it. A new
-piece never takes over the old one's puddle, which falls.
+never passes up through a petal, and only rises when it's lifted from beneath or crowded in a
+puddle. All of this holds in a pause too, and a replay shows each of these moves.
+
+- A petal carries the water that it's holding up.
+- A drip that it meets from the side or from above is pushed aside or down, and stays on that side.
+  One that it comes up under is lifted only as far as that part of it rises, to within a cell.
+- Drips that are pressed together make room by the shortest way through their puddle. So a puddle
+  may rise, or spill round a petal's edge.
+- **Water with no way out soaks straight down,** and comes out in the first free cell under the
+  petals that were in its way. That's a drip whose puddle is shut in and full, or that has no gap on
+  its own side within nine cells. It takes no dye from what it soaks through.
+- A drip soaks down in the same way if a new piece appears where it is. A new piece never takes over
+  the old one's puddle, which falls.
+
+## The rules that it keeps
 
 The proofs are about calls that return, so none rules out a panic or a hang. No claim covers the
 drawing or the controls, which have page tests.

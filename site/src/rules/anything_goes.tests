@@ -1,7 +1,7 @@
 // Whatever someone does, in any order and at any speed, the march keeps its rules.
 import ./column { sisters }
 import ./drip { Drip }
-import ./field { Cell, cell_size, columns, line_at, rows }
+import ./field { Cell, cell_at, cell_size, columns, line_at, rows }
 import ./flower { Flower }
 import ./helpers { crosses, piece_of, plank, rectangle }
 import ./parade { Parade }
@@ -83,7 +83,7 @@ fn brims(march: Parade) -> List<(Point, Point)> {
   })
 }
 
-test "water keeps its place on a petal as that moves and turns, unless it's scooped upward" (
+test "water keeps its place on a petal as that moves and turns, unless something's in its way" (
   who: u8,
   grip: (i16, i8, u8),
   place: u8,
@@ -95,7 +95,7 @@ test "water keeps its place on a petal as that moves and turns, unless it's scoo
   for _ in 0..4 {
     before = copy march
     march.move_ants()
-    (old_brims, new_brims) = (brims(before), brims(march))
+    (old_brims, new_brims, petals) = (brims(before), brims(march), stirs(before, march))
     for at, drip in before.water.drips {
       aim = match before.water.field.surface_under(drip.cell)?.bearer {
         some(id) => moved_with(drip.cell.middle(), old_brims[id], new_brims[id])
@@ -103,12 +103,20 @@ test "water keeps its place on a petal as that moves and turns, unless it's scoo
       }
 
       miss = march.water.drips[at].cell.middle() - aim
-      expect miss.x.abs() < 2.001 and miss.y < 2.001
+      if miss.x.abs() < 2.001 and miss.y.abs() < 2.001 { continue }
+
+      // A tie may go either way, as when the aim is between two cells or the way just grazes a tip.
+      expect [-0.001, 0.001].flat_map(x => [-0.001, 0.001].map(y => Point(x, y))).any(hair => {
+        cell = cell_at(aim + hair)
+        not march.water.field.is_free(cell) or petals.any(petal => {
+          crosses(petal.now, [petal.takes(drip.cell.middle()) + hair, cell.middle() + hair])
+        })
+      })
     }
   }
 }
 
-test "no drip goes more than ten cells down or across in a tick, and the grid keeps up" (
+test "no drip is taken more than ten cells in a tick unless it's trapped, and the grid keeps up" (
   deeds: [(u8, Deed); 4],
 ) {
   set_time_limit(240s)
@@ -116,11 +124,14 @@ test "no drip goes more than ten cells down or across in a tick, and the grid ke
   for (who, deed) in deeds {
     perform(edit march, Int(who) % sisters, deed)
     for _ in 0..3 {
-      cells = Map.of(march.water.drips, drip => (drip.id, drip.cell))
+      earlier = Map.of(march.water.drips, drip => (drip.id, (drip.cell, drip.route.size)))
       march.tick()
       for drip in march.water.drips {
-        was = cells.get(drip.id) else continue
-        expect (drip.cell.column - was.column).abs() <= 10 and drip.cell.row - was.row <= 10
+        (was, old_steps) = earlier.get(drip.id) else continue
+        motions = drip.route[old_steps..].map(step => step.motion)
+        most = 10 + motions.count(motion => motion == :crowded)
+        expect (drip.cell.column - was.column).abs() <= most and was.row - drip.cell.row <= most
+        expect drip.cell.row - was.row <= most or motions.has(:soaked)
       }
     }
 
@@ -188,11 +199,19 @@ fn Stir.is_passed_through(self, spots: [Point]) -> Bool {
   crosses(@now, [start] + spots) and (spots.size == 1 or crosses(@now, [start] + spots[1..]))
 }
 
+fn is_over(petal: Shape, spot: Point) -> Bool {
+  bounds = petal.bounds()
+  bounds.left - cell_size < spot.x < bounds.right + cell_size and spot.y < bounds.bottom + cell_size
+}
+
+fn is_crowded(march: Parade, drip: Drip) -> Bool {
+  march.water.drips.any(other => other.cell.middle().distance_to(drip.cell.middle()) == cell_size)
+}
+
 // Lets the ants move for a tick, and checks each drip against each petal.
 fn expect_none_to_climb(edit march: Parade, before: Parade) {
   march.move_ants()
   petals = stirs(before, march)
-  wet = Set.of(march.water.drips.map(drip => drip.cell))
   for at, now in march.water.drips {
     spots = trail(before.water.drips[at], now)
     (start, end) = (spots[0], now.cell.middle())
@@ -205,17 +224,13 @@ fn expect_none_to_climb(edit march: Parade, before: Parade) {
 
     // It rises with a petal that's under it, to within a cell, or else in a crowd.
     lift = petals
-        .filter(
-          petal => crosses(petal.was, [start, start + Point(0.0, 500.0)])
-            or crosses(petal.now, [petal.takes(start), start])
-        )
+        .filter(petal => is_over(petal.was, start) or is_over(petal.now, start))
         .map(petal => start.y - petal.takes(start).y)
         .max()
       else 0.0
+
     if start.y - end.y > max(lift, 0.0) + cell_size + 0.001 {
-      expect [now.cell.below(), now.cell.above(), now.cell.beside(-1), now.cell.beside(1)].any(
-        cell => wet.has(cell)
-      )
+      expect is_crowded(before, before.water.drips[at]) or is_crowded(march, now)
     }
   }
 }

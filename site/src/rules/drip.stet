@@ -4,8 +4,11 @@ import ./field { Cell, Field, rows }
 import ./flower { Flower, dye_of }
 import ./ink { Ink, clear }
 
-// A step `was_carried` if an ant moved the petal that the drip was on, or lifted one into it.
-pub data Step { cell: Cell, ink: Ink, was_carried: Bool = false }
+// How a drip took a step: by itself, by a petal that held or met it, to make room for another drip,
+// or down through petals that left it no way out.
+pub type Motion = ran | pushed | crowded | soaked
+
+pub data Step { cell: Cell, ink: Ink, motion: Motion = :ran }
 
 pub type Drip {
   pub readonly id: Int,
@@ -16,11 +19,11 @@ pub type Drip {
   pub readonly ticks_still: Int = 0,
 }
   // Any drip can be followed. Its route begins as clear rain at the top of the sky, ends where it
-  // is now, and goes downhill one cell at a time except where it was carried.
+  // is now, and goes downhill one cell at a time except where petals moved it.
   claim @route.size > 0 and @route[0].cell.row == 0 and @route[0].ink == clear
   claim @route[@route.size - 1].cell == @cell
   claim every index in 1..@route.size {
-    @route[index].was_carried or is_downhill(@route[index - 1].cell, @route[index].cell)
+    @route[index].motion != :ran or is_downhill(@route[index - 1].cell, @route[index].cell)
   }
   // Its color is just that of the flowers that it names, and it names each once.
   claim every flower: Flower { has_dye(@ink, flower) == @crossed.has(flower) }
@@ -117,23 +120,22 @@ pub spec fn has_flowed(was: Drip, now: Drip) -> Bool {
     }
 }
 
-pub fn Drip.carry_to(edit self, cell: Cell) {
-  claim @id == old @id and @ink == old @ink and @cell == cell
-  claim has_only_moved(old self, self)
+pub fn Drip.move_to(edit self, cell: Cell, motion: Motion) {
+  proved require motion != :ran
+
+  claim @cell == cell and has_only_moved(old self, self)
+  claim @route == if cell == old @cell { old @route } else { old @route + [Step { cell, ink: @ink, motion }] }
 
   if cell == @cell { return }
   @cell = cell
-  @route.push(Step { cell, ink: @ink, was_carried: true })
+  @route.push(Step { cell, ink: @ink, motion })
 }
 
-// It's the same drip in the same color, and if it's somewhere else, its route says it was carried.
+// It's the same drip in the same color, and its route goes on from where it was.
 pub spec fn has_only_moved(was: Drip, now: Drip) -> Bool {
   now.id == was.id
     and now.ink == was.ink
     and now.crossed == was.crossed
-    and if now.cell == was.cell {
-      now.route == was.route
-    } else {
-      now.route == was.route + [Step { cell: now.cell, ink: now.ink, was_carried: true }]
-    }
+    and was.route.size <= now.route.size
+    and now.route[..was.route.size] == was.route
 }

@@ -1,14 +1,15 @@
 // The whole march: the ants, their petals and the rain, a tick at a time.
 import random
 import ./column { Column, sisters }
-import ./drip { Drip, has_only_moved }
-import ./field { Cell, cell_at, columns, ground_row, has_same_petals, rows }
+import ./drip { Drip }
+import ./field { Cell, columns, ground_row, has_same_petals, rows }
 import ./ground { Ground }
 import ./outfit { is_dressed }
 import ./petal { Pose }
 import ./scissors { Piece }
 import ./smallest { Smallest, has_greeted_truly, has_kept_dry }
-import ./water { Water, has_run, is_scooped_from, runs_alike }
+import ./sweep { Sweep }
+import ./water { Water, has_run, runs_alike }
 
 pub const ticks_per_second = 60
 
@@ -107,36 +108,26 @@ pub fn Parade.move_ants(edit self) {
     identical(@tiles, tiles_of(@column)) and has_same_petals(@water.field, @column.roof())
   }
 
-  // A drip goes only where its petal takes it, and then up out of anything that's in its way.
   claim @water.drips.size == old @water.drips.size
-  claim every at, was in old @water.drips {
-    has_only_moved(was, @water.drips[at])
-      and is_scooped_from(@water.field, @water.drips[at].cell, aim_of(was.cell, old self, self))
-  }
 
   @column.march()
   tiles = tiles_of(@column)
   if tiles == @tiles { return }
 
-  before = replace(edit @tiles, tiles)
-  @water.move_petals(@column.roof(), (surface, spot) => {
-    match (before.get(surface.bearer), tiles.get(surface.bearer)) {
-      (some(was), some(now)) if was.number == now.number =>
-        now.pose.to_scene(was.pose.from_scene(spot))
-      else => spot
-    }
-  })
+  @water.move_petals(@column.roof(), sweeps_between(@tiles, tiles))
+  @tiles = tiles
 }
 
-// Water keeps its place on a petal that's still being carried, and otherwise its place in the air.
-spec fn aim_of(cell: Cell, before: Parade, after: Parade) -> Cell {
-  if tiles_of(after.column) == before.tiles { return cell }
-  surface = before.water.field.surface_under(cell) else return cell
-  match (before.tiles.get(surface.bearer), after.tiles.get(surface.bearer)) {
-    (some(was), some(now)) if was.number == now.number =>
-      cell_at(now.pose.to_scene(was.pose.from_scene(cell.middle())))
-    else => cell_at(cell.middle())
-  }
+fn sweeps_between(before: Map<Int, Tile>, after: Map<Int, Tile>) -> List<Sweep> {
+  after.map((id, now) => {
+    was = if before.get(id) is some(tile) and tile.number == now.number {
+      some(tile.pose)
+    } else {
+      none
+    }
+
+    Sweep(id, now.piece.shape, was, now.pose)
+  })
 }
 
 fn tiles_of(column: Column) -> Map<Int, Tile> {

@@ -1,3 +1,4 @@
+import ./field { cell_at }
 import ./helpers { piece_of, rectangle, run_for, strip_of, whole }
 import ./ink { Hue }
 import ./petal { Grip }
@@ -251,19 +252,24 @@ test "a roof that's lowered into a full bowl has the water go round it, and lose
   march.column.move(1, 440)
   march.column.hold(1, Grip { height: 250, lean: 60 })
   settle(edit march)
-  (puddle, before) = (puddle_of(march, 2), copy march.water.drips)
+  puddle = puddle_of(march, 2)
+  old_steps = Map.of(march.water.drips, drip => (drip.id, drip.route.size))
   expect puddle.size > 200
 
+  is_paused = each(false, true)
   march.column.hold(1, Grip { height: 80, lean: 60 })
-  settle(edit march)
-  expect march.water.drips.map(drip => drip.id) == before.map(drip => drip.id)
+  for _ in 0..30 {
+    if is_paused { march.move_ants() } else { march.tick() }
+  }
 
   // Whatever is over the roof has been past its tip.
   roof = outline_of(march, 1)
   (over, tip) = (drips_over(march, roof), roof.bounds().right)
-  for at, drip in march.water.drips {
-    if not (puddle.has(drip.id) and over.has(drip.id)) { continue }
-    expect drip.route[before[at].route.size - 1..].any(step => step.cell.middle().x > tip)
+  drips = march.water.drips.filter(drip => puddle.has(drip.id))
+  expect drips.map(drip => drip.id) == puddle
+  for drip in drips.filter(drip => over.has(drip.id)) {
+    since = drip.route[(old_steps.get(drip.id) else panic("it's new")) - 1..]
+    expect since.any(step => step.cell.middle().x > tip)
   }
 }
 
@@ -272,7 +278,7 @@ test "a puddle falls when its bowl is swapped for a whole poppy, and none gets o
   var march = with_a_full_bowl()
   puddle = puddle_of(march, 2)
   march.column.hand(2, whole(:poppy))
-  for _ in 0..40 {
+  for _ in 0..80 {
     march.tick()
     expect drips_over(march, outline_of(march, 2)).count(id => puddle.has(id)) == 0
   }
@@ -290,5 +296,18 @@ test "in a pause, a full bowl keeps every drip as it's carried, raised and lower
     settle(edit march)
     kept = puddle_of(march, 2)
     expect puddle.count(id => not kept.has(id)) == 0
+  }
+}
+
+test "a bowl that's rocked and carried about lets no drip through" {
+  set_time_limit(120s)
+  var march = Parade(1)
+  march.weather = :downpour
+  march.column.hand(2, snip(each(:poppy, :cornflower, :buttercup, :daisy), :bowl))
+  run_for(edit march, 4)
+  for tilt in [3, -17, 25, -1, 12, -40] {
+    march.column.hold(2, Grip { tilt, lean: tilt * 2, height: 120 + tilt * 2 })
+    for _ in 0..12 { march.tick() }
+    expect march.water.drips.all(drip => drip.route.all(step => step.motion != :soaked))
   }
 }

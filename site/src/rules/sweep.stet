@@ -7,7 +7,7 @@ import ./shape { Shape }
 import ./stencil { Stencil }
 
 // No part of a petal moves by this many cells in a tick.
-const longest_push = 10
+const longest_push = 9
 
 // `turn` has the cosine and the sine of the angle that it has turned through.
 pub type Sweep { bearer: Int, is_new: Bool, from: Point, to: Point, turn: Point, outline: Stencil }

@@ -1,11 +1,12 @@
 // All the water between the cloud and the ground, and the petals that are in its way.
+import ./crowd { Crowd }
 import ./downhill { Side, next_cell }
 import ./drip { Drip, has_flowed, has_only_moved }
 import ./field {
-  Cell, Field, Surface, cell_at, columns, ground_row, has_same_petals, rows, supports_are_below,
+  Cell, Field, Surface, columns, ground_row, has_same_petals, rows, supports_are_below,
 }
 import ./flower { dye_of }
-import ./point { Point }
+import ./sweep { Sweep, pushed_to, soaked_to }
 
 pub type Water {
   pub readonly field: Field = Field(),
@@ -150,61 +151,28 @@ pub fn Water.bearer_of(self, drop: Drip) -> Int? {
   if drop.is_pooled() { @field.surface_under(drop.cell)?.bearer } else { none }
 }
 
-// Puts the petals in new places. `carried` says where a spot on one of them has gone, and the water
-// there goes with it. Any drip whose cell is now taken is scooped up on top.
-pub fn Water.move_petals(edit self, take petals: Field, carried: fn(Surface, Point) -> Point) {
+// Puts the petals in new places. `sweeps` says how each of them got there.
+pub fn Water.move_petals(edit self, take petals: Field, sweeps: [Sweep]) {
   proved require petals.is_dry()
 
   claim @drips.size == old @drips.size
   claim has_same_petals(@field, old petals)
 
-  // A drip goes where the petal that held it has taken it, if one did, and from there only upward.
-  claim every at, was in old @drips {
-    has_only_moved(was, @drips[at])
-      and is_scooped_from(@field, @drips[at].cell, match (old @field).surface_under(was.cell) {
-        some(surface) => cell_at(carried(surface, was.cell.middle()))
-        none => was.cell
-      })
-  }
-
-  before = replace(edit @field, petals)
-  spec var aims: [Cell] = []
+  aims = @drips.map(drop => pushed_to(drop.cell, @field, petals, sweeps))
+  is_held = @drips.map(drop => @field.surface_under(drop.cell) is not none)
+  var crowd = Crowd(petals, aims, is_held)
   for at, edit drop in @drips {
-    invariant is_map_of(@field, @drips[..at]) and has_same_petals(@field, old petals)
-    invariant every done in 0..at { has_only_moved((old @drips)[done], @drips[done]) }
-    invariant aims.size == at
-    invariant every done, aim in aims { is_scooped_from(@field, @drips[done].cell, aim) }
-    invariant every done, aim in aims {
-      was = (old @drips)[done].cell
-      aim == match before.surface_under(was) {
-        some(surface) => cell_at(carried(surface, was.middle()))
-        none => was
-      }
+    for step, cell in crowd.trails[at] {
+      drop.move_to(cell, if step == 0 { :pushed } else { :crowded })
     }
 
-    var cell = drop.cell
-    if before.surface_under(cell) is some(surface) {
-      cell = cell_at(carried(surface, cell.middle()))
+    if crowd.trails[at].is_empty() {
+      drop.move_to(soaked_to(drop.cell, crowd.field, sweeps), :soaked)
+      crowd.seat(at, drop.cell)
     }
-
-    spec aim = cell
-    spec aims += [aim]
-    while not @field.is_free(cell) {
-      invariant is_scooped_from(@field, cell, aim)
-
-      cell = cell.above()
-    }
-
-    drop.carry_to(cell)
-    @field.put(cell, :water)
   }
-}
 
-// The cell is `aim`, or else is straight above it, with no room for a drip anywhere lower.
-pub spec fn is_scooped_from(field: Field, cell: Cell, aim: Cell) -> Bool {
-  cell.column == aim.column
-    and cell.row <= aim.row
-    and every row in cell.row + 1..=aim.row { not field.is_free(Cell { ..aim, row }) }
+  @field = crowd.field
 }
 
 // Works out where the rain can get to. The puddles count, since a full one spills.

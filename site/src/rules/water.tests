@@ -1,10 +1,12 @@
 import ./flower { Flower }
 import ./helpers { cup, field_with, plank }
+import ./petal { Pose }
+import ./point { Point }
 import ./shape { Shape }
 
 fn water_over(petals: [(Flower, List<Point>)]) -> Water {
   var water = Water()
-  water.move_petals(field_with(petals), (_, spot) => spot)
+  water.move_petals(field_with(petals), [])
   water.forecast()
   water
 }
@@ -46,14 +48,19 @@ test "a cup fills to its lower lip, and then spills there" {
 test "a puddle goes along with its petal, and falls when that's taken away" {
   var water = water_over([(:buttercup, cup())])
   _ = pour(edit water, 27, 10)
-  shift = Point(200.0, -40.0)
-  water.move_petals(
-    field_with([(:buttercup, cup().map(corner => corner + shift))]),
-    (_, spot) => spot + shift,
-  )
+  var was = Pose { middle: Point {}, tilt: 0.0 }
+  for _ in 0..10 {
+    now = Pose { ..was, middle: was.middle + Point(20.0, -4.0) }
+    water.move_petals(field_with([(:buttercup, cup().map(corner => corner + now.middle))]), [
+      Sweep(0, Shape { rings: [cup()] }, was, now),
+    ])
+
+    was = now
+  }
+
   expect pour(edit water, 0, 0).is_empty()
 
-  water.move_petals(Field(), (_, spot) => spot)
+  water.move_petals(Field(), [])
   expect pour(edit water, 0, 0).map(drop => drop.cell.column).sorted()
     == [76, 76, 77, 77, 78, 78, 79, 79, 80, 80]
 }
