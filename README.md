@@ -105,18 +105,27 @@ off.
 
 - In each tick the ants move their petals, and then every drip stays put, or goes one cell down or
   one cell level. None appears except at the top of the sky, or vanishes except at the ground.
-- A drip is only carried when some petal has moved or changed, and that goes for a pause too. It
-  goes where the petal that held it takes it, if one did, and from there only straight up, past
-  cells that are taken.
+- Petals only move a drip when one of them has moved or changed, and that goes for a pause too. None
+  is lost or doubled. Each is pushed and then crowded, or else soaks down, and its route shows it.
+- A push never takes a drip into a petal, or along a way that's found to cross one. If nothing is in
+  the way, it goes where the petal that held it takes it, or else stays put.
+- A push only raises a drip that's in a puddle, or else by as many cells as a petal that holds or
+  meets it is found to rise there. On a petal that's turning, it may be one more.
+- Crowding moves a drip a cell at a time, only out of a cell that another drip has, and never into a
+  petal. It only goes up if there's no room below or to either side.
+- A drip only soaks if no place was found for it, or another drip has that place. It goes straight
+  down, and doesn't end over any petal that it's found to have crossed. One whose cell shows a new
+  piece always soaks.
 - No cell of the grid holds two drips, or a drip and a petal.
 - When the water flows, a drip falls if it can, though it's slower on a sister. It only runs level
   toward a drop.
 
 **Only tested:** that a petal stays on the grid, that the grid matches it as it moves and has the
-same petal on top as the picture, and the sums that turn a spot with its petal. So it's only tested
-that water keeps its place there, and never goes more than ten cells down or across in a tick. Also
-that it does rain and flow, and that water runs off slopes, fills hollows and spills at the lower
-lip.
+same petal on top as the picture, the sums that move a spot with its petal, and whether a way crosses
+an outline. So it's only tested that water keeps its place on a petal, never comes up through the
+outline that's drawn, and never goes more than ten cells in a tick except by crowding or soaking.
+Also that a gap or a way out is found if there is one, that it does rain and flow, and that water
+runs off slopes, fills hollows and spills at the lower lip.
 
 ### The ink runs
 
@@ -135,7 +144,7 @@ straight below it. Poppy makes clear water red, and cornflower then makes it pur
   never fades a stain of its own color.
 - No stain appears or deepens in a tick, unless its drip is in the rain and on that garment.
 - Each stain holds its drip's route. That starts as clear rain at the top of the sky, and is unbroken
-  and downhill except where the drip was carried.
+  and downhill except where petals moved the drip.
 - A drip has the dyes of just the flowers that it names. Its route gains them in that order, loses
   none, and ends in the color of the stain.
 
@@ -185,8 +194,8 @@ front while a leaky one doesn't.
 ## The code
 
 site/src/rules has the simulation and its claims, with no vars or views. Begin at parade.stet, or at
-downhill.stet for the one rule that moves water. The files in site/src hold the page's state, and
-site/src/views draws it.
+downhill.stet for the one rule by which water runs. sweep.stet and crowd.stet have what moving petals
+do to it. The files in site/src hold the page's state, and site/src/views draws it.
 
 It uses Stet's look, icons, tooltips and dialog, and the dragging helper from extra/sortable. These
 parts were left out:

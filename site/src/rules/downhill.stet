@@ -1,4 +1,4 @@
-// The one rule by which water moves. Gutters, puddles and overflows all come from it.
+// The one rule by which water runs. Gutters, puddles and overflows all come from it.
 import ./field { Cell, Field, columns }
 
 pub table Side | step: Int {

@@ -124,11 +124,30 @@ pub fn Drip.move_to(edit self, cell: Cell, motion: Motion) {
   proved require motion != :ran
 
   claim @cell == cell and has_only_moved(old self, self)
-  claim @route == if cell == old @cell { old @route } else { old @route + [Step { cell, ink: @ink, motion }] }
+  claim @route
+    == if cell == old @cell { old @route } else { old @route + [Step { cell, ink: @ink, motion }] }
 
   if cell == @cell { return }
   @cell = cell
   @route.push(Step { cell, ink: @ink, motion })
+}
+
+// It's pushed to the first of these cells, and crowded through the rest.
+pub fn Drip.follow(edit self, trail: [Cell]) {
+  proved require trail.size > 0 and every at in 1..trail.size { trail[at - 1] != trail[at] }
+
+  spec first = if trail[0] == old @cell { old @route.size - 1 } else { old @route.size }
+  claim @cell == trail.last() and has_only_moved(old self, self)
+  claim @route.size == first + trail.size
+  claim every at in first..@route.size { @route[at].cell == trail[at - first] }
+
+  @move_to(trail[0], :pushed)
+  for next in 1..trail.size {
+    invariant has_only_moved(old self, self) and @route.size == first + next
+    invariant every at in first..@route.size { @route[at].cell == trail[at - first] }
+
+    @move_to(trail[next], :crowded)
+  }
 }
 
 // It's the same drip in the same color, and its route goes on from where it was.

@@ -132,6 +132,13 @@ pub spec fn has_same_petals(one: Field, other: Field) -> Bool {
   }
 }
 
+// The only change is that some air has become water.
+pub spec fn has_only_filled(was: Field, now: Field) -> Bool {
+  every index, content in was.contents {
+    now.contents[index] == content or (content is :air and now.contents[index] is :water)
+  }
+}
+
 // This is the first petal that's straight below the cell, whatever water there is.
 pub spec fn Field.has_below(self, cell: Cell, surface: Surface) -> Bool {
   any under: Cell {

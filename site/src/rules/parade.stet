@@ -8,8 +8,8 @@ import ./outfit { is_dressed }
 import ./petal { Pose }
 import ./scissors { Piece }
 import ./smallest { Smallest, has_greeted_truly, has_kept_dry }
-import ./sweep { Sweep }
-import ./water { Water, has_run, runs_alike }
+import ./sweep { Sweep, pushed_to }
+import ./water { Water, has_run, is_displaced, runs_alike }
 
 pub const ticks_per_second = 60
 
@@ -108,7 +108,15 @@ pub fn Parade.move_ants(edit self) {
     identical(@tiles, tiles_of(@column)) and has_same_petals(@water.field, @column.roof())
   }
 
+  // Otherwise each drip is pushed as the petals have moved, and then crowded, or else soaks down.
   claim @water.drips.size == old @water.drips.size
+  claim if tiles_of(@column) != old @tiles {
+    sweeps = sweeps_between(old @tiles, @tiles)
+    every at, was in old @water.drips {
+      aim = pushed_to(was.cell, old @water.field, @column.roof(), sweeps)
+      is_displaced(was, @water.drips[at], aim, @water.field, sweeps)
+    }
+  }
 
   @column.march()
   tiles = tiles_of(@column)
@@ -119,6 +127,15 @@ pub fn Parade.move_ants(edit self) {
 }
 
 fn sweeps_between(before: Map<Int, Tile>, after: Map<Int, Tile>) -> List<Sweep> {
+  // Every petal has one, and no piece is taken for the one that it has replaced.
+  claim every id, _ in after {
+    any sweep in result { sweep.bearer == id }
+  }
+
+  claim every sweep in result {
+    sweep.is_new == (before.get(sweep.bearer)?.number != after.get(sweep.bearer)?.number)
+  }
+
   after.map((id, now) => {
     was = if before.get(id) is some(tile) and tile.number == now.number {
       some(tile.pose)

@@ -10,7 +10,14 @@ import ./stencil { Stencil }
 const longest_push = 9
 
 // `turn` has the cosine and the sine of the angle that it has turned through.
-pub type Sweep { bearer: Int, is_new: Bool, from: Point, to: Point, turn: Point, outline: Stencil }
+pub type Sweep {
+  pub readonly bearer: Int,
+  pub readonly is_new: Bool,
+  from: Point,
+  to: Point,
+  turn: Point,
+  outline: Stencil,
+}
 
 // `was` is none for a piece that has only just appeared.
 pub fn Sweep.new(bearer: Int, shape: Shape, was: Pose?, now: Pose) -> Sweep {
@@ -64,6 +71,8 @@ fn aim_of(cell: Cell, before: Field, sweeps: [Sweep]) -> Cell {
 // near to its aim as it can be on its own side of each. It's none if they've closed on it, or if a
 // new piece has appeared there.
 pub fn pushed_to(cell: Cell, before: Field, petals: Field, sweeps: [Sweep]) -> Cell? {
+  claim is_left_at(result, cell, before, petals, sweeps)
+
   if sweeps.any(sweep => sweep.is_new and sweep.is_at(petals, cell)) { return none }
   aim = aim_of(cell, before, sweeps)
   if can_go(cell, aim, petals, sweeps) { return aim }
@@ -71,6 +80,10 @@ pub fn pushed_to(cell: Cell, before: Field, petals: Field, sweeps: [Sweep]) -> C
   holder = holder_of(cell, before, sweeps)
   var lift = 0
   for sweep in sweeps {
+    invariant lift == 0 or any lifter in sweeps {
+      lifter.touches(cell, before, petals, sweeps) and lift == lifter.rise_at(cell)
+    }
+
     if sweep.bearer == holder?.bearer or sweep.is_at(petals, aim) or sweep.parts(cell, aim) {
       lift = max(lift, sweep.rise_at(cell))
     }
@@ -97,6 +110,43 @@ pub fn pushed_to(cell: Cell, before: Field, petals: Field, sweeps: [Sweep]) -> C
   none
 }
 
+// A drip goes to its aim if nothing is in the way, and nowhere if a new piece has appeared on it.
+// Wherever it goes, it's on its own side of every petal, and it's only higher for a reason.
+pub spec fn is_left_at(
+  end: Cell?,
+  cell: Cell,
+  before: Field,
+  petals: Field,
+  sweeps: [Sweep],
+) -> Bool {
+  aim = aim_of(cell, before, sweeps)
+  if any sweep in sweeps { sweep.is_new and sweep.is_at(petals, cell) } { return end is none }
+  (if can_go(cell, aim, petals, sweeps) { end == aim })
+    and if end is some(to) {
+      petals.at(to) is not :petal(_)
+        and (every sweep in sweeps { not sweep.parts(cell, to) })
+        and (to.row >= cell.row
+          or to == aim
+          or may_rise(cell.row - to.row, cell, before, petals, sweeps))
+    }
+}
+
+// The drip is in a puddle, or a petal that touches it rises as far. One that turns has a cell's
+// grace.
+spec fn may_rise(height: Int, cell: Cell, before: Field, petals: Field, sweeps: [Sweep]) -> Bool {
+  holder = holder_of(cell, before, sweeps)
+  grace = if holder is some(sweep) and sweep.turn.y != 0.0 { 1 } else { 0 }
+  (holder is not none and before.has_water_beside(cell)) or height <= grace or any sweep in sweeps {
+    sweep.touches(cell, before, petals, sweeps) and height <= sweep.rise_at(cell) + grace
+  }
+}
+
+// It was holding the drip up, or is in its way.
+spec fn Sweep.touches(self, cell: Cell, before: Field, petals: Field, sweeps: [Sweep]) -> Bool {
+  aim = aim_of(cell, before, sweeps)
+  before.surface_under(cell)?.bearer == @bearer or @is_at(petals, aim) or @parts(cell, aim)
+}
+
 fn can_go(from: Cell, to: Cell, petals: Field, sweeps: [Sweep]) -> Bool {
   to.is_in_the_picture()
     and petals.at(to) is not :petal(_)
@@ -121,11 +171,28 @@ fn nearest_first() -> List<Cell> {
 // Where a drip comes out that has no way out: the first free cell straight below that's clear of
 // the petals that were in its way.
 pub fn soaked_to(cell: Cell, field: Field, sweeps: [Sweep]) -> Cell {
+  claim field.is_free(result) and has_soaked(cell, result, sweeps)
+  claim every row in cell.row..result.row {
+    not (field.is_free(Cell { ..cell, row }) and has_soaked(cell, Cell { ..cell, row }, sweeps))
+  }
+
   var out = cell
   while not field.is_free(out)
       or sweeps.any(sweep => sweep.parts(cell, out) and sweep.is_under(out)) {
+    invariant out.column == cell.column and out.row >= cell.row
+    invariant every row in cell.row..out.row {
+      not (field.is_free(Cell { ..cell, row }) and has_soaked(cell, Cell { ..cell, row }, sweeps))
+    }
+
     out = out.below()
   }
 
   out
+}
+
+// It has gone straight down, if anywhere, and isn't over any petal that it has been through.
+pub spec fn has_soaked(from: Cell, to: Cell, sweeps: [Sweep]) -> Bool {
+  to.column == from.column and to.row >= from.row and every sweep in sweeps {
+    if sweep.parts(from, to) { not sweep.is_under(to) }
+  }
 }

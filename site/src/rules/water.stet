@@ -1,12 +1,13 @@
 // All the water between the cloud and the ground, and the petals that are in its way.
-import ./crowd { Crowd }
+import ./crowd { Crowd, is_jostle, is_taken }
 import ./downhill { Side, next_cell }
 import ./drip { Drip, has_flowed, has_only_moved }
 import ./field {
-  Cell, Field, Surface, columns, ground_row, has_same_petals, rows, supports_are_below,
+  Cell, Field, Surface, columns, ground_row, has_only_filled, has_same_petals, rows,
+  supports_are_below,
 }
 import ./flower { dye_of }
-import ./sweep { Sweep, pushed_to, soaked_to }
+import ./sweep { Sweep, has_soaked, pushed_to, soaked_to }
 
 pub type Water {
   pub readonly field: Field = Field(),
@@ -157,22 +158,94 @@ pub fn Water.move_petals(edit self, take petals: Field, sweeps: [Sweep]) {
 
   claim @drips.size == old @drips.size
   claim has_same_petals(@field, old petals)
+  claim every at, was in old @drips {
+    is_displaced(
+      was,
+      @drips[at],
+      pushed_to(was.cell, old @field, old petals, sweeps),
+      @field,
+      sweeps,
+    )
+  }
 
   aims = @drips.map(drop => pushed_to(drop.cell, @field, petals, sweeps))
   is_held = @drips.map(drop => @field.surface_under(drop.cell) is not none)
   var crowd = Crowd(petals, aims, is_held)
   for at, edit drop in @drips {
-    for step, cell in crowd.trails[at] {
-      drop.move_to(cell, if step == 0 { :pushed } else { :crowded })
+    invariant has_same_petals(crowd.field, old petals) and crowd.trails.size == aims.size
+    invariant every done in 0..at {
+      crowd.trails[done].last() == @drips[done].cell
+        and is_displaced((old @drips)[done], @drips[done], aims[done], crowd.field, sweeps)
     }
 
+    invariant every who in at..aims.size {
+      if crowd.trails[who].is_empty() {
+        is_taken(crowd.field, aims[who])
+      } else {
+        crowd.trails[who][0] == aims[who]
+      }
+    }
+
+    spec was = drop
+    spec field = crowd.field
     if crowd.trails[at].is_empty() {
       drop.move_to(soaked_to(drop.cell, crowd.field, sweeps), :soaked)
-      crowd.seat(at, drop.cell)
+      prove is_displaced(was, drop, aims[at], field, sweeps)
+      crowd.seat(at, [drop.cell])
+      proof stays_displaced(field, crowd.field, sweeps)
+    } else {
+      drop.follow(crowd.trails[at])
+      prove is_crowded_from(crowd.trails[at][0], was, drop, field)
     }
   }
 
   @field = crowd.field
+}
+
+// The drip has been pushed to its aim, and from there only crowded. Or it had no aim, or another
+// drip has that, and it has soaked down in one step.
+pub spec fn is_displaced(was: Drip, now: Drip, aim: Cell?, field: Field, sweeps: [Sweep]) -> Bool {
+  has_only_moved(was, now)
+    and ((aim is some(cell) and is_crowded_from(cell, was, now, field))
+      or (is_taken(field, aim)
+        and now.route.size <= was.route.size + 1
+        and has_soaked(was.cell, now.cell, sweeps)))
+}
+
+// Its route goes straight to the aim, and then on by a cell at a time.
+spec fn is_crowded_from(aim: Cell, was: Drip, now: Drip, field: Field) -> Bool {
+  first = if aim == was.cell { was.route.size - 1 } else { was.route.size }
+  now.route.get(first)?.cell == aim and every at in first + 1..now.route.size {
+    is_jostle(field, now.route[at - 1].cell, now.route[at].cell)
+  }
+}
+
+proof fn stays_displaced(field: Field, fuller: Field, sweeps: [Sweep]) {
+  require has_only_filled(field, fuller)
+
+  claim every was: Drip {
+    every now: Drip {
+      every aim: Cell? {
+        if is_displaced(was, now, aim, field, sweeps) {
+          is_displaced(was, now, aim, fuller, sweeps)
+        }
+      }
+    }
+  }
+
+  prove every from: Cell {
+    every to: Cell {
+      if is_jostle(field, from, to) { is_jostle(fuller, from, to) }
+    }
+  }
+
+  prove every was: Drip {
+    every now: Drip {
+      every aim: Cell {
+        if is_crowded_from(aim, was, now, field) { is_crowded_from(aim, was, now, fuller) }
+      }
+    }
+  }
 }
 
 // Works out where the rain can get to. The puddles count, since a full one spills.
