@@ -1,5 +1,7 @@
 import test_tabs { BrowserTab, becomes_true, css, wait }
 import ./helpers { caption, open_page }
+import ./rules/figure { Garment }
+import ./rules/ink { Hue }
 
 with test_tabs
 
@@ -47,4 +49,51 @@ test "a red stain and a later blue one each have their own replay, until the red
   expect becomes_true(60s, () => tab.count(red) == 0)
   expect tab.is_disabled("Follow the drip on her stockings, stripe 1, plain")
   expect controls(tab) == when_plain
+}
+
+// How many patches of this color the picture shows. Each leg and feeler repeats the same stripes.
+fn count_worn(tab: BrowserTab, name: Str, garment: Garment, hue: Hue) -> Int {
+  ant = if name == "Pip" { ".pip" } else { ".sister[data-name={name}]" }
+  tab.count(css("{ant} .{garment.name} .stain[data-hue={hue.name}]")) / match garment {
+    :stockings => 4
+    :feelers => 2
+    else => 1
+  }
+}
+
+test "every stain on every ant has a button of its own, which replays a drip of its color" {
+  set_time_limit(240s)
+  tab = open_page()
+
+  // Fern's buttercup is leaned forward, so that it pours on Pip.
+  tab.click("Fern")
+  tab.type("Lean", "30")
+  wait(30s)
+  tab.click("Pause")
+  names = ["Fern", "Edie", "Dot", "Clover", "Bea", "Ada", "Pip"]
+  for name in names {
+    tab.click(if name == "Pip" { "Little Pip" } else { name })
+    for garment in Garment.all {
+      expect Hue.all.map(hue => tab.count(css(offers(garment.name, hue.name))))
+        == Hue.all.map(hue => count_worn(tab, name, garment, hue))
+    }
+  }
+
+  var followed = List<Text>()
+  for name in names {
+    tab.click(if name == "Pip" { "Little Pip" } else { name })
+    for garment in Garment.all {
+      for patch in 1..=garment.patches {
+        blot = css(".panel [aria-label={garment.name}] button:nth-of-type({patch}) .blot")
+        hue = tab.attribute(blot, "data-hue") else continue
+        kind = if garment == :cap { "spot" } else { "stripe" }
+        label = "Follow the drip on her {garment.name}, {kind} {patch}, {hue}"
+        if patch % 2 == 0 { tab.click(label) } else { tab.press_in(label, "enter") }
+        expect caption(tab).ends_with("and dyed {name}’s {garment.name} {hue}.")
+        followed.push(name)
+      }
+    }
+  }
+
+  expect followed.size >= 16 and followed.has("Pip")
 }
