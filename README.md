@@ -18,7 +18,10 @@ and this one has only been tried in Chromium.
 - **Arrange.** Drag an ant or her petal, and tilt the petal by its knob. The panel does the same from
   a keyboard. Where petals overlap, the one nearer the back of the column is on top.
 - **Dye.** Poppies run red, cornflowers blue and buttercups yellow, and they mix as paints do. A
-  daisy makes any color pale. Pick a garment in the panel to replay the drip that last dyed it.
+  daisy makes any color pale.
+- **Follow.** The panel has a button for each stripe and spot, under its garment. Pick a stain to
+  replay the drip that made it, or the latest of several that deepened it. One that has rinsed out
+  has no replay.
 - **Shelter Pip.** The path glows where it's dry. Roof all of it, and the smallest ant trots to the
   front.
 
@@ -147,10 +150,13 @@ straight below it. Poppy makes clear water red, and cornflower then makes it pur
   and downhill except where petals moved the drip.
 - A drip has the dyes of just the flowers that it names. Its route gains them in that order, loses
   none, and ends in the color of the stain.
+- The list of a garment's patches has every stain that she wears there, each in its own place, and
+  no others.
 
 **Only tested:** where the garments are, that they're all below the grid, that a gutter dyes whoever
-is below it, and that the replay draws the route and reads out those flowers. A replay shows the way
-that the drip really came, even if the petals have moved since.
+is below it, that the panel has a button for each stain on that list, and that the replay draws the
+route and reads out those flowers. A replay shows the way that the drip really came, even if the
+petals have moved since.
 
 ### Nobody is hurt or washed away
 

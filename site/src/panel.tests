@@ -55,12 +55,12 @@ test "a stain's drip can be followed from the cloud, over the petals, to the gar
   set_time_limit(120s)
   tab = open_page()
   tab.click("Clover")
-  expect tab.is_disabled("Follow the drip on her skirt")
+  expect tab.count(css("[aria-label=skirt] button:disabled")) == 4
 
-  // Blue drips land on her too, and the button is for the latest.
-  purple_blot = css("[aria-label$=cap] .blot[data-hue=purple]")
-  expect becomes_true(5s, () => tab.count(purple_blot) == 1)
-  tab.click("Follow the drip on her cap")
+  // Blue drips land on her too.
+  purple_spot = "Follow the drip on her cap, spot 2, purple"
+  expect becomes_true(5s, () => tab.is_visible(purple_spot))
+  tab.click(purple_spot)
   expect caption(tab)
     == "This drip fell clear, ran across poppy, then cornflower, and dyed Clover’s cap purple."
 

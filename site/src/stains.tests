@@ -1,4 +1,4 @@
-import test_tabs { BrowserTab, becomes_true, css, wait }
+import test_tabs { BrowserTab, becomes_true, css, open_blank_tab, wait }
 import ./helpers { caption, open_page }
 import ./rules/figure { Garment }
 import ./rules/ink { Hue }
@@ -19,6 +19,7 @@ test "a red stain and a later blue one each have their own replay, until the red
   tab = open_page()
   tab.click("Start over")
   tab.click("Rinse everyone")
+  tab.click("Drizzle")
   tab.click("Clover")
   when_plain = controls(tab)
 
@@ -44,8 +45,10 @@ test "a red stain and a later blue one each have their own replay, until the red
   tab.click("Dot")
   tab.click("Put it down")
   tab.click("Clover")
-  tab.click("Downpour")
   tab.click("March on")
+  wait(2s)
+  expect tab.is_enabled(first_red)
+  tab.click("Downpour")
   expect becomes_true(60s, () => tab.count(red) == 0)
   expect tab.is_disabled("Follow the drip on her stockings, stripe 1, plain")
   expect controls(tab) == when_plain
@@ -96,4 +99,35 @@ test "every stain on every ant has a button of its own, which replays a drip of 
   }
 
   expect followed.size >= 16 and followed.has("Pip")
+}
+
+test "the panel fits beside the flowers and on a phone, with room to press each stain" {
+  set_time_limit(120s)
+  tab = open_blank_tab()
+
+  // The look's own buttons are taller on a touch screen.
+  (has_touch, tallest) = each((false, 220.0), (true, 230.0))
+  if has_touch { tab.add_touch_screen() }
+  tab.visit("/")
+  tab.click("Pause")
+  for (width, height) in [(1280, 720), (390, 800), (320, 640)] {
+    tab.resize(width, height)
+    tab.click("Ada")
+    when_plain = tab.bounding_boxes(css(".garments button"))
+    tab.click("Clover")
+    (panel, buttons) =
+      (tab.bounding_box(css(".panel")), tab.bounding_boxes(css(".garments button")))
+    expect buttons == when_plain and buttons.size == 18
+    expect not tab.overflows_horizontally(css("html"))
+    for at, box in buttons {
+      expect box.width >= 24.0 and box.height >= 24.0
+      expect panel.x < box.x and box.x + box.width < panel.x + panel.width
+      expect not buttons[..at].any(other => other.overlaps(box))
+    }
+
+    if width == 1280 {
+      flowers = tab.bounding_box(css(".flower-bed"))
+      expect panel.y == flowers.y and panel.height < tallest
+    }
+  }
 }

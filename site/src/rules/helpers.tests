@@ -1,7 +1,9 @@
 import random
 import ./drip { Drip }
 import ./field { Field, Surface }
+import ./figure { Garment }
 import ./flower { Flower }
+import ./outfit { Outfit, Stain }
 import ./parade { Parade, ticks_per_second }
 import ./point { Point }
 import ./scissors { Piece, cut }
@@ -36,11 +38,15 @@ pub fn field_with(petals: [(Flower, List<Point>)]) -> Field {
 }
 
 // A drip that has just taken a step along a petal of this flower.
-pub fn drip_from(flower: Flower) -> Drip {
-  var drop = Drip(0, 5)
+pub fn drip_from(flower: Flower, id: Int = 0) -> Drip {
+  var drop = Drip(id, 5)
   roof = field_with([(flower, rectangle(1.0, 5.0, 50.0, 9.0))])
   while drop.route.size == 1 { drop.flow(roof, false) }
   drop
+}
+
+pub fn newest(outfit: Outfit, garment: Garment) -> Stain? {
+  outfit.stains.last_where(stain => stain.garment == garment)
 }
 
 // A piece of this shape, whether or not a flower is large enough to give it.

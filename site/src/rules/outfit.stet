@@ -36,8 +36,23 @@ spec fn Stain.is_on_the_patch_of(self, other: Stain) -> Bool {
 
 pub fn Outfit.new() -> Outfit { Outfit {} }
 
-pub fn Outfit.newest(self, garment: Garment) -> Stain? {
-  @stains.last_where(stain => stain.garment == garment)
+// What's on each of the garment's patches, in order.
+pub fn Outfit.patches_of(self, garment: Garment) -> List<Stain?> {
+  // Every stain that she wears there is listed in its own place, and there are no others.
+  claim result.size == garment.patches
+  claim every stain in @stains {
+    if stain.garment == garment { result[stain.patch] == stain }
+  }
+
+  claim every patch, found in result {
+    if found is some(stain) {
+      @stains.has(stain) and stain.garment == garment and stain.patch == patch
+    }
+  }
+
+  List.filled_by(garment.patches, patch => {
+    @stains.first_where(stain => stain.garment == garment and stain.patch == patch)
+  })
 }
 
 pub fn Outfit.stand_in(edit self, drips: [Drip], wearer: Stance) {

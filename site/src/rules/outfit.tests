@@ -17,6 +17,21 @@ test "three drips make a stripe, and a new color takes the oldest once all are d
   expect stripes(outfit) == [:blue, :red, :blue, :blue]
 }
 
+fn drips_on(outfit: Outfit, garment: Garment) -> List<Int?> {
+  outfit.patches_of(garment).map(stain => stain?.drip.id)
+}
+
+test "each patch keeps the latest drip that dyed it, and its place, until it rinses out" {
+  var outfit = Outfit()
+  outfit.splash(:stockings, drip_from(:poppy, id: 1))
+  outfit.splash(:stockings, drip_from(:cornflower, id: 2))
+  expect drips_on(outfit, :stockings) == [1, 2, none, none]
+  outfit.splash(:stockings, drip_from(:cornflower, id: 3))
+  expect drips_on(outfit, :stockings) == [1, 3, none, none]
+  splash_times(edit outfit, :stockings, Drip(4, 0), 40)
+  expect drips_on(outfit, :stockings) == [none, 3, none, none]
+}
+
 test "sixty clear drips rinse a soaked cap, and leave the skirt alone" {
   var outfit = Outfit()
   splash_times(edit outfit, :cap, drip_from(:poppy), 3)

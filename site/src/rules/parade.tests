@@ -1,5 +1,5 @@
 import ./field { cell_at }
-import ./helpers { piece_of, rectangle, run_for, strip_of, whole }
+import ./helpers { newest, piece_of, rectangle, run_for, strip_of, whole }
 import ./ink { Hue }
 import ./petal { Grip }
 import ./point { Point }
@@ -31,8 +31,8 @@ test "a gutter dyes the ant that it pours on, from her cap down to her stockings
   expect march.column.ants[1].outfit.stains.all(stain => stain.drip.cell.column == 88)
 
   dyed = march.column.ants[2]
-  expect dyed.outfit.newest(:cap)?.hue() == :red and dyed.outfit.newest(:stockings)?.hue() == :red
-  expect dyed.outfit.newest(:skirt) is none
+  expect newest(dyed.outfit, :cap)?.hue() == :red and newest(dyed.outfit, :stockings)?.hue() == :red
+  expect newest(dyed.outfit, :skirt) is none
   for stain in dyed.outfit.stains {
     expect stain.drip.crossed == [:poppy]
     expect dyed.stance.garment_at(stain.drip.cell.middle()) == stain.garment
@@ -43,7 +43,7 @@ test "once the petal is put down, the rain slowly rinses her" {
   var march = gutter_onto_a_neighbor()
   march.column.put_down(1)
   run_for(edit march, 15)
-  expect march.column.ants[2].outfit.newest(:cap) is not none
+  expect newest(march.column.ants[2].outfit, :cap) is not none
   run_for(edit march, 60)
   expect march.column.ants[2].outfit.stains.is_empty()
 }

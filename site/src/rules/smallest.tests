@@ -1,5 +1,5 @@
 import ./flower { Flower }
-import ./helpers { run_for, strip_of }
+import ./helpers { newest, run_for, strip_of }
 import ./parade { Parade, ticks_per_second }
 import ./petal { Grip }
 import ./scissors { snip }
@@ -66,11 +66,11 @@ test "a gutter dyes her too, and the rain rinses her" {
   march.column.hand(0, strip_of(:cornflower))
   march.column.hold(0, Grip { tilt: -12, lean: 28 })
   run_for(edit march, 6)
-  expect march.smallest.outfit.newest(:cap)?.hue() == :blue
+  expect newest(march.smallest.outfit, :cap)?.hue() == :blue
 
   march.column.put_down(0)
   run_for(edit march, 100)
-  expect march.smallest.outfit.newest(:cap) is none
+  expect newest(march.smallest.outfit, :cap) is none
 }
 
 test "she meets each sister face to face, even while they change places" (moves: [(u8, u8); 4]) {

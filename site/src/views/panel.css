@@ -1,9 +1,9 @@
 .panel {
   display: grid;
-  gap: 6px;
+  gap: 3px;
   align-content: start;
   min-height: 212px;
-  padding: 10px 14px;
+  padding: 8px 14px;
   border: 2px solid var(--pen);
   border-radius: 14px 20px 13px 18px;
   background: var(--white);

@@ -1,7 +1,19 @@
-p { margin: 0; padding-top: 5px; border-top: 1.5px dashed #d9cdb4; color: var(--muted-foreground); font-size: .82rem }
-.garments { display: grid; grid-template-columns: repeat(5, 1fr) }
-button { display: grid; gap: 2px; justify-content: center; justify-items: center; padding: 5px 0 0; font-size: .8rem }
-.blot { width: 20px; height: 20px; border: 1.5px solid var(--pen); border-radius: 0 50% 50%; rotate: 45deg; transition: background-color .4s }
+p { display: grid; margin: 0; padding-top: 3px; border-top: 1.5px dashed #d9cdb4; color: var(--muted-foreground); font-size: .82rem; line-height: 1.25 }
+p span { grid-area: 1 / 1 }
+.unsaid { visibility: hidden }
+
+.garments { display: flex; justify-content: space-between }
+.garment { display: grid; justify-items: center; align-content: start; font-size: .8rem; line-height: 1.1 }
+
+/* A garment's buttons are in two rows, and each is 1em across. */
+.patches { display: flex; flex-wrap: wrap; justify-content: center; font-size: 24px }
+button { display: grid; place-content: center; width: 1em; height: 1em; min-height: 0; padding: .12em 0 0; font-size: inherit }
+.blot { width: .68em; height: .68em; border: 1.5px solid var(--pen); border-radius: 0 50% 50%; rotate: 45deg; transition: background-color .4s }
+
+@media (width < 1020px) {
+  .garments { justify-content: space-around }
+  .patches { font-size: clamp(24px, 7.4vw, 36px) }
+}
 
 .trail { pointer-events: none }
 .edging { stroke: var(--pen); stroke-width: 15 }
