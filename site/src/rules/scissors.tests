@@ -1,6 +1,7 @@
 import random { Rng }
 import ./helpers { cross, rectangle }
 import ./line { in_steps }
+import ./shape { Bounds }
 
 fn bite_from(stroke: [Point], bites: [Shape] = []) -> Shape {
   (cut(:poppy, bites, stroke) else panic("nothing was cut")).bite()
@@ -369,4 +370,22 @@ test "a snip takes the same tip of any petal, however far it runs on at either e
   longer = [snip_across[0] - along * dice.float(), snip_across[1] + along * dice.float()]
   tip = Stencil((cut(:daisy, [], snip_across) else panic("nothing was cut")).bite())
   expect mistakes(bite_either_way(:daisy, longer), spot => tip.contains(spot)) == []
+}
+
+// From one side of the poppy toward the far corner of a wide window, which is 27 moves away.
+fn straying(moves: Int) -> List<Point> {
+  List.filled_by(moves + 1, at => Point(-120.0, -10.0) + Point(55.0, -22.0) * F64(at))
+}
+
+test "a line to the far corner of a wide window takes the slab that it cuts off" {
+  bite = bite_from(straying(27))
+  expect bite.rings.map(ring => ring.size) == [250]
+  expect bite.bounds()
+    == Bounds { left: -103.1875, top: -108.0625, right: 52.9375, bottom: -18.0625 }
+}
+
+// A test can't read a real clock, so this strays so far that visiting the paper would take minutes.
+test "a line that strays takes no time for the paper that it spans" {
+  set_time_limit(30s)
+  expect measures(bite_from(straying(1500)), 156.0, 90.0)
 }
