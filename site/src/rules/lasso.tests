@@ -30,3 +30,15 @@ test "a line along the dots surrounds none of them, even if it's retraced" {
   lasso = Lasso([[-to, to, -to]])
   for step in -40..=40 { expect not lasso.surrounds(to / 40.0 * F64(step)) }
 }
+
+// Visiting each dot of so much paper would take minutes.
+test "a lasso takes time for its line, and not for the paper inside or outside it" {
+  set_time_limit(30s)
+  var dice = random.new(each(1, 2, 3))
+  drawn = List.filled_by(3, at => polar(50000.0, F64(at) * 120.0 + dice.float() * 90.0))
+  (lasso, triangle) = (Lasso([drawn + [drawn[0]]]), Shape { rings: [drawn] })
+  for _ in 0..100 {
+    spot = anywhere(edit dice) * 300.0
+    expect lasso.surrounds(spot) == triangle.contains(spot)
+  }
+}
