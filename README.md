@@ -95,7 +95,8 @@ drawing or the controls, which have page tests.
 **Only tested:** which flower a stroke is for, how it's closed, whether a step crosses a line,
 whether a spot is inside the stroke, the flower or a bite, and where the outline's corners and sharp
 tips are put. So the piece's final shape is only tested, as is that going on round a loop never
-makes it smaller, and that the shading is the piece.
+makes it smaller, that the shading is the piece, and that a stroke which strays costs time only for
+its length, and not for the paper that it spans.
 
 The shape is tested to within 2, at sample spots that are at most 6 apart. A slow model gives the
 answer for generated strokes that can only be read one way, on bitten flowers. Any other scribble

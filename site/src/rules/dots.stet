@@ -16,12 +16,11 @@ pub spec fn Dot.is_beside(self, other: Dot) -> Bool {
 }
 
 // Some of the dots in a rectangle. A Set<Dot> is too slow to fill at each move of the pointer.
-pub type Marks { pub readonly first: Dot, last: Dot, width: Int, is_marked: List<Bool> }
+pub type Marks { first: Dot, last: Dot, width: Int, is_marked: List<Bool> }
   claim @width == @last.x - @first.x + 1 and @is_marked.size == @width * (@last.y - @first.y + 1)
 
 // There's room for the dots from the top left one to the bottom right one.
 pub fn Marks.new(first: Dot, last: Dot) -> Marks {
-  claim result.first == first
   claim every dot: Dot { not result.has(dot) }
   claim every dot: Dot {
     result.has_room_for(dot) == (first.x <= dot.x <= last.x and first.y <= dot.y <= last.y)
@@ -43,7 +42,7 @@ pub fn Marks.has_room_for(self, dot: Dot) -> Bool {
 }
 
 // Each dot that there's room for has a number of its own.
-pub fn Marks.number_of(self, dot: Dot) -> Int { (dot.y - @first.y) * @width + (dot.x - @first.x) }
+fn Marks.number_of(self, dot: Dot) -> Int { (dot.y - @first.y) * @width + (dot.x - @first.x) }
 
 pub fn Marks.has(self, dot: Dot) -> Bool { @has_room_for(dot) and @is_marked[@number_of(dot)] }
 

@@ -13,7 +13,9 @@ import ./paths
 pub view Wardrobe(wearer: Str, outfit: Outfit) {
   <p>
     <span class.unsaid={not outfit.stains.is_empty()}>"Plain, so far. Aim a gutter at her."</span>
-    <span class.unsaid={outfit.stains.is_empty()}>"Pick a stain to follow the drip that made it."</span>
+    <span class.unsaid={outfit.stains.is_empty()}>
+      "Pick a stain to follow the drip that made it."
+    </span>
   </p>
   <div class="garments">
     for garment in Garment.all {
