@@ -37,7 +37,7 @@ pub spec fn is_jostle(field: Field, from: Cell, to: Cell) -> Bool {
 
 // `aims` has where the petals left each drip, and `is_held` whether it was in a puddle or on a
 // petal. A drip gets no place if it has no aim, or if that's in a full puddle which has no way out.
-pub fn Crowd.new(take petals: Field, aims: [Cell?], is_held: [Bool]) -> Crowd {
+pub fn Crowd.new(take petals: Field, aims: [Cell?], is_held: fn(Int) -> Bool) -> Crowd {
   proved require petals.is_dry()
   proved require every aim in aims {
     if aim is some(cell) { petals.at(cell) is not :petal(_) }
@@ -99,7 +99,7 @@ pub fn Crowd.seat(edit self, who: Int, take trail: List<Cell>) {
 
 // Each drip on the way out moves on by one cell. One that was loose in the air goes on by itself,
 // so that the rain which a bowl is carried into doesn't shove the puddle out.
-fn Crowd.squeeze_in(edit self, who: Int, cell: Cell, is_held: [Bool]) {
+fn Crowd.squeeze_in(edit self, who: Int, cell: Cell, is_held: fn(Int) -> Bool) {
   proved require 0 <= who < @trails.size and @trails[who].is_empty()
   proved require @field.at(cell) is not :petal(_)
 
@@ -121,7 +121,7 @@ fn Crowd.squeeze_in(edit self, who: Int, cell: Cell, is_held: [Bool]) {
         == if other == who { some(cell) } else { was.first() }
     }
 
-    if is_held[mover] {
+    if is_held(mover) {
       @trails[mover] = trail
       mover = replace(edit @seats[way[at - 1]], mover)
       trail = replace(edit @trails[mover], [])

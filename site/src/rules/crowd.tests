@@ -6,20 +6,19 @@ fn cell(column: Int, row: Int) -> Cell { Cell { column, row } }
 
 // The cup's hollow is columns 26 to 30 of rows 25 to 27. It's full, and one more drip wants to be
 // in.
-fn one_too_many(aim: Cell, is_held: Bool, lid: List<Point>? = none) -> Crowd {
-  petals =
-    [(Flower.poppy, cup())] + [lid].filter_map(ring => ring.map(found => (Flower.daisy, found)))
+fn one_too_many(aim: Cell, is_held: Bool, lid: List<Point> = []) -> Crowd {
+  petals = [(Flower.poppy, cup()), (Flower.daisy, lid)]
   full: List<Cell?> = List.filled_by(15, at => some(cell(26 + at % 5, 25 + at / 5)))
-  Crowd(field_with(petals), full + [some(aim)], List.filled(15, true) + [is_held])
+  Crowd(field_with(petals), full + [some(aim)], who => who < 15 or is_held)
 }
 
 fn moves(crowd: Crowd) -> List<List<Cell>> { crowd.trails.filter(trail => trail.size > 1) }
 
 test "of two drips in one cell, one goes down or aside if it can" {
   twice = [some(cell(28, 20)), some(cell(28, 20))]
-  expect moves(Crowd(Field(), twice, [false, false])) == [[cell(28, 20), cell(28, 21)]]
+  expect moves(Crowd(Field(), twice, _ => false)) == [[cell(28, 20), cell(28, 21)]]
   shelf = field_with([(:poppy, plank(101.0, 85.0, 131.0, 85.0))])
-  expect moves(Crowd(shelf, twice, [true, true])) == [[cell(28, 20), cell(27, 20)]]
+  expect moves(Crowd(shelf, twice, _ => true)) == [[cell(28, 20), cell(27, 20)]]
 }
 
 test "a crowded puddle rises, and each drip on the way moves by one cell" {

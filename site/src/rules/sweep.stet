@@ -3,7 +3,7 @@
 import ./field { Cell, Field, cell_at, cell_size, rows }
 import ./petal { Pose }
 import ./point { Point, polar }
-import ./shape { Shape }
+import ./shape { Bounds, Shape }
 import ./stencil { Stencil }
 
 // No part of a petal moves by this many cells in a tick.
@@ -17,18 +17,21 @@ pub type Sweep {
   to: Point,
   turn: Point,
   outline: Stencil,
+  bounds: Bounds,
 }
 
 // `was` is none for a piece that has only just appeared.
 pub fn Sweep.new(bearer: Int, shape: Shape, was: Pose?, now: Pose) -> Sweep {
   start = was else now
+  placed = shape.turned(now.tilt).moved(now.middle)
   Sweep {
     bearer,
     is_new: was is none,
     from: start.middle,
     to: now.middle,
     turn: polar(1.0, now.tilt - start.tilt),
-    outline: Stencil(shape.turned(now.tilt).moved(now.middle)),
+    outline: Stencil(placed),
+    bounds: placed.bounds(),
   }
 }
 
@@ -40,7 +43,14 @@ fn Sweep.takes(self, cell: Cell) -> Point {
 
 // Whether a drip that went from one cell to the other in this tick would go through the petal.
 pub fn Sweep.parts(self, from: Cell, to: Cell) -> Bool {
-  @outline.is_crossed_by(@takes(from), to.middle())
+  (start, end) = (@takes(from), to.middle())
+
+  // Most drips keep their place beside it, or are nowhere near.
+  if start == end or max(start.x, end.x) < @bounds.left or min(start.x, end.x) > @bounds.right {
+    return false
+  }
+
+  @outline.is_crossed_by(start, end)
 }
 
 pub fn Sweep.is_under(self, cell: Cell) -> Bool {

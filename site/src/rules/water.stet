@@ -169,8 +169,7 @@ pub fn Water.move_petals(edit self, take petals: Field, sweeps: [Sweep]) {
   }
 
   aims = @drips.map(drop => pushed_to(drop.cell, @field, petals, sweeps))
-  is_held = @drips.map(drop => @field.surface_under(drop.cell) is not none)
-  var crowd = Crowd(petals, aims, is_held)
+  var crowd = Crowd(petals, aims, who => @field.surface_under(@drips[who].cell) is not none)
   for at, edit drop in @drips {
     invariant has_same_petals(crowd.field, old petals) and crowd.trails.size == aims.size
     invariant every done in 0..at {
