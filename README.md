@@ -71,8 +71,9 @@ puddle. All of this holds in a pause too, and a replay shows each of these moves
 - Drips that are pressed together make room by the shortest way through their puddle. So a puddle
   may rise, or spill round a petal's edge.
 - **Water with no way out soaks straight down,** and comes out in the first free cell under the
-  petals that were in its way. That's a drip whose puddle is shut in and full, or that has no gap on
-  its own side within nine cells. It takes no dye from what it soaks through.
+  petals that were in its way. It takes no dye from them. That's a drip whose puddle is shut in and
+  full, or one that these rules leave no gap within nine cells, as between two petals that meet or
+  in a very narrow notch that turns.
 - A drip soaks down in the same way if a new piece appears where it is. A new piece never takes over
   the old one's puddle, which falls.
 
@@ -114,7 +115,7 @@ off.
 - A push never takes a drip into a petal, or along a way that's found to cross one. If nothing is in
   the way, it goes where the petal that held it takes it, or else stays put.
 - A push only raises a drip that's in a puddle, or else by as many cells as a petal that holds or
-  meets it is found to rise there. On a petal that's turning, it may be one more.
+  meets it is found to rise there. A petal that turns may always raise its own by one.
 - Crowding moves a drip a cell at a time, only out of a cell that another drip has, and never into a
   petal. It only goes up if there's no room below or to either side.
 - A drip only soaks if no place was found for it, or another drip has that place. It goes straight

@@ -235,11 +235,7 @@ fn expect_none_to_climb(edit march: Parade, before: Parade) {
   }
 }
 
-test "no drip comes up through a petal, or rises unless it's lifted or crowded" (
-  deeds: [(u8, Deed); 5],
-  is_paused: Bool,
-) {
-  set_time_limit(240s)
+fn expect_none_to_climb_during(deeds: [(u8, Deed)], is_paused: Bool) {
   var march = copy in_a_downpour
   for (who, deed) in deeds {
     var before = copy march
@@ -250,6 +246,18 @@ test "no drip comes up through a petal, or rises unless it's lifted or crowded" 
       before = march
     }
   }
+}
+
+test "no drip comes up through a petal, or rises unless it's lifted or crowded" (
+  deeds: [(u8, Deed); 5],
+  is_paused: Bool,
+) {
+  set_time_limit(240s)
+  expect_none_to_climb_during(deeds, is_paused)
+}
+
+test "a lone drip isn't squeezed upward where a turning trough slides through another" {
+  expect_none_to_climb_during([(4, :move(198)), (4, :hold(-5, 0, 87))], true)
 }
 
 test "a lone petal never gets past a drip, however thin it is" (

@@ -105,7 +105,7 @@ pub fn pushed_to(cell: Cell, before: Field, petals: Field, sweeps: [Sweep]) -> C
   most = if holder is not none and before.has_water_beside(cell) {
     longest_push
   } else if is_turning {
-    lift + 1
+    max(lift, 1)
   } else {
     lift
   }
@@ -141,14 +141,15 @@ pub spec fn is_left_at(
     }
 }
 
-// The drip is in a puddle, or a petal that touches it rises as far. One that turns has a cell's
-// grace.
+// The drip is in a puddle, or it's one cell on a petal that turns, or a petal that touches it rises
+// as far.
 spec fn may_rise(height: Int, cell: Cell, before: Field, petals: Field, sweeps: [Sweep]) -> Bool {
   holder = holder_of(cell, before, sweeps)
-  grace = if holder is some(sweep) and sweep.turn.y != 0.0 { 1 } else { 0 }
-  (holder is not none and before.has_water_beside(cell)) or height <= grace or any sweep in sweeps {
-    sweep.touches(cell, before, petals, sweeps) and height <= sweep.rise_at(cell) + grace
-  }
+  (holder is not none and before.has_water_beside(cell))
+    or (height == 1 and holder is some(turning) and turning.turn.y != 0.0)
+    or any sweep in sweeps {
+      sweep.touches(cell, before, petals, sweeps) and height <= sweep.rise_at(cell)
+    }
 }
 
 // It was holding the drip up, or is in its way.
