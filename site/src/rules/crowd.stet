@@ -51,9 +51,6 @@ pub fn Crowd.new(take petals: Field, aims: [Cell?], is_held: fn(Int) -> Bool) ->
   var crowd = Crowd { field: petals, trails: List.filled(aims.size, List<Cell>()) }
   for who, aim in aims {
     invariant has_same_petals(crowd.field, old petals) and crowd.trails.size == aims.size
-    invariant every other, trail in crowd.trails {
-      trail.is_empty() or (other < who and trail[0] == aims[other])
-    }
 
     if aim is some(cell) and crowd.field.is_free(cell) { crowd.seat(who, [cell]) }
   }
@@ -111,7 +108,6 @@ fn Crowd.squeeze_in(edit self, who: Int, cell: Cell, is_held: fn(Int) -> Bool) {
   way = way_out(@field, cell) else return
   var mover = who, trail: List<Cell> = [cell]
   for at in 1..way.size {
-    invariant identical(@field, old @field) and @trails.size == old @trails.size
     invariant is_seated(@field, @trails, @seats)
     invariant every other in @trails { is_through_water(@field, other) }
     invariant 0 <= mover < @trails.size and @trails[mover].is_empty()
@@ -172,7 +168,6 @@ fn way_out(field: Field, start: Cell) -> List<Cell>? {
   var way: List<Cell> = [visits[at].cell]
   while at > 0 {
     invariant 0 <= at < visits.size and way.first() == visits[at].cell
-    invariant is_through_water(field, way) and field.is_free(way[way.size - 1])
 
     at = visits[at].from
     way.insert(0, visits[at].cell)

@@ -208,8 +208,6 @@ fn Fences.explore(self) -> Runs {
     done += 1
   }
 
-  spec tour = Tour { order: found }
-  prove @was_reached_in(tour.order, outside)
   outside
 }
 

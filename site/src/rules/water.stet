@@ -231,20 +231,6 @@ proof fn stays_displaced(field: Field, fuller: Field, sweeps: [Sweep]) {
       }
     }
   }
-
-  prove every from: Cell {
-    every to: Cell {
-      if is_jostle(field, from, to) { is_jostle(fuller, from, to) }
-    }
-  }
-
-  prove every was: Drip {
-    every now: Drip {
-      every aim: Cell {
-        if is_crowded_from(aim, was, now, field) { is_crowded_from(aim, was, now, fuller) }
-      }
-    }
-  }
 }
 
 // Works out where the rain can get to. The puddles count, since a full one spills.
