@@ -74,7 +74,19 @@ fn holder_of(cell: Cell, before: Field, sweeps: [Sweep]) -> read Sweep? {
 
 // Water keeps its place on a petal that's still being carried, and otherwise its place in the air.
 fn aim_of(cell: Cell, before: Field, sweeps: [Sweep]) -> Cell {
+  claim if any sweep in sweeps { sweep.carries(cell, before) } {
+    any sweep in sweeps {
+      sweep.carries(cell, before) and result == cell_at(sweep.takes(cell))
+    }
+  } else {
+    result == cell
+  }
+
   if holder_of(cell, before, sweeps) is some(holder) { cell_at(holder.takes(cell)) } else { cell }
+}
+
+spec fn Sweep.carries(self, cell: Cell, before: Field) -> Bool {
+  not @is_new and before.surface_under(cell)?.bearer == @bearer
 }
 
 // Where the petals leave the drip that was in `cell`, whatever other drips are there. That's as
@@ -131,25 +143,28 @@ pub spec fn is_left_at(
 ) -> Bool {
   aim = aim_of(cell, before, sweeps)
   if any sweep in sweeps { sweep.is_new and sweep.is_at(petals, cell) } { return end is none }
-  (if can_go(cell, aim, petals, sweeps) { end == aim })
+  is_near = (aim.column - cell.column).abs() <= 9 and (aim.row - cell.row).abs() <= 9
+  (if is_near and aim.is_in_the_picture() and is_clear(cell, aim, petals, sweeps) { end == aim })
     and if end is some(to) {
-      petals.at(to) is not :petal(_)
-        and (every sweep in sweeps { not sweep.parts(cell, to) })
+      is_clear(cell, to, petals, sweeps)
         and (to.row >= cell.row
           or to == aim
           or may_rise(cell.row - to.row, cell, before, petals, sweeps))
     }
 }
 
+spec fn is_clear(from: Cell, to: Cell, petals: Field, sweeps: [Sweep]) -> Bool {
+  petals.at(to) is not :petal(_) and every sweep in sweeps { not sweep.parts(from, to) }
+}
+
 // The drip is in a puddle, or it's one cell on a petal that turns, or a petal that touches it rises
 // as far.
 spec fn may_rise(height: Int, cell: Cell, before: Field, petals: Field, sweeps: [Sweep]) -> Bool {
-  holder = holder_of(cell, before, sweeps)
-  (holder is not none and before.has_water_beside(cell))
-    or (height == 1 and holder is some(turning) and turning.turn.y != 0.0)
-    or any sweep in sweeps {
-      sweep.touches(cell, before, petals, sweeps) and height <= sweep.rise_at(cell)
-    }
+  any sweep in sweeps {
+    (sweep.carries(cell, before)
+        and (before.has_water_beside(cell) or (height == 1 and sweep.turn.y != 0.0)))
+      or (sweep.touches(cell, before, petals, sweeps) and height <= sweep.rise_at(cell))
+  }
 }
 
 // It was holding the drip up, or is in its way.
