@@ -22,19 +22,65 @@ and this one has only been tried in Chromium.
 - **Follow.** The panel has a button for each stripe and spot, under its garment. Pick a stain to
   replay the drip that made it, or the latest of several that deepened it. One that has rinsed out
   has no replay.
-- **Shelter Pip.** The path glows where it's dry. Roof all of it, and the smallest ant trots to the
-  front.
+- **Shelter Pip.** The path glows where it's dry, and a blue band marks the leak that stops her. Roof
+  all of it, and the smallest ant trots to the front.
+- **Grant wishes.** Each sister wishes for a garment in one color, and the album keeps her portrait.
 
-If your device asks for reduced motion, the page opens paused.
+If your device asks for reduced motion, the page opens paused, and celebrations hold still. On a
+phone the picture stays in sight, and slides along to the petal whose sliders you're using.
+
+## Wishes
+
+| Round | Fern | Edie | Dot | Clover | Bea | Ada |
+|-|-|-|-|-|-|-|
+| 1 | red skirt | blue cap | yellow vest | red stockings | blue feelers | yellow cap |
+| 2 | purple stockings | green feelers | pink skirt | orange cap | sky vest | cream skirt |
+| 3 | mint cap | lilac skirt | brown stockings | peach vest | brown cap | fawn feelers |
+
+- A sister's wish shows in a bubble over her back, behind every ant and petal, and gets a check mark
+  once it's granted. Her panel gives it in words, with the flowers that make that color, and how far
+  along she is.
+- A wish is granted at the first moment that every stripe or spot of that garment is exactly that
+  color, however faint or brief. That's even if the very next drip spoils it before it's drawn. Pink
+  isn't red, and only her own wish in the current round counts.
+- She celebrates, and the caption names everyone who's celebrating. Her wish stays granted, though
+  the rain goes on dyeing and rinsing her.
+- Wishes and celebrations never dye, rinse or shelter anyone. Every wish can be granted with the
+  ready-made pieces.
+
+### Rounds
+
+- When a round's sixth wish is granted, Pip scampers to the back, wherever she is, and the caption
+  asks for a roof for her. The round ends when she next leads, having greeted all six afresh. No
+  earlier trip counts.
+- Then the next wishes appear. Petals, puddles and stains stay, and a wish that's already worn is
+  granted at once.
+- After round 3 there's a finale, and play goes on without wishes.
+
+### The album
+
+- It has a page for each round, with a seal once that round has ended.
+- Each granted wish has a portrait of its sister, with every stain as it was at that moment. It names
+  her wish, and the flowers that the last drip to dye that garment crossed, in order. A portrait
+  never changes. The other frames are empty, and later rounds keep their wishes secret.
+- The album, the round and the granted wishes outlast a reload and "Start over".
+- Open tabs share one album, and never lose each other's portraits. If two grant the same wish before
+  they hear of each other, the earlier portrait stays. Only the tab that grants a wish or ends a
+  round celebrates it, but a sixth wish sends Pip back in all of them.
+- If the browser won't save, or what's saved can't be read, wishes still work for this visit, and the
+  album says what's wrong. An album that can't be read is replaced at the next wish or seal.
+- "Begin a new album" asks first, and then empties it, starts the scene over and returns to round 1.
+  It does so in every open tab, or what's worn in another would fill the new album at once. Nothing
+  else takes back a granted wish, a portrait or a seal.
 
 ## Limits
 
 - A piece that's replaced is lost. That goes for handing an ant another, putting hers down, and
   cutting a second before the first is handed over.
-- Nothing is saved, so a reload loses everything.
+- Only the album is saved, so a reload loses the petals, puddles and stains.
 - Only a pointer can cut a shape of your own. A keyboard has the ready-made pieces.
-- Rain meets a wobbling or bowing ant as if she stood upright, so a drip can dye what it seems to
-  miss.
+- Rain meets a wobbling, bowing or dancing ant as if she stood upright, so a drip can dye what it
+  seems to miss.
 
 ## What a stroke cuts
 
