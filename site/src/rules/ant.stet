@@ -5,7 +5,7 @@ import ./outfit { Outfit }
 import ./petal { Petal }
 import ./point { approach }
 
-const names: List<Text> = ["Fern", "Edie", "Dot", "Clover", "Bea", "Ada"]
+pub const names: List<Text> = ["Fern", "Edie", "Dot", "Clover", "Bea", "Ada"]
 const arms_length = 88.0
 
 // The limits of a sister's place, and how far it has to be from the next.

@@ -1,7 +1,7 @@
 import random
 import ./drip { Drip }
-import ./field { Field, Surface }
-import ./figure { Garment }
+import ./field { Field, Surface, cell_size, rows }
+import ./figure { Garment, Stance, ground_y }
 import ./flower { Flower }
 import ./outfit { Outfit, Stain }
 import ./parade { Parade, ticks_per_second }
@@ -43,6 +43,37 @@ pub fn drip_from(flower: Flower, id: Int = 0) -> Drip {
   roof = field_with([(flower, rectangle(1.0, 5.0, 50.0, 9.0))])
   while drop.route.size == 1 { drop.flow(roof, false) }
   drop
+}
+
+// A drip that has crossed these flowers in order, and has fallen on until it's below the grid.
+pub fn drip_across(flowers: [Flower], id: Int = 0) -> Drip {
+  var drop = Drip(id, 5)
+  for flower in flowers {
+    top = F64(drop.cell.row + 1) * cell_size
+    x = drop.cell.middle().x
+    roof = field_with([(flower, rectangle(x - 1.0, top + 1.0, x + 1.0, top + 3.0))])
+    while not drop.crossed.has(flower) or drop.ticks_still > 0 { drop.flow(roof, false) }
+  }
+
+  open_air = Field()
+  while drop.cell.row < rows { drop.flow(open_air, false) }
+  drop
+}
+
+// Where to stand, so that the drip is in the middle of this garment. She's scaled to reach it.
+pub fn stance_for(garment: Garment, drop: Drip) -> Stance {
+  spot = drop.cell.middle()
+  scale = (spot.y - ground_y) / garment.y
+  Stance { x: spot.x - garment.x * scale, scale }
+}
+
+// Lets `count` drips like this one land on the garment, one after another.
+pub fn splash_on(edit outfit: Outfit, garment: Garment, drop: Drip, count: Int) {
+  wearer = stance_for(garment, drop)
+  for _ in 0..count {
+    outfit.stand_in([drop], wearer)
+    outfit.stand_in([], wearer)
+  }
 }
 
 pub fn newest(outfit: Outfit, garment: Garment) -> Stain? {

@@ -9,10 +9,17 @@ pub data Stain { garment: Garment, patch: Int, strength: Int, drip: Frozen<Drip>
 
 pub fn Stain.hue(self) -> Hue { @drip.ink.hue() }
 
+// All that shows of a stain.
+pub data Blot { garment: Garment, patch: Int, hue: Hue, strength: Int }
+
+pub fn Stain.blot(self) -> Blot {
+  Blot { garment: @garment, patch: @patch, hue: @hue(), strength: @strength }
+}
+
 const drips_to_soak = 3
 
 // How deep the dye is, where 1 is soaked through.
-pub fn Stain.depth(self) -> F64 { F64(@strength) / F64(@garment.dose * drips_to_soak) }
+pub fn Blot.depth(self) -> F64 { F64(@strength) / F64(@garment.dose * drips_to_soak) }
 
 // The drip with this id is on this garment.
 data Touch { id: Int, garment: Garment }
@@ -35,6 +42,8 @@ spec fn Stain.is_on_the_patch_of(self, other: Stain) -> Bool {
 }
 
 pub fn Outfit.new() -> Outfit { Outfit {} }
+
+pub fn Outfit.blots(self) -> List<Blot> { @stains.map(stain => stain.blot()) }
 
 // What's on each of the garment's patches, in order.
 pub fn Outfit.patches_of(self, garment: Garment) -> List<Stain?> {

@@ -2,18 +2,18 @@
 // drawn where rules/figure.stet says that it is.
 import ../rules/figure { Garment }
 import ../rules/ink { Hue }
-import ../rules/outfit { Outfit }
+import ../rules/outfit { Blot }
 
 // All that a drawing needs to know of a stain.
 pub data Mark { key patch: Int, hue: Hue, opacity: F64 }
 
-pub fn marks_on(outfit: Outfit, garment: Garment) -> List<Mark> {
-  outfit.stains
-    .filter(stain => stain.garment == garment)
-    .map(stain => Mark {
-      patch: stain.patch,
-      hue: stain.hue(),
-      opacity: min(0.1 + 1.6 * stain.depth(), 1.0).round_to(2),
+pub fn marks_on(blots: [Blot], garment: Garment) -> List<Mark> {
+  blots
+    .filter(blot => blot.garment == garment)
+    .map(blot => Mark {
+      patch: blot.patch,
+      hue: blot.hue,
+      opacity: min(0.1 + 1.6 * blot.depth(), 1.0).round_to(2),
     })
     .sorted_by(mark => mark.patch)
 }
@@ -36,13 +36,13 @@ const cap_spots = [
   (32.0, -98.5, 2.2),
 ]
 
-pub view AntBody(outfit: Outfit, mood: Mood = :content) {
-  <Stockings marks={marks_on(outfit, :stockings)}/>
-  <Banded garment={:skirt} marks={marks_on(outfit, :skirt)}/>
-  <Banded garment={:vest} marks={marks_on(outfit, :vest)}/>
+pub view AntBody(blots: [Blot], mood: Mood = :content) {
+  <Stockings marks={marks_on(blots, :stockings)}/>
+  <Banded garment={:skirt} marks={marks_on(blots, :skirt)}/>
+  <Banded garment={:vest} marks={marks_on(blots, :vest)}/>
   <g class="head" class.bowing={mood == :bowing}>
-    <Feelers is_lowered={mood == :bowing} marks={marks_on(outfit, :feelers)}/>
-    <Head marks={marks_on(outfit, :cap)}/>
+    <Feelers is_lowered={mood == :bowing} marks={marks_on(blots, :feelers)}/>
+    <Head marks={marks_on(blots, :cap)}/>
     <Face is_worried={mood == :worried}/>
   </g>
 }

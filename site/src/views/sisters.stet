@@ -44,7 +44,7 @@ pub view Sister(ant: Ant) {
       class.wobbling={ant.effort is :wobbling(_)}
       transform="rotate({ant.effort.sway()})"
     >
-      <AntBody outfit={ant.outfit} mood={@mood}/>
+      <AntBody blots={ant.outfit.blots()} mood={@mood}/>
       if ant.petal is none and garden.in_hand is not none {
         <path class="arms waving" d="M-2-68Q-20-76-20-104M7-65Q42-62 48-92"/>
       } else if ant.petal is none {
