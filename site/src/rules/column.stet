@@ -4,7 +4,7 @@ import ./ant { Ant, elbow_room, foremost, rearmost }
 import ./drip { Drip }
 import ./field { Cell, Field, Surface }
 import ./figure { Stance }
-import ./outfit { is_dressed }
+import ./outfit { Outfit, is_dressed, is_history }
 import ./petal { Grip, Petal, eaves_y, most_lean }
 import ./point { Point, approach }
 import ./scissors { Piece }
@@ -129,14 +129,21 @@ pub fn Column.bear(edit self, loads: [Int]) {
   }
 }
 
-pub fn Column.stand_in(edit self, drips: [Drip]) {
+// Returns what each sister wore just after each drip that splashed her, in order, by her rank.
+pub fn Column.stand_in(edit self, drips: [Drip]) -> List<List<Outfit>> {
   claim @places == old @places
   claim every rank, was in old @ants {
     identical(@ants[rank], Ant { ..was, outfit: @ants[rank].outfit })
       and is_dressed(was.outfit, @ants[rank].outfit, drips, was.stance)
   }
 
-  for edit ant in @ants { ant.outfit.stand_in(drips, ant.stance) }
+  claim result.size == sisters and every rank, was in old @ants {
+    is_history(was.outfit, result[rank], @ants[rank].outfit, drips, was.stance)
+  }
+
+  var worn = List<List<Outfit>>()
+  for edit ant in @ants { worn.push(ant.outfit.stand_in(drips, ant.stance)) }
+  worn
 }
 
 pub fn Column.roof(self) -> Field {

@@ -64,9 +64,12 @@ pub fn Outfit.patches_of(self, garment: Garment) -> List<Stain?> {
   })
 }
 
-pub fn Outfit.stand_in(edit self, drips: [Drip], wearer: Stance) {
+// Several drips may splash her in one tick, so this returns what she wore just after each.
+pub fn Outfit.stand_in(edit self, drips: [Drip], wearer: Stance) -> ignorable List<Outfit> {
   claim is_dressed(old self, self, drips, wearer)
+  claim is_history(old self, result, self, drips, wearer)
 
+  var worn = List<Outfit>()
   earlier = replace(edit @touches, touches_by(drips, wearer))
   for at, drip in drips {
     // She has met the drips so far.
@@ -74,8 +77,31 @@ pub fn Outfit.stand_in(edit self, drips: [Drip], wearer: Stance) {
     invariant is_only_stained_by(old self, self, drips, wearer)
     invariant are_touches_by(@touches, drips, wearer)
 
-    if drip.cell.row >= rows { @meet(drip, wearer, earlier) }
+    if drip.cell.row >= rows and @meet(drip, wearer, earlier) { worn.push(self) }
   }
+
+  worn
+}
+
+// These outfits lead from the one to the other, a single drip at a time, so none is left out.
+pub spec fn is_history(
+  before: Outfit,
+  worn: [Outfit],
+  after: Outfit,
+  drips: [Drip],
+  wearer: Stance,
+) -> Bool {
+  after.stains == (if worn.is_empty() { before.stains } else { worn[worn.size - 1].stains })
+    and every at in 0..worn.size {
+      any drip in drips {
+        has_met(
+          if at == 0 { before } else { worn[at - 1] },
+          worn[at],
+          drip,
+          garment_entered(drip, wearer, before.touches),
+        )
+      }
+    }
 }
 
 fn touches_by(drips: [Drip], wearer: Stance) -> List<Touch> {
@@ -134,8 +160,8 @@ spec fn is_only_stained_by(before: Outfit, after: Outfit, drips: [Drip], wearer:
 }
 
 // A drip splashes the garment that it has come onto, whether it fell there or she walked into it.
-// So as it trickles down an ant, it counts once for each.
-fn Outfit.meet(edit self, drip: Drip, wearer: Stance, earlier: [Touch]) {
+// So as it trickles down an ant, it counts once for each. Returns true if it splashed one.
+fn Outfit.meet(edit self, drip: Drip, wearer: Stance, earlier: [Touch]) -> Bool {
   proved require drip.cell.row >= rows
 
   // A drip that isn't touching her changes nothing.
@@ -144,9 +170,12 @@ fn Outfit.meet(edit self, drip: Drip, wearer: Stance, earlier: [Touch]) {
 
   // A colored drip dyes the garment that it enters, and a clear one rinses it.
   claim has_met(old self, self, drip, garment_entered(drip, wearer, earlier))
+  claim result == (garment_entered(drip, wearer, earlier) is not none)
 
-  garment = wearer.garment_at(drip.cell.middle()) else return
-  if not earlier.has(Touch { id: drip.id, garment }) { @splash(garment, drip) }
+  garment = wearer.garment_at(drip.cell.middle()) else return false
+  if earlier.has(Touch { id: drip.id, garment }) { return false }
+  @splash(garment, drip)
+  true
 }
 
 spec fn has_met(before: Outfit, after: Outfit, drip: Drip, garment: Garment?) -> Bool {

@@ -1,5 +1,5 @@
 import ./field { Field, ground_row, rows }
-import ./helpers { drip_from }
+import ./helpers { drip_across, drip_from, stance_for }
 
 fn splash_times(edit outfit: Outfit, garment: Garment, drop: Drip, count: Int) {
   for _ in 0..count { outfit.splash(garment, drop) }
@@ -110,4 +110,12 @@ test "a drip counts each time that it comes onto a garment, however she walks an
     soaked = outfit.stains.filter(stain => stain.garment == garment).sum(stain => stain.strength)
     expect soaked == (doses.get(garment) else 0) * garment.dose
   }
+}
+
+test "what she wore between two drips of the same tick is reported" {
+  (red, blue) = (drip_across([:poppy], id: 1), drip_across([:cornflower], id: 2))
+  var outfit = Outfit()
+  wearer = stance_for(:skirt, red)
+  expect outfit.stand_in([red, blue], wearer).map(stripes) == [[:red], [:red, :blue]]
+  expect outfit.stand_in([red, blue], wearer).is_empty()
 }

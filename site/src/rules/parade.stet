@@ -4,7 +4,7 @@ import ./column { Column, sisters }
 import ./drip { Drip }
 import ./field { Cell, columns, ground_row, has_same_petals, rows }
 import ./ground { Ground }
-import ./outfit { is_dressed }
+import ./outfit { Outfit, is_dressed, is_history }
 import ./petal { Pose }
 import ./scissors { Piece }
 import ./smallest { Smallest, has_greeted_truly, has_kept_dry }
@@ -42,7 +42,8 @@ pub fn Parade.new(seed: Int) -> Parade {
   Parade { column, smallest: Smallest(column), cloud: random.new(seed) }
 }
 
-pub fn Parade.tick(edit self) {
+// Returns what each sister wore just after each drip that splashed her, by her rank.
+pub fn Parade.tick(edit self) -> ignorable List<List<Outfit>> {
   // The ants move their petals, and after that the water only runs downhill.
   claim has_rained_and_run((old self).with_ants_moved().water, @water.drips)
 
@@ -50,6 +51,10 @@ pub fn Parade.tick(edit self) {
   // else.
   claim every rank, ant in @column.ants {
     is_dressed((old @column).ants[rank].outfit, ant.outfit, @water.drips, ant.stance)
+  }
+
+  claim result.size == sisters and every rank, ant in @column.ants {
+    is_history((old @column).ants[rank].outfit, result[rank], ant.outfit, @water.drips, ant.stance)
   }
 
   claim is_dressed(old @smallest.outfit, @smallest.outfit, @water.drips, @smallest.stance)
@@ -77,8 +82,8 @@ pub fn Parade.tick(edit self) {
   @ground.tick(@water.is_rained_on, landed)
   @column.bear(@loads)
   @smallest.tick(@column, @ground)
-  @column.stand_in(@water.drips)
   @smallest.stand_in(@water.drips)
+  @column.stand_in(@water.drips)
 }
 
 fn Parade.with_ants_moved(self) -> Parade {
