@@ -1,4 +1,6 @@
 import random
+import ./album { Album }
+import ./column { sisters }
 import ./drip { Drip }
 import ./field { Field, Surface, cell_size, rows }
 import ./figure { Garment, Stance, ground_y }
@@ -8,6 +10,7 @@ import ./parade { Parade, ticks_per_second }
 import ./point { Point }
 import ./scissors { Piece, cut }
 import ./shape { Shape }
+import ./wish { Wish, flowers_for, wish_of }
 
 pub fn rectangle(left: F64, top: F64, right: F64, bottom: F64) -> List<Point> {
   [Point(left, top), Point(right, top), Point(right, bottom), Point(left, bottom)]
@@ -74,6 +77,23 @@ pub fn splash_on(edit outfit: Outfit, garment: Garment, drop: Drip, count: Int) 
     outfit.stand_in([drop], wearer)
     outfit.stand_in([], wearer)
   }
+}
+
+pub fn dressed_for(wish: Wish) -> Outfit {
+  var outfit = Outfit()
+  splash_on(edit outfit, wish.garment, drip_across(flowers_for(wish.hue)), 3 * wish.garment.patches)
+  outfit
+}
+
+// An album with the first `count` wishes granted, and each full page sealed.
+pub fn with_granted(count: Int) -> Album {
+  var album = Album()
+  for at in 0..count {
+    _ = album.behold(at % sisters, dressed_for(wish_of(at / sisters, at % sisters)), 0)
+    if album.has_granted_all() { album.seal() }
+  }
+
+  album
 }
 
 pub fn newest(outfit: Outfit, garment: Garment) -> Stain? {
