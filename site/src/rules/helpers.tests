@@ -49,8 +49,8 @@ pub fn drip_from(flower: Flower, id: Int = 0) -> Drip {
 }
 
 // A drip that has crossed these flowers in order, and has fallen on until it's below the grid.
-pub fn drip_across(flowers: [Flower], id: Int = 0) -> Drip {
-  var drop = Drip(id, 5)
+pub fn drip_across(flowers: [Flower], id: Int = 0, column: Int = 5) -> Drip {
+  var drop = Drip(id, column)
   for flower in flowers {
     top = F64(drop.cell.row + 1) * cell_size
     x = drop.cell.middle().x

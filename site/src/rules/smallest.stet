@@ -62,6 +62,14 @@ pub fn Smallest.send_back(edit self) {
   @activity = :going_back
 }
 
+// She goes to the back, and no greeting so far counts.
+pub fn Smallest.start_afresh(edit self) {
+  claim identical(self, Smallest { ..old self, activity: :going_back, greeted: [] })
+
+  @activity = :going_back
+  @greeted = []
+}
+
 pub fn Smallest.next_to_greet(self, column: Column) -> read Ant? {
   column.ants.first_where(ant => not @greeted.has(ant.id))
 }
