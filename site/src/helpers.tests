@@ -36,3 +36,28 @@ pub fn x_of(tab: BrowserTab, name: Str) -> F64 {
 pub fn pose_of(tab: BrowserTab, name: Str) -> List<F64> {
   numbers_in(tab, ".petal[data-name={name}]", "transform")
 }
+
+pub fn start_over(tab: BrowserTab) {
+  tab.click("Start over")
+  tab.click("Rinse everyone")
+}
+
+pub fn hand_gutter(tab: BrowserTab, name: Str, flower: Str, tilt: Int, height: Int, lean: Int) {
+  tab.click("Cut a {flower} gutter")
+  tab.click("Hand it to {name}")
+  tab.type("Tilt", "{tilt}")
+  tab.type("Height", "{height}")
+  tab.type("Lean", "{lean}")
+}
+
+pub fn pour_red_on_clover(tab: BrowserTab) { hand_gutter(tab, "Dot", "poppy", 20, 80, 24) }
+
+pub fn is_granted(tab: BrowserTab, name: Str) -> Bool {
+  tab.count(css(".bubble[data-name={name}] .check")) == 1
+}
+
+// What a screen reader says of each wish in the picture, from Fern's to Ada's.
+pub fn wishes_shown(tab: BrowserTab) -> List<Text> {
+  names = ["Fern", "Edie", "Dot", "Clover", "Bea", "Ada"]
+  names.map(name => tab.name_of(css(".bubble[data-name={name}]")))
+}

@@ -1,12 +1,16 @@
 // The march that's on the page, and the clock that drives it.
 import ./rules/ant { Ant }
+import ./rules/column { sisters }
 import ./rules/opening
+import ./rules/outfit { Outfit }
 import ./rules/parade { Parade, Weather, ticks_per_second }
 import ./rules/petal { Grip }
 import ./rules/point { Point }
 import ./rules/scissors { Piece }
+import ./rules/story { Story }
 
 pub var march = opening.parade(Random.below(1_000_000))
+pub var story = Story()
 pub var is_paused = Window.matches_media("(prefers-reduced-motion: reduce)")
 
 pub fn sister(id: Int) -> Ant { @march.column.ants[@march.column.rank_of(id)] }
@@ -28,6 +32,19 @@ pub fn start_over() {
   @march.weather = weather
 }
 
+fn tick() {
+  // In a pause the rain hangs in the air, but the ants still go where they're put.
+  worn = if @is_paused {
+    @march.move_ants()
+    List.filled(sisters, List<Outfit>())
+  } else {
+    @march.tick()
+  }
+
+  if not @story.is_due(@march.column, worn, @march.smallest) { return }
+  _ = @story.follow(@march.column, worn, edit @march.smallest, Clock.now().ms())
+}
+
 task keep_time {
   tick_ms = 1000.0 / F64(ticks_per_second)
 
@@ -42,9 +59,7 @@ task keep_time {
     last_frame = now
     while owed_ms >= tick_ms {
       owed_ms -= tick_ms
-
-      // In a pause the rain hangs in the air, but the ants still go where they're put.
-      if @is_paused { @march.move_ants() } else { @march.tick() }
+      tick()
     }
   }
 }

@@ -1,4 +1,3 @@
-import ./figure { Garment }
 import ./helpers { dressed_for, drip_across, splash_on, with_granted }
 
 const clover = 3

@@ -2,7 +2,10 @@
 import icons { Icon }
 import ../arranging
 import ../play
+import ../rules/outfit { Outfit }
 import ../rules/petal { Grip }
+import ../rules/wish { flowers_for }
+import ../words { listed }
 import ./wardrobe { Wardrobe }
 
 pub view Panel() {
@@ -44,7 +47,26 @@ view SisterControls(id: Int) {
   } else {
     <p class="idle">"Her hands are free. Cut her a piece of a flower."</p>
   }
+  <WishInWords id={id} outfit={@ant.outfit}/>
   <Wardrobe wearer={@ant.name()} outfit={@ant.outfit}/>
+}
+
+// The count is of what she's wearing now, so it goes on changing after her wish is granted.
+view WishInWords(id: Int, outfit: Outfit) {
+  <p class="wish">
+    if play.story.album.wish(id) is some(wish) {
+      is_granted = play.story.album.has_granted(id)
+      <span>
+        if is_granted { "Wish granted: " } else { "She wishes for " }
+        <strong>{wish.words()}</strong>
+        ", from {listed(flowers_for(wish.hue).map(flower => flower.name))}."
+      </span>
+      " "
+      <strong class="progress">"{wish.progress(outfit.blots())} of {wish.garment.patches}"</strong>
+    } else {
+      "All her wishes have come true."
+    }
+  </p>
 }
 
 view GripSliders(id: Int, grip: Grip) {
@@ -87,5 +109,6 @@ view PipControls() {
   <p class="idle">
     "She’s too little to carry anything. On this trip she has touched feelers with {play.march.smallest.greeted.size} of her 6 sisters."
   </p>
+  <p class="wish">"All that she wants is a dry way to the front."</p>
   <Wardrobe wearer="Pip" outfit={play.march.smallest.outfit}/>
 }

@@ -7,6 +7,7 @@ import ./rain { Rain }
 import ./scenery { Cloud, Meadow, Shelter, Splashes }
 import ./sisters { HeldPetal, HelpingArm, Knob, NameTag, Sister, Stalk }
 import ./wardrobe { Trail }
+import ./wishes { WishBubble }
 
 pub view Scene() {
   <div class="window" on.touchmove={if arranging.drag.is_pressed { event.prevent_default() }}>
@@ -41,6 +42,17 @@ pub view Scene() {
 view Marchers() {
   live ants = play.march.column.ants
 
+  // The wishes are drawn first, so that they hide nothing.
+  for ant in @ants {
+    if play.story.album.wish(ant.id) is some(wish) {
+      <WishBubble
+        name={ant.name()}
+        stance={ant.stance}
+        wish={wish}
+        is_granted={play.story.album.has_granted(ant.id)}
+      />
+    }
+  }
   for ant in @ants {
     if ant.petal is some(petal) {
       <Stalk stance={ant.stance} sway={ant.effort.sway()} petal={petal}/>

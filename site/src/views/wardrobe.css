@@ -1,4 +1,4 @@
-p { display: grid; margin: 0; padding-top: 3px; border-top: 1.5px dashed #d9cdb4; color: var(--muted-foreground); font-size: .82rem; line-height: 1.25 }
+p { display: grid; margin: 0; color: var(--muted-foreground); font-size: .8rem; line-height: 1.15 }
 p span { grid-area: 1 / 1 }
 .unsaid { visibility: hidden }
 
