@@ -10,7 +10,7 @@ import ./rules/scissors { Piece }
 import ./rules/story { Story }
 
 pub var march = opening.parade(Random.below(1_000_000))
-pub var story = Story()
+pub var story = Story(none)
 pub var is_paused = Window.matches_media("(prefers-reduced-motion: reduce)")
 
 pub fn sister(id: Int) -> Ant { @march.column.ants[@march.column.rank_of(id)] }

@@ -9,7 +9,12 @@ import ./wish { Wish, rounds, wish_of }
 pub data Portrait { blots: List<Blot>, flowers: List<Flower>, taken_ms: Int }
 
 // `frames` has a place for each sister in round 1, by her id, and then likewise for later rounds.
-pub type Album { pub readonly seals: Int, pub readonly frames: List<Portrait?> }
+// `edition` goes up whenever a new album is begun, so that an old copy can't bring anything back.
+pub type Album {
+  pub readonly edition: Int,
+  pub readonly seals: Int,
+  pub readonly frames: List<Portrait?>,
+}
   claim 0 <= @seals <= rounds and @frames.size == rounds * sisters
   // A sealed page is full, and the pages of rounds that are still to come are empty.
   claim every at, frame in @frames {
@@ -19,7 +24,7 @@ pub type Album { pub readonly seals: Int, pub readonly frames: List<Portrait?> }
   claim every at, frame in @frames {
     if frame is some(portrait) { wish_of(at / sisters, at % sisters).is_worn(portrait.blots) }
   }
-  claim every method { has_kept(old self, self) }
+  claim every method except [take_in] { has_kept(old self, self) }
 
 // No seal has gone, and no portrait has gone or changed.
 pub spec fn has_kept(was: Album, now: Album) -> Bool {
@@ -30,7 +35,14 @@ pub spec fn has_kept(was: Album, now: Album) -> Bool {
 pub fn Album.new() -> Album {
   claim result.seals == 0 and every frame in result.frames { frame is none }
 
-  Album { seals: 0, frames: List.filled(rounds * sisters, none) }
+  Album { edition: 0, seals: 0, frames: List.filled(rounds * sisters, none) }
+}
+
+pub fn Album.successor(self) -> Album {
+  claim result.edition > @edition and result.seals == 0
+  claim every frame in result.frames { frame is none }
+
+  Album { ..Album(), edition: @edition + 1 }
 }
 
 pub fn Album.is_finished(self) -> Bool { @seals == rounds }
@@ -126,4 +138,54 @@ pub fn Album.seal(edit self) {
   claim @seals == old @seals + 1 and @frames == old @frames
 
   @seals += 1
+}
+
+// Brings in what another copy has.
+pub fn Album.take_in(edit self, other: Album) {
+  claim if other.edition > old @edition { self == other }
+  claim if other.edition < old @edition { self == old self }
+
+  // Copies of one album lose nothing of each other's, and nothing is made up.
+  claim if other.edition == old @edition {
+    @edition == other.edition
+      and covers(self, old self)
+      and covers(self, other)
+      and (@seals == old @seals or @seals == other.seals)
+      and every at, frame in @frames { frame == (old @frames)[at] or frame == other.frames[at] }
+  }
+
+  if other.edition < @edition { return }
+  if other.edition > @edition {
+    self = other
+    return
+  }
+
+  @frames = List.filled_by(@frames.size, at => first_of(other.frames[at], @frames[at]))
+  @seals = max(@seals, other.seals)
+}
+
+// A tie goes to `one`, so that two tabs settle on the portrait that's been saved.
+fn first_of(one: Portrait?, other: Portrait?) -> Portrait? {
+  match (one, other) {
+    (some(a), some(b)) => if b.taken_ms < a.taken_ms { other } else { one }
+    (none, _) => other
+    (_, none) => one
+  }
+}
+
+// It has every seal of the part's, and for each of its portraits that one or one that's no later.
+pub spec fn covers(whole: Album, part: Album) -> Bool {
+  whole.seals >= part.seals and every at, frame in part.frames {
+    if frame is some(portrait) {
+      whole.frames[at] is some(kept) and kept.taken_ms <= portrait.taken_ms
+    }
+  }
+}
+
+// If what was saved has gone, a tab that opens now will count from 0. This one has to as well, or
+// that tab's portraits would be taken for an old album's.
+pub fn Album.renumber(edit self) {
+  claim identical(self, Album { ..old self, edition: 0 })
+
+  @edition = 0
 }

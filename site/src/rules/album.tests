@@ -51,3 +51,54 @@ test "after three seals nobody has a wish" {
   expect album.is_finished() and album.wish(0) is none and not album.has_granted_all()
   expect not album.behold(0, dressed_for(wish_of(each(0, 2), 0)), 0)
 }
+
+test "the earlier of two portraits stays, and a tie goes to the copy that's taken in" {
+  (plain, red) = (dressed_for(wish_of(0, clover)), drip_across([:poppy]))
+  var capped = copy plain
+  splash_on(edit capped, :cap, red, 1)
+  var mine = Album(), theirs = Album()
+  (their_time, blots) = each((4, 5), (5, 5), (6, 4))
+  expect mine.behold(clover, plain, 5) and theirs.behold(clover, capped, their_time)
+  mine.take_in(theirs)
+  expect mine.portrait(0, clover)?.blots.size == blots
+}
+
+test "an old copy brings nothing back into a new album" {
+  full = with_granted(8)
+  var fresh = full.successor(), stale = copy full
+  fresh.take_in(full)
+  stale.take_in(fresh)
+  expect fresh == full.successor() and stale == fresh
+}
+
+const outfits = List.filled_by(sisters, id => dressed_for(wish_of(0, id)))
+
+type Move = grant(u8) | load | save
+
+test "tabs that read and write in any order end up with the first portrait of every wish" (
+  moves: List<(u8, Move)>,
+) {
+  var tabs = List.filled(3, Album()), saved = Album(), firsts = Map<Int, Int>()
+  for time, (which, move) in moves {
+    edit tab = tabs[Int(which) % 3]
+    match move {
+      :grant(who) => {
+        id = Int(who) % sisters
+        _ = tab.behold(id, outfits[id], time)
+        _ = firsts.get_or_insert(id, time)
+      }
+      :load => tab.take_in(saved)
+      :save => saved = tab
+    }
+  }
+
+  // Each hears of the last write, and writes back what that lacked.
+  for at in [0, 1, 2, 0, 1] {
+    tabs[at].take_in(saved)
+    saved = tabs[at]
+  }
+
+  for tab in tabs {
+    for id in 0..sisters { expect tab.portrait(0, id)?.taken_ms == firsts.get(id) }
+  }
+}

@@ -1,6 +1,6 @@
 // How the march fills the album: wishes are granted, Pip makes her trip, and the next round begins.
 // It only watches the sisters, so it can't dye, rinse or shelter them.
-import ./album { Album, has_kept, shows, wears }
+import ./album { Album, covers, has_kept, shows, wears }
 import ./column { Column, sisters }
 import ./outfit { Outfit }
 import ./smallest { Smallest }
@@ -9,9 +9,26 @@ import ./wish { rounds, wish_of }
 // `has_sent_pip` says that she has been sent to the back since this round's sixth wish.
 pub type Story { pub readonly album: Album = Album(), has_sent_pip: Bool = false }
   claim if @has_sent_pip { @album.has_granted_all() }
-  claim every method { has_kept(old @album, @album) }
+  claim every method except [take_in, begin_anew] { has_kept(old @album, @album) }
 
-pub fn Story.new() -> Story { Story {} }
+pub fn Story.new(saved: Album?) -> Story { Story { album: saved else Album() } }
+
+pub fn Story.begin_anew(edit self) { self = Story { album: @album.successor() } }
+
+// Catches up with what's saved, if anything readable is. Returns true if that's a new album.
+pub fn Story.take_in(edit self, saved: Album?) -> Bool {
+  claim result == (saved is some(other) and other.edition > old @album.edition)
+  claim result or covers(@album, old @album)
+
+  // Pip's trip only counts for the round that she was sent back in.
+  claim @has_sent_pip == (old @has_sent_pip and not result and @album.seals == old @album.seals)
+
+  (edition, seals) = (@album.edition, @album.seals)
+  if saved is some(other) { @album.take_in(other) } else { @album.renumber() }
+  is_new = saved is not none and @album.edition > edition
+  if is_new or @album.seals != seals { @has_sent_pip = false }
+  is_new
+}
 
 // `granted` has the ids of those whose wishes have just been granted.
 pub data News { has_sealed: Bool, granted: List<Int> }

@@ -59,7 +59,7 @@ fn roof_with_bowls(edit march: Parade) {
 
 test "two minutes of the opening scene grant nothing" {
   set_time_limit(180s)
-  var story = Story(), march = opening.parade(1), most_blue = 0
+  var story = Story(none), march = opening.parade(1), most_blue = 0
   for _ in 0..120 * ticks_per_second {
     tick(edit story, edit march)
     most_blue = max(most_blue, count_of(:blue, :stockings, march, clover))
@@ -70,7 +70,7 @@ test "two minutes of the opening scene grant nothing" {
 
 test "Clover's wish is granted just as her fourth stripe turns red, and outlasts a downpour" {
   set_time_limit(180s)
-  var story = Story(), march = Parade(1)
+  var story = Story(none), march = Parade(1)
   march.column.hand(dot, snip(:poppy, :gutter))
   march.column.hold(dot, Grip { tilt: 20, height: 80, lean: 24 })
   expect play_until(
@@ -123,7 +123,7 @@ test "Fern's wish is granted the first time that all four stripes are purple" {
 }
 
 test "a wish is granted even if another drip spoils it in the same tick" {
-  var story = Story(), march = Parade(1), outfit = Outfit()
+  var story = Story(none), march = Parade(1), outfit = Outfit()
   (red, blue) = (drip_across([:poppy], id: 1), drip_across([:cornflower], id: 2))
   splash_on(edit outfit, :skirt, red, 9)
   var worn = List.filled(sisters, List<Outfit>())
@@ -198,4 +198,20 @@ test "Dot's pink skirt is granted as round 2 begins, unless a stripe has rinsed 
   expect news.has_sealed and news.granted.has(dot) == not is_rinsed
   expect story.album.wish(dot)?.progress(march.column.ants[dot].outfit.blots())
     == if is_rinsed { 3 } else { 4 }
+}
+
+test "a sixth wish from another tab sends Pip back, and her trip doesn't count in a later round" {
+  var story = Story(with_granted(5)), march = Parade(1), dry = Ground()
+  dry.tick(List.filled(columns, false), [])
+  unsplashed = List.filled(sisters, List<Outfit>())
+  for count in [5, 11] {
+    while march.smallest.activity != :leading { march.smallest.tick(march.column, dry) }
+    var elsewhere = with_granted(count)
+    expect elsewhere.behold(5, dressed_for(wish_of(count / 6, 5)), 0)
+    expect not story.take_in(elsewhere)
+    expect story.is_due(march.column, unsplashed, march.smallest)
+    expect story.follow(march.column, unsplashed, edit march.smallest, 0)
+      == News { has_sealed: false, granted: [] }
+    expect march.smallest.activity == :going_back and march.smallest.greeted.is_empty()
+  }
 }
