@@ -1,10 +1,24 @@
-import test_tabs { BrowserTab, css, open_tab, role }
+import json
+import test_tabs { BrowserTab, css, open_blank_tab, open_tab, role }
+import ./rules/album { Album }
 
 // At ten frames a second the march keeps time, and a test has less to draw.
 pub fn open_page() -> BrowserTab {
   tab = open_tab("/")
   tab.set_frame_rate(10)
   tab
+}
+
+pub fn open_with(saved: Str) -> BrowserTab {
+  tab = open_blank_tab()
+  tab.store(:local, "album", saved)
+  tab.visit("/")
+  tab.set_frame_rate(10)
+  tab
+}
+
+pub fn saved_album(tab: BrowserTab) -> Album {
+  json.try_decode<Album>(tab.stored(:local, "album") else "") else panic("no album is saved")
 }
 
 // Presses at the first point and drags through the rest, without letting go.
@@ -61,3 +75,5 @@ pub fn wishes_shown(tab: BrowserTab) -> List<Text> {
   names = ["Fern", "Edie", "Dot", "Clover", "Bea", "Ada"]
   names.map(name => tab.name_of(css(".bubble[data-name={name}]")))
 }
+
+pub fn pour_red_on_fern(tab: BrowserTab) { hand_gutter(tab, "Fern", "poppy", -20, 80, 60) }

@@ -1,4 +1,8 @@
 // The march that's on the page, and the clock that drives it.
+import ./following
+import ./garden
+import ./keeping
+import ./narrator
 import ./rules/ant { Ant }
 import ./rules/column { sisters }
 import ./rules/opening
@@ -10,7 +14,7 @@ import ./rules/scissors { Piece }
 import ./rules/story { Story }
 
 pub var march = opening.parade(Random.below(1_000_000))
-pub var story = Story(none)
+pub var story = Story()
 pub var is_paused = Window.matches_media("(prefers-reduced-motion: reduce)")
 
 pub fn sister(id: Int) -> Ant { @march.column.ants[@march.column.rank_of(id)] }
@@ -30,6 +34,38 @@ pub fn start_over() {
   weather = copy @march.weather
   @march = Parade(Random.below(1_000_000))
   @march.weather = weather
+  garden.put_back()
+  following.forget()
+  narrator.hush()
+}
+
+// Takes in what other tabs have saved. Returns true if one has begun a new album.
+fn catch_up() -> Bool {
+  is_new = @story.take_in(keeping.newest())
+  if is_new { start_over() }
+  is_new
+}
+
+// Two tabs may save at the same moment, so whichever lost puts its portraits back.
+pub fn hear_other_tab() {
+  _ = catch_up()
+  if keeping.newest() is not none { keeping.save(@story.album) }
+}
+
+// Saving at once finds out whether the browser will.
+task open_the_album {
+  _ = @story.take_in(keeping.newest())
+  if not keeping.was_unreadable { keeping.save(@story.album) }
+}
+
+task try_saving_again {
+  run while keeping.has_failed
+
+  loop {
+    await sleep(5s)
+    _ = catch_up()
+    keeping.save(@story.album)
+  }
 }
 
 fn tick() {
@@ -42,7 +78,9 @@ fn tick() {
   }
 
   if not @story.is_due(@march.column, worn, @march.smallest) { return }
+  if catch_up() { return }
   _ = @story.follow(@march.column, worn, edit @march.smallest, Clock.now().ms())
+  keeping.save(@story.album)
 }
 
 task keep_time {

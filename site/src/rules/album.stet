@@ -1,5 +1,6 @@
 // The album: a portrait for each wish that's been granted, and a seal for each round that's ended.
 // It's the only record of either, so it also says which round this is.
+import json { Json }
 import ./column { sisters }
 import ./flower { Flower }
 import ./outfit { Blot, Outfit }
@@ -7,6 +8,7 @@ import ./wish { Wish, rounds, wish_of }
 
 // `flowers` are those that the last drip to dye the garment of her wish had crossed, in order.
 pub data Portrait { blots: List<Blot>, flowers: List<Flower>, taken_ms: Int }
+Portrait is Json
 
 // `frames` has a place for each sister in round 1, by her id, and then likewise for later rounds.
 // `edition` goes up whenever a new album is begun, so that an old copy can't bring anything back.
@@ -24,7 +26,20 @@ pub type Album {
   claim every at, frame in @frames {
     if frame is some(portrait) { wish_of(at / sisters, at % sisters).is_worn(portrait.blots) }
   }
+  // It can be drawn, since each of its blots has a patch to itself.
+  claim every frame in @frames {
+    if frame is some(portrait) {
+      every later, blot in portrait.blots {
+        0 <= blot.patch < blot.garment.patches and blot.strength > 0 and every earlier in 0..later {
+          portrait.blots[earlier].garment != blot.garment or portrait.blots[earlier].patch != blot.patch
+        }
+      }
+    }
+  }
   claim every method except [take_in] { has_kept(old self, self) }
+
+// Saved text that breaks one of those claims can't be read.
+pub Album is Json { is_saved = true }
 
 // No seal has gone, and no portrait has gone or changed.
 pub spec fn has_kept(was: Album, now: Album) -> Bool {

@@ -1,4 +1,5 @@
 // What an ant is wearing. The only way to change it is for a drip to land on her.
+import json { Json }
 import ./drip { Drip }
 import ./field { rows }
 import ./figure { Garment, Stance }
@@ -11,6 +12,7 @@ pub fn Stain.hue(self) -> Hue { @drip.ink.hue() }
 
 // All that shows of a stain.
 pub data Blot { garment: Garment, patch: Int, hue: Hue, strength: Int }
+Blot is Json
 
 pub fn Stain.blot(self) -> Blot {
   Blot { garment: @garment, patch: @patch, hue: @hue(), strength: @strength }

@@ -11,7 +11,7 @@ pub type Story { pub readonly album: Album = Album(), has_sent_pip: Bool = false
   claim if @has_sent_pip { @album.has_granted_all() }
   claim every method except [take_in, begin_anew] { has_kept(old @album, @album) }
 
-pub fn Story.new(saved: Album?) -> Story { Story { album: saved else Album() } }
+pub fn Story.new() -> Story { Story {} }
 
 pub fn Story.begin_anew(edit self) { self = Story { album: @album.successor() } }
 

@@ -59,7 +59,7 @@ fn roof_with_bowls(edit march: Parade) {
 
 test "two minutes of the opening scene grant nothing" {
   set_time_limit(180s)
-  var story = Story(none), march = opening.parade(1), most_blue = 0
+  var story = Story(), march = opening.parade(1), most_blue = 0
   for _ in 0..120 * ticks_per_second {
     tick(edit story, edit march)
     most_blue = max(most_blue, count_of(:blue, :stockings, march, clover))
@@ -70,7 +70,7 @@ test "two minutes of the opening scene grant nothing" {
 
 test "Clover's wish is granted just as her fourth stripe turns red, and outlasts a downpour" {
   set_time_limit(180s)
-  var story = Story(none), march = Parade(1)
+  var story = Story(), march = Parade(1)
   march.column.hand(dot, snip(:poppy, :gutter))
   march.column.hold(dot, Grip { tilt: 20, height: 80, lean: 24 })
   expect play_until(
@@ -123,7 +123,7 @@ test "Fern's wish is granted the first time that all four stripes are purple" {
 }
 
 test "a wish is granted even if another drip spoils it in the same tick" {
-  var story = Story(none), march = Parade(1), outfit = Outfit()
+  var story = Story(), march = Parade(1), outfit = Outfit()
   (red, blue) = (drip_across([:poppy], id: 1), drip_across([:cornflower], id: 2))
   splash_on(edit outfit, :skirt, red, 9)
   var worn = List.filled(sisters, List<Outfit>())
@@ -201,7 +201,7 @@ test "Dot's pink skirt is granted as round 2 begins, unless a stripe has rinsed 
 }
 
 test "a sixth wish from another tab sends Pip back, and her trip doesn't count in a later round" {
-  var story = Story(with_granted(5)), march = Parade(1), dry = Ground()
+  var story = Story { album: with_granted(5) }, march = Parade(1), dry = Ground()
   dry.tick(List.filled(columns, false), [])
   unsplashed = List.filled(sisters, List<Outfit>())
   for count in [5, 11] {

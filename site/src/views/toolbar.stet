@@ -1,9 +1,6 @@
 // The weather, the pause button, and starting over.
 import icons { Icon }
 import widgets/dialog
-import ../following
-import ../garden
-import ../narrator
 import ../play
 import ../rules/parade { Weather }
 
@@ -13,9 +10,6 @@ action start_over() {
   detail = "Everyone puts down her petal, and is rinsed plain."
   if not await dialog.confirm("Start over?", detail: detail, accept: "Rinse everyone") { return }
   play.start_over()
-  garden.put_back()
-  following.forget()
-  narrator.hush()
 }
 
 pub view Toolbar() {
