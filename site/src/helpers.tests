@@ -77,3 +77,10 @@ pub fn wishes_shown(tab: BrowserTab) -> List<Text> {
 }
 
 pub fn pour_red_on_fern(tab: BrowserTab) { hand_gutter(tab, "Fern", "poppy", -20, 80, 60) }
+
+pub fn roof_with_bowls(tab: BrowserTab) {
+  for name in ["Fern", "Edie", "Dot", "Clover", "Bea", "Ada"] {
+    tab.click("Cut a poppy bowl")
+    tab.click("Hand it to {name}")
+  }
+}

@@ -1,4 +1,5 @@
 // The march that's on the page, and the clock that drives it.
+import ./celebrating
 import ./following
 import ./garden
 import ./keeping
@@ -37,6 +38,7 @@ pub fn start_over() {
   garden.put_back()
   following.forget()
   narrator.hush()
+  celebrating.calm_down()
 }
 
 // Takes in what other tabs have saved. Returns true if one has begun a new album.
@@ -79,8 +81,9 @@ fn tick() {
 
   if not @story.is_due(@march.column, worn, @march.smallest) { return }
   if catch_up() { return }
-  _ = @story.follow(@march.column, worn, edit @march.smallest, Clock.now().ms())
+  news = @story.follow(@march.column, worn, edit @march.smallest, Clock.now().ms())
   keeping.save(@story.album)
+  celebrating.mark(news, @story.album)
 }
 
 task keep_time {

@@ -2,6 +2,7 @@
 .skin { fill: var(--white) }
 .eye { fill: var(--pen) }
 .mouth { stroke-width: 2 }
+.grin { fill: var(--pen) }
 .brim { stroke: var(--pen); stroke-width: 1.8 }
 .limb { stroke: var(--pen); stroke-width: 9.5 }
 .limb-inside { stroke: var(--white); stroke-width: 5.5 }

@@ -25,7 +25,7 @@ const legs: List<Text> = [
   "M8-46Q27-38 29-28T31-2",
 ]
 
-pub type Mood = content | worried | bowing
+pub type Mood = content | worried | bowing | joyful
 
 // Each feeler is a curve from her head, and the x and y of its tip.
 const raised_feelers = [("M13-106Q14-131", 37, -129), ("M25-106Q33-126", 54, -118)]
@@ -43,7 +43,7 @@ pub view AntBody(blots: [Blot], mood: Mood = :content) {
   <g class="head" class.bowing={mood == :bowing}>
     <Feelers is_lowered={mood == :bowing} marks={marks_on(blots, :feelers)}/>
     <Head marks={marks_on(blots, :cap)}/>
-    <Face is_worried={mood == :worried}/>
+    <Face mood={mood}/>
   </g>
 }
 
@@ -150,11 +150,13 @@ view Head(marks: [Mark]) {
   </g>
 }
 
-view Face(is_worried: Bool) {
+view Face(mood: Mood) {
   <ellipse class="eye" cx="27" cy="-88" rx="2.5" ry="3.2"/>
-  if is_worried {
+  if mood == :worried {
     <circle class="pen mouth" cx="25" cy="-79" r="2.6"/>
     <path class="pen mouth" d="M-68-68q-7 14 0 28M-76-63q-4 9 0 18M47-98q6 10 0 20M55-94q3 6 0 12"/>
+  } else if mood == :joyful {
+    <path class="pen mouth grin" d="M19-82H32Q30-74 25-75T19-82"/>
   } else {
     <path class="pen mouth" d="M21-80Q26-76 31-80"/>
   }

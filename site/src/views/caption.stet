@@ -20,11 +20,17 @@ fn advice() -> Text {
     return "{ants[rank].name()}’s puddle is too heavy! Here comes {ants[partner_of(rank)].name()} to help."
   }
 
+  if play.story.album.has_granted_all() { return plea_for_pip() }
   if garden.is_untouched and play.march.smallest.activity is not :leading {
     return "Draw a bite out of a flower, and hand the piece to an ant."
   }
 
   news_of_pip()
+}
+
+fn plea_for_pip() -> Text {
+  if play.march.smallest.activity is :trotting | :greeting(_, _) { return news_of_pip() }
+  "All six wishes are granted. Make a roof for Pip with no leaks, so that she can lead and end the round."
 }
 
 fn news_of_pip() -> Text {

@@ -24,3 +24,18 @@
 .name.offered { background: var(--primary); color: var(--primary-foreground) }
 
 @keyframes wave { to { rotate: 9deg } }
+
+.star { fill: #ffd43b; stroke: #bf8408; stroke-width: 1.6; pointer-events: none }
+
+@media (prefers-reduced-motion: no-preference) {
+  .dancing { animation: hop .28s ease-out infinite alternate }
+  .star { animation: burst 1.1s ease-out infinite backwards }
+}
+
+@keyframes hop { to { translate: 0 -13px } }
+
+@keyframes burst {
+  from { translate: 0 50px; scale: 0 }
+  70% { opacity: 1 }
+  to { translate: 0 -12px; rotate: 70deg; opacity: 0 }
+}

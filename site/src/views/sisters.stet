@@ -1,5 +1,6 @@
 // The six who carry, and what they're carrying.
 import ../arranging
+import ../celebrating
 import ../garden
 import ../play
 import ../rules/ant { Ant }
@@ -21,8 +22,11 @@ pub fn placement(stance: Stance) -> Text {
 
 pub view Sister(ant: Ant) {
   live is_greeted = play.march.smallest.activity is :greeting(id, _) and id == ant.id
+  live is_cheering = celebrating.cheering.has(ant.id)
   live mood: Mood = if @is_greeted {
     :bowing
+  } else if @is_cheering {
+    :joyful
   } else if ant.effort is :wobbling(_) {
     :worried
   } else {
@@ -39,13 +43,15 @@ pub view Sister(ant: Ant) {
     on.pointerdown={arranging.grab_from(ant.id, :ant, event)}
   >
     <rect class="reach" x="-60" y="-132" width="112" height="140"/>
+    if @is_cheering { <Stars/> }
     <g
       class="body"
+      class.dancing={@is_cheering}
       class.wobbling={ant.effort is :wobbling(_)}
       transform="rotate({ant.effort.sway()})"
     >
       <AntBody blots={ant.outfit.blots()} mood={@mood}/>
-      if ant.petal is none and garden.in_hand is not none {
+      if ant.petal is none and (garden.in_hand is not none or @is_cheering) {
         <path class="arms waving" d="M-2-68Q-20-76-20-104M7-65Q42-62 48-92"/>
       } else if ant.petal is none {
         <path class="arms" d="M5-65Q10-50 24-54"/>
@@ -53,6 +59,17 @@ pub view Sister(ant: Ant) {
         <path class="arms" d="M0-65Q-14-66-16-80M-3-70Q-9-80-16-90"/>
       }
     </g>
+  </g>
+}
+
+// A ring of stars, which can't be taken for drips.
+view Stars() {
+  <g class="stars" transform="translate(0 -70)">
+    for star in 0..9 {
+      <g transform="rotate({star * 30 - 120}) translate(0 {-88 - star % 2 * 16})">
+        <path class="star" d="M0-13L3.5-4L13-4L5.5 2L8 11L0 6L-8 11L-5.5 2L-13-4L-3.5-4Z" style.animation-delay="{star % 3 * 130}ms"/>
+      </g>
+    }
   </g>
 }
 
