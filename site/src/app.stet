@@ -3,16 +3,22 @@ import widgets/dialog { ConfirmDialog }
 import widgets/tooltips { Tooltips }
 import ./garden
 import ./play
+import ./rules/story
 import ./views/caption { Caption }
 import ./views/flower_bed { DraggedPiece, FlowerBed }
+import ./views/keepsake { AlbumButton }
 import ./views/panel { Panel }
 import ./views/scene { Scene }
 import ./views/toolbar { Toolbar }
+
+// A new album is only begun once the question has been answered yes.
+claim before story.Story.begin_anew(_) { dialog.confirm returned true }
 
 view Page() {
   <main class="light" class.paused={play.is_paused} on.keydown.escape={garden.put_back()}>
     <header>
       <h1>"A Roof of Petals"</h1>
+      <AlbumButton/>
       <Toolbar/>
     </header>
     <div class="stage">

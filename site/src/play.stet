@@ -41,6 +41,14 @@ pub fn start_over() {
   celebrating.calm_down()
 }
 
+// It first catches up, so that the new album comes after any that another tab has begun.
+pub fn begin_anew() {
+  _ = catch_up()
+  @story.begin_anew()
+  keeping.save(@story.album)
+  start_over()
+}
+
 // Takes in what other tabs have saved. Returns true if one has begun a new album.
 fn catch_up() -> Bool {
   is_new = @story.take_in(keeping.newest())

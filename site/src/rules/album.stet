@@ -31,7 +31,8 @@ pub type Album {
     if frame is some(portrait) {
       every later, blot in portrait.blots {
         0 <= blot.patch < blot.garment.patches and blot.strength > 0 and every earlier in 0..later {
-          portrait.blots[earlier].garment != blot.garment or portrait.blots[earlier].patch != blot.patch
+          portrait.blots[earlier].garment != blot.garment
+            or portrait.blots[earlier].patch != blot.patch
         }
       }
     }

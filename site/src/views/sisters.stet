@@ -67,7 +67,11 @@ view Stars() {
   <g class="stars" transform="translate(0 -70)">
     for star in 0..9 {
       <g transform="rotate({star * 30 - 120}) translate(0 {-88 - star % 2 * 16})">
-        <path class="star" d="M0-13L3.5-4L13-4L5.5 2L8 11L0 6L-8 11L-5.5 2L-13-4L-3.5-4Z" style.animation-delay="{star % 3 * 130}ms"/>
+        <path
+          class="star"
+          d="M0-13L3.5-4L13-4L5.5 2L8 11L0 6L-8 11L-5.5 2L-13-4L-3.5-4Z"
+          style.animation-delay="{star % 3 * 130}ms"
+        />
       </g>
     }
   </g>
