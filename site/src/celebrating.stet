@@ -17,9 +17,22 @@ action cheer(id: Int) {
   @cheering.retain(other => other != id)
 }
 
+pub live is_finale = finale.running
+
+action finale() {
+  restart if running
+
+  await sleep(20s)
+}
+
 // Everyone who's celebrating is named, so a wish doesn't talk over one from a moment before.
 pub fn mark(news: News, album: Album) {
   if news.has_sealed { calm_down() }
+  if news.has_sealed and album.is_finished() {
+    narrator.hush()
+    return finale()
+  }
+
   for id in news.granted { cheer(id) }
   if news.has_sealed or not news.granted.is_empty() {
     narrator.announce(words_for(news.has_sealed, @cheering, album))
@@ -28,14 +41,11 @@ pub fn mark(news: News, album: Album) {
 
 pub fn calm_down() {
   cheer.stop()
+  finale.stop()
   @cheering = []
 }
 
 fn words_for(has_sealed: Bool, ids: [Int], album: Album) -> Text {
-  if album.is_finished() {
-    return "Pip leads the way, and every wish has come true! The album is complete."
-  }
-
   seal = if has_sealed { "Pip leads, and page {album.seals} is sealed! " } else { "" }
   wishes = match ids {
     [] => "Her sisters have six new wishes."

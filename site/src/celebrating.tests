@@ -1,5 +1,5 @@
 import json
-import test_tabs { becomes_true, css, wait }
+import test_tabs { BrowserTab, becomes_true, css, wait }
 import ./helpers {
   caption, is_granted, numbers_in, open_page, open_with, pour_red_on_clover, roof_with_bowls,
   saved_album, start_over, wishes_shown, hand_gutter,
@@ -13,6 +13,16 @@ fn all_but_clover() -> Album {
   var album = with_granted(3)
   for id in [4, 5] { expect album.behold(id, dressed_for(wish_of(0, id)), 0) }
   album
+}
+
+// Round 3 with all six granted, and a roof on its way up.
+fn before_the_finale() -> BrowserTab {
+  var album = with_granted(17)
+  expect album.behold(5, dressed_for(wish_of(2, 5)), 0)
+  tab = open_with(json.encode(album))
+  start_over(tab)
+  roof_with_bowls(tab)
+  tab
 }
 
 test "the caption names everyone whose wish is granted together" {
@@ -69,4 +79,38 @@ test "the sixth wish asks for a roof, and Pip's trip under it begins round 2" {
   expect wishes_shown(tab)[0] == "Fern wishes for purple stockings" and saved_album(tab).seals == 1
   expect tab.count(css(".check")) == 0 and tab.count(css(".petal")) == 6
   expect numbers_in(tab, ".rain [data-hue=red] .pooled", "d").size > 24
+}
+
+test "round 3 ends in a finale, and play goes on without wishes" {
+  set_time_limit(240s)
+  tab = before_the_finale()
+  expect becomes_true(20s, () => tab.count(css(".finale")) == 1)
+  expect caption(tab).starts_with("All eighteen wishes have come true")
+  expect tab.count(css(".card-on-string")) == 18 and tab.count(css(".dancing")) == 6
+  expect tab.count(css(".bubble")) == 0 and saved_album(tab) == with_granted(18)
+
+  tab.click("Little Pip")
+  tab.click("Send her to the back")
+  wait(21s)
+  expect tab.count(css(".finale, .finale-meadow, .dancing")) == 0
+  expect becomes_true(10s, () => caption(tab).ends_with("and now she leads the way!"))
+
+  tab.reload()
+  tab.click("Clover")
+  expect tab.count(css(".bubble, .finale")) == 0 and tab.count(css("[data-name=Clover] .stain")) > 0
+  expect tab.texts(css(".wish")) == ["All her wishes have come true."]
+}
+
+// A test's waits don't move CSS animations on, but one that's running has stars of several sizes.
+test "with reduced motion, a celebration's stars show at rest" {
+  set_time_limit(240s)
+  tab = open_page()
+  start_over(tab)
+  pour_red_on_clover(tab)
+  expect becomes_true(10s, () => is_granted(tab, "Clover"))
+  for is_reduced in [false, true] {
+    tab.set_reduced_motion(is_reduced)
+    stars = tab.bounding_boxes(css(".stars .star"))
+    expect (stars.size == 9 and stars.all(star => 21.0 < star.width < 32.0)) == is_reduced
+  }
 }

@@ -1,4 +1,5 @@
 // The line under the picture, which tells the story and says what to try.
+import ../celebrating
 import ../garden
 import ../narrator
 import ../play
@@ -9,6 +10,10 @@ live words = narrator.remark else advice()
 fn advice() -> Text {
   if garden.in_hand is some(piece) {
     return "Who will carry this piece of {piece.flower.name}? Drag it to an ant, or just pick her."
+  }
+
+  if celebrating.is_finale {
+    return "All eighteen wishes have come true, and Pip leads the dance! Thank you, say the sisters."
   }
 
   if play.is_paused {

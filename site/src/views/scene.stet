@@ -1,7 +1,9 @@
 // The picture of the march.
 import ../arranging
+import ../celebrating
 import ../play
 import ../rules/column { partner_of }
+import ./finale { FinaleGarland, FinaleMeadow }
 import ./pip { Pip, Rainbow }
 import ./rain { Rain }
 import ./scenery { Cloud, Meadow, Shelter, Splashes }
@@ -21,6 +23,7 @@ pub view Scene() {
         aria-label="The ants in the rain"
       >
         if play.march.smallest.activity is :leading { <Rainbow/> }
+        if celebrating.is_finale { <FinaleMeadow/> }
         <Shelter/>
         <Splashes/>
         <Marchers/>
@@ -28,6 +31,7 @@ pub view Scene() {
         <Rain/>
         <Trail/>
         <Cloud/>
+        if celebrating.is_finale { <FinaleGarland/> }
         if arranging.chosen is :sister(id) and play.sister(id).petal is some(petal) {
           <Knob id={id} piece={petal.piece} pose={petal.pose}/>
         }

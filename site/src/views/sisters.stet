@@ -22,7 +22,7 @@ pub fn placement(stance: Stance) -> Text {
 
 pub view Sister(ant: Ant) {
   live is_greeted = play.march.smallest.activity is :greeting(id, _) and id == ant.id
-  live is_cheering = celebrating.cheering.has(ant.id)
+  live is_cheering = celebrating.is_finale or celebrating.cheering.has(ant.id)
   live mood: Mood = if @is_greeted {
     :bowing
   } else if @is_cheering {
