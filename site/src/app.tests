@@ -36,6 +36,11 @@ test "Pip greets Fern, and then waits where the buttercup drips" {
   expect caption(tab).starts_with("Little Pip can’t get to Edie without a soaking.")
   expect 302.0 <= numbers_in(tab, ".pip", "transform")[0] < 320.0
   expect tab.count(css(".rainbow")) == 0
+
+  // The leak is between Fern and Edie, and is marked more widely than the drips that come through.
+  expect tab.count(css(".leak")) == 1 and tab.name_of(css(".leak")) == "The leak that stops Pip"
+  expect 328.0 <= numbers_in(tab, ".leak", "transform")[0] < 346.0
+  expect numbers_in(tab, ".leak .shaft", "width")[0] >= 18.0
 }
 
 test "a pause holds the rain still, but a petal can still be tilted" {

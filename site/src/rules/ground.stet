@@ -63,6 +63,22 @@ pub fn Ground.is_dry_between(self, left: F64, right: F64) -> Bool {
   true
 }
 
+// The left and right ends of each wet stretch, as far as it lies between these two spots.
+pub fn Ground.wet_stretches(self, left: F64, right: F64) -> List<(F64, F64)> {
+  var stretches = List<(F64, F64)>()
+  for column in line_at(left)..=line_at(right) {
+    if @is_wet.get(column) == false { continue }
+    x = F64(column) * cell_size
+    if edit stretches.last() is some(stretch) and stretch.1 == x {
+      stretch.1 += cell_size
+    } else {
+      stretches.push((x, x + cell_size))
+    }
+  }
+
+  stretches
+}
+
 // The left and right ends of each dry stretch.
 pub fn Ground.dry_stretches(self) -> List<(F64, F64)> {
   var stretches = List<(F64, F64)>(), start = 0

@@ -54,6 +54,16 @@ fn is_dry_at(ground: Ground, x: F64) -> Bool {
 
 pub fn Smallest.is_sheltered(self, ground: Ground) -> Bool { is_dry_at(ground, @stance.x) }
 
+// The wet ground that she's waiting for, on her or within her next step. Open sky isn't a leak.
+pub fn Smallest.leaks(self, ground: Ground) -> List<(F64, F64)> {
+  if @activity is not :waiting { return [] }
+
+  next = @stance.x + 2.0 * @stance.facing()
+  (left, right) = (min(@stance.x, next) - half_width, max(@stance.x, next) + half_width)
+  ground.wet_stretches(left - half_width, right + half_width)
+    .filter(((from, to)) => { from <= right and to > left and (from > left or to <= right) })
+}
+
 pub fn Smallest.stand_in(edit self, drips: [Drip]) { @outfit.stand_in(drips, @stance) }
 
 pub fn Smallest.send_back(edit self) {

@@ -93,3 +93,17 @@ test "she meets each sister face to face, even while they change places" (moves:
   expect column.ants.all(ant => ant.stance.x < pip.stance.x)
   expect column.ants.map(ant => ant.stance.x) == column.places.map(place => F64(place))
 }
+
+test "the leak that's marked is the one that stops her, and open sky isn't one" {
+  (wet, marked) = each<(List<Int>, List<(F64, F64)>)>(
+    ([100, 103, 200], [(400.0, 404.0)]),
+    ([100, 101, 102], [(400.0, 412.0)]),
+    ([42], [(168.0, 172.0)]),
+    ([20], []),
+    (List.filled_by(300, column => column), []),
+  )
+  var column = Column(), pip = Smallest(column), ground = Ground()
+  ground.tick(List.filled_by(300, at => wet.has(at)), [])
+  for _ in 0..1000 { pip.tick(column, ground) }
+  expect pip.leaks(ground) == marked
+}

@@ -5,6 +5,11 @@
 .hurrying { --stride: .1s }
 .heart { fill: #f2668b; animation: float .75s ease-out forwards }
 
+.shaft { fill: #4aa3d8; fill-opacity: .45; stroke: #17658f; stroke-width: 2; stroke-dasharray: 5 6 }
+.pool { fill: #4aa3d8; stroke: #17658f; stroke-width: 2 }
+.sign { fill: #17658f }
+.leak text { fill: #fff; font: italic bold 19px var(--font-heading); text-anchor: middle }
+
 .rainbow path {
   stroke-width: 21;
   stroke-opacity: .34;

@@ -1,4 +1,5 @@
-// The smallest ant, and the rainbow that comes out when she gets to the front.
+// The smallest ant, the leak that stops her, and the rainbow that comes out when she gets to the
+// front.
 import ../arranging
 import ../play
 import ../rules/figure { ground_y }
@@ -33,6 +34,25 @@ pub view Pip() {
     }
   </g>
   <text class="tag" x={play.march.smallest.stance.x} y={ground_y + 17.0}>"Pip"</text>
+}
+
+// A leak may be a single drip wide, so it's marked more widely than that, and given a sign.
+pub view Leaks() {
+  for index, (from, to) in play.march.smallest.leaks(play.march.ground) key index {
+    half = max((to - from) / 2.0, 9.0)
+    <g
+      class="leak"
+      role="img"
+      aria-label="The leak that stops Pip"
+      transform="translate({(from + to) / 2.0} {ground_y})"
+    >
+      <rect class="shaft" x={-half} y="-166" width={2.0 * half} height="170"/>
+      <ellipse class="pool" cy="5" rx={half + 13.0} ry="8"/>
+      // The sign is off to one side, so that the drips don't run over it.
+      <rect class="sign" x={-half - 52.0} y="-166" width="54" height="25" rx="6"/>
+      <text x={-half - 25.0} y="-147">"leak"</text>
+    </g>
+  }
 }
 
 const rainbow: List<Hue> = [:red, :orange, :yellow, :green, :blue, :purple]

@@ -4,7 +4,7 @@ import ../celebrating
 import ../play
 import ../rules/column { partner_of }
 import ./finale { FinaleGarland, FinaleMeadow }
-import ./pip { Pip, Rainbow }
+import ./pip { Leaks, Pip, Rainbow }
 import ./rain { Rain }
 import ./scenery { Cloud, Meadow, Shelter, Splashes }
 import ./sisters { HeldPetal, HelpingArm, Knob, NameTag, Sister, Stalk }
@@ -26,6 +26,7 @@ pub view Scene() {
         if celebrating.is_finale { <FinaleMeadow/> }
         <Shelter/>
         <Splashes/>
+        <Leaks/>
         <Marchers/>
         <Pip/>
         <Rain/>
