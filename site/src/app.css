@@ -25,6 +25,14 @@ h1 { margin: 0; color: var(--pen); font-size: 1.9rem; font-style: italic }
 }
 
 /* On a phone the flowers and the controls scroll under the ants, who stay in sight. */
-@media (width < 700px) and (height >= 680px) {
+@media (width < 700px) and (orientation: portrait) {
   .stage { position: sticky; top: 0; z-index: 2; background: var(--paper) }
+  .bench :global(:is(button, input)) { scroll-margin-top: min(390px, 46svh + 84px) }
+}
+
+/* On its side, a phone has no room under the ants, so the rest scrolls beside them. */
+@media (width < 1020px) and (height < 560px) and (orientation: landscape) {
+  main { grid-template-columns: minmax(0, 1fr) 340px }
+  header { grid-column: 1 / -1 }
+  .stage { position: sticky; top: 0; align-self: start }
 }

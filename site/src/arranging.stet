@@ -6,6 +6,7 @@ import ./narrator
 import ./play
 import ./rules/ant { Ant }
 import ./rules/field { cell_size, columns }
+import ./rules/flower
 import ./rules/petal { Grip }
 import ./rules/point { Point, turn_between }
 
@@ -56,6 +57,29 @@ pub fn grab_from(id: Int, handle: Handle, event: PointerEvent) {
   @chosen = :sister(id)
   spot = in_scene(event.client_x, event.client_y)
   @press = Press { spot, ant: play.sister(id), place: play.place_of(id) }
+}
+
+// These two are for the panel, which may be used on a sister who's out of sight.
+pub fn hold(id: Int, grip: Grip) {
+  play.hold(id, grip)
+  bring_into_view(id)
+}
+
+pub fn step(id: Int, is_forward: Bool) {
+  play.step(id, is_forward)
+  bring_into_view(id)
+}
+
+// A narrow window only shows part of the picture. This scrolls it just enough to show her petal.
+fn bring_into_view(id: Int) {
+  frame = page.rect(".window") else panic("the picture is always drawn")
+  scene = page.rect(".scene") else panic("the picture is always drawn")
+  scale = scene.width / (F64(columns) * cell_size)
+  middle = F64(play.place_of(id) + (play.sister(id).petal?.grip.lean else 0)) * scale
+  reach = (flower.radius + 32.0) * scale
+  scrolled = frame.x - scene.x
+  wanted = min(max(scrolled, middle + reach - frame.width), middle - reach)
+  if wanted != scrolled { Window.scroll("window", wanted.round().to_int_clamped(), 0) }
 }
 
 fn follow() {

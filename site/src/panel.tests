@@ -1,4 +1,4 @@
-import test_tabs { becomes_true, css, wait }
+import test_tabs { BoundingBox, becomes_true, css, role, wait }
 import ./helpers { caption, numbers_in, open_page, pose_of, x_of }
 
 with test_tabs
@@ -71,4 +71,32 @@ test "a stain's drip can be followed from the cloud, over the petals, to the gar
   expect numbers_in(tab, ".trail circle", "cy")[0].is_near(448.0 - 99.0, 10.0)
   wait(4s)
   expect tab.count(css(".trail")) == 0
+}
+
+fn is_within(part: BoundingBox, whole: BoundingBox) -> Bool {
+  whole.x <= part.x
+    and part.x + part.width <= whole.x + whole.width
+    and whole.y <= part.y
+    and part.y + part.height <= whole.y + whole.height
+}
+
+test "on a phone, a petal is in sight while its slider is moved" {
+  set_time_limit(180s)
+  tab = open_page()
+  tab.click("Pause")
+  (width, height) = each((390, 800), (390, 660), (320, 568), (844, 390))
+  tab.resize(width, height)
+  screen = BoundingBox { x: 0.0, y: 0.0, width: F64(width), height: F64(height) }
+  for name in ["Dot", "Fern"] {
+    if name != "Dot" { tab.click(name) }
+    tab.scroll_by(css(".caption"), 0.0, 2000.0)
+    tab.type("Tilt", "-25")
+    wait(500ms)
+    expect pose_of(tab, name)[2] == -25.0
+    (picture, sliders) = (tab.bounding_box(css(".window")), tab.bounding_box(css(".sliders")))
+    expect is_within(picture, screen) and is_within(sliders, screen)
+    expect not sliders.overlaps(tab.bounding_box(css(".stage")))
+    expect is_within(tab.bounding_box(css(".petal[data-name={name}] .cut-edge")), picture)
+    expect not tab.overflows_horizontally(css("html"))
+  }
 }

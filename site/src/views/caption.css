@@ -2,4 +2,4 @@
 
 /* There's always room for the longest caption, so the flowers never move under the scissors. */
 @media (width < 1020px) { .caption { min-height: 2lh } }
-@media (width < 700px) { .caption { min-height: 3lh; font-size: 1rem } }
+@media (width < 700px), (width < 1020px) and (height < 560px) { .caption { min-height: 3lh; font-size: 1rem } }

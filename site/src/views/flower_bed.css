@@ -22,6 +22,6 @@ figcaption button { position: relative; width: 28px; min-width: 0; padding: 0 }
 @keyframes regrow { to { opacity: 0 } }
 @keyframes hover { to { translate: 0 -20px; rotate: 3deg } }
 
-@media (width < 700px) {
+@media (width < 700px), (width < 1020px) and (height < 560px) and (orientation: landscape) {
   .flower-bed { grid-template-columns: repeat(2, minmax(0, 1fr)) }
 }

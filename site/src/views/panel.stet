@@ -29,7 +29,7 @@ view SisterControls(id: Int) {
       class="icon small"
       aria-label="Step back"
       data-tip="Step back"
-      on.click={play.step(id, false)}
+      on.click={arranging.step(id, false)}
     >
       <Icon name={icons.arrow_left}/>
     </button>
@@ -37,7 +37,7 @@ view SisterControls(id: Int) {
       class="icon small"
       aria-label="Step forward"
       data-tip="Step forward"
-      on.click={play.step(id, true)}
+      on.click={arranging.step(id, true)}
     >
       <Icon name={icons.arrow_right}/>
     </button>
@@ -76,21 +76,21 @@ view GripSliders(id: Int, grip: Grip) {
       low={-petal.most_tilt}
       high={petal.most_tilt}
       amount={grip.tilt}
-      on.slide={play.hold(id, Grip { ..grip, tilt: value })}
+      on.slide={arranging.hold(id, Grip { ..grip, tilt: value })}
     />
     <Slider
       label="Height"
       low={petal.least_height}
       high={petal.most_height}
       amount={grip.height}
-      on.slide={play.hold(id, Grip { ..grip, height: value })}
+      on.slide={arranging.hold(id, Grip { ..grip, height: value })}
     />
     <Slider
       label="Lean"
       low={-petal.most_lean}
       high={petal.most_lean}
       amount={grip.lean}
-      on.slide={play.hold(id, Grip { ..grip, lean: value })}
+      on.slide={arranging.hold(id, Grip { ..grip, lean: value })}
     />
   </div>
 }

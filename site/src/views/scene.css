@@ -7,3 +7,13 @@
 @media (width >= 700px) {
   .swipe { display: none }
 }
+
+/* A short phone gets a smaller picture, to leave room for the controls. */
+@media (width < 700px) and (orientation: portrait) {
+  .picture { min-width: min(740px, 112svh) }
+}
+
+@media (width < 1020px) and (height < 560px) and (orientation: landscape) {
+  .picture { min-width: min(740px, (100svh - 92px) * 2.4) }
+  .swipe { display: block }
+}

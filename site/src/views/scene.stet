@@ -12,7 +12,11 @@ import ./wardrobe { Trail }
 import ./wishes { WishBubble }
 
 pub view Scene() {
-  <div class="window" on.touchmove={if arranging.drag.is_pressed { event.prevent_default() }}>
+  <div
+    id="window"
+    class="window"
+    on.touchmove={if arranging.drag.is_pressed { event.prevent_default() }}
+  >
     <div class="picture">
       <Meadow/>
       <p class="swipe">"Swipe the sky to see the others →"</p>

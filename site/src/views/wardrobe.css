@@ -15,6 +15,10 @@ button { display: grid; place-content: center; width: 1em; height: 1em; min-heig
   .patches { font-size: clamp(24px, 7.4vw, 36px) }
 }
 
+@media (width < 1020px) and (height < 560px) and (orientation: landscape) {
+  .patches { font-size: 26px }
+}
+
 .trail { pointer-events: none }
 .edging { stroke: var(--pen); stroke-width: 15 }
 .halo { stroke: #fff; stroke-width: 12 }
