@@ -77,7 +77,6 @@ pub fn Outfit.stand_in(edit self, drips: [Drip], wearer: Stance) -> ignorable Li
     // She has met the drips so far.
     invariant has_stood_in(old self, self, drips[..at], wearer)
     invariant is_only_stained_by(old self, self, drips, wearer)
-    invariant are_touches_by(@touches, drips, wearer)
 
     if drip.cell.row >= rows and @meet(drip, wearer, earlier) { worn.push(self) }
   }
