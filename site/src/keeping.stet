@@ -10,6 +10,14 @@ const key = "album"
 
 live other_tabs = storage.watch(key, on.outside_change: play.hear_other_tab())
 
+// A tab that's frozen, or is in the browser's history, isn't told of saves.
+task look_again_on_return {
+  loop {
+    await Window.wait_for(["visibilitychange", "pageshow"])
+    play.hear_other_tab()
+  }
+}
+
 // Whether the latest save was refused.
 pub var has_failed = false
 

@@ -29,6 +29,14 @@ test "a tab puts back a portrait that another has saved over" {
   expect saved_album(tab) == with_granted(2) and is_granted(tab, "Edie")
 }
 
+test "a tab catches up on what it missed while it was frozen" {
+  tab = open_page()
+  tab.hide()
+  tab.store(:local, "album", json.encode(with_granted(2)), is_heard: false)
+  tab.show()
+  expect is_granted(tab, "Edie")
+}
+
 test "a tab that missed a save doesn't replace its portrait, even by a clock that's behind" {
   set_time_limit(120s)
   tab = open_page()
