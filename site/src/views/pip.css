@@ -18,5 +18,9 @@
   animation: draw 1.6s ease-out backwards;
 }
 
+@media (prefers-reduced-motion: reduce) {
+  .rainbow path { animation: none }
+}
+
 @keyframes float { to { translate: 0 -40px } }
 @keyframes draw { from { stroke-dashoffset: 1 } }

@@ -32,6 +32,10 @@
   .star { animation: burst 1.1s ease-out infinite backwards }
 }
 
+@media (prefers-reduced-motion: reduce) {
+  .dancing .waving { animation: none }
+}
+
 @keyframes hop { to { translate: 0 -13px } }
 
 @keyframes burst {
