@@ -18,8 +18,12 @@ test "two tabs keep each other's wishes, also after a reload" {
   pour_red_on_fern(other)
   expect becomes_true(15s, () => is_granted(one, "Fern") and is_granted(other, "Fern"))
   for tab in [one, other] {
-    tab.reload()
-    expect is_granted(tab, "Clover") and is_granted(tab, "Fern") and tab.count(css(".check")) == 2
+    for _ in 0..2 {
+      expect is_granted(tab, "Clover") and is_granted(tab, "Fern") and tab.count(css(".check")) == 2
+      tab.click("Album")
+      expect tab.texts(css("li:has(.portrait) strong")) == ["Fern", "Clover"]
+      tab.reload()
+    }
   }
 }
 
