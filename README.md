@@ -39,7 +39,7 @@ phone the picture stays in sight, and slides along to the petal whose sliders yo
 
 - A sister's wish shows in a bubble over her back, behind every ant and petal, and gets a check mark
   once it's granted. Her panel gives it in words, with the flowers that make that color, and how far
-  along she is.
+  along she is. That count is of what she's wearing now, so it may fall after her wish is granted.
 - A wish is granted at the first moment that every stripe or spot of that garment is exactly that
   color, however faint or brief. That's even if the very next drip spoils it before it's drawn. Pink
   isn't red, and only her own wish in the current round counts.
@@ -55,7 +55,8 @@ phone the picture stays in sight, and slides along to the petal whose sliders yo
   earlier trip counts.
 - Then the next wishes appear. Petals, puddles and stains stay, and a wish that's already worn is
   granted at once.
-- After round 3 there's a finale, and play goes on without wishes.
+- After round 3 there's a finale, in which the meadow flowers and all 18 portraits are hung up. Then
+  play goes on without wishes.
 
 ### The album
 
@@ -68,7 +69,8 @@ phone the picture stays in sight, and slides along to the petal whose sliders yo
   they hear of each other, the earlier portrait stays. Only the tab that grants a wish or ends a
   round celebrates it, but a sixth wish sends Pip back in all of them.
 - If the browser won't save, or what's saved can't be read, wishes still work for this visit, and the
-  album says what's wrong. An album that can't be read is replaced at the next wish or seal.
+  album says what's wrong. A save that's refused is tried again every five seconds. An album that
+  can't be read is replaced the next time that there's something to save.
 - "Begin a new album" asks first, and then empties it, starts the scene over and returns to round 1.
   It does so in every open tab, or what's worn in another would fill the new album at once. Nothing
   else takes back a granted wish, a portrait or a seal.
@@ -78,6 +80,7 @@ phone the picture stays in sight, and slides along to the petal whose sliders yo
 - A piece that's replaced is lost. That goes for handing an ant another, putting hers down, and
   cutting a second before the first is handed over.
 - Only the album is saved, so a reload loses the petals, puddles and stains.
+- The album is kept in this browser alone. One that's killed may lose its last minute of saves.
 - Only a pointer can cut a shape of your own. A keyboard has the ready-made pieces.
 - Rain meets a wobbling, bowing or dancing ant as if she stood upright, so a drip can dye what it
   seems to miss.
@@ -242,19 +245,56 @@ partner gets there, even if all six need help.
   length apart. She counts none twice.
 - She only leads from ahead of the first sister, with all six greeted.
 
-**Only tested:** the forecast, that she visits each in turn, and that a good roof gets her to the
-front while a leaky one doesn't.
+**Only tested:** the forecast, that she visits each in turn, that a good roof gets her to the front
+while a leaky one doesn't, and which leak is marked.
+
+### A wish is granted when, and only when, she wears it
+
+**Proved:**
+
+- A tick reports what each sister wore after every drip that splashed her, and leaves none out.
+- Given those outfits and the one that she has on, her wish is granted if, and only if, one of them
+  has every patch of that garment in just that color. Only the current round's wish counts, and as a
+  round begins, only what she has on.
+- Her portrait has just the stains of the first such outfit, and the flowers of its newest stain on
+  that garment. In every portrait, even one that's read from the browser, she's wearing her wish.
+- Once all six are granted, Pip is sent back with nobody greeted. The round ends if, and only if,
+  she's leading after that. A trip doesn't carry over to a round that another tab has begun.
+- Granting wishes and ending rounds change nothing in the scene but where Pip is going and whom she
+  has greeted.
+
+**Only tested:** that the wishes are those of the table, that the page looks after every tick, the
+panel's count and its flowers, and that a portrait is drawn as it was kept. That every wish can be
+granted is tested with one layout of ready-made pieces for each, in site/src/rules/recipes.tests.
+
+### Nothing but a new album takes anything back
+
+**Proved:**
+
+- Granting a wish or sealing a page removes no seal, and removes or changes no portrait.
+- When a tab takes in a saved copy of the same album, it ends up with every seal and every filled
+  frame of both, and no others. Where both have a portrait, it keeps the earlier. A copy of an older
+  album changes nothing, and a newer one replaces it.
+- A tab only begins a new album after a question has been answered yes.
+
+**Only tested:** saving and reading, that tabs hear each other and put back what was saved over, and
+what happens when the browser won't save or what's saved is nonsense. Which portrait is earlier goes
+by the device's clock, but a tab reads what's saved just before it grants a wish.
 
 ## The code
 
 site/src/rules has the simulation and its claims, with no vars or views. Begin at parade.stet, or at
 downhill.stet for the one rule by which water runs. sweep.stet and crowd.stet have what moving petals
-do to it. The files in site/src hold the page's state, and site/src/views draws it.
+do to it, and story.stet has how wishes are granted and rounds end. The files in site/src hold the
+page's state, and site/src/views draws it. saved/ records the album's saved form, so run
+`stet accept` after changing that.
 
-It uses Stet's look, icons, tooltips and dialog, and the dragging helper from extra/sortable. These
-parts were left out:
+It uses Stet's look, icons, tooltips, dialog and tabs, and the dragging helper from extra/sortable.
+These parts were left out:
 
 - extra/sortable's list, since the ants stand at any distance apart in a drawing, and aren't rows.
 - extra/zoomable, since a drag in the picture moves an ant or a petal. On a phone it scrolls instead.
 - Toasts, since the caption under the picture gives the news without covering the controls.
+- storage's slots and records. A slot stops hearing other tabs once a save has failed, and with
+  records the later of two portraits would win.
 - Shortcuts, since Escape is the only one.
