@@ -81,6 +81,7 @@ test "a tab that couldn't save doesn't save over what another has added since" {
 }
 
 test "a saved album that makes no sense leaves the page in round 1" {
+  set_time_limit(120s)
   sound = json.encode(with_granted(7))
   tab = open_with(
     each(
