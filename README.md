@@ -17,6 +17,7 @@ and this one has only been tried in Chromium.
   picture, the nearest sister takes it. Pip takes nothing.
 - **Arrange.** Drag an ant or her petal, and tilt the petal by its knob. The panel does the same from
   a keyboard. Where petals overlap, the one nearer the back of the column is on top.
+- **Undo.** The button beside Pause takes back your last change, and so do Ctrl+Z and Cmd+Z.
 - **Dye.** Poppies run red, cornflowers blue and buttercups yellow, and they mix as paints do. A
   daisy makes any color pale.
 - **Follow.** The panel has a button for each stripe and spot, under its garment. Pick a stain to
@@ -28,6 +29,29 @@ and this one has only been tried in Chromium.
 
 If your device asks for reduced motion, the page opens paused, and celebrations hold still. On a
 phone the picture stays in sight, and slides along to the petal whose sliders you're using.
+
+## Undo
+
+Undo puts the sisters and their petals back as they were just before your last change: the same order
+and places, the same pieces, and the same Tilt, Height and Lean. That takes two seconds at most, also
+in a pause. It goes back through your last 20 changes, newest first, and there's no redo.
+
+- A change is handing over a piece, putting one down, one step, or one whole drag of an ant, a petal
+  or a knob, even if it's interrupted. Moves of the same slider for the same sister count as one, if
+  there's no other change or Undo between them.
+- Cutting, choosing an ant, the weather, pausing and sending Pip back aren't changes. Nor is anything
+  that alters nothing, such as a drag or a slider that ends with everything as it began. A hand-over
+  always counts, even of a piece just like the one that she has.
+- If you make another change in the middle of a drag, the parts before and after it count separately.
+- Undoing a hand-over returns that piece to your hand, unless you're holding another. Then it's lost.
+- The sister whose change is undone becomes the chosen one, and the caption says what was undone. On
+  a phone the picture slides along to her.
+- Undo doesn't take back stains, wishes or rain. A piece that comes back is hoisted without its
+  puddle, and a sister who's helping hurries to her partner's side.
+- With nothing to undo, the button is unavailable. That's so on opening the page, and whenever the
+  scene starts over.
+- Undo does nothing during a drag, even of a slider, or during a stroke, or while the album or a
+  question is open.
 
 ## Wishes
 
@@ -77,9 +101,10 @@ phone the picture stays in sight, and slides along to the petal whose sliders yo
 
 ## Limits
 
-- A piece that's replaced is lost. That goes for handing an ant another, putting hers down, and
-  cutting a second before the first is handed over.
-- Only the album is saved, so a reload loses the petals, puddles and stains.
+- Only Undo brings back a piece that an ant has put down, or had replaced. One that's in your hand is
+  lost if you cut a second.
+- Only the album is saved, so a reload loses the petals, puddles and stains, and leaves nothing to
+  undo.
 - The album is kept in this browser alone. One that's killed may lose its last minute of saves.
 - Only a pointer can cut a shape of your own. A keyboard has the ready-made pieces.
 - Rain meets a wobbling, bowing or dancing ant as if she stood upright, so a drip can dye what it
