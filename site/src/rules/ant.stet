@@ -2,8 +2,9 @@
 import ./effort { Effort }
 import ./figure { Stance }
 import ./outfit { Outfit }
-import ./petal { Petal }
+import ./petal { Grip, Petal }
 import ./point { approach }
+import ./scissors { Piece }
 
 pub const names: List<Text> = ["Fern", "Edie", "Dot", "Clover", "Bea", "Ada"]
 const arms_length = 88.0
@@ -22,12 +23,30 @@ pub data Ant {
   outfit: Outfit = Outfit(),
   effort: Effort = :easy,
   is_helping: Bool = false,
+  // She's on her way back after an Undo, so she doesn't slow down even to help.
+  is_hurrying: Bool = false,
 }
 
 pub fn Ant.name(self) -> Text { names[@id] }
 
 pub fn Ant.is_holding_up(self, sister: Ant) -> Bool {
   @is_helping and (@stance.x - sister.stance.x).abs() <= arms_length + 1.0
+}
+
+pub fn Ant.held(self) -> (Frozen<Piece>, Grip)? { @petal.map(petal => (petal.piece, petal.grip)) }
+
+// A piece that she still has glides back with its puddle. Any other is hoisted afresh.
+pub fn Ant.sent_back(self, place: Int, held: (Frozen<Piece>, Grip)?) -> Ant {
+  var ant = Ant { ..self, is_hurrying: true }
+  if held is not some((piece, grip)) { return Ant { ..ant, petal: none } }
+  if edit ant.petal is some(petal) and petal.piece == piece {
+    petal.hold(grip)
+  } else {
+    ant.petal = Petal(piece.value, grip, place)
+    ant.pieces_handed += 1
+  }
+
+  ant
 }
 
 // Lets one tick pass. She keeps to her place unless her partner needs her, and either way her petal
@@ -43,13 +62,14 @@ pub fn Ant.march(edit self, place: Int, partner_place: Int, partner_effort: Effo
   if edit @petal is some(petal) { petal.glide(place) }
   @is_helping = partner_effort.calls_for_help()
   @stance.is_facing_back = @is_helping and partner_place < place
-  if not @is_helping {
-    @stance.x = approach(@stance.x, F64(place), 12.0)
-    return
+  goal = if @is_helping {
+    // Two who need each other meet halfway.
+    gap = F64(partner_place - place) - arms_length * @stance.facing()
+    F64(place) + gap * if @effort.calls_for_help() { 0.5 } else { 1.0 }
+  } else {
+    F64(place)
   }
 
-  // Two who need each other meet halfway.
-  gap = F64(partner_place - place) - arms_length * @stance.facing()
-  share = if @effort.calls_for_help() { 0.5 } else { 1.0 }
-  @stance.x = approach(@stance.x, F64(place) + gap * share, 2.0)
+  @stance.x = approach(@stance.x, goal, if @is_helping and not @is_hurrying { 2.0 } else { 12.0 })
+  if @stance.x == goal { @is_hurrying = false }
 }

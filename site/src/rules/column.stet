@@ -87,6 +87,39 @@ pub fn Column.step(edit self, id: Int, is_forward: Bool) {
   if @places[rank] == before and @places.get(rank + direction) is some(taken) { @move(id, taken) }
 }
 
+// How one sister has been arranged. `held` is her piece, and how she's to hold it.
+pub data Station { id: Int, place: Int, held: (Frozen<Piece>, Grip)? }
+
+// All that someone has arranged, by rank, and nothing that the rain has done.
+pub type Layout { pub readonly stations: List<Station> }
+  claim @stations.size == sisters
+  claim every rank in 0..sisters {
+    0 <= @stations[rank].id < sisters
+      and every other in 0..rank { @stations[other].id != @stations[rank].id }
+  }
+  claim every station in @stations { rearmost <= station.place <= foremost }
+  claim every rank in 1..sisters {
+    @stations[rank - 1].place + elbow_room <= @stations[rank].place
+  }
+
+pub fn Column.layout(self) -> Layout {
+  Layout {
+    stations: List.filled_by(sisters, rank => {
+      ant = @ants[rank]
+      Station { id: ant.id, place: @places[rank], held: ant.held() }
+    }),
+  }
+}
+
+// Sends everyone back to where she was in an earlier layout, with what she was holding then.
+pub fn Column.restore(edit self, earlier: Layout) {
+  ants = earlier.stations.map(station => {
+    @ants[@rank_of(station.id)].sent_back(station.place, station.held)
+  })
+
+  self = Column { ants, places: earlier.stations.map(station => station.place) }
+}
+
 // The sisters march in pairs, so there's always someone to help, however many need it.
 pub fn partner_of(rank: Int) -> Int {
   if rank % 2 == 0 { rank + 1 } else { rank - 1 }

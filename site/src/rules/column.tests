@@ -55,3 +55,24 @@ test "any piece stays on the water's grid, with room for a drip at each side" (
     expect cell_at(Point(bounds.right, bounds.bottom)).beside(1).is_on_grid()
   }
 }
+
+test "restoring a layout brings back the order, the places, the pieces and the grips" {
+  var column = Column()
+  column.hand(1, snip(:cornflower, :gutter))
+  column.hold(1, Grip { tilt: -14, lean: -20, height: 50 })
+  column.hand(2, snip(:poppy, :roof))
+  column.hand(3, snip(:daisy, :roof))
+  before = column.layout()
+
+  column.move(0, 600)
+  column.hand(0, snip(:daisy, :bowl))
+  column.put_down(1)
+  column.hand(2, snip(:poppy, :bowl))
+  column.hold(3, Grip { tilt: 30 })
+  column.restore(before)
+  expect order(column) == [0, 1, 2, 3, 4, 5] and column.places == [248, 396, 544, 692, 840, 988]
+  expect column.ants.map(ant => ant.petal?.piece.value)
+    == [none, snip(:cornflower, :gutter), snip(:poppy, :roof), snip(:daisy, :roof), none, none]
+  expect column.ants.filter_map(ant => ant.petal?.grip)
+    == [Grip { tilt: -14, lean: -20, height: 50 }, Grip {}, Grip {}]
+}
