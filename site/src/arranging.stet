@@ -1,4 +1,4 @@
-// Choosing an ant, handing her a piece, and dragging things about in the picture.
+// Choosing an ant, handing her a piece, dragging things about in the picture, and undoing it.
 import page
 import extra/sortable/dragging
 import ./garden
@@ -7,6 +7,7 @@ import ./play
 import ./rules/ant { Ant }
 import ./rules/field { cell_size, columns }
 import ./rules/flower
+import ./rules/history { Deed, Setting }
 import ./rules/petal { Grip }
 import ./rules/point { Point, turn_between }
 
@@ -28,14 +29,14 @@ pub live drag = dragging.drag<Handle>(
   on.lift: @dragged = value,
   on.follow: follow(),
   on.drop: let_go(),
-  on.cancel: @dragged = none,
+  on.cancel: end_drag(),
 )
 
 // If there's a piece in hand, she's given it.
 pub fn choose(id: Int) {
   @chosen = :sister(id)
   piece = garden.give_away() else return
-  play.hand(id, piece.value)
+  play.hand(id, piece)
   narrator.announce(
     "{play.sister(id).name()} hoists it. Drag it into place, and pull its knob to tilt it."
   )
@@ -60,14 +61,43 @@ pub fn grab_from(id: Int, handle: Handle, event: PointerEvent) {
 }
 
 // These two are for the panel, which may be used on a sister who's out of sight.
-pub fn hold(id: Int, grip: Grip) {
-  play.hold(id, grip)
+pub fn slide(id: Int, setting: Setting, grip: Grip) {
+  play.slide(id, setting, grip)
   bring_into_view(id)
 }
 
 pub fn step(id: Int, is_forward: Bool) {
   play.step(id, is_forward)
   bring_into_view(id)
+}
+
+pub fn undo() {
+  if @drag.is_pressed or garden.stroke is not none { return }
+  undone = play.undo() else return
+  @chosen = :sister(undone.id)
+  fate = match undone.deed {
+    :hand_over(piece) => if garden.take_back(piece) {
+      " It’s back in your hand."
+    } else {
+      " It’s lost, since you’re holding another."
+    }
+    else => ""
+  }
+
+  narrator.announce("Undid {described(undone.deed, play.sister(undone.id).name())}.{fate}")
+  bring_into_view(undone.id)
+}
+
+fn described(deed: Deed, name: Str) -> Text {
+  match deed {
+    :hand_over(piece) => "handing {name} a piece of {piece.flower.name}"
+    :put_down => "putting down {name}’s petal"
+    :step(is_forward) => "{name}’s step {if is_forward { "forward" } else { "back" }}"
+    :slide(setting) => "the change to {name}’s {setting.label}"
+    :drag(:ant) => "dragging {name}"
+    :drag(:petal) => "dragging {name}’s petal"
+    :drag(:knob) => "tilting {name}’s petal"
+  }
 }
 
 // A narrow window only shows part of the picture. This scrolls it just enough to show her petal.
@@ -91,15 +121,22 @@ fn follow() {
     (some(:knob), some(petal)) => {
       turn = (spot - petal.pose.middle).degrees() - (start - petal.pose.middle).degrees()
       tilt = turn_between(0.0, petal.pose.tilt + turn).round().to_int_clamped()
-      play.hold(held.id, Grip { ..petal.grip, tilt })
+      play.turn(held.id, Grip { ..petal.grip, tilt })
     }
     else => return
   }
 }
 
+fn end_drag() {
+  @dragged = none
+  play.end_drag()
+}
+
 // A piece that's dropped in the picture goes to the nearest sister, unless it's dropped on Pip.
 fn let_go() {
-  if @dragged.take() != :piece or not is_over(".window") { return }
+  was_a_piece = @dragged == :piece
+  end_drag()
+  if not was_a_piece or not is_over(".window") { return }
   if is_over(".pip .glow") { return choose_pip() }
 
   spot = in_scene(@drag.pointer.x, @drag.pointer.y)

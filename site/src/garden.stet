@@ -86,6 +86,15 @@ pub fn give_away() -> Frozen<Piece>? {
   piece
 }
 
+// Returns false if the hand is full. Otherwise the piece is as it was before it was given away, so
+// putting it back leaves no bite.
+pub fn take_back(piece: Frozen<Piece>) -> Bool {
+  if @in_hand is not none { return false }
+  @healing.retain(bite => bite.piece != piece)
+  @in_hand = piece
+  true
+}
+
 action regrow(bite: Bite) {
   overlap if running
 

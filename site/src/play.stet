@@ -6,6 +6,7 @@ import ./keeping
 import ./narrator
 import ./rules/ant { Ant }
 import ./rules/column { sisters }
+import ./rules/history { Change, Deed, History, Setting }
 import ./rules/opening
 import ./rules/outfit { Outfit }
 import ./rules/parade { Parade, Weather, ticks_per_second }
@@ -16,17 +17,45 @@ import ./rules/story { Story }
 
 pub var march = opening.parade(Random.below(1_000_000))
 pub var story = Story()
+var history = History()
 pub var is_paused = Window.matches_media("(prefers-reduced-motion: reduce)")
 
 pub fn sister(id: Int) -> Ant { @march.column.ants[@march.column.rank_of(id)] }
 pub fn place_of(id: Int) -> Int { @march.column.places[@march.column.rank_of(id)] }
 
-pub fn hand(id: Int, piece: Piece) { @march.column.hand(id, piece) }
-pub fn hold(id: Int, grip: Grip) { @march.column.hold(id, grip) }
-pub fn carry_to(id: Int, spot: Point) { @march.column.carry_to(id, spot) }
-pub fn move(id: Int, place: Int) { @march.column.move(id, place) }
-pub fn step(id: Int, is_forward: Bool) { @march.column.step(id, is_forward) }
-pub fn put_down(id: Int) { @march.column.put_down(id) }
+pub live has_changes = not @history.is_empty()
+
+// Every change to the column is made through this, so that it can be undone.
+fn change(id: Int, deed: Deed, make: fn()) {
+  before = @march.column.layout()
+  make()
+  @history.note(Change { id, deed, before }, @march.column.layout())
+}
+
+pub fn hand(id: Int, piece: Frozen<Piece>) {
+  change(id, :hand_over(piece), () => @march.column.hand(id, piece.value))
+}
+
+pub fn slide(id: Int, setting: Setting, grip: Grip) {
+  change(id, :slide(setting), () => @march.column.hold(id, grip))
+}
+
+pub fn step(id: Int, is_forward: Bool) {
+  change(id, :step(is_forward), () => @march.column.step(id, is_forward))
+}
+
+pub fn put_down(id: Int) { change(id, :put_down, () => @march.column.put_down(id)) }
+
+// These three are the moves of a drag.
+pub fn move(id: Int, place: Int) { change(id, :drag(:ant), () => @march.column.move(id, place)) }
+pub fn turn(id: Int, grip: Grip) { change(id, :drag(:knob), () => @march.column.hold(id, grip)) }
+
+pub fn carry_to(id: Int, spot: Point) {
+  change(id, :drag(:petal), () => @march.column.carry_to(id, spot))
+}
+
+pub fn end_drag() { @history.end_drag() }
+pub fn undo() -> Change? { @history.undo(edit @march.column) }
 pub fn send_pip_back() { @march.smallest.send_back() }
 pub fn set_weather(weather: Weather) { @march.weather = weather }
 pub fn toggle_pause() { @is_paused = not @is_paused }
@@ -35,6 +64,7 @@ pub fn start_over() {
   weather = copy @march.weather
   @march = Parade(Random.below(1_000_000))
   @march.weather = weather
+  @history = History()
   garden.put_back()
   following.forget()
   narrator.hush()

@@ -76,21 +76,21 @@ view GripSliders(id: Int, grip: Grip) {
       low={-petal.most_tilt}
       high={petal.most_tilt}
       amount={grip.tilt}
-      on.slide={arranging.hold(id, Grip { ..grip, tilt: value })}
+      on.slide={arranging.slide(id, :tilt, Grip { ..grip, tilt: value })}
     />
     <Slider
       label="Height"
       low={petal.least_height}
       high={petal.most_height}
       amount={grip.height}
-      on.slide={arranging.hold(id, Grip { ..grip, height: value })}
+      on.slide={arranging.slide(id, :height, Grip { ..grip, height: value })}
     />
     <Slider
       label="Lean"
       low={-petal.most_lean}
       high={petal.most_lean}
       amount={grip.lean}
-      on.slide={arranging.hold(id, Grip { ..grip, lean: value })}
+      on.slide={arranging.slide(id, :lean, Grip { ..grip, lean: value })}
     />
   </div>
 }

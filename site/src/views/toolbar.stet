@@ -1,6 +1,7 @@
-// The weather, the pause button, and starting over.
+// The weather, Undo, the pause button, and starting over.
 import icons { Icon }
 import widgets/dialog
+import ../arranging
 import ../play
 import ../rules/parade { Weather }
 
@@ -21,17 +22,28 @@ pub view Toolbar() {
         </button>
       }
     </div>
-    label = if play.is_paused { "March on" } else { "Pause" }
-    <button class="ghost icon" aria-label={label} data-tip={label} on.click={play.toggle_pause()}>
-      <Icon name={if play.is_paused { icons.play } else { icons.pause }}/>
-    </button>
-    <button
-      class="ghost icon"
-      aria-label="Start over"
-      data-tip="Start over"
-      on.click={start_over()}
-    >
-      <Icon name={icons.rotate_ccw}/>
-    </button>
+    <div class="buttons">
+      <button
+        class="ghost icon"
+        aria-label="Undo"
+        data-tip="Undo"
+        disabled={not play.has_changes}
+        on.click={arranging.undo()}
+      >
+        <Icon name={icons.undo_2}/>
+      </button>
+      label = if play.is_paused { "March on" } else { "Pause" }
+      <button class="ghost icon" aria-label={label} data-tip={label} on.click={play.toggle_pause()}>
+        <Icon name={if play.is_paused { icons.play } else { icons.pause }}/>
+      </button>
+      <button
+        class="ghost icon"
+        aria-label="Start over"
+        data-tip="Start over"
+        on.click={start_over()}
+      >
+        <Icon name={icons.rotate_ccw}/>
+      </button>
+    </div>
   </div>
 }
