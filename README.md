@@ -314,12 +314,11 @@ do to it, and story.stet has how wishes are granted and rounds end. The files in
 page's state, and site/src/views draws it. saved/ records the album's saved form, so run
 `stet accept` after changing that.
 
-It uses Stet's look, icons, tooltips, dialog and tabs, and the dragging helper from extra/sortable.
-These parts were left out:
+It uses Stet's look, icons, tooltips, dialog, tabs and shortcuts, and the dragging helper from
+extra/sortable. These parts were left out:
 
 - extra/sortable's list, since the ants stand at any distance apart in a drawing, and aren't rows.
 - extra/zoomable, since a drag in the picture moves an ant or a petal. On a phone it scrolls instead.
 - Toasts, since the caption under the picture gives the news without covering the controls.
 - storage's slots and records. A slot stops hearing other tabs once a save has failed, and with
   records the later of two portraits would win.
-- Shortcuts, since Escape is the only one.

@@ -1,6 +1,8 @@
 // A Roof of Petals: cut petals for a column of ants to carry through the rain.
 import widgets/dialog { ConfirmDialog }
+import widgets/shortcuts
 import widgets/tooltips { Tooltips }
+import ./arranging
 import ./garden
 import ./play
 import ./rules/story
@@ -14,8 +16,19 @@ import ./views/toolbar { Toolbar }
 // A new album is only begun once the question has been answered yes.
 claim before story.Story.begin_anew(_) { dialog.confirm returned true }
 
+type Shortcut = undo
+
+const commands = [shortcuts.Command { id: Shortcut.undo, label: "Undo", keys: "mod+z" }]
+
 view Page() {
-  <main class="light" class.paused={play.is_paused} on.keydown.escape={garden.put_back()}>
+  var listener = shortcuts.Listener()
+
+  <main
+    class="light"
+    class.paused={play.is_paused}
+    on.keydown={if @listener.press(event, commands) is some(:undo) { arranging.undo() }}
+    on.keydown.escape={garden.put_back()}
+  >
     <header>
       <h1>"A Roof of Petals"</h1>
       <AlbumButton/>

@@ -72,7 +72,7 @@ pub fn step(id: Int, is_forward: Bool) {
 }
 
 pub fn undo() {
-  if @drag.is_pressed or garden.stroke is not none { return }
+  if is_busy() { return }
   undone = play.undo() else return
   @chosen = :sister(undone.id)
   fate = match undone.deed {
@@ -86,6 +86,13 @@ pub fn undo() {
 
   narrator.announce("Undid {described(undone.deed, play.sister(undone.id).name())}.{fate}")
   bring_into_view(undone.id)
+}
+
+// Only the browser knows whether a slider is being dragged.
+fn is_busy() -> Bool {
+  @drag.is_pressed
+    or garden.stroke is not none
+    or not Window.find("dialog[open], .sliders :active", "").is_empty()
 }
 
 fn described(deed: Deed, name: Str) -> Text {

@@ -1,5 +1,7 @@
 import test_tabs { BrowserTab, becomes_true, css, wait }
-import ./helpers { caption, mat, numbers_in, open_page, pose_of, start_over, trace_over, x_of }
+import ./helpers {
+  caption, hand_gutter, mat, numbers_in, open_page, pose_of, start_over, trace_over, x_of,
+}
 import ./rules/point { polar }
 
 with test_tabs
@@ -177,4 +179,104 @@ test "a helper who was dragged to the far end is back within two seconds, in a p
   expect places(tab)[5] == 184.0
   tab.click("Undo")
   expect places(tab) == before
+}
+
+test "there's nothing to undo on a first visit, and then Ctrl+Z or Cmd+Z takes back a change" {
+  tab = open_page()
+  tab.click("Pause")
+  keys = each("ctrl+z", "meta+z")
+  tab.press(keys)
+  expect tab.is_disabled("Undo") and tab.count(css(".petal")) == 3 and panel(tab) == "Dot 20 60 24"
+  tab.type("Tilt", "5")
+  for other in ["z", "ctrl+shift+z", "meta+shift+z", "ctrl+alt+z", "ctrl+y"] { tab.press(other) }
+  expect tab.is_enabled("Undo") and panel(tab) == "Dot 5 60 24"
+  tab.press(keys)
+  expect tab.is_disabled("Undo") and panel(tab) == "Dot 20 60 24"
+}
+
+test "a petal that was put down comes back, but not while the album or a question is open" {
+  set_time_limit(120s)
+  tab = with_an_empty_sky()
+  hand_gutter(tab, "Edie", "cornflower", -14, 50, -20)
+  gutter = outline_of(tab, "Edie", "cornflower")
+  tab.click("Put it down")
+  for opener in ["Album", "Start over"] {
+    tab.click(opener)
+    tab.press("ctrl+z")
+
+    // A press outside a question leaves it open, and may take the focus from it.
+    if opener == "Start over" {
+      tab.finger_down(css("dialog[open]"), -40.0, -40.0)
+      tab.finger_up()
+      tab.press("ctrl+z")
+    }
+
+    expect tab.count(css("dialog[open]")) == 1 and tab.count(css(".petal")) == 0
+    tab.press("escape")
+  }
+
+  tab.press("ctrl+z")
+  expect panel(tab) == "Edie -14 50 -20" and outline_of(tab, "Edie", "cornflower") == gutter
+  expect caption(tab) == "Undid putting down Edie’s petal." and tab.is_enabled("Undo")
+  start_over(tab)
+  expect tab.is_disabled("Undo")
+}
+
+test "Undo does nothing during a drag or a stroke" {
+  set_time_limit(180s)
+  tab = open_page()
+  tab.click("Pause")
+  tab.click("Fern")
+  tab.click("Put it down")
+  tab.click("Cut a daisy bowl")
+  tab.click("Hand it to Ada")
+  (target, points) = each(
+    (css(".scene"), [(850.0, 390.0), (850.0, 390.0)]),
+    (css(".scene"), [(850.0, 390.0), (820.0, 390.0)]),
+    (mat("poppy"), [(0.0, 0.0), (10.0, 0.0)]),
+    ("Tilt", [(100.0, 8.0), (20.0, -60.0)]),
+  )
+  trace_over(tab, target, points)
+  tab.press("ctrl+z")
+  expect not caption(tab).starts_with("Undid") and tab.count(css(".petal[data-name=Ada]")) == 1
+  tab.pointer_up()
+  tab.press("ctrl+z")
+  expect caption(tab).starts_with("Undid")
+}
+
+test "Undo does nothing if its button is pressed during a drag" {
+  tab = with_an_empty_sky()
+  tab.click("Step forward")
+  tab.finger_down(css(".scene"), 850.0, 390.0)
+  tab.finger_move(css(".scene"), 820.0, 390.0)
+  tab.click("Undo")
+  tab.finger_up()
+  expect places(tab)[2..5] == [560.0, 692.0, 810.0]
+}
+
+test "a slider that was last moved by a finger can be undone" {
+  tab = open_page()
+  tab.click("Pause")
+  tab.finger_down("Tilt", 20.0, 8.0)
+  tab.finger_move("Tilt", 60.0, 8.0)
+  tab.finger_up()
+  expect panel(tab) != "Dot 20 60 24"
+  tab.tap("Undo")
+  expect panel(tab) == "Dot 20 60 24"
+}
+
+test "a new album leaves nothing to undo in any tab" {
+  set_time_limit(120s)
+  (one, other) = (open_page(), open_page())
+  for tab in [one, other] {
+    tab.click("Pause")
+    tab.click("Put it down")
+    expect tab.is_enabled("Undo")
+  }
+
+  for button in ["Album", "Begin a new album", "Empty the album", "Close the album"] {
+    one.click(button)
+  }
+
+  expect one.is_disabled("Undo") and other.is_disabled("Undo")
 }
