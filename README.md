@@ -28,7 +28,8 @@ and this one has only been tried in Chromium.
 - **Grant wishes.** Each sister wishes for a garment in one color, and the album keeps her portrait.
 
 If your device asks for reduced motion, the page opens paused, and celebrations hold still. On a
-phone the picture stays in sight, and slides along to the petal whose sliders you're using.
+phone the picture stays in sight, and slides along to the petal whose sliders you're using. The
+words about swiping only show while it hasn't slid.
 
 ## Undo
 

@@ -100,3 +100,19 @@ test "on a phone, a petal is in sight while its slider is moved" {
     expect not tab.overflows_horizontally(css("html"))
   }
 }
+
+test "on a phone, the words about swiping are whole until the picture slides, and then gone" {
+  set_time_limit(120s)
+  tab = open_page()
+  tab.click("Pause")
+  (width, height) = each((390, 800), (320, 568))
+  tab.resize(width, height)
+  for is_swiped in [false, true] {
+    expect is_within(tab.bounding_box(css(".swipe")), tab.bounding_box(css(".window")))
+    if is_swiped { tab.scroll_by(css(".window"), 30.0, 0.0) } else { tab.type("Tilt", "-25") }
+    wait(500ms)
+    expect not tab.is_visible(css(".swipe")) and tab.is_enabled("Undo")
+    tab.scroll_by(css(".window"), -400.0, 0.0)
+    wait(500ms)
+  }
+}

@@ -12,14 +12,17 @@ import ./wardrobe { Trail }
 import ./wishes { WishBubble }
 
 pub view Scene() {
+  var has_slid = false
+
   <div
     id="window"
     class="window"
     on.touchmove={if arranging.drag.is_pressed { event.prevent_default() }}
+    on.scroll={@has_slid = event.left > 0.0}
   >
     <div class="picture">
       <Meadow/>
-      <p class="swipe">"Swipe the sky to see the others →"</p>
+      if not @has_slid { <p class="swipe">"Swipe the sky to see the others →"</p> }
       <svg
         class="scene drawing"
         viewBox="0 0 {scenery.width} {scenery.height}"
