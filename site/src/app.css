@@ -7,7 +7,7 @@ main {
   min-height: 100dvh;
   max-width: clamp(1020px, (100dvh - 50px) * 1.5, 1700px);
   margin: 0 auto;
-  padding: 10px 14px;
+  padding: 6px 14px 10px;
 
   /* A stroke that begins beside a flower would otherwise select the words round it. */
   user-select: none;

@@ -116,3 +116,18 @@ test "on a phone, the words about swiping are whole until the picture slides, an
     wait(500ms)
   }
 }
+
+test "the hint about stains stands clear of the garments' names" {
+  set_time_limit(120s)
+  tab = open_page()
+  tab.click("Pause")
+  for (width, height) in [(1280, 720), (390, 800)] {
+    tab.resize(width, height)
+    for (name, words) in [("Ada", "Plain, so far."), ("Clover", "Pick a stain")] {
+      tab.press_in(name, "enter")
+      hint = tab.bounding_box(css(".panel p span", showing: words))
+      expect tab.bounding_boxes(css(".garment > span"))
+        .all(box => box.y >= hint.y + hint.height + 5.0)
+    }
+  }
+}

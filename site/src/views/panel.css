@@ -2,7 +2,7 @@
   display: grid;
   align-content: start;
   min-height: 212px;
-  padding: 2px 14px;
+  padding: 2px 14px 1px;
   border: 2px solid var(--pen);
   border-radius: 14px 20px 13px 18px;
   background: var(--white);

@@ -1,4 +1,4 @@
-p { display: grid; margin: 0; color: var(--muted-foreground); font-size: .8rem; line-height: 1.15 }
+p { display: grid; margin: 0 0 5px; color: var(--muted-foreground); font-size: .8rem; line-height: 1.15 }
 p span { grid-area: 1 / 1 }
 .unsaid { visibility: hidden }
 
