@@ -307,13 +307,29 @@ granted is tested with one layout of ready-made pieces for each, in site/src/rul
 what happens when the browser won't save or what's saved is nonsense. Which portrait is earlier goes
 by the device's clock, but a tab reads what's saved just before it grants a wish.
 
+### Undo puts back just what was there
+
+**Proved:**
+
+- A layout records each sister's order, place, piece, Tilt, Height and Lean. Undo takes the newest
+  change, and gives every sister just what the layout from before it records. A piece has the same
+  flower, and every corner of its outline is the same.
+- A change's layout is never altered, and the last 20 changes are kept in order, unless one is undone
+  or ends where it began. After an Undo at most 19 are left.
+- A new deed that alters nothing isn't kept, unless it's a hand-over.
+- Undo changes nobody's stains, and nobody jumps. With nothing to undo, it leaves the sisters alone.
+
+**Only tested:** that the page records a layout just before every change, and which moves count as
+one. Also that everyone is back within two seconds, that a piece returns to your hand, what becomes
+of puddles, the caption, and when Undo is unavailable or does nothing.
+
 ## The code
 
 site/src/rules has the simulation and its claims, with no vars or views. Begin at parade.stet, or at
 downhill.stet for the one rule by which water runs. sweep.stet and crowd.stet have what moving petals
-do to it, and story.stet has how wishes are granted and rounds end. The files in site/src hold the
-page's state, and site/src/views draws it. saved/ records the album's saved form, so run
-`stet accept` after changing that.
+do to it, story.stet has how wishes are granted and rounds end, and history.stet has Undo. The files
+in site/src hold the page's state, and site/src/views draws it. saved/ records the album's saved
+form, so run `stet accept` after changing that.
 
 It uses Stet's look, icons, tooltips, dialog, tabs and shortcuts, and the dragging helper from
 extra/sortable. These parts were left out:

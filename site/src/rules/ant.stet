@@ -37,6 +37,8 @@ pub fn Ant.held(self) -> (Frozen<Piece>, Grip)? { @petal.map(petal => (petal.pie
 
 // A piece that she still has glides back with its puddle. Any other is hoisted afresh.
 pub fn Ant.sent_back(self, place: Int, held: (Frozen<Piece>, Grip)?) -> Ant {
+  proved require if held is some((_, grip)) { grip.is_within_reach() }
+
   var ant = Ant { ..self, is_hurrying: true }
   if held is not some((piece, grip)) { return Ant { ..ant, petal: none } }
   if edit ant.petal is some(petal) and petal.piece == piece {

@@ -101,8 +101,13 @@ pub type Layout { pub readonly stations: List<Station> }
   claim every rank in 1..sisters {
     @stations[rank - 1].place + elbow_room <= @stations[rank].place
   }
+  claim every station in @stations {
+    if station.held is some((_, grip)) { grip.is_within_reach() }
+  }
 
 pub fn Column.layout(self) -> Layout {
+  claim is_arranged_as(self, result)
+
   Layout {
     stations: List.filled_by(sisters, rank => {
       ant = @ants[rank]
@@ -111,8 +116,35 @@ pub fn Column.layout(self) -> Layout {
   }
 }
 
+// Each sister has that rank, place, piece and grip. Two pieces are equal if their flowers and all
+// their corners are, and `identical` only adds those with a corner that isn't a number.
+pub spec fn is_arranged_as(column: Column, layout: Layout) -> Bool {
+  every rank, station in layout.stations {
+    ant = column.ants[rank]
+    ant.id == station.id and column.places[rank] == station.place and match station.held {
+      some((piece, grip)) => ant.petal is some(petal)
+        and petal.grip == grip
+        and (petal.piece == piece or identical(petal.piece, piece))
+      none => ant.petal is none
+    }
+  }
+}
+
+// Nobody has been dyed, rinsed or lifted off her feet.
+pub spec fn is_only_rearranged(was: Column, now: Column) -> Bool {
+  every ant in now.ants {
+    any earlier in was.ants {
+      ant.id == earlier.id
+        and identical(ant.outfit, earlier.outfit)
+        and identical(ant.stance, earlier.stance)
+    }
+  }
+}
+
 // Sends everyone back to where she was in an earlier layout, with what she was holding then.
 pub fn Column.restore(edit self, earlier: Layout) {
+  claim is_arranged_as(self, earlier) and is_only_rearranged(old self, self)
+
   ants = earlier.stations.map(station => {
     @ants[@rank_of(station.id)].sent_back(station.place, station.held)
   })

@@ -1,5 +1,5 @@
 // The changes that someone has made to the column, and taking them back.
-import ./column { Column, Layout }
+import ./column { Column, Layout, is_arranged_as, is_only_rearranged }
 import ./scissors { Piece }
 
 const most_undos = 20
@@ -26,6 +26,7 @@ pub data Change { id: Int, deed: Deed, before: Layout }
 // or a drag, which may go on, and may even end where it began. So nothing is forgotten to make room
 // for it until it's settled.
 pub type History { changes: List<Change> = [], settled: Int = 0 }
+  claim 0 <= @settled <= min(@changes.size, most_undos)
 
 pub fn History.new() -> History { History {} }
 
@@ -33,10 +34,22 @@ pub fn History.is_empty(self) -> Bool { @changes.is_empty() }
 
 // Call this after each deed, and after each move of a slider or a drag.
 pub fn History.note(edit self, change: Change, after: Layout) {
-  if @changes[@settled..].last() is some(last)
-      and last.id == change.id
-      and last.deed == change.deed {
-    if after == last.before { _ = @changes.pop() }
+  // A deed that goes on from the newest change is part of it, and may cancel it. Any other becomes
+  // the newest, unless it alters nothing.
+  claim if (old self).is_continued_by(change) {
+    if after == (old @changes)[old @changes.size - 1].before {
+      identical(@changes[..], (old @changes)[..old @changes.size - 1])
+    } else {
+      identical(self, old self)
+    }
+  } else if after == change.before and change.deed is not :hand_over(_) {
+    identical(self, old self)
+  } else {
+    is_end_of(@changes, old @changes + [change])
+  }
+
+  if @is_continued_by(change) {
+    if after == @changes[@changes.size - 1].before { _ = @changes.pop() }
     return
   }
 
@@ -46,8 +59,20 @@ pub fn History.note(edit self, change: Change, after: Layout) {
   if change.deed is not :slide(_) | :drag(_) { @settle() }
 }
 
+fn History.is_continued_by(self, change: Change) -> Bool {
+  @changes[@settled..].last() is some(last) and last.id == change.id and last.deed == change.deed
+}
+
+// It has the last 20 of them at least, in order and unaltered.
+spec fn is_end_of(kept: [Change], all: [Change]) -> Bool {
+  min(all.size, 20) <= kept.size <= all.size
+    and every at, change in kept { identical(change, all[all.size - kept.size + at]) }
+}
+
 // A drag that altered nothing doesn't come between two moves of a slider.
 pub fn History.end_drag(edit self) {
+  claim is_end_of(@changes, old @changes)
+
   if @changes[@settled..].any(change => change.deed is :drag(_)) { @settle() }
 }
 
@@ -58,6 +83,21 @@ fn History.settle(edit self) {
 
 // Takes back the newest change, and returns it.
 pub fn History.undo(edit self, edit column: Column) -> Change? {
+  claim identical(result, (old @changes).last())
+  claim match result {
+    some(change) => is_arranged_as(column, change.before)
+    none => identical(column, old column)
+  }
+
+  claim is_only_rearranged(old column, column)
+
+  // The 19 changes before it are left, and they're all over.
+  claim if result is some(change) {
+    @changes.size < 20 and is_end_of(@changes + [change], old @changes)
+  }
+
+  claim @settled == @changes.size
+
   @settle()
   change = try @changes.pop()
   @settled = @changes.size

@@ -33,9 +33,18 @@ pub type Petal {
   // Where it would be if the cloud, the feelers and the picture's sides weren't in the way.
   free_pose: Pose,
 }
+  claim @grip.is_within_reach()
+
+pub spec fn Grip.is_within_reach(self) -> Bool {
+  -most_tilt <= @tilt <= most_tilt
+    and -most_lean <= @lean <= most_lean
+    and least_height <= @height <= most_height
+}
 
 // It begins low, so that she's seen to hoist it.
 pub fn Petal.new(piece: Piece, grip: Grip, place: Int) -> Petal {
+  proved require grip.is_within_reach()
+
   free_pose = Pose { middle: Point(F64(place), eaves_y), tilt: F64(grip.tilt) }
   Petal { piece: Frozen.of(piece), grip, pose: fitted(piece.shape, free_pose), free_pose }
 }
