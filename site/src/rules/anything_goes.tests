@@ -15,6 +15,7 @@ type Deed =
   | hold(tilt: i16, lean: i8, height: u8)
   | move(u8)
   | put_down
+  | undo_all
 
 fn petal_of(march: Parade, id: Int) -> Petal? { march.column.ants[march.column.rank_of(id)].petal }
 
@@ -29,6 +30,7 @@ fn perform(edit march: Parade, id: Int, deed: Deed) {
     :hold(tilt, lean, height) => march.column.hold(id, Grip { tilt, lean, height })
     :move(place) => march.column.move(id, Int(place) * 5)
     :put_down => march.column.put_down(id)
+    :undo_all => march.column.restore(in_a_downpour.column.layout())
   }
 }
 
