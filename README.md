@@ -316,8 +316,9 @@ by the device's clock, but a tab reads what's saved just before it grants a wish
   flower, and every corner of its outline is the same.
 - A change's layout is never altered, and the last 20 changes are kept in order, unless one is undone
   or ends where it began. After an Undo at most 19 are left.
-- A new deed that alters nothing isn't kept, unless it's a hand-over.
-- Undo changes nobody's stains, and nobody jumps. With nothing to undo, it leaves the sisters alone.
+- Whatever alters nothing begins no change, unless it's a hand-over.
+- Undo changes no sister's stains, and doesn't make her jump. With nothing to undo,
+  it leaves the sisters alone.
 
 **Only tested:** that the page records a layout just before every change, and which moves count as
 one. Also that everyone is back within two seconds, that a piece returns to your hand, what becomes
