@@ -154,8 +154,16 @@ puddle. All of this holds in a pause too, and a replay shows each of these moves
 
 ## The rules that it keeps
 
-The proofs are about calls that return, so none rules out a panic or a hang. No claim covers the
-drawing or the controls, which have page tests.
+The proofs are about the simulation. None rules out a crash or a hang, or says how long anything
+takes. The drawing and the controls, and that they use the simulation rightly, are only tested.
+REVIEWS.md lists the known bugs.
+
+- A *tick* is a sixtieth of a second. In a pause only the sisters and their petals move, with the
+  water that they carry or push. Nobody is dyed or weighed, Pip stays put, and the glow isn't updated.
+- Lengths are in the picture's units. It's 1200 wide, and a cell of the water's grid is 4.
+- A sister's *place* is the spot that you've given her. She may be on her way there, or away helping.
+- Where a rule says *found*, the proof trusts a measurement that's only tested, such as whether two
+  lines cross.
 
 ### The piece is all that your stroke surrounded or cut off
 
@@ -185,12 +193,12 @@ off.
 
 - In each tick the ants move their petals, and then every drip stays put, or goes one cell down or
   one cell level. None appears except at the top of the sky, or vanishes except at the ground.
-- Petals only move a drip when one of them has moved or changed, and that goes for a pause too. None
-  is lost or doubled. Each is pushed and then crowded, or else soaks down, and its route shows it.
+- Petals only move a drip when one of them has moved or changed, and that goes for a pause too. No
+  drip is lost or doubled. Each is pushed and then crowded, or soaks down, and its route shows it.
 - A push never takes a drip into a petal, or along a way that's found to cross one. If nothing is in
-  the way, it goes where the petal that held it takes it, or else stays put.
-- A push only raises a drip that's in a puddle, or else by as many cells as a petal that holds or
-  meets it is found to rise there. A petal that turns may always raise its own by one.
+  the way, a drip that's on a petal goes with it, and any other stays put.
+- Unless it's in a puddle, a drip is pushed up no further than a petal that holds or meets it is
+  found to rise there. A drip on a turning petal may always rise by one cell.
 - Crowding moves a drip a cell at a time, only out of a cell that another drip has, and never into a
   petal. It only goes up if there's no room below or to either side.
 - A drip only soaks if no place was found for it, or another drip has that place. It goes straight
@@ -238,9 +246,9 @@ petals have moved since.
 ### Nobody is hurt or washed away
 
 **Proved:** There are always six different sisters, each with a place of her own. Each really stands
-within the column's limits, and Pip within 80 of them, so all are in the picture. A sister's step is
-at most 12, and Pip's 4. A sister makes for her place unless her partner has called for help, and
-the rain never moves her.
+within the column's limits, and Pip within 80 of them, so all are in the picture. In a tick a sister
+moves by at most 12, and Pip by 4. A sister makes for her place unless her partner has called for
+help, and the rain never moves her. (The sisters are partners in pairs, counting from the back.)
 
 **Only tested:** that they're drawn there.
 
@@ -255,17 +263,17 @@ else. No stain is deeper than three colored drips make it.
 
 **Proved:** Weighing counts the still drips that each sister's petal holds up. Given too heavy a load
 she wobbles unless her partner is holding her up, and then she's steady. Once she has called for
-help, the call stands until her load is light, and a partner who's called always answers.
+help, the call stands until her load is light, and her partner counts as helping all that time.
 
-**Only tested:** that the ticks keep the weights up to date, and that she does call, and that her
-partner gets there, even if all six need help.
+**Only tested:** that the weights are kept up to date as it rains, that she does call, and that her
+partner really walks over and gets there, even if all six need help.
 
 ### Pip trots up the dry corridor
 
 **Proved:**
 
 - Apart from keeping up with the back, she only steps forward onto ground that's marked dry. Ground
-  is marked dry just where it's been told of no rain in the forecast, and no recent splash.
+  is marked dry just where no rain is forecast to get through, and no drip has landed lately.
 - She only waits at the back or a step from the wet, and only flees when she's in the wet.
 - She only greets a sister, or adds her to those greeted, while they're face to face and a feeler's
   length apart. She counts none twice.
@@ -279,9 +287,9 @@ while a leaky one doesn't, and which leak is marked.
 **Proved:**
 
 - A tick reports what each sister wore after every drip that splashed her, and leaves none out.
-- Given those outfits and the one that she has on, her wish is granted if, and only if, one of them
-  has every patch of that garment in just that color. Only the current round's wish counts, and as a
-  round begins, only what she has on.
+- Her wish is granted if, and only if, one of those outfits, or the one that she has on, has every
+  patch of that garment in just that color. Only the current round's wish counts, and nothing that
+  she wore before that round began.
 - Her portrait has just the stains of the first such outfit, and the flowers of its newest stain on
   that garment. In every portrait, even one that's read from the browser, she's wearing her wish.
 - Once all six are granted, Pip is sent back with nobody greeted. The round ends if, and only if,
@@ -303,26 +311,31 @@ granted is tested with one layout of ready-made pieces for each, in site/src/rul
   album changes nothing, and a newer one replaces it.
 - A tab only begins a new album after a question has been answered yes.
 
-**Only tested:** saving and reading, that tabs hear each other and put back what was saved over, and
-what happens when the browser won't save or what's saved is nonsense. Which portrait is earlier goes
-by the device's clock, but a tab reads what's saved just before it grants a wish.
+**Only tested:** that it's the right question, and that the album outlasts "Start over" and a reload.
+Also that tabs hear each other and put back what was saved over, and what happens when the browser
+won't save or what's saved is nonsense. Which portrait is earlier goes by the device's clock, but a
+tab reads what's saved just before it grants a wish.
 
 ### Undo puts back just what was there
 
 **Proved:**
 
-- A layout records each sister's order, place, piece, Tilt, Height and Lean. Undo takes the newest
-  change, and gives every sister just what the layout from before it records. A piece has the same
-  flower, and every corner of its outline is the same.
-- A change's layout is never altered, and the last 20 changes are kept in order, unless one is undone
-  or ends where it began. After an Undo at most 19 are left.
-- Whatever alters nothing begins no change, unless it's a hand-over.
-- Undo changes no sister's stains, and doesn't make her jump. With nothing to undo,
-  it leaves the sisters alone.
+- Each change keeps a record of how the sisters were arranged. Undo takes the newest, and gives every
+  sister the order, place, piece, Tilt, Height and Lean that it records. Her piece has the same flower
+  and the same outline, corner for corner.
+- A record is never altered. The last 20 are kept in order, unless a change is undone or ends where
+  it began. After an Undo at most 19 are left.
+- Whatever alters nothing isn't recorded, unless it's a hand-over.
+- Undo changes no sister's stains, and doesn't make her jump. With nothing to undo, it leaves the
+  sisters alone.
 
-**Only tested:** that the page records a layout just before every change, and which moves count as
-one. Also that everyone is back within two seconds, that a piece returns to your hand, what becomes
-of puddles, the caption, and when Undo is unavailable or does nothing.
+**Only tested:** that the record is made just before every change, and which moves count as one. Also
+that a piece returns to your hand in the shape that you cut, what becomes of puddles, the caption,
+and when Undo is unavailable or does nothing.
+
+That the sisters and petals really get back, and within two seconds, is only tested too, and on a
+simulated clock. It isn't always so. In a pause a helper stays beside a partner who no longer needs
+her, and very large puddles can make it take longer.
 
 ## The code
 
