@@ -1,10 +1,19 @@
 import json
-import test_tabs { BrowserTab, css, open_blank_tab, open_tab, role }
+import test_tabs { BoundingBox, BrowserTab, css, open_blank_tab, open_tab, role }
 import ./rules/album { Album }
 
 // At ten frames a second the march keeps time, and a test has less to draw.
 pub fn open_page() -> BrowserTab {
   tab = open_tab("/")
+  tab.set_frame_rate(10)
+  tab
+}
+
+pub fn open_on_a_touch_screen(width: Int, height: Int) -> BrowserTab {
+  tab = open_blank_tab()
+  tab.add_touch_screen()
+  tab.resize(width, height)
+  tab.visit("/")
   tab.set_frame_rate(10)
   tab
 }
@@ -27,6 +36,13 @@ pub fn trace_over(tab: BrowserTab, target: Str, points: [(F64, F64)]) {
     tab.point_at(target, point.0, point.1)
     if index == 0 { tab.pointer_down() }
   }
+}
+
+pub fn is_within(part: BoundingBox, whole: BoundingBox) -> Bool {
+  whole.x <= part.x
+    and part.x + part.width <= whole.x + whole.width
+    and whole.y <= part.y
+    and part.y + part.height <= whole.y + whole.height
 }
 
 pub fn mat(flower: Str) -> Text { role(:img, "A {flower} to draw on") }

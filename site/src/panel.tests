@@ -1,5 +1,5 @@
 import test_tabs { BoundingBox, becomes_true, css, role, wait }
-import ./helpers { caption, numbers_in, open_page, pose_of, x_of }
+import ./helpers { caption, is_within, numbers_in, open_page, pose_of, x_of }
 
 with test_tabs
 
@@ -71,13 +71,6 @@ test "a stain's drip can be followed from the cloud, over the petals, to the gar
   expect numbers_in(tab, ".trail circle", "cy")[0].is_near(448.0 - 99.0, 10.0)
   wait(4s)
   expect tab.count(css(".trail")) == 0
-}
-
-fn is_within(part: BoundingBox, whole: BoundingBox) -> Bool {
-  whole.x <= part.x
-    and part.x + part.width <= whole.x + whole.width
-    and whole.y <= part.y
-    and part.y + part.height <= whole.y + whole.height
 }
 
 test "on a phone, a petal is in sight while its slider is moved" {
