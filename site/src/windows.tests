@@ -1,6 +1,6 @@
 // The page in windows of every size.
 import test_tabs { BoundingBox, BrowserTab, css, wait }
-import ./helpers { is_within, open_on_a_touch_screen, pose_of }
+import ./helpers { is_within, open_on_a_touch_screen, open_page, pose_of, start_over }
 
 with test_tabs
 
@@ -41,4 +41,70 @@ test "on a phone, either way up, the picture is large and stays in sight" {
   frame = tab.bounding_box(css(".window"))
   expect frame.width == shown and tab.bounding_box(css(".scene")).width.is_near(whole, 0.1)
   expect is_within(frame, screen(width, height)) and tab.bounding_box(css("h1")).y < 0.0
+}
+
+// None hides the middle of another.
+fn are_apart(boxes: [BoundingBox]) -> Bool {
+  boxes.all(box => {
+    (x, y) = (box.x + box.width / 2.0, box.y + box.height / 2.0)
+    boxes.count(other => other.overlaps(BoundingBox { x, y, width: 0.1, height: 0.1 })) == 1
+  })
+}
+
+fn expect_all_to_be_in_reach(tab: BrowserTab, width: Int, height: Int) {
+  tab.resize(width, height)
+  expect_a_picture_to_play_in(tab)
+
+  // Scrolling down brings each control into sight, and the picture slides to each name.
+  controls = tab.bounding_boxes(css("button:not(.name), input"))
+  expect controls.all(box => 0.0 <= box.x and box.x + box.width <= F64(width))
+  expect are_apart(controls) and are_apart(tab.bounding_boxes(css(".name")))
+
+  // A picture that stays in sight is all in sight, and leaves room for a whole flower.
+  before = tab.bounding_box(css(".bench")).y - tab.bounding_box(css(".stage")).y
+  tab.scroll_by(css("main"), 0.0, 5000.0)
+  (stage, bench) = (tab.bounding_box(css(".stage")), tab.bounding_box(css(".bench")))
+  has_stayed = bench.y - stage.y < before - 1.0
+  if has_stayed {
+    expect tab.bounding_box(css(".window")).height <= F64(height)
+  }
+
+  hidden = if has_stayed and stage.overlaps(bench) { stage.height } else { 0.0 }
+  expect tab.bounding_boxes(css(".mat"))
+    .all(mat => mat.height * 216.0 / 260.0 <= F64(height) - hidden)
+  tab.scroll_by(css("main"), 0.0, -5000.0)
+}
+
+test "any window from 320 by 200 up has room for the picture, the flowers and the controls" (
+  sizes: [(u8, u8); 4],
+  is_a_touch_screen: Bool,
+) {
+  set_time_limit(120s)
+  tab = if is_a_touch_screen { open_on_a_touch_screen(1280, 800) } else { open_page() }
+  tab.click("Pause")
+  for (across, down) in sizes {
+    expect_all_to_be_in_reach(tab, 320 + Int(across) * 3, 200 + Int(down) * 2)
+  }
+}
+
+test "so does a window on either side of each change in the layout" {
+  set_time_limit(180s)
+  tab = open_on_a_touch_screen(1280, 800)
+  tab.tap("Pause")
+  width = each(320, 447, 559, 639, 640, 699, 700, 1019, 1020)
+  for height in [200, 400, 559, 560, width - 1, width, width * 5 / 4 + 1] {
+    expect_all_to_be_in_reach(tab, width, height)
+  }
+}
+
+test "in the smallest window, the album and the questions can be used" {
+  set_time_limit(120s)
+  tab = open_on_a_touch_screen(320, 200)
+  for button in ["Pause", "Album", "Begin a new album", "Empty the album", "Close the album"] {
+    tab.tap(button)
+    wait(1s)  // Two quick taps on one spot count as one.
+  }
+
+  start_over(tab)
+  expect tab.count(css("dialog[open], .petal")) == 0
 }
