@@ -31,6 +31,10 @@ If your device asks for reduced motion, the page opens paused, and celebrations 
 phone the picture stays in sight, and slides along to the petal whose sliders you're using. The
 words about swiping only show while it hasn't slid.
 
+In any window from 320 by 200 up, the picture is at least 260 pixels wide, and every flower and
+control can be reached. In a small window with no room for the flowers under it or beside it, the
+picture scrolls out of sight with the rest of the page.
+
 ## Undo
 
 Undo puts the sisters and their petals back as they were just before your last change: the same order

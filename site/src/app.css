@@ -31,8 +31,14 @@ h1 { margin: 0; color: var(--pen); font-size: 1.9rem; font-style: italic }
 }
 
 /* On its side, a phone has no room under the ants, so the rest scrolls beside them. */
-@media (width < 1020px) and (height < 560px) and (orientation: landscape) {
-  main { grid-template-columns: minmax(0, 1fr) 340px }
+@media (640px <= width < 1020px) and (height < 560px) {
+  main { grid-template-columns: minmax(265px, 1fr) minmax(0, 340px) }
   header { grid-column: 1 / -1 }
   .stage { position: sticky; top: 0; align-self: start }
+}
+
+/* With no room under the ants or beside them, they scroll away with the rest. */
+@media (width < 640px) and (height < 560px) and (aspect-ratio > 4 / 5) {
+  .stage { position: relative }
+  .bench :global(:is(button, input)) { scroll-margin-top: 0 }
 }

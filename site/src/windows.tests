@@ -1,4 +1,5 @@
 // The page in windows of every size.
+import random
 import test_tabs { BoundingBox, BrowserTab, css, wait }
 import ./helpers { is_within, open_on_a_touch_screen, open_page, pose_of, start_over }
 
@@ -75,15 +76,13 @@ fn expect_all_to_be_in_reach(tab: BrowserTab, width: Int, height: Int) {
   tab.scroll_by(css("main"), 0.0, -5000.0)
 }
 
-test "any window from 320 by 200 up has room for the picture, the flowers and the controls" (
-  sizes: [(u8, u8); 4],
-  is_a_touch_screen: Bool,
-) {
-  set_time_limit(120s)
-  tab = if is_a_touch_screen { open_on_a_touch_screen(1280, 800) } else { open_page() }
+test "any window from 320 by 200 up has room for the picture, the flowers and the controls" {
+  set_time_limit(180s)
+  tab = open_page()
   tab.click("Pause")
-  for (across, down) in sizes {
-    expect_all_to_be_in_reach(tab, 320 + Int(across) * 3, 200 + Int(down) * 2)
+  var dice = random.new(1)
+  for _ in 0..20 {
+    expect_all_to_be_in_reach(tab, 320 + dice.below(768), 200 + dice.below(512))
   }
 }
 

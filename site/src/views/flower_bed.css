@@ -5,7 +5,8 @@ figcaption span { margin-right: 4px; color: var(--pen); font: italic 1rem var(--
 figcaption button { position: relative; width: 28px; min-width: 0; padding: 0 }
 .sketch { width: 20px; height: 20px; fill: var(--white); stroke: var(--pen); stroke-width: 1.6; stroke-linejoin: round }
 
-.mat { overflow: visible; cursor: crosshair; touch-action: none }
+/* A whole flower fits in the shortest window, with paper beside it to scroll by. */
+.mat { max-width: 70svh; margin-inline: auto; overflow: visible; cursor: crosshair; touch-action: none }
 .bite { fill: var(--paper); fill-rule: evenodd; stroke: var(--paper); stroke-width: 4 }
 .healing { animation: regrow 1s 11s forwards }
 .lasso { fill: #fff; fill-opacity: .45; fill-rule: evenodd }
@@ -22,6 +23,6 @@ figcaption button { position: relative; width: 28px; min-width: 0; padding: 0 }
 @keyframes regrow { to { opacity: 0 } }
 @keyframes hover { to { translate: 0 -20px; rotate: 3deg } }
 
-@media (width < 700px), (width < 1020px) and (height < 560px) and (orientation: landscape) {
+@media (width < 700px), (width < 1020px) and (height < 560px) {
   .flower-bed { grid-template-columns: repeat(2, minmax(0, 1fr)) }
 }

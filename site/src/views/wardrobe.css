@@ -15,7 +15,7 @@ button { display: grid; place-content: center; width: 1em; height: 1em; min-heig
   .patches { font-size: clamp(24px, 7.4vw, 36px) }
 }
 
-@media (width < 1020px) and (height < 560px) and (orientation: landscape) {
+@media (640px <= width < 1020px) and (height < 560px) {
   .patches { font-size: 26px }
 }
 
