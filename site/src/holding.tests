@@ -1,0 +1,41 @@
+// Holding a piece on a touch screen, and putting it back.
+import test_tabs { BrowserTab, css }
+import ./helpers { mat, open_on_a_touch_screen }
+import ./rules/point { polar }
+
+with test_tabs
+
+fn swipe(tab: BrowserTab, target: Str, points: [(F64, F64)]) {
+  tab.finger_down(target, points[0].0, points[0].1)
+  for (x, y) in points[1..] { tab.finger_move(target, x, y) }
+  tab.finger_up()
+}
+
+fn with_a_star_in_hand() -> BrowserTab {
+  tab = open_on_a_touch_screen(390, 800)
+  tab.tap("Pause")
+  star = List.filled_by(11, at => polar(if at % 2 == 0 { 85.0 } else { 38.0 }, F64(at * 36 - 90)))
+  swipe(tab, mat("buttercup"), star.map(spot => (spot.x, spot.y)))
+  tab
+}
+
+// The outline of the piece that's in hand.
+fn in_hand(tab: BrowserTab, flower: Str) -> Text? {
+  outline = css(".lifted .{flower} .cut-edge")
+  if tab.count(outline) == 0 { none } else { tab.attribute(outline, "d") }
+}
+
+test "a swipe over the cornflower scrolls the page, and the star can still be dragged to Edie" {
+  set_time_limit(120s)
+  tab = with_a_star_in_hand()
+  (star, top) = (in_hand(tab, "buttercup"), tab.bounding_box(css(".bench")).y)
+  swipe(tab, mat("cornflower"), [(20.0, 105.0), (20.0, -125.0)])
+  expect star is not none and in_hand(tab, "buttercup") == star
+  expect tab.bounding_box(css(".bench")).y < top - 50.0
+  expect tab.count(css("#mat-cornflower .bite")) == 0
+
+  tab.finger_down(mat("buttercup"), 0.0, -12.0)
+  tab.finger_move(css(".scene"), 396.0, 390.0)
+  tab.finger_up()
+  expect tab.attribute(css(".petal[data-name=Edie] .buttercup .cut-edge"), "d") == star
+}
