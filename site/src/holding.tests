@@ -1,6 +1,7 @@
 // Holding a piece on a touch screen, and putting it back.
+import random
 import test_tabs { BrowserTab, css }
-import ./helpers { mat, open_on_a_touch_screen }
+import ./helpers { caption, mat, open_on_a_touch_screen }
 import ./rules/point { polar }
 
 with test_tabs
@@ -38,4 +39,32 @@ test "a swipe over the cornflower scrolls the page, and the star can still be dr
   tab.finger_move(css(".scene"), 396.0, 390.0)
   tab.finger_up()
   expect tab.attribute(css(".petal[data-name=Edie] .buttercup .cut-edge"), "d") == star
+}
+
+test "nothing that a finger draws on any flower costs the piece that's in hand" {
+  set_time_limit(240s)
+  tab = open_on_a_touch_screen(1280, 800)
+  tab.tap("Pause")
+  tab.tap("Cut a poppy gutter")
+  gutter = in_hand(tab, "poppy")
+  var dice = random.new(1)
+  for flower in ["poppy", "cornflower", "buttercup", "daisy"] {
+    // A tap, a line and a loop. None begins on the piece, and some begin before it's cut.
+    for corners in [0, 1, 4] {
+      for is_cut_meanwhile in [false, true] {
+        if is_cut_meanwhile { tab.press_in("Hand it to Ada", "escape") }
+        tab.finger_down(mat(flower), 0.0, 100.0)
+        if is_cut_meanwhile { tab.press_in("Cut a poppy gutter", "enter") }
+        for corner in 1..=corners {
+          spot = polar(112.0, 60.0 + 360.0 * F64(corner) / F64(corners + 1) + dice.float() * 60.0)
+          tab.finger_move(mat(flower), spot.x, spot.y)
+          expect tab.count(css(".lasso, .cut-line")) == 0
+        }
+
+        tab.finger_up()
+        expect gutter is not none and in_hand(tab, "poppy") == gutter
+        expect tab.count(css(".bite")) == 1 and caption(tab).starts_with("Who will carry")
+      }
+    }
+  }
 }
