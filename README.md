@@ -13,6 +13,8 @@ and this one has only been tried in Chromium.
 - **Cut.** Draw a loop on a flower, or a line right across it or one of its petals. The shading shows
   the piece that you'd get by letting go. The buttons under each flower cut a ready-made roof, gutter
   or bowl. Escape puts a piece back, and flowers grow again.
+- **Hold it.** While you hold a piece, a finger on a flower scrolls the page and cuts nothing, though
+  it can still drag the piece itself.
 - **Hand it over.** Drag the piece to an ant, or pick her. If it's dropped anywhere else in the
   picture, the nearest sister takes it. Pip takes nothing.
 - **Arrange.** Drag an ant or her petal, and tilt the petal by its knob. The panel does the same from
@@ -107,7 +109,7 @@ in a pause. It goes back through your last 20 changes, newest first, and there's
 ## Limits
 
 - Only Undo brings back a piece that an ant has put down, or had replaced. One that's in your hand is
-  lost if you cut a second.
+  lost if you cut a second, with a mouse, a pen or a ready-made button.
 - Only the album is saved, so a reload loses the petals, puddles and stains, and leaves nothing to
   undo.
 - The album is kept in this browser alone. One that's killed may lose its last minute of saves.

@@ -8,7 +8,7 @@ import ./rules/scissors { Pattern, Piece }
 // views/flower_bed.css fades a bite over the same time.
 const time_to_regrow = 12s
 
-pub data Stroke { flower: Flower, pointer: Int, points: List<Point> }
+pub data Stroke { flower: Flower, pointer: Int, is_by_finger: Bool, points: List<Point> }
 pub data Bite { key id: Int, piece: Frozen<Piece> }
 
 pub var stroke: Stroke? = none
@@ -21,10 +21,12 @@ pub live is_untouched = @bites_taken == 0 and @in_hand is none and @stroke is no
 // What would come away if the stroke ended now.
 pub live promised: Piece? = if @stroke is some(drawn) { piece_cut_by(drawn) } else { none }
 
-// A second finger doesn't take the scissors from the first.
-pub fn begin_stroke(flower: Flower, pointer: Int, spot: Point) {
+// A second finger doesn't take the scissors from the first. While there's a piece in hand no finger
+// has them at all, since it may only mean to scroll.
+pub fn begin_stroke(flower: Flower, pointer: Int, is_by_finger: Bool, spot: Point) {
+  if is_by_finger and @in_hand is not none { return }
   if @stroke is none or @stroke?.pointer == pointer {
-    @stroke = Stroke { flower, pointer, points: [spot] }
+    @stroke = Stroke { flower, pointer, is_by_finger, points: [spot] }
   }
 }
 
@@ -70,6 +72,7 @@ pub fn snip(flower: Flower, pattern: Pattern) {
 }
 
 fn pick_up(piece: Piece) {
+  if @stroke?.is_by_finger == true { @stroke = none }
   @in_hand = Frozen.of(piece)
   narrator.hush()
 }

@@ -7,6 +7,7 @@ figcaption button { position: relative; width: 28px; min-width: 0; padding: 0 }
 
 /* A whole flower fits in the shortest window, with paper beside it to scroll by. */
 .mat { max-width: 70svh; margin-inline: auto; overflow: visible; cursor: crosshair; touch-action: none }
+.mat.scrolls { touch-action: auto }
 .bite { fill: var(--paper); fill-rule: evenodd; stroke: var(--paper); stroke-width: 4 }
 .healing { animation: regrow 1s 11s forwards }
 .lasso { fill: #fff; fill-opacity: .45; fill-rule: evenodd }
@@ -14,7 +15,7 @@ figcaption button { position: relative; width: 28px; min-width: 0; padding: 0 }
 .cut-line { stroke: var(--pen); stroke-width: 3.5; stroke-dasharray: 7 9 }
 .invitation { fill: #fff; font: italic bold 23px var(--font-heading); text-anchor: middle; stroke: #a51f1c; stroke-width: 5; paint-order: stroke }
 
-.lifted { cursor: grab }
+.lifted { cursor: grab; touch-action: none }
 .lifted.away { opacity: 0 }
 .bobbing { translate: 0 -12px; animation: hover 1s ease-in-out infinite alternate }
 .bobbing, .dragged { filter: drop-shadow(0 6px 4px #0004) }

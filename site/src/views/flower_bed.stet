@@ -48,14 +48,16 @@ view CuttingMat(flower: Flower) {
   <svg
     id="mat-{flower.name}"
     class="mat drawing"
+    class.scrolls={garden.in_hand is not none}
     viewBox={view_box}
     role="img"
     aria-label="A {flower.name} to draw on"
     on.pointerdown={
       if event.button == 0 and not arranging.drag.is_pressed {
-        garden.begin_stroke(flower, event.id, spot_on(flower, event))
+        garden.begin_stroke(flower, event.id, event.touch, spot_on(flower, event))
       }
     }
+    on.touchmove={if arranging.drag.is_pressed or garden.stroke is not none { event.prevent_default() }}
     on.pointermove={draw(event)}
     on.pointerup={garden.finish_stroke(event.id)}
     on.pointercancel={garden.cancel_stroke(event.id)}
