@@ -12,9 +12,10 @@ and this one has only been tried in Chromium.
 
 - **Cut.** Draw a loop on a flower, or a line right across it or one of its petals. The shading shows
   the piece that you'd get by letting go. The buttons under each flower cut a ready-made roof, gutter
-  or bowl. Escape puts a piece back, and flowers grow again.
+  or bowl. Flowers grow again.
 - **Hold it.** While you hold a piece, a finger on a flower scrolls the page and cuts nothing, though
-  it can still drag the piece itself.
+  it can still drag the piece itself. "Put it back" shows in the picture's corner, and returns the
+  piece to its flower, as Escape does.
 - **Hand it over.** Drag the piece to an ant, or pick her. If it's dropped anywhere else in the
   picture, the nearest sister takes it. Pip takes nothing.
 - **Arrange.** Drag an ant or her petal, and tilt the petal by its knob. The panel does the same from
@@ -46,9 +47,9 @@ in a pause. It goes back through your last 20 changes, newest first, and there's
 - A change is handing over a piece, putting one down, one step, or one whole drag of an ant, a petal
   or a knob, even if it's interrupted. Moves of the same slider for the same sister count as one, if
   there's no other change or Undo between them.
-- Cutting, choosing an ant, the weather, pausing and sending Pip back aren't changes. Nor is anything
-  that alters nothing, such as a drag or a slider that ends with everything as it began. A hand-over
-  always counts, even of a piece just like the one that she has.
+- Cutting, putting a piece back, choosing an ant, the weather, pausing and sending Pip back aren't
+  changes. Nor is anything that alters nothing, such as a drag or a slider that ends with everything
+  as it began. A hand-over always counts, even of a piece just like the one that she has.
 - If you make another change in the middle of a drag, the parts before and after it count separately.
 - Undoing a hand-over returns that piece to your hand, unless you're holding another. Then it's lost.
 - The sister whose change is undone becomes the chosen one, and the caption says what was undone. On

@@ -17,8 +17,11 @@ main {
 header { display: flex; flex-wrap: wrap; gap: 8px 16px; align-items: center; justify-content: space-between }
 h1 { margin: 0; color: var(--pen); font-size: 1.9rem; font-style: italic }
 
-.stage { display: grid; grid-template-columns: minmax(0, 1fr); gap: 8px }
+.stage { position: relative; display: grid; grid-template-columns: minmax(0, 1fr); gap: 8px }
 .bench { display: grid; grid-template-columns: minmax(0, 1fr) 340px; gap: 14px; align-items: start }
+
+/* It lies over the cloud, so nothing shifts when it comes or goes. */
+.put-back { position: absolute; top: 8px; right: 10px; z-index: 1; border: 2px solid var(--pen); background: var(--white); color: var(--pen) }
 
 @media (width < 1020px) {
   .bench { grid-template-columns: minmax(0, 1fr) }
@@ -34,7 +37,7 @@ h1 { margin: 0; color: var(--pen); font-size: 1.9rem; font-style: italic }
 @media (640px <= width < 1020px) and (height < 560px) {
   main { grid-template-columns: minmax(265px, 1fr) minmax(0, 340px) }
   header { grid-column: 1 / -1 }
-  .stage { position: sticky; top: 0; align-self: start }
+  .stage { position: sticky; top: 0; place-self: start center; width: min(100%, 100svh * 2.4 - 10px) }
 }
 
 /* With no room under the ants or beside them, they scroll away with the rest. */

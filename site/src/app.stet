@@ -36,6 +36,9 @@ view Page() {
     </header>
     <div class="stage">
       <Scene/>
+      if garden.in_hand is not none {
+        <button class="put-back small" on.click={garden.put_back()}>"Put it back"</button>
+      }
       <Caption/>
     </div>
     <div class="bench">

@@ -1,7 +1,7 @@
 // Holding a piece on a touch screen, and putting it back.
 import random
 import test_tabs { BrowserTab, css }
-import ./helpers { caption, mat, open_on_a_touch_screen }
+import ./helpers { caption, is_within, mat, open_on_a_touch_screen, trace_over }
 import ./rules/point { polar }
 
 with test_tabs
@@ -67,4 +67,40 @@ test "nothing that a finger draws on any flower costs the piece that's in hand" 
       }
     }
   }
+}
+
+test "\"Put it back\" empties the hand, shifts no flower, and is nothing to undo" {
+  set_time_limit(120s)
+  tab = with_a_star_in_hand()
+  flowers = tab.bounding_boxes(css(".mat"))
+  tab.tap("Put it back")
+  expect tab.count(css(".lifted, .bite")) == 0 and not tab.is_visible("Put it back")
+  expect tab.is_disabled("Undo") and tab.bounding_boxes(css(".mat")) == flowers
+
+  swipe(tab, mat("cornflower"), [(20.0, 105.0), (20.0, -125.0)])
+  expect in_hand(tab, "cornflower") is not none and tab.is_visible("Put it back")
+  expect tab.bounding_boxes(css(".mat")) == flowers
+}
+
+test "\"Put it back\" is in the picture in any window, clear of the words about swiping" {
+  set_time_limit(120s)
+  tab = open_on_a_touch_screen(1280, 800)
+  tab.tap("Pause")
+  tab.tap("Cut a daisy bowl")
+  for (width, height) in [(1280, 800), (390, 800), (320, 200), (640, 360), (1000, 200)] {
+    tab.resize(width, height)
+    button = tab.bounding_box("Put it back")
+    expect is_within(button, tab.bounding_box(css(".window")))
+    if width < 1020 { expect not button.overlaps(tab.bounding_box(css(".swipe"))) }
+  }
+}
+
+test "a mouse or a ready-made button still cuts a second piece in place of the first" {
+  set_time_limit(120s)
+  tab = with_a_star_in_hand()
+  trace_over(tab, mat("cornflower"), [(20.0, 105.0), (20.0, -125.0)])
+  tab.pointer_up()
+  expect in_hand(tab, "cornflower") is not none and tab.count(css(".lifted")) == 1
+  tab.tap("Cut a poppy bowl")
+  expect in_hand(tab, "poppy") is not none and tab.count(css(".lifted")) == 1
 }

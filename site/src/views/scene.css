@@ -15,6 +15,11 @@
   pointer-events: none;
 }
 
+/* This keeps the words clear of "Put it back". */
+@container (width < 350px) {
+  .swipe.lowered { top: 52px }
+}
+
 @media (width >= 700px) {
   .swipe { display: none }
 }
@@ -26,7 +31,6 @@
 
 /* In a short window all of its height shows, and it's still wide enough to keep the names apart. */
 @media (640px <= width < 1020px) and (height < 560px) {
-  .window { width: min(100%, 100svh * 2.4 - 10px); margin-inline: auto }
   .picture { min-width: clamp(450px, (100svh - 92px) * 2.4, 740px) }
   .swipe { display: block }
 }

@@ -1,6 +1,7 @@
 // The picture of the march.
 import ../arranging
 import ../celebrating
+import ../garden
 import ../play
 import ../rules/column { partner_of }
 import ./finale { FinaleGarland, FinaleMeadow }
@@ -22,7 +23,7 @@ pub view Scene() {
   >
     <div class="picture">
       <Meadow/>
-      if not @has_slid { <p class="swipe">"Swipe the sky to see the others →"</p> }
+      if not @has_slid { <p class="swipe" class.lowered={garden.in_hand is not none}>"Swipe the sky to see the others →"</p> }
       <svg
         class="scene drawing"
         viewBox="0 0 {scenery.width} {scenery.height}"
