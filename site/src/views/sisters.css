@@ -23,6 +23,11 @@
 .name[aria-pressed="true"] { background: var(--pen); color: var(--white) }
 .name.offered { background: var(--primary); color: var(--primary-foreground) }
 
+/* The shortest windows have the smallest picture, where full-sized names would hide each other. */
+@media (height < 280px) {
+  .name { padding-inline: 4px; font-size: .85rem }
+}
+
 @keyframes wave { to { rotate: 9deg } }
 
 .star { fill: #ffd43b; stroke: #bf8408; stroke-width: 1.6; pointer-events: none }
