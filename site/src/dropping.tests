@@ -1,6 +1,6 @@
 // Who takes a piece that's dropped in the picture.
-import test_tabs { BrowserTab, becomes_true, css }
-import ./helpers { open_page, start_over, x_of }
+import test_tabs { BrowserTab, becomes_true, css, wait }
+import ./helpers { caption, numbers_in, open_page, start_over, trace_over, x_of }
 
 with test_tabs
 
@@ -39,4 +39,85 @@ test "a piece that's dropped on Edie's skirt goes to her, and not to Fern who's 
   tab.click("Pause")
   drop_a_daisy_bowl(tab, 348.0, 396.0)
   expect holding(tab, "daisy") == ["Edie"] and tab.count(css(".petal")) == 1
+}
+
+// Spots on a sister who stands at the origin and faces right.
+const tail = (-57.0, -52.0)
+const face = (33.0, -90.0)
+const feeler_tip = (54.0, -118.0)
+
+fn spot_on(tab: BrowserTab, name: Str, part: (F64, F64)) -> (F64, F64) {
+  [x, y, facing, _] =
+    numbers_in(tab, ".sister[data-name={name}]", "transform") else panic("she isn't drawn")
+  (x + part.0 * facing, y + part.1)
+}
+
+fn taker(tab: BrowserTab) -> Text? {
+  if tab.count(css(".lifted")) == 0 { tab.texts(css(".panel h2"))[0] } else { none }
+}
+
+test "a piece goes to the sister that it's dropped or clicked on, however she's standing" {
+  set_time_limit(240s)
+  tab = open_page()
+  start_over(tab)
+  tab.click("Clover")
+  for _ in 0..3 { tab.click("Step back") }
+  for name in ["Edie", "Bea"] {
+    tab.click("Cut a poppy bowl")
+    tab.click("Hand it to {name}")
+  }
+
+  // Fern helps from behind, Ada faces back to help, Clover is close to Dot, and Pip is by Fern.
+  expect becomes_true(20s, () => x_of(tab, "Fern") == 308.0 and x_of(tab, "Ada") == 928.0)
+  tab.click("Pause")
+  is_dropped = each(true, false)
+  for name in ["Fern", "Ada", "Edie", "Bea", "Dot", "Clover"] {
+    // Ada's and Bea's feelers cross.
+    for part in [tail, face, feeler_tip].filter(
+      part => part != feeler_tip or name is not "Ada" | "Bea"
+    ) {
+      (x, y) = spot_on(tab, name, part)
+      if is_dropped {
+        drop_a_daisy_bowl(tab, x, y)
+      } else {
+        tab.click("Cut a daisy bowl")
+        trace_over(tab, css(".scene"), [(x, y)])
+        tab.pointer_up()
+      }
+
+      expect taker(tab) == name
+    }
+  }
+}
+
+test "where one sister is passing another, the one who's drawn on top takes the piece" {
+  set_time_limit(120s)
+  tab = open_page()
+  tab.click("Pause")
+  start_over(tab)
+  tab.set_frame_rate(60)
+  for _ in 0..4 { tab.click("Step forward") }
+  expect becomes_true(1s, () => x_of(tab, "Clover") - x_of(tab, "Dot") < 30.0)
+
+  // Clover is now further back in the column, and so on top. Her tail is over Dot's skirt.
+  (x, y) = spot_on(tab, "Clover", tail)
+  drop_a_daisy_bowl(tab, x, y)
+  expect 0.0 < x_of(tab, "Clover") - x_of(tab, "Dot") < 30.0
+  expect taker(tab) == "Clover"
+}
+
+test "Pip takes nothing where she's drawn over a sister, and her glow shields nobody" {
+  set_time_limit(120s)
+  tab = open_page()
+  tab.click("Pause")
+  pip = numbers_in(tab, ".pip", "transform")[0]
+  trace_over(tab, css(".scene"), [(236.0, 390.0), (220.0, 390.0), (100.0, 390.0)])
+  tab.pointer_up()
+  wait(1s)
+  expect x_of(tab, "Fern") == 184.0 and 140.0 < pip < 170.0
+
+  drop_a_daisy_bowl(tab, pip + 7.0, 412.0)
+  expect taker(tab) is none and caption(tab).starts_with("Pip is too little")
+  drop_a_daisy_bowl(tab, pip - 10.0, 394.0)
+  expect taker(tab) == "Fern"
 }
