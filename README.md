@@ -16,8 +16,10 @@ and this one has only been tried in Chromium.
 - **Hold it.** While you hold a piece, a finger on a flower scrolls the page and cuts nothing, though
   it can still drag the piece itself. "Put it back" shows in the picture's corner, and returns the
   piece to its flower, as Escape does.
-- **Hand it over.** Drag the piece to an ant, or pick her. If it's dropped anywhere else in the
-  picture, the nearest sister takes it. Pip takes nothing.
+- **Hand it over.** Drag the piece to any part of an ant's body, or pick her. Where two overlap, it's
+  the one who's drawn on top. If it's dropped anywhere else in the picture, even on a petal, the
+  nearest sister takes it. Pip takes nothing, so a piece that's dropped on her stays in your hand, as
+  does one that's just beside her and on no sister.
 - **Arrange.** Drag an ant or her petal, and tilt the petal by its knob. The panel does the same from
   a keyboard. Where petals overlap, the one nearer the back of the column is on top.
 - **Undo.** The button beside Pause takes back your last change, and so do Ctrl+Z and Cmd+Z.

@@ -1,4 +1,5 @@
 // Choosing an ant, handing her a piece, dragging things about in the picture, and undoing it.
+import browser
 import page
 import extra/sortable/dragging
 import ./garden
@@ -40,6 +41,15 @@ pub fn choose(id: Int) {
   narrator.announce(
     "{play.sister(id).name()} hoists it. Drag it into place, and pull its knob to tilt it."
   )
+}
+
+// The area that takes a sister's clicks is wider than she is, and may cover part of her neighbor.
+pub fn click_on(id: Int, event: PointerEvent) {
+  if garden.in_hand is not none and ant_at(event.client_x, event.client_y) is some(:sister(seen)) {
+    choose(seen)
+  } else {
+    choose(id)
+  }
 }
 
 pub fn choose_pip() {
@@ -139,16 +149,34 @@ fn end_drag() {
   play.end_drag()
 }
 
-// A piece that's dropped in the picture goes to the nearest sister, unless it's dropped on Pip.
+// A piece goes to the sister that it's dropped on. From anywhere else in the picture it goes to the
+// nearest, unless it's dropped on Pip or her glow.
 fn let_go() {
   was_a_piece = @dragged == :piece
   end_drag()
   if not was_a_piece or not is_over(".window") { return }
-  if is_over(".pip .glow") { return choose_pip() }
+  match ant_at(@drag.pointer.x, @drag.pointer.y) {
+    some(:sister(id)) => return choose(id)
+    some(:pip) => return choose_pip()
+    none => if is_over(".pip .glow") { return choose_pip() }
+  }
 
   spot = in_scene(@drag.pointer.x, @drag.pointer.y)
   nearest = play.march.column.ants.min_by(ant => (ant.stance.x - spot.x).abs())?.id else return
   choose(nearest)
+}
+
+// The ant who's drawn on top at this point of the window. Only the browser knows where a bow, a
+// dance or a stride has put each part of her.
+fn ant_at(client_x: F64, client_y: F64) -> Choice? {
+  for element in document.elements_from_point(client_x, client_y) {
+    if element.closest(".pip .body") is not none { return :pip }
+    if element.closest("[data-body-of]")?.get_attribute("data-body-of")?.to_int() is some(id) {
+      return :sister(id)
+    }
+  }
+
+  none
 }
 
 fn is_over(selector: Literal) -> Bool {

@@ -1,7 +1,7 @@
 .pen { stroke: var(--pen); stroke-width: var(--nib, 2.6) }
 .skin { fill: var(--white) }
 .eye { fill: var(--pen) }
-.mouth { stroke-width: 2 }
+.mouth { stroke-width: 2; pointer-events: none }
 .grin { fill: var(--pen) }
 .brim { stroke: var(--pen); stroke-width: 1.8 }
 .limb { stroke: var(--pen); stroke-width: 9.5 }

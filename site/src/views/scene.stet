@@ -82,7 +82,7 @@ view Marchers() {
   for rank, ant in @ants {
     partner = @ants[partner_of(rank)]
     if ant.is_holding_up(partner) {
-      <HelpingArm helper={ant.stance} helped={partner.stance}/>
+      <HelpingArm id={ant.id} helper={ant.stance} helped={partner.stance}/>
     }
   }
 }

@@ -39,13 +39,14 @@ pub view Sister(ant: Ant) {
     role="presentation"
     data-name={ant.name()}
     transform={placement(ant.stance)}
-    on.click={arranging.choose(ant.id)}
+    on.click={arranging.click_on(ant.id, event)}
     on.pointerdown={arranging.grab_from(ant.id, :ant, event)}
   >
     <rect class="reach" x="-60" y="-132" width="112" height="140"/>
     if @is_cheering { <Stars/> }
     <g
       class="body"
+      data-body-of={ant.id}
       class.dancing={@is_cheering}
       class.wobbling={ant.effort is :wobbling(_)}
       transform="rotate({ant.effort.sway()})"
@@ -93,12 +94,13 @@ pub view NameTag(id: Int, name: Str, x: F64) {
 }
 
 // A sister's arm, reaching for the bottom of her partner's stalk.
-pub view HelpingArm(helper: Stance, helped: Stance) {
+pub view HelpingArm(id: Int, helper: Stance, helped: Stance) {
   live shoulder = helper.to_scene(Point(8.0, -62.0))
   live stalk = helped.to_scene(hands + Point(0.0, 10.0))
 
   <path
     class="arms helping"
+    data-body-of={id}
     d="M{pair(@shoulder)}Q{pair((@shoulder + @stalk) / 2.0 + Point(0.0, 14.0))} {pair(@stalk)}a3 3 0 1 1 1-1"
   />
 }
