@@ -39,6 +39,8 @@ test "a piece that's dropped on Edie's skirt goes to her, and not to Fern who's 
   tab.click("Pause")
   drop_a_daisy_bowl(tab, 348.0, 396.0)
   expect holding(tab, "daisy") == ["Edie"] and tab.count(css(".petal")) == 1
+  wait(2s)
+  expect x_of(tab, "Fern") == 248.0
 }
 
 // Spots on a sister who stands at the origin and faces right.

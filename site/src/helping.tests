@@ -1,0 +1,57 @@
+// What a helper does in a pause, when her partner's piece goes.
+import test_tabs { BrowserTab, becomes_true, css, wait }
+import ./helpers { numbers_in, open_page, start_over, x_of }
+
+with test_tabs
+
+// Hands her these poppy pieces in turn, and pauses once her helper has got to `x`.
+fn paused_with_help(name: Str, patterns: [Str], helper: Str, x: F64) -> BrowserTab {
+  tab = open_page()
+  start_over(tab)
+  for pattern in patterns {
+    tab.click("Cut a poppy {pattern}")
+    tab.click("Hand it to {name}")
+  }
+
+  expect becomes_true(20s, () => x_of(tab, helper) == x)
+  tab.click("Pause")
+  tab
+}
+
+test "Ada goes on helping after a slider's Undo, and goes home when Bea's bowl goes" {
+  set_time_limit(120s)
+  tab = paused_with_help("Bea", ["bowl"], "Ada", 928.0)
+  tab.type("Height", "120")
+  tab.click("Undo")
+  wait(2s)
+  expect x_of(tab, "Ada") == 928.0 and tab.count(css(".helping")) == 1
+
+  tab.click(each("Undo", "Put it down"))
+  wait(2s)
+  expect numbers_in(tab, ".sister[data-name=Ada]", "transform") == [988.0, 448.0, 1.0, 1.0]
+  expect tab.count(css(".helping")) == 0
+}
+
+test "Edie goes home when Undo gives Fern back her roof" {
+  set_time_limit(120s)
+  tab = paused_with_help("Fern", ["roof", "bowl"], "Edie", 336.0)
+  tab.click("Undo")
+  wait(2s)
+  expect x_of(tab, "Edie") == 396.0 and tab.count(css(".helping")) == 0
+
+  // The bowl is in hand again, and the roof is Fern's.
+  held = tab.attribute(css(".petal[data-name=Fern] .cut-edge"), "d")
+  tab.click("Cut a poppy roof")
+  expect tab.attribute(css(".lifted .cut-edge"), "d") == held
+}
+
+test "Fern goes home when Edie's bowl is replaced, and comes again once the new one is heavy" {
+  set_time_limit(120s)
+  tab = paused_with_help("Edie", ["bowl"], "Fern", 308.0)
+  tab.click("Cut a daisy bowl")
+  tab.click("Hand it to Edie")
+  wait(2s)
+  expect x_of(tab, "Fern") == 248.0 and tab.count(css(".helping")) == 0
+  tab.click("March on")
+  expect becomes_true(20s, () => x_of(tab, "Fern") == 308.0)
+}
