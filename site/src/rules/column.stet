@@ -24,6 +24,10 @@ pub type Column { pub readonly ants: List<Ant>, pub readonly places: List<Int> }
   claim every ant in @ants {
     F64(rearmost) <= ant.stance.x <= F64(foremost) and ant.stance.is_in_the_picture()
   }
+  // A sister who holds nothing neither wobbles nor calls for help.
+  claim every ant in @ants {
+    if ant.petal is none { ant.effort is :easy }
+  }
 
 pub fn Column.new() -> Column {
   places: List<Int> = [248, 396, 544, 692, 840, 988]
@@ -170,6 +174,11 @@ pub fn Column.march(edit self) {
     was.stance.x - 12.0 <= now.stance.x <= was.stance.x + 12.0
       and now.is_helping == (old @ants)[partner_of(rank)].effort.calls_for_help()
       and (now.is_helping or now.stance.x == approach(was.stance.x, F64(@places[rank]), 12.0))
+  }
+
+  // Nobody goes on helping a sister who holds nothing.
+  claim every rank, ant in @ants {
+    if ant.is_helping { @ants[partner_of(rank)].petal is not none }
   }
 
   for rank in 0..sisters {
