@@ -57,7 +57,9 @@ view CuttingMat(flower: Flower) {
         garden.begin_stroke(flower, event.id, event.touch, spot_on(flower, event))
       }
     }
-    on.touchmove={if arranging.drag.is_pressed or garden.stroke is not none { event.prevent_default() }}
+    on.touchmove={
+      if arranging.drag.is_pressed or garden.stroke is not none { event.prevent_default() }
+    }
     on.pointermove={draw(event)}
     on.pointerup={garden.finish_stroke(event.id)}
     on.pointercancel={garden.cancel_stroke(event.id)}

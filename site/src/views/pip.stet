@@ -28,7 +28,9 @@ pub view Pip() {
     </radialGradient>
     <circle class="glow" cx="-4" cy="-52" r="90" fill="url(#glow)"/>
     // She walks on the near side of the path.
-    <g class="body" transform="translate(0 8)"><AntBody blots={play.march.smallest.outfit.blots()}/></g>
+    <g class="body" transform="translate(0 8)">
+      <AntBody blots={play.march.smallest.outfit.blots()}/>
+    </g>
     if @activity is :greeting(_, _) {
       <path class="heart" d="M0-170c-50-34-18-62 0-36c18-26 50 2 0 36"/>
     }

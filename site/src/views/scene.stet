@@ -23,7 +23,11 @@ pub view Scene() {
   >
     <div class="picture">
       <Meadow/>
-      if not @has_slid { <p class="swipe" class.lowered={garden.in_hand is not none}>"Swipe the sky to see the others →"</p> }
+      if not @has_slid {
+        <p class="swipe" class.lowered={garden.in_hand is not none}>
+          "Swipe the sky to see the others →"
+        </p>
+      }
       <svg
         class="scene drawing"
         viewBox="0 0 {scenery.width} {scenery.height}"
