@@ -58,6 +58,8 @@ in a pause. It goes back through your last 20 changes, newest first, and there's
   a phone the picture slides along to her.
 - Undo doesn't take back stains, wishes or rain. A piece that comes back is hoisted without its
   puddle, and a sister who's helping hurries to her partner's side.
+- In a pause, a helper is back in her place within two seconds if her partner's piece is put down,
+  replaced, or taken away by Undo. Once the rain goes on, a heavy puddle calls her again.
 - With nothing to undo, the button is unavailable. That's so on opening the page, and whenever the
   scene starts over.
 - Undo does nothing during a drag, even of a slider, or during a stroke, or while the album or a
@@ -272,10 +274,13 @@ else. No stain is deeper than three colored drips make it.
 
 **Proved:** Weighing counts the still drips that each sister's petal holds up. Given too heavy a load
 she wobbles unless her partner is holding her up, and then she's steady. Once she has called for
-help, the call stands until her load is light, and her partner counts as helping all that time.
+help, the call stands until her load is light or her piece goes, and her partner counts as helping
+all that time. A sister who holds nothing doesn't wobble, and nobody is helping her a tick later,
+even in a pause. In a pause, nobody helps with a piece that's found to be new since the last weighing.
 
-**Only tested:** that the weights are kept up to date as it rains, that she does call, and that her
-partner really walks over and gets there, even if all six need help.
+**Only tested:** that the weights are kept up to date as it rains, that every new piece is found to
+be new, that she does call, and that her partner really walks over and gets there, even if all six
+need help. So is how soon a helper gets home.
 
 ### Pip trots up the dry corridor
 
@@ -343,8 +348,7 @@ that a piece returns to your hand in the shape that you cut, what becomes of pud
 and when Undo is unavailable or does nothing.
 
 That the sisters and petals really get back, and within two seconds, is only tested too, and on a
-simulated clock. It isn't always so. In a pause a helper stays beside a partner who no longer needs
-her, and very large puddles can make it take longer.
+simulated clock. It isn't always so. Very large puddles can make it take longer.
 
 ## The code
 

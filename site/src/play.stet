@@ -109,9 +109,8 @@ task try_saving_again {
 }
 
 fn tick() {
-  // In a pause the rain hangs in the air, but the ants still go where they're put.
   worn = if @is_paused {
-    @march.move_ants()
+    @march.tick_in_a_pause()
     List.filled(sisters, List<Outfit>())
   } else {
     @march.tick()

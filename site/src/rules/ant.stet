@@ -35,12 +35,19 @@ pub fn Ant.is_holding_up(self, sister: Ant) -> Bool {
 
 pub fn Ant.held(self) -> (Frozen<Piece>, Grip)? { @petal.map(petal => (petal.piece, petal.grip)) }
 
+pub fn Ant.empty_handed(self) -> Ant { Ant { ..self, petal: none, effort: :easy } }
+
+// The last weighing may be of a piece that she has since put down.
+pub fn Ant.load_in(self, loads: [Int]) -> Int {
+  if @petal is none { 0 } else { loads[@id] }
+}
+
 // A piece that she still has glides back with its puddle. Any other is hoisted afresh.
 pub fn Ant.sent_back(self, place: Int, held: (Frozen<Piece>, Grip)?) -> Ant {
   proved require if held is some((_, grip)) { grip.is_within_reach() }
 
   var ant = Ant { ..self, is_hurrying: true }
-  if held is not some((piece, grip)) { return Ant { ..ant, petal: none } }
+  if held is not some((piece, grip)) { return ant.empty_handed() }
   if edit ant.petal is some(petal) and petal.piece == piece {
     petal.hold(grip)
   } else {

@@ -46,7 +46,10 @@ pub fn Column.hand(edit self, id: Int, piece: Piece) {
   @ants[rank].pieces_handed += 1
 }
 
-pub fn Column.put_down(edit self, id: Int) { @ants[@rank_of(id)].petal = none }
+pub fn Column.put_down(edit self, id: Int) {
+  rank = @rank_of(id)
+  @ants[rank] = @ants[rank].empty_handed()
+}
 
 pub fn Column.hold(edit self, id: Int, grip: Grip) {
   if edit @ants[@rank_of(id)].petal is some(petal) { petal.hold(grip) }
@@ -194,14 +197,19 @@ pub fn Column.bear(edit self, loads: [Int]) {
   // Each bears her own load, and is helped only if her partner is holding her up.
   claim every rank, was in old @ants {
     has_help = (old @ants)[partner_of(rank)].is_holding_up(was)
-    identical(@ants[rank], Ant { ..was, effort: was.effort.after_tick(loads[was.id], has_help) })
+    identical(@ants[rank], Ant {
+      ..was,
+      effort: was.effort.after_tick(was.load_in(loads), has_help),
+    })
   }
 
   for rank in 0..sisters {
     has_help = @ants[partner_of(rank)].is_holding_up(@ants[rank])
-    @ants[rank].effort = @ants[rank].effort.after_tick(loads[@ants[rank].id], has_help)
+    @ants[rank].effort = @ants[rank].effort.after_tick(@ants[rank].load_in(loads), has_help)
   }
 }
+
+pub fn Column.put_at_ease(edit self, rank: Int) { @ants[rank].effort = :easy }
 
 // Returns what each sister wore just after each drip that splashed her, in order, by her rank.
 pub fn Column.stand_in(edit self, drips: [Drip]) -> List<List<Outfit>> {

@@ -1,6 +1,7 @@
 // The whole march: the ants, their petals and the rain, a tick at a time.
 import random
-import ./column { Column, sisters }
+import ./ant { Ant }
+import ./column { Column, partner_of, sisters }
 import ./drip { Drip }
 import ./field { Cell, columns, ground_row, has_same_petals, rows }
 import ./ground { Ground }
@@ -34,6 +35,8 @@ pub type Parade {
   pub readonly ticks: Int = 0,
   tiles: Map<Int, Tile> = Map(),
   loads: List<Int> = List.filled(sisters, 0),
+  // How many pieces each sister had been handed when `loads` was counted, by her id.
+  pieces_weighed: Map<Int, Int> = Map(),
   cloud: random.Rng,
 }
 
@@ -77,6 +80,7 @@ pub fn Parade.tick(edit self) -> ignorable List<List<Outfit>> {
   if @ticks % ticks_per_survey == 0 {
     @water.forecast()
     @loads = loads_in(@water)
+    @pieces_weighed = Map.of(@column.ants, ant => (ant.id, ant.pieces_handed))
   }
 
   @ground.tick(@water.is_rained_on, landed)
@@ -85,6 +89,30 @@ pub fn Parade.tick(edit self) -> ignorable List<List<Outfit>> {
   @smallest.stand_in(@water.drips)
   @column.stand_in(@water.drips)
 }
+
+// The rain hangs in the air, but the ants still go where they're put. Nobody is weighed, so a new
+// piece counts as empty until the rain goes on.
+pub fn Parade.tick_in_a_pause(edit self) {
+  // A sister helps just if her partner had called for help, and still has the piece that was heavy.
+  claim every rank, ant in @column.ants {
+    partner = (old @column).ants[partner_of(rank)]
+    ant.is_helping
+      == (partner.effort.calls_for_help()
+        and partner.petal is not none
+        and (old self).has_weighed(partner))
+  }
+
+  for rank in 0..sisters {
+    if not @has_weighed(@column.ants[rank]) {
+      @loads[@column.ants[rank].id] = 0
+      @column.put_at_ease(rank)
+    }
+  }
+
+  @move_ants()
+}
+
+fn Parade.has_weighed(self, ant: Ant) -> Bool { @pieces_weighed.get(ant.id) == ant.pieces_handed }
 
 fn Parade.with_ants_moved(self) -> Parade {
   var moved = copy self

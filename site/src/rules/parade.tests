@@ -1,3 +1,4 @@
+import ./column { partner_of }
 import ./field { cell_at }
 import ./helpers { newest, piece_of, rectangle, run_for, strip_of, whole }
 import ./ink { Hue }
@@ -163,7 +164,7 @@ test "a helper keeps up with a sister who takes a step, and doesn't run home" {
 
 // In a pause, the ants go where they're put and the rain hangs still.
 fn settle(edit march: Parade) {
-  for _ in 0..50 { march.move_ants() }
+  for _ in 0..50 { march.tick_in_a_pause() }
 }
 
 fn outline_of(march: Parade, id: Int) -> Shape {
@@ -324,6 +325,7 @@ test "a bowl that's sent back to where it was takes its puddle along" {
 
 test "even a helper is back from the far end within two seconds, and then ambles again" {
   var column = Column()
+  column.hand(4, snip(:poppy, :bowl))
   column.hand(5, snip(:poppy, :roof))
   for _ in 0..200 {
     column.bear([0, 0, 0, 0, 50, 0])
@@ -344,4 +346,52 @@ test "even a helper is back from the far end within two seconds, and then ambles
   column.step(4, false)
   column.march()
   expect column.ants[5].stance.x == 840.0 + 88.0 - 2.0
+}
+
+fn with_everyone_helped() -> Parade {
+  var march = Parade(1)
+  march.weather = :downpour
+  for id in 0..sisters { march.column.hand(id, snip(:poppy, :bowl)) }
+  expect run_until(edit march, now => now.column.ants.all(ant => ant.effort == :steadied))
+  march
+}
+
+type Loss = put_down | replaced | replaced_alike | brought_back
+
+test "in a pause, a sister whose piece goes loses her helper, and nobody else does" {
+  set_time_limit(120s)
+  helped = with_everyone_helped()
+  for id in 0..sisters {
+    for loss in Loss.all {
+      var march = copy helped
+      match loss {
+        :put_down | :brought_back => march.column.put_down(id)
+        :replaced => march.column.hand(id, snip(:daisy, :roof))
+        :replaced_alike => march.column.hand(id, snip(:poppy, :bowl))
+      }
+
+      if loss == :brought_back { march.column.restore(helped.column.layout()) }
+      for _ in 0..2 * ticks_per_second { march.tick_in_a_pause() }
+      helper = march.column.ants[partner_of(id)]
+      expect helper.stance.x == F64(march.column.places[helper.id])
+        and not helper.stance.is_facing_back
+      expect march.column.ants.filter(ant => not ant.is_helping).map(ant => ant.id) == [helper.id]
+
+      // She doesn't wobble under the weight of the piece that has gone.
+      march.tick()
+      if loss is :put_down | :replaced { expect march.column.ants[id].effort == :easy }
+    }
+  }
+}
+
+test "in the rain, a helper stays while a new bowl catches the old one's puddle" {
+  set_time_limit(120s)
+  var march = with_a_full_bowl()
+  march.column.hand(2, snip(:poppy, :bowl))
+  for _ in 0..2 * ticks_per_second {
+    march.tick()
+    expect march.column.ants[3].is_helping
+  }
+
+  expect puddle_of(march, 2).size > 200
 }
