@@ -17,6 +17,14 @@ const cup = [
   [125, -120], [125, 125], [-125, 125], [-125, -120], [-70, -120],
 ]
 
+// Who's dragged, by what, where to, and how long it then rains. Each sends a full cup back through
+// the others: along the whole column either way, and down into them from above.
+const drags = [
+  ["Fern", "sister", [1190, 390], 60],
+  ["Ada", "sister", [10, 390], 30],
+  ["Edie", "petal", [1000, 60], 30],
+]
+
 const types = { ".html": "text/html", ".js": "text/javascript", ".svg": "image/svg+xml" }
 const server = createServer((request, response) => {
   const path = request.url == "/" ? "/index.html" : request.url
@@ -90,26 +98,35 @@ try {
   const { targetId } = await send("Target.createTarget", { url: "about:blank" })
   sessionId = (await send("Target.attachToTarget", { targetId, flatten: true })).sessionId
   await send("Emulation.setDeviceMetricsOverride", { width: 1280, height: 800, deviceScaleFactor: 1, mobile: false })
-  for (const isPaused of [false, true]) {
-    await send("Page.navigate", { url: `http://127.0.0.1:${server.address().port}/` })
-    await sleep(3000)
-    for (const label of ["Start over", "Rinse everyone", "Downpour"]) await click(label)
-    for (const name of sisters) {
-      // Cutting a ready-made piece makes the poppy whole again.
-      for (const label of ["Cut a poppy roof", "Cut a daisy roof"]) await click(label)
-      await trace("#mat-poppy", cup)
-      await click(`Hand it to ${name}`)
-    }
+  await send("Page.navigate", { url: `http://127.0.0.1:${server.address().port}/` })
+  await sleep(3000)
+  for (const label of ["Start over", "Rinse everyone", "Downpour"]) await click(label)
+  for (const name of sisters) {
+    // Cutting a ready-made piece makes the poppy whole again.
+    for (const label of ["Cut a poppy roof", "Cut a daisy roof"]) await click(label)
+    await trace("#mat-poppy", cup)
+    await click(`Hand it to ${name}`)
+  }
 
-    await sleep(120_000)
-    const places = await inPage(timeUndo)
-    const x = await inPage(() => document.querySelector(".sister[data-name=Fern]").transform.baseVal[0].matrix.e)
-    await trace(".scene", [[x, 390], [x + 20, 390], [1190, 390]])
-    await sleep(60_000)
-    if (isPaused) await click("Pause")
-    const { took, frames } = await inPage(timeUndo, places)
-    console.log(`${isPaused ? "In a pause" : "In the rain"}, Undo took ${took} ms, and its longest frame ${Math.max(...frames)} ms.`)
-    if (took > longestUndo || Math.max(...frames) > longestFrame) process.exitCode = 1
+  await sleep(120_000)
+  for (const [name, part, to, seconds] of drags) {
+    for (const isPaused of [false, true]) {
+      const places = await inPage(timeUndo)
+      const [x, y] = await inPage(selector => {
+        const { e, f } = document.querySelector(selector).transform.baseVal[0].matrix
+        return [e, f]
+      }, `.${part}[data-name=${name}]`)
+      const from = [x, part == "petal" ? y + 70 : y - 58]
+      await trace(".scene", [from, [from[0] + 20, from[1]], to])
+      await sleep(seconds * 1000)
+      if (isPaused) await click("Pause")
+      const { took, frames } = await inPage(timeUndo, places)
+      if (isPaused) await click("March on")
+      const longest = Math.max(...frames)
+      console.log(`${name} to ${to}${isPaused ? ", in a pause" : ""}: Undo took ${took} ms, and a frame ${longest}.`)
+      if (took > longestUndo || longest > longestFrame) process.exitCode = 1
+      await sleep(20_000)
+    }
   }
 } finally {
   server.close()
