@@ -1,25 +1,34 @@
 // Finds room for drips that moving petals have pressed together. Each is known by its position in
 // a list.
 import ./downhill { is_downhill }
-import ./field { Cell, Field, has_only_filled, has_same_petals }
+import ./field { Cell, Field, cell_of, columns, rows, has_only_filled, has_same_petals }
 
 // A drip's trail begins where the petals left it, and goes on to wherever it was crowded. It's
-// empty if the drip has no place yet. `seats` says which drip is in each cell of water.
+// empty if the drip has no place yet. `seats` says which drip is in each cell of water, and
+// `searched_for` which drip's search was the last to reach it. Both go by the cell's index.
 pub type Crowd {
   pub readonly field: Field,
   pub readonly trails: List<List<Cell>>,
-  seats: Map<Cell, Int> = Map(),
+  seats: List<Int> = List.filled(columns * rows, -1),
+  searched_for: List<Int> = List.filled(columns * rows, -1),
 }
   // Each cell of water is the end of just one trail, and no trail ends in any other cell of the
   // grid.
   claim is_seated(@field, @trails, @seats)
   claim every trail in @trails { is_through_water(@field, trail) }
 
-spec fn is_seated(field: Field, trails: [List<Cell>], seats: Map<Cell, Int>) -> Bool {
-  (every cell: Cell { (field.at(cell) is :water) == seats.has(cell) })
-    and (every cell, who in seats { 0 <= who < trails.size and trails[who].last() == cell })
+spec fn is_seated(field: Field, trails: [List<Cell>], seats: [Int]) -> Bool {
+  seats.size == columns * rows
+    and (every cell: Cell {
+      if field.at(cell) is :water {
+        who = seats[cell.index()]
+        0 <= who < trails.size and trails[who].last() == cell
+      }
+    })
     and every who, trail in trails {
-      if trail.last() is some(cell) and cell.is_on_grid() { seats.get(cell) == who }
+      if trail.last() is some(cell) and cell.is_on_grid() {
+        field.at(cell) is :water and seats[cell.index()] == who
+      }
     }
 }
 
@@ -91,7 +100,7 @@ pub fn Crowd.seat(edit self, who: Int, take trail: List<Cell>) {
   cell = copy trail[trail.size - 1]
   @trails[who] = trail
   @field.put(cell, :water)
-  if cell.is_on_grid() { @seats[cell] = who }
+  if cell.is_on_grid() { @seats[cell.index()] = who }
 }
 
 // Each drip on the way out moves on by one cell. One that was loose in the air goes on by itself,
@@ -105,7 +114,7 @@ fn Crowd.squeeze_in(edit self, who: Int, cell: Cell, is_held: fn(Int) -> Bool) {
   claim every other, was in old @trails { other == who or @trails[other].first() == was.first() }
   claim if @trails[who].is_empty() { @field.at(cell) is :water } else { @trails[who][0] == cell }
 
-  way = way_out(@field, cell) else return
+  way = way_out(@field, cell, who, edit @searched_for) else return
   var mover = who, trail: List<Cell> = [cell]
   for at in 1..way.size {
     invariant is_seated(@field, @trails, @seats)
@@ -119,7 +128,7 @@ fn Crowd.squeeze_in(edit self, who: Int, cell: Cell, is_held: fn(Int) -> Bool) {
 
     if is_held(mover) {
       @trails[mover] = trail
-      mover = replace(edit @seats[way[at - 1]], mover)
+      mover = replace(edit @seats[way[at - 1].index()], mover)
       trail = replace(edit @trails[mover], [])
     }
 
@@ -129,17 +138,21 @@ fn Crowd.squeeze_in(edit self, who: Int, cell: Cell, is_held: fn(Int) -> Bool) {
   @seat(mover, trail)
 }
 
-// A cell, and the position of the one that the search came from.
-data Visit { cell: Cell, from: Int }
-
-spec fn is_search(field: Field, visits: [Visit], start: Cell) -> Bool {
-  visits.first()?.cell == start and every at in 1..visits.size {
-    0 <= visits[at].from < at and is_jostle(field, visits[visits[at].from].cell, visits[at].cell)
-  }
+// The index of each cell that a search has reached, and the position of the one that it came from.
+spec fn is_search(field: Field, visits: [Size], came_from: [Int], start: Cell) -> Bool {
+  came_from.size == visits.size > 0
+    and cell_of(visits[0]) == start
+    and (every index in visits { field.at(cell_of(index)) is :water })
+    and every at in 1..visits.size {
+      0 <= came_from[at] < at
+        and is_jostle(field, cell_of(visits[came_from[at]]), cell_of(visits[at]))
+    }
 }
 
 // The shortest way from `start`, through water, to a free cell. It goes down or aside if it can.
-fn way_out(field: Field, start: Cell) -> List<Cell>? {
+// Deep puddles take hundreds of these searches in a tick, so it goes by the cells' indexes, and
+// they all share `searched_for`. That's enough since each drip is searched for once at most.
+fn way_out(field: Field, start: Cell, who: Int, edit searched_for: List<Int>) -> List<Cell>? {
   proved require field.at(start) is not :petal(_)
 
   claim match result {
@@ -148,29 +161,61 @@ fn way_out(field: Field, start: Cell) -> List<Cell>? {
     none => field.at(start) is :water
   }
 
-  var visits: List<Visit> = [Visit { cell: start, from: 0 }], seen = Set.of([start.index()]), at = 0
-  while not field.is_free((try visits.get(at)).cell) {
-    invariant is_search(field, visits, start) and (at == 0 or field.at(start) is :water)
+  if field.is_free(start) { return [start] }
+  var visits: List<Size> = [start.index()], came_from: List<Int> = [0], at = 0
+  searched_for[start.index()] = who
+  while at < visits.size {
+    invariant is_search(field, visits, came_from, start)
 
-    cell = copy visits[at].cell
-    for next in cell.neighbors() {
-      invariant is_search(field, visits, start) and at < visits.size and visits[at].cell == cell
+    index = copy visits[at]
+    (has_left, has_right) = (index % columns > 0, index % columns < columns - 1)
+    for side in 0..4 {
+      invariant is_search(field, visits, came_from, start)
+      invariant at < visits.size and visits[at] == index
+      invariant if side > 0 { not field.is_free(cell_of(index).below()) }
+      invariant if side > 1 and has_left { not field.is_free(cell_of(index).beside(-1)) }
+      invariant if side > 2 and has_right { not field.is_free(cell_of(index).beside(1)) }
 
-      if field.at(next) is :petal(_) or not next.is_in_the_picture() { continue }
-      if seen.has(next.index()) or (next == cell.above() and not field.hems_in(cell)) { continue }
-      seen.add(next.index())
-      visits.push(Visit { cell: next, from: at })
+      // Beyond the picture's side is air, so a drip that's there is never hemmed in enough to rise.
+      next = match side {
+        0 => index + columns
+        1 if has_left => index - 1
+        2 if has_right => index + 1
+        3 if has_left and has_right and index >= columns => index - columns
+        else => continue
+      }
+
+      prove cell_of(next) == cell_of(index).neighbors()[side]
+      match field.at_index(next) {
+        :air => return way_to(field, visits, came_from, at) + [cell_of(next)]
+        :water if searched_for[next] != who => {
+          searched_for[next] = who
+          visits.push(next)
+          came_from.push(at)
+        }
+        else => continue
+      }
     }
 
     at += 1
   }
 
-  var way: List<Cell> = [visits[at].cell]
-  while at > 0 {
-    invariant 0 <= at < visits.size and way.first() == visits[at].cell
+  none
+}
 
-    at = visits[at].from
-    way.insert(0, visits[at].cell)
+fn way_to(field: Field, visits: [Size], came_from: [Int], end: Int) -> List<Cell> {
+  proved require 0 <= end < visits.size and is_search(field, visits, came_from, cell_of(visits[0]))
+
+  claim result.first() == cell_of(visits[0]) and result.last() == cell_of(visits[end])
+  claim is_through_water(field, result)
+
+  var way: List<Cell> = [cell_of(visits[end])], at = end
+  while at > 0 {
+    invariant 0 <= at < visits.size and way.first() == cell_of(visits[at])
+    invariant way.last() == cell_of(visits[end]) and is_through_water(field, way)
+
+    at = came_from[at]
+    way.insert(0, cell_of(visits[at]))
   }
 
   way

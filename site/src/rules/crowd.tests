@@ -1,3 +1,4 @@
+import ./field { Surface }
 import ./flower { Flower }
 import ./helpers { cup, field_with, plank }
 import ./point { Point }
@@ -38,4 +39,46 @@ test "a puddle spills round the edge of a lid, and has no room if that's shut" {
 
   shut = one_too_many(cell(26, 25), true, lid: plank(101.0, 97.0, 127.0, 97.0))
   expect moves(shut).is_empty() and shut.trails[15].is_empty()
+}
+
+// A slow model: it tries every way of one length before any longer one.
+fn shortest_way(field: Field, start: Cell) -> List<Cell>? {
+  var ways: List<List<Cell>> = [[start]], at = 0
+  while ways.get(at) is some(found) {
+    way = copy found
+    end = way[way.size - 1]
+    if field.is_free(end) { return way }
+    is_hemmed_in = [end.below(), end.beside(-1), end.beside(1)].all(next => not field.is_free(next))
+    for next in [end.below(), end.beside(-1), end.beside(1), end.above()] {
+      if not next.is_in_the_picture() or field.at(next) is :petal(_) { continue }
+      if next == end.above() and not is_hemmed_in { continue }
+      if not ways.any(other => other.last() == next) { ways.push(way + [next]) }
+    }
+
+    at += 1
+  }
+
+  none
+}
+
+test "the way out of any puddle is the model's, even in a corner of the grid" (
+  patch: [u8; 36],
+  is_left: Bool,
+  is_top: Bool,
+) {
+  corner = cell(if is_left { 0 } else { columns - 6 }, if is_top { 0 } else { rows - 6 })
+  cells = List.filled_by(36, at => cell(corner.column + at % 6, corner.row + at / 6))
+  var field = Field(), searched_for = List.filled(columns * rows, -1)
+  for at, kind in patch {
+    field.put(cells[at], match kind % 16 {
+      1..=5 => :petal(Surface { bearer: 0, flower: :poppy })
+      6 => :air
+      else => :water
+    })
+  }
+
+  for who, start in cells {
+    if field.at(start) is :petal(_) { continue }
+    expect way_out(field, start, who, edit searched_for) == shortest_way(field, start)
+  }
 }

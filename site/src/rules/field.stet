@@ -37,9 +37,17 @@ pub fn Field.new() -> Field { Field { contents: List.filled(columns * rows, Cont
 pub fn Cell.is_on_grid(self) -> Bool { 0 <= @column < columns and 0 <= @row < rows }
 pub fn Cell.is_in_the_picture(self) -> Bool { 0 <= @column < columns and 0 <= @row }
 pub fn Cell.index(self) -> Int { @row * columns + @column }
+pub fn cell_of(index: Size) -> Cell { Cell { column: index % columns, row: index / columns } }
 
 pub fn Field.at(self, cell: Cell) -> Content {
   if cell.is_on_grid() { @contents[cell.index()] } else { :air }
+}
+
+// A loop over many cells is several times quicker if it goes by their indexes.
+pub fn Field.at_index(self, index: Size) -> Content {
+  claim result == @at(cell_of(index))
+
+  if index < columns * rows { @contents[index] } else { :air }
 }
 
 pub fn Field.is_free(self, cell: Cell) -> Bool { @at(cell) is :air }
