@@ -2,6 +2,7 @@
 import ./flower { Flower }
 import ./point { Point }
 import ./shape { Shape }
+import ./stencil { Stencil }
 
 pub const cell_size = 4.0
 pub const columns = 300
@@ -57,7 +58,14 @@ pub spec fn Field.is_dry(self) -> Bool {
 }
 
 pub fn Field.hems_in(self, cell: Cell) -> Bool {
-  not (@is_free(cell.below()) or @is_free(cell.beside(-1)) or @is_free(cell.beside(1)))
+  claim result
+    == not (@is_free(cell.below()) or @is_free(cell.beside(-1)) or @is_free(cell.beside(1)))
+
+  if not (0 < cell.column < columns - 1 and 0 <= cell.row < rows - 1) { return false }
+  index = cell.index()
+  @contents[index + columns] is not :air
+    and @contents[index - 1] is not :air
+    and @contents[index + 1] is not :air
 }
 
 pub fn Field.has_water_beside(self, cell: Cell) -> Bool {
@@ -77,9 +85,9 @@ pub fn Field.put(edit self, cell: Cell, content: Content) {
 pub fn Field.add_petal(edit self, shape: Shape, surface: Surface) {
   claim has_only_gained(old self, self, surface)
 
-  bounds = shape.bounds()
+  (bounds, stencil) = (shape.bounds(), Stencil(shape))
   for row in line_at(bounds.top)..=line_at(bounds.bottom) {
-    for span in shape.crossings((F64(row) + 0.5) * cell_size).chunks(2) {
+    for span in stencil.crossings((F64(row) + 0.5) * cell_size).chunks(2) {
       for column in line_at(span[0])..=line_at(span[1]) {
         @put(Cell { column, row }, :petal(surface))
       }
@@ -116,14 +124,15 @@ pub fn Field.surface_under(self, cell: Cell) -> Surface? {
     }
   }
 
-  var under = cell.below()
-  while @at(under) is :water {
-    invariant has_only_water_between(self, cell, under)
+  if not cell.below().is_on_grid() { return none }
+  var row = cell.row + 1
+  while row < rows and @contents[row * columns + cell.column] is :water {
+    invariant has_only_water_between(self, cell, Cell { ..cell, row })
 
-    under = under.below()
+    row += 1
   }
 
-  if @at(under) is :petal(surface) { surface } else { none }
+  if @at(Cell { ..cell, row }) is :petal(surface) { surface } else { none }
 }
 
 spec fn has_only_water_between(field: Field, cell: Cell, under: Cell) -> Bool {

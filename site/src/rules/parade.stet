@@ -146,7 +146,8 @@ pub fn Parade.move_ants(edit self) {
   claim if tiles_of(@column) != old @tiles {
     sweeps = sweeps_between(old @tiles, @tiles)
     every at, was in old @water.drips {
-      aim = pushed_to(was.cell, old @water.field, @column.roof(), sweeps)
+      under = (old @water.field).surface_under(was.cell)
+      aim = pushed_to(was.cell, under, old @water.field, @column.roof(), sweeps)
       is_displaced(was, @water.drips[at], aim, @water.field, sweeps)
     }
   }

@@ -29,14 +29,16 @@ pub fn Shape.contains(self, point: Point) -> Bool {
 }
 
 pub fn Shape.bounds(self) -> Bounds {
-  xs = @rings.flat_map(ring => ring.map(corner => corner.x))
-  ys = @rings.flat_map(ring => ring.map(corner => corner.y))
-  Bounds {
-    left: xs.min() else 0.0,
-    top: ys.min() else 0.0,
-    right: xs.max() else 0.0,
-    bottom: ys.max() else 0.0,
+  first = @rings.first_where(ring => not ring.is_empty())?.first() else Point {}
+  var left = first.x, top = first.y, right = first.x, bottom = first.y
+  for ring in @rings {
+    for corner in ring {
+      (left, right) = (min(left, corner.x), max(right, corner.x))
+      (top, bottom) = (min(top, corner.y), max(bottom, corner.y))
+    }
   }
+
+  Bounds { left, top, right, bottom }
 }
 
 pub fn Bounds.middle(self) -> Point { Point(@left + @right, @top + @bottom) / 2.0 }

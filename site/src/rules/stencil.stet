@@ -22,6 +22,12 @@ pub fn Stencil.new(shape: Shape) -> Stencil {
   Stencil { edges_in_band }
 }
 
+// Where a level line at `y` crosses the outline, from left to right.
+pub fn Stencil.crossings(self, y: F64) -> List<F64> {
+  edges = @edges_in_band.get(band_at(y)) else return []
+  edges.filter_map(((from, to)) => crossing(from, to, y)).sorted()
+}
+
 pub fn Stencil.contains(self, spot: Point) -> Bool {
   edges = @edges_in_band.get(band_at(spot.y)) else return false
   edges.count(((from, to)) => crossing(from, to, spot.y) is some(x) and x < spot.x) % 2 == 1

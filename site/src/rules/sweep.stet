@@ -1,6 +1,6 @@
 // How the petals have moved in one tick, and where that leaves a drip. A thin petal can go right
 // past a drip in a tick, so this goes by the outlines, and not just by which cells are taken.
-import ./field { Cell, Field, cell_at, cell_size, rows }
+import ./field { Cell, Field, Surface, cell_at, cell_size, rows }
 import ./petal { Pose }
 import ./point { Point, polar }
 import ./shape { Bounds, Shape }
@@ -13,6 +13,7 @@ const longest_push = 9
 pub type Sweep {
   pub readonly bearer: Int,
   pub readonly is_new: Bool,
+  is_still: Bool,
   from: Point,
   to: Point,
   turn: Point,
@@ -27,6 +28,7 @@ pub fn Sweep.new(bearer: Int, shape: Shape, was: Pose?, now: Pose) -> Sweep {
   Sweep {
     bearer,
     is_new: was is none,
+    is_still: start == now,
     from: start.middle,
     to: now.middle,
     turn: polar(1.0, now.tilt - start.tilt),
@@ -43,9 +45,9 @@ fn Sweep.takes(self, cell: Cell) -> Point {
 
 // Whether a drip that went from one cell to the other in this tick would go through the petal.
 pub fn Sweep.parts(self, from: Cell, to: Cell) -> Bool {
-  (start, end) = (@takes(from), to.middle())
-
   // Most drips keep their place beside it, or are nowhere near.
+  if @is_still and from == to { return false }
+  (start, end) = (@takes(from), to.middle())
   if start == end or max(start.x, end.x) < @bounds.left or min(start.x, end.x) > @bounds.right {
     return false
   }
@@ -66,40 +68,50 @@ fn Sweep.is_at(self, petals: Field, cell: Cell) -> Bool {
   petals.at(cell) is :petal(surface) and surface.bearer == @bearer
 }
 
-// The petal that was holding up the drip in this cell, if it's still being carried.
-fn holder_of(cell: Cell, before: Field, sweeps: [Sweep]) -> read Sweep? {
-  bearer = try before.surface_under(cell)?.bearer
-  sweeps.first_where(sweep => sweep.bearer == bearer and not sweep.is_new)
+// The petal that a drip was resting on, if it's still being carried.
+fn holder_of(under: Surface?, sweeps: [Sweep]) -> read Sweep? {
+  bearer = try under?.bearer
+  for sweep in sweeps {
+    if sweep.bearer == bearer and not sweep.is_new { return sweep }
+  }
+
+  none
 }
 
 // Water keeps its place on a petal that's still being carried, and otherwise its place in the air.
-fn aim_of(cell: Cell, before: Field, sweeps: [Sweep]) -> Cell {
-  claim if any sweep in sweeps { sweep.carries(cell, before) } {
+fn aim_of(cell: Cell, under: Surface?, sweeps: [Sweep]) -> Cell {
+  claim if any sweep in sweeps { sweep.carries(under) } {
     any sweep in sweeps {
-      sweep.carries(cell, before) and result == cell_at(sweep.takes(cell))
+      sweep.carries(under) and result == cell_at(sweep.takes(cell))
     }
   } else {
     result == cell
   }
 
-  if holder_of(cell, before, sweeps) is some(holder) { cell_at(holder.takes(cell)) } else { cell }
+  if holder_of(under, sweeps) is some(holder) { cell_at(holder.takes(cell)) } else { cell }
 }
 
-spec fn Sweep.carries(self, cell: Cell, before: Field) -> Bool {
-  not @is_new and before.surface_under(cell)?.bearer == @bearer
-}
+spec fn Sweep.carries(self, under: Surface?) -> Bool { not @is_new and under?.bearer == @bearer }
 
 // Where the petals leave the drip that was in `cell`, whatever other drips are there. That's as
 // near to its aim as it can be on its own side of each. It's none if they've closed on it, or if a
 // new piece has appeared there.
-pub fn pushed_to(cell: Cell, before: Field, petals: Field, sweeps: [Sweep]) -> Cell? {
+pub fn pushed_to(
+  cell: Cell,
+  under: Surface?,
+  before: Field,
+  petals: Field,
+  sweeps: [Sweep],
+) -> Cell? {
+  proved require under == before.surface_under(cell)
+
   claim is_left_at(result, cell, before, petals, sweeps)
 
-  if sweeps.any(sweep => sweep.is_new and sweep.is_at(petals, cell)) { return none }
-  aim = aim_of(cell, before, sweeps)
+  if shows_a_new_piece(cell, petals, sweeps) { return none }
+  aim = aim_of(cell, under, sweeps)
   if can_go(cell, aim, petals, sweeps) { return aim }
 
-  holder = holder_of(cell, before, sweeps)
+  holder = holder_of(under, sweeps)
   var lift = 0
   for sweep in sweeps {
     invariant lift == 0 or any lifter in sweeps {
@@ -141,7 +153,7 @@ pub spec fn is_left_at(
   petals: Field,
   sweeps: [Sweep],
 ) -> Bool {
-  aim = aim_of(cell, before, sweeps)
+  aim = aim_of(cell, before.surface_under(cell), sweeps)
   if any sweep in sweeps { sweep.is_new and sweep.is_at(petals, cell) } { return end is none }
   is_near = (aim.column - cell.column).abs() <= 9 and (aim.row - cell.row).abs() <= 9
   (if is_near and aim.is_in_the_picture() and is_clear(cell, aim, petals, sweeps) { end == aim })
@@ -161,7 +173,7 @@ spec fn is_clear(from: Cell, to: Cell, petals: Field, sweeps: [Sweep]) -> Bool {
 // as far.
 spec fn may_rise(height: Int, cell: Cell, before: Field, petals: Field, sweeps: [Sweep]) -> Bool {
   any sweep in sweeps {
-    (sweep.carries(cell, before)
+    (sweep.carries(before.surface_under(cell))
         and (before.has_water_beside(cell) or (height == 1 and sweep.turn.y != 0.0)))
       or (sweep.touches(cell, before, petals, sweeps) and height <= sweep.rise_at(cell))
   }
@@ -169,7 +181,7 @@ spec fn may_rise(height: Int, cell: Cell, before: Field, petals: Field, sweeps: 
 
 // It was holding the drip up, or is in its way.
 spec fn Sweep.touches(self, cell: Cell, before: Field, petals: Field, sweeps: [Sweep]) -> Bool {
-  aim = aim_of(cell, before, sweeps)
+  aim = aim_of(cell, before.surface_under(cell), sweeps)
   before.surface_under(cell)?.bearer == @bearer or @is_at(petals, aim) or @parts(cell, aim)
 }
 
@@ -178,7 +190,28 @@ fn can_go(from: Cell, to: Cell, petals: Field, sweeps: [Sweep]) -> Bool {
     and petals.at(to) is not :petal(_)
     and (to.column - from.column).abs() <= longest_push
     and (to.row - from.row).abs() <= longest_push
-    and not sweeps.any(sweep => sweep.parts(from, to))
+    and not is_parted(from, to, sweeps)
+}
+
+// These two are asked for every drip in every tick, where a loop takes half the time of `any`.
+fn shows_a_new_piece(cell: Cell, petals: Field, sweeps: [Sweep]) -> Bool {
+  claim result == any sweep in sweeps { sweep.is_new and sweep.is_at(petals, cell) }
+
+  for sweep in sweeps {
+    if sweep.is_new and sweep.is_at(petals, cell) { return true }
+  }
+
+  false
+}
+
+fn is_parted(from: Cell, to: Cell, sweeps: [Sweep]) -> Bool {
+  claim result == any sweep in sweeps { sweep.parts(from, to) }
+
+  for sweep in sweeps {
+    if sweep.parts(from, to) { return true }
+  }
+
+  false
 }
 
 const nudges = nearest_first()

@@ -162,14 +162,25 @@ pub fn Water.move_petals(edit self, take petals: Field, sweeps: [Sweep]) {
     is_displaced(
       was,
       @drips[at],
-      pushed_to(was.cell, old @field, old petals, sweeps),
+      pushed_to(was.cell, (old @field).surface_under(was.cell), old @field, old petals, sweeps),
       @field,
       sweeps,
     )
   }
 
-  aims = @drips.map(drop => pushed_to(drop.cell, @field, petals, sweeps))
-  var crowd = Crowd(petals, aims, who => @field.surface_under(@drips[who].cell) is not none)
+  // Looking under a drip takes as long as its puddle is deep, so that's only done once.
+  var aims = List<Cell?>(), is_held = List<Bool>()
+  for at, drop in @drips {
+    invariant aims.size == at and every done, was in @drips[..at] {
+      aims[done] == pushed_to(was.cell, @field.surface_under(was.cell), @field, petals, sweeps)
+    }
+
+    under = @field.surface_under(drop.cell)
+    aims.push(pushed_to(drop.cell, under, @field, petals, sweeps))
+    is_held.push(under is not none)
+  }
+
+  var crowd = Crowd(petals, aims, who => is_held[who])
   for at, edit drop in @drips {
     invariant has_same_petals(crowd.field, old petals) and crowd.trails.size == aims.size
     invariant every done in 0..at {
@@ -192,7 +203,8 @@ pub fn Water.move_petals(edit self, take petals: Field, sweeps: [Sweep]) {
       prove is_displaced(was, drop, aims[at], field, sweeps)
       crowd.seat(at, [drop.cell])
       proof stays_displaced(field, crowd.field, sweeps)
-    } else {
+    } else if crowd.trails[at].size > 1 or crowd.trails[at][0] != drop.cell {
+      // Most drips stay put, and a page copies any that's edited.
       drop.follow(crowd.trails[at])
       prove is_crowded_from(crowd.trails[at][0], was, drop, field)
     }
