@@ -44,7 +44,8 @@ picture scrolls out of sight with the rest of the page.
 
 Undo puts the sisters and their petals back as they were just before your last change: the same order
 and places, the same pieces, and the same Tilt, Height and Lean. That takes two seconds at most, also
-in a pause. It goes back through your last 20 changes, newest first, and there's no redo.
+in a pause. With deep puddles the rain may slow down meanwhile, and a slower computer can take
+longer. It goes back through your last 20 changes, newest first, and there's no redo.
 
 - A change is handing over a piece, putting one down, one step, or one whole drag of an ant, a petal
   or a knob, even if it's interrupted. Moves of the same slider for the same sister count as one, if
@@ -347,8 +348,9 @@ tab reads what's saved just before it grants a wish.
 that a piece returns to your hand in the shape that you cut, what becomes of puddles, the caption,
 and when Undo is unavailable or does nothing.
 
-That the sisters and petals really get back, and within two seconds, is only tested too, and on a
-simulated clock. It isn't always so. Very large puddles can make it take longer.
+That the sisters and petals really get back, and within two seconds, is only tested too. Most of that
+is on a simulated clock. slow/undo_deep_puddles.mjs times it on a real one, with six full cups. It
+takes ten minutes, and `stet test` doesn't run it.
 
 ## The code
 

@@ -135,9 +135,17 @@ task keep_time {
     // A hidden tab gets no frames, so a long gap counts as a short one.
     owed_ms += min(now - last_frame, 100.0)
     last_frame = now
+    began = Clock.monotonic()
     while owed_ms >= tick_ms {
       owed_ms -= tick_ms
-      tick()
+
+      // If the computer can't keep up with an Undo, the rain falls behind before the sisters do.
+      is_late = Clock.monotonic() - began > 1s / ticks_per_second
+      if is_late and @march.column.ants.any(ant => ant.is_hurrying) {
+        @march.move_ants()
+      } else {
+        tick()
+      }
     }
   }
 }
