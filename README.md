@@ -57,8 +57,9 @@ longer. It goes back through your last 20 changes, newest first, and there's no 
 - Undoing a hand-over returns that piece to your hand, unless you're holding another. Then it's lost.
 - The sister whose change is undone becomes the chosen one, and the caption says what was undone. On
   a phone the picture slides along to her.
-- Undo doesn't take back stains, wishes or rain. A piece that comes back is hoisted without its
-  puddle, and a sister who's helping hurries to her partner's side.
+- Undo doesn't take back stains, wishes or rain. A piece that comes back is hoisted afresh, and may
+  catch its old puddle if that's still falling, or hanging in a pause. A sister who's helping hurries
+  to her partner's side.
 - In a pause, a helper is back in her place within two seconds if her partner's piece is put down,
   replaced, or taken away by Undo. Once the rain goes on, a heavy puddle calls her again.
 - With nothing to undo, the button is unavailable. That's so on opening the page, and whenever the
@@ -161,8 +162,8 @@ puddle. All of this holds in a pause too, and a replay shows each of these moves
   petals that were in its way. It takes no dye from them. That's a drip whose puddle is shut in and
   full, or one that these rules leave no gap within nine cells, as between two petals that meet or
   in a very narrow notch that turns.
-- A drip soaks down in the same way if a new piece appears where it is. A new piece never takes over
-  the old one's puddle, which falls.
+- A drip soaks down in the same way if a new piece appears where it is. The old piece's puddle is left
+  in the air. A new bowl may catch that water as it falls, or as it hangs in a pause.
 
 ## The rules that it keeps
 

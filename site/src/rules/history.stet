@@ -102,7 +102,7 @@ pub fn History.undo(edit self, edit column: Column) -> Change? {
   change = try @changes.pop()
   @settled = @changes.size
 
-  // Her earlier piece doesn't take over this one's puddle, even if they were cut just the same.
+  // Her earlier piece is hoisted afresh, even if the two were cut just the same.
   if change.deed is :hand_over(_) { column.put_down(change.id) }
   column.restore(change.before)
   change

@@ -384,6 +384,18 @@ test "in a pause, a sister whose piece goes loses her helper, and nobody else do
   }
 }
 
+test "a bowl that's brought back in a pause catches the puddle that it left hanging" {
+  set_time_limit(120s)
+  var march = with_a_full_bowl()
+  (before, puddle) = (march.column.layout(), puddle_of(march, 2))
+  march.column.put_down(2)
+  settle(edit march)
+  march.column.restore(before)
+  settle(edit march)
+  run_for(edit march, 1)
+  expect puddle_of(march, 2).count(id => puddle.has(id)) > 200
+}
+
 test "in the rain, a helper stays while a new bowl catches the old one's puddle" {
   set_time_limit(120s)
   var march = with_a_full_bowl()
