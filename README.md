@@ -7,6 +7,7 @@ and this one has only been tried in Chromium.
     stet run --watch    # serves the page, and needs Node 22.15 or later
     stet test           # runs the tests, some of them in Chromium
     stet prove          # proves the claims
+    stet build && slow/undo_deep_puddles.mjs    # times Undo on a real clock
 
 ## How to play
 
@@ -169,7 +170,8 @@ puddle. All of this holds in a pause too, and a replay shows each of these moves
 
 The proofs are about the simulation. None rules out a crash or a hang, or says how long anything
 takes. The drawing and the controls, and that they use the simulation rightly, are only tested.
-REVIEWS.md lists the known bugs.
+That includes who takes a piece that's dropped, that no finger's swipe costs you the piece in your
+hand, and how the page fits a window. REVIEWS.md lists points that are still the owner's to decide.
 
 - A *tick* is a sixtieth of a second. In a pause only the sisters and their petals move, with the
   water that they carry or push. Nobody is dyed or weighed, Pip stays put, and the glow isn't updated.

@@ -1,5 +1,9 @@
 # Reviews
 
+The bugs in both reviews have since been fixed, except that a new bowl still catches the old one's
+puddle, which the owner likes. Of the points for the owner, scrolling no longer destroys a piece, and
+a piece that's dropped on a petal is meant to go to the nearest sister. The rest are open.
+
 ## 2027-01-08, after Undo
 
 Places are (x, y) in the picture, which is 1200 wide. Everything was seen in the built page, in
