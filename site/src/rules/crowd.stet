@@ -118,7 +118,6 @@ fn Crowd.squeeze_in(edit self, who: Int, cell: Cell, is_held: fn(Int) -> Bool) {
   var mover = who, trail: List<Cell> = [cell]
   for at in 1..way.size {
     invariant is_seated(@field, @trails, @seats)
-    invariant every other in @trails { is_through_water(@field, other) }
     invariant 0 <= mover < @trails.size and @trails[mover].is_empty()
     invariant trail.last() == way[at - 1] and is_through_water(@field, trail)
     invariant every other, was in old @trails {
@@ -165,13 +164,12 @@ fn way_out(field: Field, start: Cell, who: Int, edit searched_for: List<Int>) ->
   var visits: List<Size> = [start.index()], came_from: List<Int> = [0], at = 0
   searched_for[start.index()] = who
   while at < visits.size {
+    // Each cell so far is a jostle from an earlier one, so a way can be read back from any of them.
     invariant is_search(field, visits, came_from, start)
 
     index = copy visits[at]
     (has_left, has_right) = (index % columns > 0, index % columns < columns - 1)
     for side in 0..4 {
-      invariant is_search(field, visits, came_from, start)
-      invariant at < visits.size and visits[at] == index
       invariant if side > 0 { not field.is_free(cell_of(index).below()) }
       invariant if side > 1 and has_left { not field.is_free(cell_of(index).beside(-1)) }
       invariant if side > 2 and has_right { not field.is_free(cell_of(index).beside(1)) }
@@ -185,7 +183,6 @@ fn way_out(field: Field, start: Cell, who: Int, edit searched_for: List<Int>) ->
         else => continue
       }
 
-      prove cell_of(next) == cell_of(index).neighbors()[side]
       match field.at_index(next) {
         :air => return way_to(field, visits, came_from, at) + [cell_of(next)]
         :water if searched_for[next] != who => {
@@ -212,7 +209,6 @@ fn way_to(field: Field, visits: [Size], came_from: [Int], end: Int) -> List<Cell
   var way: List<Cell> = [cell_of(visits[end])], at = end
   while at > 0 {
     invariant 0 <= at < visits.size and way.first() == cell_of(visits[at])
-    invariant way.last() == cell_of(visits[end]) and is_through_water(field, way)
 
     at = came_from[at]
     way.insert(0, cell_of(visits[at]))

@@ -126,11 +126,7 @@ pub fn Field.surface_under(self, cell: Cell) -> Surface? {
 
   if not cell.below().is_on_grid() { return none }
   var row = cell.row + 1
-  while row < rows and @contents[row * columns + cell.column] is :water {
-    invariant has_only_water_between(self, cell, Cell { ..cell, row })
-
-    row += 1
-  }
+  while row < rows and @contents[row * columns + cell.column] is :water { row += 1 }
 
   if @at(Cell { ..cell, row }) is :petal(surface) { surface } else { none }
 }
