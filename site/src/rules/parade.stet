@@ -102,6 +102,13 @@ pub fn Parade.tick_in_a_pause(edit self) {
         and (old self).has_weighed(partner))
   }
 
+  // Nothing happens to the water but what moving the ants does.
+  claim any eased: Parade {
+    identical(eased.water, old @water)
+      and identical(eased.tiles, old @tiles)
+      and identical(self, eased.with_ants_moved())
+  }
+
   for rank in 0..sisters {
     if not @has_weighed(@column.ants[rank]) {
       @loads[@column.ants[rank].id] = 0
