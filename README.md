@@ -124,6 +124,16 @@ longer. It goes back through your last 20 changes, newest first, and there's no 
 - Only a pointer can cut a shape of your own. A keyboard has the ready-made pieces.
 - Rain meets a wobbling, bowing or dancing ant as if she stood upright, so a drip can dye what it
   seems to miss.
+- Two Undos in a row can lose the older of two pieces, and holding Ctrl+Z repeats.
+- Escape during a drag or a stroke also puts back the piece in hand.
+- A click on a petal hands nothing over, and a drag of a single move does nothing.
+- One spoiled portrait makes the whole saved album unreadable.
+- The glow stands still in a pause.
+- A very long stroke slows the page. So does moving a full bowl for minutes, which also takes much
+  memory.
+- On a phone a replay may end out of sight.
+- With forced colors, the panel's stains have no color.
+- Touch has only been tried in emulation, and a pen not at all.
 
 ## What a stroke cuts
 
@@ -171,7 +181,7 @@ puddle. All of this holds in a pause too, and a replay shows each of these moves
 The proofs are about the simulation. None rules out a crash or a hang, or says how long anything
 takes. The drawing and the controls, and that they use the simulation rightly, are only tested.
 That includes who takes a piece that's dropped, that no finger's swipe costs you the piece in your
-hand, and how the page fits a window. REVIEWS.md lists points that are still the owner's to decide.
+hand, and how the page fits a window.
 
 - A *tick* is a sixtieth of a second. In a pause only the sisters and their petals move, with the
   water that they carry or push. Nobody is dyed or weighed, Pip stays put, and the glow isn't updated.
