@@ -1,8 +1,7 @@
 import json
-import test_tabs { BrowserTab, becomes_true, css, open_blank_tab, role, wait }
+import test_tabs { BrowserTab, becomes_true, css, role, wait }
 import ./helpers {
-  hand_gutter, is_granted, open_page, open_with, pour_red_on_clover, saved_album, start_over,
-  wishes_shown,
+  hand_gutter, is_granted, open_page, pour_red_on_clover, saved_album, start_over, wishes_shown,
 }
 import ./rules/helpers as rule_helpers { with_granted }
 
@@ -59,7 +58,7 @@ test "Clover's portrait shows what she wore, after she's rinsed and after a relo
 
 test "Fern's portrait names poppy, then cornflower" {
   set_time_limit(240s)
-  tab = open_with(json.encode(with_granted(6)))
+  tab = open_page(saved: json.encode(with_granted(6)))
   start_over(tab)
   hand_gutter(tab, "Edie", "cornflower", -14, 50, -20)
   hand_gutter(tab, "Dot", "poppy", -14, 140, -60)
@@ -75,11 +74,8 @@ test "Fern's portrait names poppy, then cornflower" {
 
 test "the album says if the earlier one couldn't be read, or this one can't be saved" {
   set_time_limit(240s)
-  tab = open_blank_tab()
   is_full = each(false, true)
-  if is_full { tab.set_storage_full(true) } else { tab.store(:local, "album", "nonsense") }
-  tab.visit("/")
-  tab.set_frame_rate(10)
+  tab = if is_full { open_page(is_storage_full: true) } else { open_page(saved: "nonsense") }
   trouble = if is_full {
     "won’t save the album"
   } else {
@@ -100,7 +96,7 @@ test "the album says if the earlier one couldn't be read, or this one can't be s
 
 test "a new album is asked about first, and then begins again in every tab" {
   set_time_limit(120s)
-  tab = open_with(json.encode(with_granted(18)))
+  tab = open_page(saved: json.encode(with_granted(18)))
   other = open_page()
   expect tab.count(css(".bubble")) == 0 and tab.count(css(".petal")) == 3
   tab.click("Album")
@@ -132,7 +128,7 @@ test "a new album is asked about first, and then begins again in every tab" {
 
 test "the album fits a phone" {
   set_time_limit(120s)
-  tab = open_with(json.encode(with_granted(18)))
+  tab = open_page(saved: json.encode(with_granted(18)))
   tab.click("Pause")
   tab.click("Album")
   for (width, height) in [(390, 800), (320, 640), (800, 360)] {

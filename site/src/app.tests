@@ -1,12 +1,12 @@
 import test_tabs { becomes_true, css, wait }
-import ./helpers { caption, numbers_in, open_page, pose_of, x_of }
+import ./helpers { caption, hand, numbers_in, open_page, pose_of, sister_names, start_over, x_of }
 
 with test_tabs
 
 test "the page opens on a poppy and a cornflower, which dye Clover's cap purple" {
   tab = open_page()
   wait(3s)
-  expect tab.texts(css(".name")) == ["Fern", "Edie", "Dot", "Clover", "Bea", "Ada"]
+  expect tab.texts(css(".name")) == sister_names
   expect tab.count(css(".petal")) == 3
   expect tab.count(css(".sister[data-name=Clover] .cap [data-hue=purple]")) > 0
   expect tab.count(css(".sister[data-name=Ada] .stain")) == 0
@@ -15,8 +15,7 @@ test "the page opens on a poppy and a cornflower, which dye Clover's cap purple"
 test "Bea wobbles under a full bowl until Ada steps in" {
   set_time_limit(120s)
   tab = open_page()
-  tab.click("Cut a daisy bowl")
-  tab.click("Hand it to Bea")
+  hand(tab, "Bea", "daisy bowl")
   expect becomes_true(
     15s,
     () => caption(tab) == "Bea’s puddle is too heavy! Here comes Ada to help.",
@@ -30,8 +29,7 @@ test "Bea wobbles under a full bowl until Ada steps in" {
 test "Pip greets Fern, and then waits where the buttercup drips" {
   set_time_limit(120s)
   tab = open_page()
-  tab.click("Cut a daisy roof")
-  tab.click("Hand it to Ada")
+  hand(tab, "Ada", "daisy roof")
   wait(7s)
   expect caption(tab).starts_with("Little Pip can’t get to Edie without a soaking.")
   expect 302.0 <= numbers_in(tab, ".pip", "transform")[0] < 320.0
@@ -67,8 +65,7 @@ test "starting over asks first, leaves the ants plain, and keeps the weather" {
   tab.click("Cancel")
   expect tab.count(css(".petal")) == 3
   tab.click("Cut a daisy roof")
-  tab.click("Start over")
-  tab.click("Rinse everyone")
+  start_over(tab)
   wait(4s)
   expect tab.count(css(".petal, .stain, .lifted, .shelter")) == 0 and tab.count(css(".sister")) == 6
 

@@ -1,8 +1,8 @@
 import json
 import test_tabs { BrowserTab, becomes_true, css, wait }
 import ./helpers {
-  caption, is_granted, numbers_in, open_page, open_with, pour_red_on_clover, roof_with_bowls,
-  saved_album, start_over, wishes_shown, hand_gutter,
+  caption, is_granted, numbers_in, open_page, pour_red_on_clover, roof_with_bowls, saved_album,
+  start_over, wishes_shown,
 }
 import ./rules/helpers as rule_helpers { dressed_for, with_granted }
 
@@ -19,7 +19,7 @@ fn all_but_clover() -> Album {
 fn before_the_finale() -> BrowserTab {
   var album = with_granted(17)
   expect album.behold(5, dressed_for(wish_of(2, 5)), 0)
-  tab = open_with(json.encode(album))
+  tab = open_page(saved: json.encode(album))
   start_over(tab)
   roof_with_bowls(tab)
   tab
@@ -60,7 +60,7 @@ test "Clover celebrates her wish, and not again when her stockings are red again
 
 test "the sixth wish asks for a roof, and Pip's trip under it begins round 2" {
   set_time_limit(240s)
-  tab = open_with(json.encode(all_but_clover()))
+  tab = open_page(saved: json.encode(all_but_clover()))
   start_over(tab)
   pour_red_on_clover(tab)
   expect becomes_true(10s, () => is_granted(tab, "Clover"))

@@ -1,6 +1,6 @@
 import random
 import test_tabs { css, wait }
-import ./helpers { caption, mat, numbers_in, open_page, trace_over }
+import ./helpers { caption, drag_over, mat, numbers_in, open_page, sister_names }
 import ./rules/point { polar }
 
 with test_tabs
@@ -10,8 +10,7 @@ const box = [(-60.0, -20.0), (40.0, -20.0), (40.0, 20.0), (-60.0, 20.0)]
 test "an ant hoists the very shape that was drawn, and the flower grows back" {
   set_time_limit(120s)
   tab = open_page()
-  trace_over(tab, mat("poppy"), box)
-  tab.pointer_up()
+  drag_over(tab, mat("poppy"), box)
   expect caption(tab).starts_with("Who will carry this piece of poppy?")
   tab.click("Hand it to Bea")
 
@@ -66,23 +65,20 @@ test "a stroke ignores a second finger, and cuts nothing if it's interrupted" {
 
 test "a stroke that begins beside one flower cuts the next one, which it crosses" {
   tab = open_page()
-  trace_over(tab, mat("poppy"), [(125.0, -30.0), (200.0, -30.0), (380.0, -30.0), (450.0, -30.0)])
-  tab.pointer_up()
+  drag_over(tab, mat("poppy"), [(125.0, -30.0), (200.0, -30.0), (380.0, -30.0), (450.0, -30.0)])
   expect caption(tab).starts_with("Who will carry this piece of cornflower?")
 }
 
 test "a loop round the whole poppy takes it, even if it brushes the cornflower on the way" {
   tab = open_page()
   corners = [(-120.0, -120.0), (120.0, -120.0), (170.0, -30.0), (120.0, 120.0), (-120.0, 120.0)]
-  trace_over(tab, mat("poppy"), corners + [corners[0]])
-  tab.pointer_up()
+  drag_over(tab, mat("poppy"), corners + [corners[0]])
   expect caption(tab).starts_with("Who will carry this piece of poppy?")
 }
 
 test "a quick line across the poppy cuts the poppy, even if it ends on the cornflower" {
   tab = open_page()
-  trace_over(tab, mat("poppy"), [(-125.0, -40.0), (190.0, -40.0)])
-  tab.pointer_up()
+  drag_over(tab, mat("poppy"), [(-125.0, -40.0), (190.0, -40.0)])
   expect caption(tab).starts_with("Who will carry this piece of poppy?")
 }
 
@@ -102,8 +98,7 @@ test "a loop round any one flower takes all of it, wherever it begins and howeve
         List.filled_by(7, step => polar(125.0 + dice.float() * 70.0, facing + way * F64(step + 1)))
       stroke = [polar(start, facing)] + ring + [polar(start + 40.0, facing)]
       shift = F64(at - begun_on) * 260.0
-      trace_over(tab, mat(flowers[begun_on]), stroke.map(spot => (spot.x + shift, spot.y)))
-      tab.pointer_up()
+      drag_over(tab, mat(flowers[begun_on]), stroke.map(spot => (spot.x + shift, spot.y)))
 
       expect caption(tab).starts_with("Who will carry this piece of {flower}?")
       xs = numbers_in(tab, ".bite", "d").chunks(2).map(corner => corner[0])
@@ -126,8 +121,7 @@ test "dropping a piece on any ant does what picking her does" {
   set_time_limit(120s)
   tab = open_page()
   tab.click("Pause")
-  sisters = ["Fern", "Edie", "Dot", "Clover", "Bea", "Ada"]
-  for ant in sisters.map(name => css(".sister[data-name={name}]")) + [css(".pip")] {
+  for ant in sister_names.map(name => css(".sister[data-name={name}]")) + [css(".pip")] {
     tab.click("Cut a daisy gutter")
     tab.click(ant)
     picked = (caption(tab), tab.texts(css(".panel h2")), tab.count(css(".lifted")))

@@ -1,12 +1,11 @@
 import test_tabs { css, wait }
-import ./helpers { mat, numbers_in, open_page, trace_over }
+import ./helpers { drag_over, mat, numbers_in, open_page, start_over }
 
 with test_tabs
 
 test "a piece shows the part of the flower that it was cut from" {
   tab = open_page()
-  trace_over(tab, mat("poppy"), [(10.0, -60.0), (70.0, -60.0), (70.0, 0.0), (10.0, 0.0)])
-  tab.pointer_up()
+  drag_over(tab, mat("poppy"), [(10.0, -60.0), (70.0, -60.0), (70.0, 0.0), (10.0, 0.0)])
   shift = numbers_in(tab, ".lifted g:has(> .blossom)", "transform")
   expect shift[0].is_near(-40.0, 1.5) and shift[1].is_near(30.0, 1.5)
 }
@@ -22,10 +21,8 @@ test "drips and stains are drawn in their own colors, on the garments that were 
 
 test "the path glows under a lone petal, from one end of it to the other" {
   tab = open_page()
-  tab.click("Start over")
-  tab.click("Rinse everyone")
-  trace_over(tab, mat("daisy"), [(-50.0, -20.0), (50.0, -20.0), (50.0, 20.0), (-50.0, 20.0)])
-  tab.pointer_up()
+  start_over(tab)
+  drag_over(tab, mat("daisy"), [(-50.0, -20.0), (50.0, -20.0), (50.0, 20.0), (-50.0, 20.0)])
   tab.click("Hand it to Bea")
   wait(2s)
   expect numbers_in(tab, ".shelter", "x")[0].is_near(840.0 - 50.0, 4.0)

@@ -1,10 +1,10 @@
 // Who takes a piece that's dropped in the picture.
 import test_tabs { BrowserTab, becomes_true, css, wait }
-import ./helpers { caption, numbers_in, open_page, start_over, trace_over, x_of }
+import ./helpers {
+  caption, drag_over, hand, numbers_in, open_page, sister_names, start_over, wait_for_helper, x_of,
+}
 
 with test_tabs
-
-const names: List<Text> = ["Fern", "Edie", "Dot", "Clover", "Bea", "Ada"]
 
 fn drop_a_daisy_bowl(tab: BrowserTab, x: F64, y: F64) {
   tab.click("Cut a daisy bowl")
@@ -16,7 +16,7 @@ fn drop_a_daisy_bowl(tab: BrowserTab, x: F64, y: F64) {
 }
 
 fn holding(tab: BrowserTab, flower: Str) -> List<Text> {
-  names.filter(name => tab.count(css(".petal[data-name={name}] .{flower}")) > 0)
+  sister_names.filter(name => tab.count(css(".petal[data-name={name}] .{flower}")) > 0)
 }
 
 test "a piece goes to Clover from her skirt, and to the nearest sister from the sky or a petal" {
@@ -33,9 +33,8 @@ test "a piece that's dropped on Edie's skirt goes to her, and not to Fern who's 
   set_time_limit(120s)
   tab = open_page()
   start_over(tab)
-  tab.click("Cut a poppy bowl")
-  tab.click("Hand it to Edie")
-  expect becomes_true(20s, () => x_of(tab, "Fern") == 308.0)
+  hand(tab, "Edie", "poppy bowl")
+  wait_for_helper(tab, "Fern", 308.0)
   tab.click("Pause")
   drop_a_daisy_bowl(tab, 348.0, 396.0)
   expect holding(tab, "daisy") == ["Edie"] and tab.count(css(".petal")) == 1
@@ -64,10 +63,7 @@ test "a piece goes to the sister that it's dropped or clicked on, however she's 
   start_over(tab)
   tab.click("Clover")
   for _ in 0..3 { tab.click("Step back") }
-  for name in ["Edie", "Bea"] {
-    tab.click("Cut a poppy bowl")
-    tab.click("Hand it to {name}")
-  }
+  for name in ["Edie", "Bea"] { hand(tab, name, "poppy bowl") }
 
   // Fern helps from behind, Ada faces back to help, Clover is close to Dot, and Pip is by Fern.
   expect becomes_true(20s, () => x_of(tab, "Fern") == 308.0 and x_of(tab, "Ada") == 928.0)
@@ -83,8 +79,7 @@ test "a piece goes to the sister that it's dropped or clicked on, however she's 
         drop_a_daisy_bowl(tab, x, y)
       } else {
         tab.click("Cut a daisy bowl")
-        trace_over(tab, css(".scene"), [(x, y)])
-        tab.pointer_up()
+        drag_over(tab, css(".scene"), [(x, y)])
       }
 
       expect taker(tab) == name
@@ -113,8 +108,7 @@ test "Pip takes nothing where she's drawn over a sister, and her glow shields no
   tab = open_page()
   tab.click("Pause")
   pip = numbers_in(tab, ".pip", "transform")[0]
-  trace_over(tab, css(".scene"), [(236.0, 390.0), (220.0, 390.0), (100.0, 390.0)])
-  tab.pointer_up()
+  drag_over(tab, css(".scene"), [(236.0, 390.0), (220.0, 390.0), (100.0, 390.0)])
   wait(1s)
   expect x_of(tab, "Fern") == 184.0 and 140.0 < pip < 170.0
 

@@ -1,26 +1,24 @@
 import json
-import test_tabs { BoundingBox, BrowserTab, css, open_blank_tab, open_tab, role }
+import test_tabs { BoundingBox, BrowserTab, becomes_true, css, open_blank_tab, role }
 import ./rules/album { Album }
+import ./rules/point { polar }
 
-// At ten frames a second the march keeps time, and a test has less to draw.
-pub fn open_page() -> BrowserTab {
-  tab = open_tab("/")
-  tab.set_frame_rate(10)
-  tab
-}
+// The sisters as they first stand, from the back to the front.
+pub const sister_names: List<Text> = ["Fern", "Edie", "Dot", "Clover", "Bea", "Ada"]
 
-pub fn open_on_a_touch_screen(width: Int, height: Int) -> BrowserTab {
+// `saved` is what the browser has for an album. At ten frames a second the march keeps time, and a
+// test has less to draw.
+pub fn open_page(
+  window: (Int, Int)? = none,
+  has_touch: Bool = false,
+  saved: Text? = none,
+  is_storage_full: Bool = false,
+) -> BrowserTab {
   tab = open_blank_tab()
-  tab.add_touch_screen()
-  tab.resize(width, height)
-  tab.visit("/")
-  tab.set_frame_rate(10)
-  tab
-}
-
-pub fn open_with(saved: Str) -> BrowserTab {
-  tab = open_blank_tab()
-  tab.store(:local, "album", saved)
+  if has_touch { tab.add_touch_screen() }
+  if window is some((width, height)) { tab.resize(width, height) }
+  if saved is some(album) { tab.store(:local, "album", album) }
+  if is_storage_full { tab.set_storage_full(true) }
   tab.visit("/")
   tab.set_frame_rate(10)
   tab
@@ -36,6 +34,18 @@ pub fn trace_over(tab: BrowserTab, target: Str, points: [(F64, F64)]) {
     tab.point_at(target, point.0, point.1)
     if index == 0 { tab.pointer_down() }
   }
+}
+
+pub fn drag_over(tab: BrowserTab, target: Str, points: [(F64, F64)]) {
+  trace_over(tab, target, points)
+  tab.pointer_up()
+}
+
+// The outline of a star round a flower's heart.
+pub fn five_pointed_star() -> List<(F64, F64)> {
+  List
+    .filled_by(11, at => polar(if at % 2 == 0 { 85.0 } else { 38.0 }, F64(at * 36 - 90)))
+    .map(spot => (spot.x, spot.y))
 }
 
 pub fn is_within(part: BoundingBox, whole: BoundingBox) -> Bool {
@@ -62,6 +72,11 @@ pub fn x_of(tab: BrowserTab, name: Str) -> F64 {
   numbers_in(tab, ".sister[data-name={name}]", "transform")[0]
 }
 
+// Waits until she has left her place and got to `x`, beside her partner.
+pub fn wait_for_helper(tab: BrowserTab, name: Str, x: F64) {
+  expect becomes_true(20s, () => x_of(tab, name) == x)
+}
+
 // The x, the y and the tilt of an ant's petal, as it's drawn.
 pub fn pose_of(tab: BrowserTab, name: Str) -> List<F64> {
   numbers_in(tab, ".petal[data-name={name}]", "transform")
@@ -72,9 +87,14 @@ pub fn start_over(tab: BrowserTab) {
   tab.click("Rinse everyone")
 }
 
-pub fn hand_gutter(tab: BrowserTab, name: Str, flower: Str, tilt: Int, height: Int, lean: Int) {
-  tab.click("Cut a {flower} gutter")
+// `piece` is a ready-made one, such as "poppy bowl".
+pub fn hand(tab: BrowserTab, name: Str, piece: Str) {
+  tab.click("Cut a {piece}")
   tab.click("Hand it to {name}")
+}
+
+pub fn hand_gutter(tab: BrowserTab, name: Str, flower: Str, tilt: Int, height: Int, lean: Int) {
+  hand(tab, name, "{flower} gutter")
   tab.type("Tilt", "{tilt}")
   tab.type("Height", "{height}")
   tab.type("Lean", "{lean}")
@@ -88,15 +108,11 @@ pub fn is_granted(tab: BrowserTab, name: Str) -> Bool {
 
 // What a screen reader says of each wish in the picture, from Fern's to Ada's.
 pub fn wishes_shown(tab: BrowserTab) -> List<Text> {
-  names = ["Fern", "Edie", "Dot", "Clover", "Bea", "Ada"]
-  names.map(name => tab.name_of(css(".bubble[data-name={name}]")))
+  sister_names.map(name => tab.name_of(css(".bubble[data-name={name}]")))
 }
 
 pub fn pour_red_on_fern(tab: BrowserTab) { hand_gutter(tab, "Fern", "poppy", -20, 80, 60) }
 
 pub fn roof_with_bowls(tab: BrowserTab) {
-  for name in ["Fern", "Edie", "Dot", "Clover", "Bea", "Ada"] {
-    tab.click("Cut a poppy bowl")
-    tab.click("Hand it to {name}")
-  }
+  for name in sister_names { hand(tab, name, "poppy bowl") }
 }

@@ -1,6 +1,6 @@
 // What a helper does in a pause, when her partner's piece goes.
-import test_tabs { BrowserTab, becomes_true, css, wait }
-import ./helpers { numbers_in, open_page, start_over, x_of }
+import test_tabs { BrowserTab, css, wait }
+import ./helpers { hand, numbers_in, open_page, start_over, wait_for_helper, x_of }
 
 with test_tabs
 
@@ -8,12 +8,9 @@ with test_tabs
 fn paused_with_help(name: Str, patterns: [Str], helper: Str, x: F64) -> BrowserTab {
   tab = open_page()
   start_over(tab)
-  for pattern in patterns {
-    tab.click("Cut a poppy {pattern}")
-    tab.click("Hand it to {name}")
-  }
+  for pattern in patterns { hand(tab, name, "poppy {pattern}") }
 
-  expect becomes_true(20s, () => x_of(tab, helper) == x)
+  wait_for_helper(tab, helper, x)
   tab.click("Pause")
   tab
 }
@@ -48,10 +45,9 @@ test "Edie goes home when Undo gives Fern back her roof" {
 test "Fern goes home when Edie's bowl is replaced, and comes again once the new one is heavy" {
   set_time_limit(120s)
   tab = paused_with_help("Edie", ["bowl"], "Fern", 308.0)
-  tab.click("Cut a daisy bowl")
-  tab.click("Hand it to Edie")
+  hand(tab, "Edie", "daisy bowl")
   wait(2s)
   expect x_of(tab, "Fern") == 248.0 and tab.count(css(".helping")) == 0
   tab.click("March on")
-  expect becomes_true(20s, () => x_of(tab, "Fern") == 308.0)
+  wait_for_helper(tab, "Fern", 308.0)
 }

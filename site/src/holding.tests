@@ -1,7 +1,7 @@
 // Holding a piece on a touch screen, and putting it back.
 import random
 import test_tabs { BrowserTab, css }
-import ./helpers { caption, is_within, mat, open_on_a_touch_screen, trace_over }
+import ./helpers { caption, drag_over, five_pointed_star, is_within, mat, open_page }
 import ./rules/point { polar }
 
 with test_tabs
@@ -13,10 +13,9 @@ fn swipe(tab: BrowserTab, target: Str, points: [(F64, F64)]) {
 }
 
 fn with_a_star_in_hand() -> BrowserTab {
-  tab = open_on_a_touch_screen(390, 800)
+  tab = open_page(window: (390, 800), has_touch: true)
   tab.tap("Pause")
-  star = List.filled_by(11, at => polar(if at % 2 == 0 { 85.0 } else { 38.0 }, F64(at * 36 - 90)))
-  swipe(tab, mat("buttercup"), star.map(spot => (spot.x, spot.y)))
+  swipe(tab, mat("buttercup"), five_pointed_star())
   tab
 }
 
@@ -43,7 +42,7 @@ test "a swipe over the cornflower scrolls the page, and the star can still be dr
 
 test "nothing that a finger draws on any flower costs the piece that's in hand" {
   set_time_limit(240s)
-  tab = open_on_a_touch_screen(1280, 800)
+  tab = open_page(window: (1280, 800), has_touch: true)
   tab.tap("Pause")
   tab.tap("Cut a poppy gutter")
   gutter = in_hand(tab, "poppy")
@@ -84,7 +83,7 @@ test "\"Put it back\" empties the hand, shifts no flower, and is nothing to undo
 
 test "\"Put it back\" is in the picture in any window, clear of the words about swiping" {
   set_time_limit(120s)
-  tab = open_on_a_touch_screen(1280, 800)
+  tab = open_page(window: (1280, 800), has_touch: true)
   tab.tap("Pause")
   tab.tap("Cut a daisy bowl")
   for (width, height) in [(1280, 800), (390, 800), (320, 200), (640, 360), (1000, 200)] {
@@ -98,8 +97,7 @@ test "\"Put it back\" is in the picture in any window, clear of the words about 
 test "a mouse or a ready-made button still cuts a second piece in place of the first" {
   set_time_limit(120s)
   tab = with_a_star_in_hand()
-  trace_over(tab, mat("cornflower"), [(20.0, 105.0), (20.0, -125.0)])
-  tab.pointer_up()
+  drag_over(tab, mat("cornflower"), [(20.0, 105.0), (20.0, -125.0)])
   expect in_hand(tab, "cornflower") is not none and tab.count(css(".lifted")) == 1
   tab.tap("Cut a poppy bowl")
   expect in_hand(tab, "poppy") is not none and tab.count(css(".lifted")) == 1

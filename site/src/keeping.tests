@@ -1,8 +1,8 @@
 import json
 import test_tabs { becomes_true, css, wait }
 import ./helpers {
-  is_granted, open_page, open_with, pour_red_on_clover, pour_red_on_fern, saved_album, start_over,
-  wishes_shown,
+  is_granted, open_page, pour_red_on_clover, pour_red_on_fern, saved_album, sister_names,
+  start_over, wishes_shown,
 }
 import ./rules/helpers as rule_helpers { with_granted }
 
@@ -28,7 +28,7 @@ test "two tabs keep each other's wishes, also after a reload" {
 }
 
 test "a tab puts back a portrait that another has saved over" {
-  tab = open_with(json.encode(with_granted(2)))
+  tab = open_page(saved: json.encode(with_granted(2)))
   tab.store(:local, "album", json.encode(with_granted(1)))
   expect saved_album(tab) == with_granted(2) and is_granted(tab, "Edie")
 }
@@ -83,8 +83,8 @@ test "a tab that couldn't save doesn't save over what another has added since" {
 test "a saved album that makes no sense leaves the page in round 1" {
   set_time_limit(120s)
   sound = json.encode(with_granted(7))
-  tab = open_with(
-    each(
+  tab = open_page(
+    saved: each(
       "nonsense",
       "\{}",
       sound.replace(`"seals":1`, `"seals":2`),
@@ -98,7 +98,7 @@ test "a saved album that makes no sense leaves the page in round 1" {
 }
 
 test "an open tab keeps its album if the saved one is spoiled, and later joins it to another's" {
-  tab = open_with(json.encode(with_granted(1)).replace(`"edition":0`, `"edition":2`))
+  tab = open_page(saved: json.encode(with_granted(1)).replace(`"edition":0`, `"edition":2`))
   tab.store(:local, "album", each(some("nonsense"), none))
   expect is_granted(tab, "Fern")
   tab.store(:local, "album", json.encode(with_granted(2)))
@@ -109,7 +109,7 @@ test "an album that was saved in this form still opens" {
   stripes =
     List.filled_by(4, patch => `{"garment":"skirt","hue":"red","strength":25,"patch":` + "{patch}}")
   portrait = `{"blots":[` + stripes.join(",") + `],"flowers":["poppy"],"taken_ms":5}`
-  tab = open_with(`{"edition":1,"seals":0,"frames":[` + portrait + ",null".repeat(17) + "]}")
+  tab = open_page(saved: `{"edition":1,"seals":0,"frames":[` + portrait + ",null".repeat(17) + "]}")
   expect is_granted(tab, "Fern") and tab.count(css(".check")) == 1
 }
 
@@ -124,7 +124,7 @@ test "the panel has room for every wish, and its controls never move" {
   expect width < 1280 or panel.y + panel.height <= 720.0
   for count in [6, 12, 17, 18] {
     tab.store(:local, "album", json.encode(with_granted(count)))
-    for name in ["Fern", "Edie", "Dot", "Clover", "Bea", "Ada"] {
+    for name in sister_names {
       tab.press_in(name, "enter")
       expect tab.bounding_box(css(".panel")).height == panel.height
     }

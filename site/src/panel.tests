@@ -1,5 +1,5 @@
-import test_tabs { BoundingBox, becomes_true, css, role, wait }
-import ./helpers { caption, is_within, numbers_in, open_page, pose_of, x_of }
+import test_tabs { BoundingBox, becomes_true, css, wait }
+import ./helpers { caption, hand, is_within, numbers_in, open_page, pose_of, sister_names, x_of }
 
 with test_tabs
 
@@ -31,9 +31,8 @@ test "Pip can't be given a piece, which stays in hand" {
 test "a whole roof brings Pip to the front under a rainbow, and she can go round again" {
   set_time_limit(180s)
   tab = open_page()
-  for rank, name in ["Fern", "Edie", "Dot", "Clover", "Bea", "Ada"] {
-    tab.click("Cut a poppy gutter")
-    tab.click("Hand it to {name}")
+  for rank, name in sister_names {
+    hand(tab, name, "poppy gutter")
     tab.type("Tilt", if rank < 3 { "-14" } else { "14" })
     tab.type("Height", "{[50, 110, 170, 150, 100, 50][rank]}")
     tab.type("Lean", "{[-24, -12, 0, 40, 0, 8][rank]}")

@@ -1,6 +1,6 @@
 import random
 import test_tabs { BrowserTab, css }
-import ./helpers { mat, open_page, trace_over }
+import ./helpers { drag_over, mat, open_page, trace_over }
 import ./rules/point { Point }
 import ./rules/shape { Shape }
 
@@ -32,8 +32,7 @@ const uneven_bow = [(-60.0, -40.0), (30.0, 20.0), (30.0, -20.0), (-60.0, 40.0), 
 
 test "of two separate parts, only the one that will come away is shaded" {
   tab = open_page()
-  trace_over(tab, mat("poppy"), [(-8.0, -70.0), (8.0, -70.0), (8.0, 70.0), (-8.0, 70.0)])
-  tab.pointer_up()
+  drag_over(tab, mat("poppy"), [(-8.0, -70.0), (8.0, -70.0), (8.0, 70.0), (-8.0, 70.0)])
   trace_over(tab, mat("poppy"), uneven_bow)
   shaded = shape_of(tab, ".lasso")
   expect shaded.contains(Point(-40.0, 0.0))

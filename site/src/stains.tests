@@ -1,5 +1,5 @@
-import test_tabs { BrowserTab, becomes_true, css, open_blank_tab, wait }
-import ./helpers { caption, open_page }
+import test_tabs { BrowserTab, becomes_true, css, wait }
+import ./helpers { caption, hand, open_page, sister_names, start_over }
 import ./rules/figure { Garment }
 import ./rules/ink { Hue }
 
@@ -17,16 +17,14 @@ fn controls(tab: BrowserTab) -> List<(F64, F64)> {
 test "a red stain and a later blue one each have their own replay, until the red rinses out" {
   set_time_limit(180s)
   tab = open_page()
-  tab.click("Start over")
-  tab.click("Rinse everyone")
+  start_over(tab)
   tab.click("Drizzle")
   tab.click("Clover")
   when_plain = controls(tab)
 
   (red, blue) = (css(offers("stockings", "red")), css(offers("stockings", "blue")))
   for (flower, stain) in [("poppy", red), ("cornflower", blue)] {
-    tab.click("Cut a {flower} gutter")
-    tab.click("Hand it to Dot")
+    hand(tab, "Dot", "{flower} gutter")
     tab.type("Tilt", "20")
     tab.type("Lean", "24")
     tab.click("Clover")
@@ -73,7 +71,7 @@ test "every stain on every ant has a button of its own, which replays a drip of 
   tab.type("Lean", "30")
   wait(30s)
   tab.click("Pause")
-  names = ["Fern", "Edie", "Dot", "Clover", "Bea", "Ada", "Pip"]
+  names = sister_names + ["Pip"]
   for name in names {
     tab.click(if name == "Pip" { "Little Pip" } else { name })
     for garment in Garment.all {
@@ -103,12 +101,10 @@ test "every stain on every ant has a button of its own, which replays a drip of 
 
 test "the panel fits beside the flowers and on a phone, with room to press each stain" {
   set_time_limit(120s)
-  tab = open_blank_tab()
 
   // The look's own buttons are taller on a touch screen.
   (has_touch, tallest) = each((false, 220.0), (true, 230.0))
-  if has_touch { tab.add_touch_screen() }
-  tab.visit("/")
+  tab = open_page(has_touch: has_touch)
   tab.click("Pause")
   for (width, height) in [(1280, 720), (390, 800), (320, 640)] {
     tab.resize(width, height)

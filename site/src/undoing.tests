@@ -1,12 +1,11 @@
-import test_tabs { BrowserTab, becomes_true, css, open_blank_tab, wait }
+import test_tabs { BrowserTab, css, wait }
 import ./helpers {
-  caption, hand_gutter, mat, numbers_in, open_page, pose_of, start_over, trace_over, x_of,
+  caption, drag_over, five_pointed_star, hand, hand_gutter, mat, numbers_in, open_page, pose_of,
+  sister_names, start_over, trace_over, wait_for_helper, x_of,
 }
-import ./rules/point { polar }
 
 with test_tabs
 
-const sisters: List<Text> = ["Fern", "Edie", "Dot", "Clover", "Bea", "Ada"]
 const first_places: List<F64> = [248.0, 396.0, 544.0, 692.0, 840.0, 988.0]
 
 fn with_an_empty_sky() -> BrowserTab {
@@ -26,7 +25,7 @@ fn panel(tab: BrowserTab) -> Text {
 // Where everyone is drawn after two seconds, from Fern to Ada.
 fn places(tab: BrowserTab) -> List<F64> {
   wait(2s)
-  sisters.map(name => x_of(tab, name))
+  sister_names.map(name => x_of(tab, name))
 }
 
 fn outline_of(tab: BrowserTab, name: Str, flower: Str) -> Text {
@@ -36,9 +35,7 @@ fn outline_of(tab: BrowserTab, name: Str, flower: Str) -> Text {
 test "a star that was replaced comes back as it was, and the bowl returns to an empty hand" {
   set_time_limit(120s)
   tab = with_an_empty_sky()
-  star = List.filled_by(11, at => polar(if at % 2 == 0 { 85.0 } else { 38.0 }, F64(at * 36 - 90)))
-  trace_over(tab, mat("buttercup"), star.map(spot => (spot.x, spot.y)))
-  tab.pointer_up()
+  drag_over(tab, mat("buttercup"), five_pointed_star())
   tab.click("Hand it to Dot")
   for (slider, amount) in [("Tilt", "20"), ("Height", "140"), ("Lean", "24")] {
     tab.type(slider, amount)
@@ -46,8 +43,7 @@ test "a star that was replaced comes back as it was, and the bowl returns to an 
 
   wait(1s)
   (outline, pose) = (outline_of(tab, "Dot", "buttercup"), pose_of(tab, "Dot"))
-  tab.click("Cut a poppy bowl")
-  tab.click("Hand it to Dot")
+  hand(tab, "Dot", "poppy bowl")
   bowl = outline_of(tab, "Dot", "poppy")
   has_cut_another = each(false, true)
   if has_cut_another { tab.click("Cut a daisy roof") }
@@ -103,16 +99,14 @@ test "a run of moves of one slider is one change, and choosing and the weather a
 test "one Undo takes back a whole drag past two sisters, and a press is no change" {
   set_time_limit(120s)
   tab = with_an_empty_sky()
-  trace_over(tab, css(".scene"), [248.0, 280.0, 400.0, 500.0, 570.0].map(x => (x, 390.0)))
-  tab.pointer_up()
+  drag_over(tab, css(".scene"), [248.0, 280.0, 400.0, 500.0, 570.0].map(x => (x, 390.0)))
   expect places(tab) != first_places and tab.texts(css(".name"))[..3] == ["Edie", "Dot", "Fern"]
   tab.click("Undo")
-  expect places(tab) == first_places and tab.texts(css(".name")) == sisters
+  expect places(tab) == first_places and tab.texts(css(".name")) == sister_names
   expect caption(tab) == "Undid dragging Fern." and panel(tab) == "Fern"
 
   for xs in [[248.0, 248.0, 248.0], [248.0, 280.0, 248.0]] {
-    trace_over(tab, css(".scene"), xs.map(x => (x, 390.0)))
-    tab.pointer_up()
+    drag_over(tab, css(".scene"), xs.map(x => (x, 390.0)))
     expect tab.is_disabled("Undo")
   }
 }
@@ -169,13 +163,11 @@ test "only the last 20 changes can be undone" {
 test "a helper who was dragged to the far end is back within two seconds, in a pause" {
   set_time_limit(120s)
   tab = open_page()
-  tab.click("Cut a daisy bowl")
-  tab.click("Hand it to Bea")
-  expect becomes_true(20s, () => x_of(tab, "Ada") == 840.0 + 88.0)
+  hand(tab, "Bea", "daisy bowl")
+  wait_for_helper(tab, "Ada", 840.0 + 88.0)
   tab.click("Pause")
   before = places(tab)
-  trace_over(tab, css(".scene"), [(928.0, 390.0), (900.0, 390.0), (50.0, 390.0)])
-  tab.pointer_up()
+  drag_over(tab, css(".scene"), [(928.0, 390.0), (900.0, 390.0), (50.0, 390.0)])
   expect places(tab)[5] == 184.0
   tab.click("Undo")
   expect places(tab) == before
@@ -228,8 +220,7 @@ test "Undo does nothing during a drag or a stroke" {
   tab.click("Pause")
   tab.click("Fern")
   tab.click("Put it down")
-  tab.click("Cut a daisy bowl")
-  tab.click("Hand it to Ada")
+  hand(tab, "Ada", "daisy bowl")
   (target, points) = each(
     (css(".scene"), [(850.0, 390.0), (850.0, 390.0)]),
     (css(".scene"), [(850.0, 390.0), (820.0, 390.0)]),
@@ -283,10 +274,7 @@ test "a new album leaves nothing to undo in any tab" {
 
 test "on a phone Undo fits beside Pause, and slides the picture to the sister" {
   set_time_limit(120s)
-  tab = open_blank_tab()
-  if each(false, true) { tab.add_touch_screen() }
-  tab.visit("/")
-  tab.set_frame_rate(10)
+  tab = open_page(has_touch: each(false, true))
   tab.resize(390, 800)
   (undo, pause) = (tab.bounding_box("Undo"), tab.bounding_box("Pause"))
   expect undo.y == pause.y and 0.0 <= pause.x - (undo.x + undo.width) <= 8.0

@@ -1,7 +1,7 @@
 // The page in windows of every size.
 import random
 import test_tabs { BoundingBox, BrowserTab, css, wait }
-import ./helpers { is_within, open_on_a_touch_screen, open_page, pose_of, start_over }
+import ./helpers { is_within, open_page, pose_of, start_over }
 
 with test_tabs
 
@@ -19,7 +19,7 @@ fn expect_a_picture_to_play_in(tab: BrowserTab) {
 test "in a small, wide window the ants can be seen, given a bowl, and tilted" {
   set_time_limit(120s)
   (width, height) = each((412, 400), (427, 267), (390, 380), (320, 200), (568, 320))
-  tab = open_on_a_touch_screen(width, height)
+  tab = open_page(window: (width, height), has_touch: true)
   tab.tap("Pause")
   expect_a_picture_to_play_in(tab)
   tab.tap("Cut a poppy bowl")
@@ -36,7 +36,7 @@ test "in a small, wide window the ants can be seen, given a bowl, and tilted" {
 test "on a phone, either way up, the picture is large and stays in sight" {
   set_time_limit(120s)
   (width, height, shown, whole) = each((390, 800, 362.0, 740.0), (844, 390, 468.0, 715.2))
-  tab = open_on_a_touch_screen(width, height)
+  tab = open_page(window: (width, height), has_touch: true)
   tab.tap("Pause")
   tab.scroll_by(css(".caption"), 0.0, 2000.0)
   frame = tab.bounding_box(css(".window"))
@@ -88,7 +88,7 @@ test "any window from 320 by 200 up has room for the picture, the flowers and th
 
 test "so does a window on either side of each change in the layout" {
   set_time_limit(180s)
-  tab = open_on_a_touch_screen(1280, 800)
+  tab = open_page(window: (1280, 800), has_touch: true)
   tab.tap("Pause")
   width = each(320, 447, 559, 639, 640, 699, 700, 1019, 1020)
   for height in [200, 400, 559, 560, width - 1, width, width * 5 / 4 + 1] {
@@ -98,7 +98,7 @@ test "so does a window on either side of each change in the layout" {
 
 test "in the smallest window, the album and the questions can be used" {
   set_time_limit(120s)
-  tab = open_on_a_touch_screen(320, 200)
+  tab = open_page(window: (320, 200), has_touch: true)
   for button in ["Pause", "Album", "Begin a new album", "Empty the album", "Close the album"] {
     tab.tap(button)
     wait(1s)  // Two quick taps on one spot count as one.

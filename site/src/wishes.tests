@@ -1,4 +1,4 @@
-import test_tabs { becomes_true, css, wait }
+import test_tabs { css, wait }
 import ./helpers {
   is_granted, numbers_in, open_page, pour_red_on_clover, start_over, wishes_shown, x_of,
 }
