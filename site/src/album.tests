@@ -125,22 +125,3 @@ test "a new album is asked about first, and then begins again in every tab" {
     and tab.count(css(".check")) == 0
     and tab.count(css(".petal")) == 3
 }
-
-test "the album fits a phone" {
-  set_time_limit(120s)
-  tab = open_page(saved: json.encode(with_granted(18)))
-  tab.click("Pause")
-  tab.click("Album")
-  for (width, height) in [(390, 800), (320, 640), (800, 360)] {
-    tab.resize(width, height)
-    box = tab.bounding_box(css(".album"))
-    expect box.x >= 0.0
-      and box.x + box.width <= F64(width)
-      and box.y >= 0.0
-      and box.y + box.height <= F64(height)
-    expect not tab.overflows_horizontally(css("html, .album, .album li, [role=tablist]"))
-  }
-
-  tab.click("Begin a new album")
-  expect tab.is_visible("Empty the album")
-}

@@ -1,7 +1,7 @@
 // Holding a piece on a touch screen, and putting it back.
 import random
 import test_tabs { BrowserTab, css }
-import ./helpers { caption, drag_over, five_pointed_star, is_within, mat, open_page }
+import ./helpers { caption, drag_over, five_pointed_star, mat, open_page }
 import ./rules/point { polar }
 
 with test_tabs
@@ -79,19 +79,6 @@ test "\"Put it back\" empties the hand, shifts no flower, and is nothing to undo
   swipe(tab, mat("cornflower"), [(20.0, 105.0), (20.0, -125.0)])
   expect in_hand(tab, "cornflower") is not none and tab.is_visible("Put it back")
   expect tab.bounding_boxes(css(".mat")) == flowers
-}
-
-test "\"Put it back\" is in the picture in any window, clear of the words about swiping" {
-  set_time_limit(120s)
-  tab = open_page(window: (1280, 800), has_touch: true)
-  tab.tap("Pause")
-  tab.tap("Cut a daisy bowl")
-  for (width, height) in [(1280, 800), (390, 800), (320, 200), (640, 360), (1000, 200)] {
-    tab.resize(width, height)
-    button = tab.bounding_box("Put it back")
-    expect is_within(button, tab.bounding_box(css(".window")))
-    if width < 1020 { expect not button.overlaps(tab.bounding_box(css(".swipe"))) }
-  }
 }
 
 test "a mouse or a ready-made button still cuts a second piece in place of the first" {

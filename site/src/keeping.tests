@@ -1,8 +1,8 @@
 import json
 import test_tabs { becomes_true, css, wait }
 import ./helpers {
-  is_granted, open_page, pour_red_on_clover, pour_red_on_fern, saved_album, sister_names,
-  start_over, wishes_shown,
+  is_granted, open_page, pour_red_on_clover, pour_red_on_fern, saved_album, start_over,
+  wishes_shown,
 }
 import ./rules/helpers as rule_helpers { with_granted }
 
@@ -111,27 +111,4 @@ test "an album that was saved in this form still opens" {
   portrait = `{"blots":[` + stripes.join(",") + `],"flowers":["poppy"],"taken_ms":5}`
   tab = open_page(saved: `{"edition":1,"seals":0,"frames":[` + portrait + ",null".repeat(17) + "]}")
   expect is_granted(tab, "Fern") and tab.count(css(".check")) == 1
-}
-
-test "the panel has room for every wish, and its controls never move" {
-  set_time_limit(240s)
-  (width, height) = each((1280, 720), (360, 740), (320, 640))
-  tab = open_page()
-  tab.click("Pause")
-  tab.resize(width, height)
-  tab.click("Fern")
-  panel = tab.bounding_box(css(".panel"))
-  expect width < 1280 or panel.y + panel.height <= 720.0
-  for count in [6, 12, 17, 18] {
-    tab.store(:local, "album", json.encode(with_granted(count)))
-    for name in sister_names {
-      tab.press_in(name, "enter")
-      expect tab.bounding_box(css(".panel")).height == panel.height
-    }
-
-    if count == 17 {
-      expect tab.texts(css(".wish"))
-        == ["She wishes for fawn feelers, from poppy, cornflower, buttercup and daisy. 0 of 3"]
-    }
-  }
 }

@@ -1,5 +1,5 @@
-import test_tabs { BoundingBox, becomes_true, css, wait }
-import ./helpers { caption, hand, is_within, numbers_in, open_page, pose_of, sister_names, x_of }
+import test_tabs { becomes_true, css, wait }
+import ./helpers { caption, hand, numbers_in, open_page, pose_of, sister_names, x_of }
 
 with test_tabs
 
@@ -70,56 +70,4 @@ test "a stain's drip can be followed from the cloud, over the petals, to the gar
   expect numbers_in(tab, ".trail circle", "cy")[0].is_near(448.0 - 99.0, 10.0)
   wait(4s)
   expect tab.count(css(".trail")) == 0
-}
-
-test "on a phone, a petal is in sight while its slider is moved" {
-  set_time_limit(180s)
-  tab = open_page()
-  tab.click("Pause")
-  (width, height) = each((390, 800), (390, 660), (320, 568), (844, 390))
-  tab.resize(width, height)
-  screen = BoundingBox { x: 0.0, y: 0.0, width: F64(width), height: F64(height) }
-  for name in ["Dot", "Fern"] {
-    if name != "Dot" { tab.click(name) }
-    tab.scroll_by(css(".caption"), 0.0, 2000.0)
-    tab.type("Tilt", "-25")
-    wait(500ms)
-    expect pose_of(tab, name)[2] == -25.0
-    (picture, sliders) = (tab.bounding_box(css(".window")), tab.bounding_box(css(".sliders")))
-    expect is_within(picture, screen) and is_within(sliders, screen)
-    expect not sliders.overlaps(tab.bounding_box(css(".stage")))
-    expect is_within(tab.bounding_box(css(".petal[data-name={name}] .cut-edge")), picture)
-    expect not tab.overflows_horizontally(css("html"))
-  }
-}
-
-test "on a phone, the words about swiping are whole until the picture slides, and then gone" {
-  set_time_limit(120s)
-  tab = open_page()
-  tab.click("Pause")
-  (width, height) = each((390, 800), (320, 568))
-  tab.resize(width, height)
-  for is_swiped in [false, true] {
-    expect is_within(tab.bounding_box(css(".swipe")), tab.bounding_box(css(".window")))
-    if is_swiped { tab.scroll_by(css(".window"), 30.0, 0.0) } else { tab.type("Tilt", "-25") }
-    wait(500ms)
-    expect not tab.is_visible(css(".swipe")) and tab.is_enabled("Undo")
-    tab.scroll_by(css(".window"), -400.0, 0.0)
-    wait(500ms)
-  }
-}
-
-test "the hint about stains stands clear of the garments' names" {
-  set_time_limit(120s)
-  tab = open_page()
-  tab.click("Pause")
-  for (width, height) in [(1280, 720), (390, 800)] {
-    tab.resize(width, height)
-    for (name, words) in [("Ada", "Plain, so far."), ("Clover", "Pick a stain")] {
-      tab.press_in(name, "enter")
-      hint = tab.bounding_box(css(".panel p span", showing: words))
-      expect tab.bounding_boxes(css(".garment > span"))
-        .all(box => box.y >= hint.y + hint.height + 5.0)
-    }
-  }
 }

@@ -98,32 +98,3 @@ test "every stain on every ant has a button of its own, which replays a drip of 
 
   expect followed.size >= 16 and followed.has("Pip")
 }
-
-test "the panel fits beside the flowers and on a phone, with room to press each stain" {
-  set_time_limit(120s)
-
-  // The look's own buttons are taller on a touch screen.
-  (has_touch, tallest) = each((false, 220.0), (true, 230.0))
-  tab = open_page(has_touch: has_touch)
-  tab.click("Pause")
-  for (width, height) in [(1280, 720), (390, 800), (320, 640)] {
-    tab.resize(width, height)
-    tab.click("Ada")
-    when_plain = tab.bounding_boxes(css(".garments button"))
-    tab.click("Clover")
-    (panel, buttons) =
-      (tab.bounding_box(css(".panel")), tab.bounding_boxes(css(".garments button")))
-    expect buttons == when_plain and buttons.size == 18
-    expect not tab.overflows_horizontally(css("html"))
-    for at, box in buttons {
-      expect box.width >= 24.0 and box.height >= 24.0
-      expect panel.x < box.x and box.x + box.width < panel.x + panel.width
-      expect not buttons[..at].any(other => other.overlaps(box))
-    }
-
-    if width == 1280 {
-      flowers = tab.bounding_box(css(".flower-bed"))
-      expect panel.y == flowers.y and panel.height < tallest
-    }
-  }
-}

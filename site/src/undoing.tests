@@ -271,21 +271,3 @@ test "a new album leaves nothing to undo in any tab" {
 
   expect one.is_disabled("Undo") and other.is_disabled("Undo")
 }
-
-test "on a phone Undo fits beside Pause, and slides the picture to the sister" {
-  set_time_limit(120s)
-  tab = open_page(has_touch: each(false, true))
-  tab.resize(390, 800)
-  (undo, pause) = (tab.bounding_box("Undo"), tab.bounding_box("Pause"))
-  expect undo.y == pause.y and 0.0 <= pause.x - (undo.x + undo.width) <= 8.0
-  expect undo.y < tab.bounding_box("Downpour").y + 8.0
-    and not tab.overflows_horizontally(css("html"))
-
-  tab.click("Pause")
-  tab.type("Tilt", "-25")
-  tab.scroll_by(css(".window"), -400.0, 0.0)
-  tab.click("Undo")
-  wait(1s)
-  petal = tab.bounding_box(css(".petal[data-name=Dot] .cut-edge"))
-  expect 14.0 < petal.x and petal.x + petal.width < 376.0
-}

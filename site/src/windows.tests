@@ -1,7 +1,9 @@
-// The page in windows of every size.
+// How the page is laid out, in windows of every size.
+import json
 import random
 import test_tabs { BoundingBox, BrowserTab, css, wait }
-import ./helpers { is_within, open_page, pose_of, start_over }
+import ./helpers { is_within, open_page, pose_of, sister_names, start_over }
+import ./rules/helpers as rule_helpers { with_granted }
 
 with test_tabs
 
@@ -94,6 +96,165 @@ test "so does a window on either side of each change in the layout" {
   for height in [200, 400, 559, 560, width - 1, width, width * 5 / 4 + 1] {
     expect_all_to_be_in_reach(tab, width, height)
   }
+}
+
+test "the page fits a phone" {
+  tab = open_page()
+  tab.resize(390, 800)
+  expect not tab.overflows_horizontally(css("html"))
+}
+
+test "on a phone, a petal is in sight while its slider is moved" {
+  set_time_limit(180s)
+  tab = open_page()
+  tab.click("Pause")
+  (width, height) = each((390, 800), (390, 660), (320, 568), (844, 390))
+  tab.resize(width, height)
+  for name in ["Dot", "Fern"] {
+    if name != "Dot" { tab.click(name) }
+    tab.scroll_by(css(".caption"), 0.0, 2000.0)
+    tab.type("Tilt", "-25")
+    wait(500ms)
+    expect pose_of(tab, name)[2] == -25.0
+    (picture, sliders) = (tab.bounding_box(css(".window")), tab.bounding_box(css(".sliders")))
+    expect is_within(picture, screen(width, height)) and is_within(sliders, screen(width, height))
+    expect not sliders.overlaps(tab.bounding_box(css(".stage")))
+    expect is_within(tab.bounding_box(css(".petal[data-name={name}] .cut-edge")), picture)
+    expect not tab.overflows_horizontally(css("html"))
+  }
+}
+
+test "on a phone, the words about swiping are whole until the picture slides, and then gone" {
+  set_time_limit(120s)
+  tab = open_page()
+  tab.click("Pause")
+  (width, height) = each((390, 800), (320, 568))
+  tab.resize(width, height)
+  for is_swiped in [false, true] {
+    expect is_within(tab.bounding_box(css(".swipe")), tab.bounding_box(css(".window")))
+    if is_swiped { tab.scroll_by(css(".window"), 30.0, 0.0) } else { tab.type("Tilt", "-25") }
+    wait(500ms)
+    expect not tab.is_visible(css(".swipe")) and tab.is_enabled("Undo")
+    tab.scroll_by(css(".window"), -400.0, 0.0)
+    wait(500ms)
+  }
+}
+
+test "on a phone Undo fits beside Pause, and slides the picture to the sister" {
+  set_time_limit(120s)
+  tab = open_page(has_touch: each(false, true))
+  tab.resize(390, 800)
+  (undo, pause) = (tab.bounding_box("Undo"), tab.bounding_box("Pause"))
+  expect undo.y == pause.y and 0.0 <= pause.x - (undo.x + undo.width) <= 8.0
+  expect undo.y < tab.bounding_box("Downpour").y + 8.0
+    and not tab.overflows_horizontally(css("html"))
+
+  tab.click("Pause")
+  tab.type("Tilt", "-25")
+  tab.scroll_by(css(".window"), -400.0, 0.0)
+  tab.click("Undo")
+  wait(1s)
+  petal = tab.bounding_box(css(".petal[data-name=Dot] .cut-edge"))
+  expect 14.0 < petal.x and petal.x + petal.width < 376.0
+}
+
+test "\"Put it back\" is in the picture in any window, clear of the words about swiping" {
+  set_time_limit(120s)
+  tab = open_page(window: (1280, 800), has_touch: true)
+  tab.tap("Pause")
+  tab.tap("Cut a daisy bowl")
+  for (width, height) in [(1280, 800), (390, 800), (320, 200), (640, 360), (1000, 200)] {
+    tab.resize(width, height)
+    button = tab.bounding_box("Put it back")
+    expect is_within(button, tab.bounding_box(css(".window")))
+    if width < 1020 { expect not button.overlaps(tab.bounding_box(css(".swipe"))) }
+  }
+}
+
+test "the panel fits beside the flowers and on a phone, with room to press each stain" {
+  set_time_limit(120s)
+
+  // The look's own buttons are taller on a touch screen.
+  (has_touch, tallest) = each((false, 220.0), (true, 230.0))
+  tab = open_page(has_touch: has_touch)
+  tab.click("Pause")
+  for (width, height) in [(1280, 720), (390, 800), (320, 640)] {
+    tab.resize(width, height)
+    tab.click("Ada")
+    when_plain = tab.bounding_boxes(css(".garments button"))
+    tab.click("Clover")
+    (panel, buttons) =
+      (tab.bounding_box(css(".panel")), tab.bounding_boxes(css(".garments button")))
+    expect buttons == when_plain and buttons.size == 18
+    expect not tab.overflows_horizontally(css("html"))
+    for at, box in buttons {
+      expect box.width >= 24.0 and box.height >= 24.0
+      expect panel.x < box.x and box.x + box.width < panel.x + panel.width
+      expect not buttons[..at].any(other => other.overlaps(box))
+    }
+
+    if width == 1280 {
+      flowers = tab.bounding_box(css(".flower-bed"))
+      expect panel.y == flowers.y and panel.height < tallest
+    }
+  }
+}
+
+test "the panel has room for every wish, and its controls never move" {
+  set_time_limit(240s)
+  (width, height) = each((1280, 720), (360, 740), (320, 640))
+  tab = open_page()
+  tab.click("Pause")
+  tab.resize(width, height)
+  tab.click("Fern")
+  panel = tab.bounding_box(css(".panel"))
+  expect width < 1280 or panel.y + panel.height <= 720.0
+  for count in [6, 12, 17, 18] {
+    tab.store(:local, "album", json.encode(with_granted(count)))
+    for name in sister_names {
+      tab.press_in(name, "enter")
+      expect tab.bounding_box(css(".panel")).height == panel.height
+    }
+
+    if count == 17 {
+      expect tab.texts(css(".wish"))
+        == ["She wishes for fawn feelers, from poppy, cornflower, buttercup and daisy. 0 of 3"]
+    }
+  }
+}
+
+test "the hint about stains stands clear of the garments' names" {
+  set_time_limit(120s)
+  tab = open_page()
+  tab.click("Pause")
+  for (width, height) in [(1280, 720), (390, 800)] {
+    tab.resize(width, height)
+    for (name, words) in [("Ada", "Plain, so far."), ("Clover", "Pick a stain")] {
+      tab.press_in(name, "enter")
+      hint = tab.bounding_box(css(".panel p span", showing: words))
+      expect tab.bounding_boxes(css(".garment > span"))
+        .all(box => box.y >= hint.y + hint.height + 5.0)
+    }
+  }
+}
+
+test "the album fits a phone" {
+  set_time_limit(120s)
+  tab = open_page(saved: json.encode(with_granted(18)))
+  tab.click("Pause")
+  tab.click("Album")
+  for (width, height) in [(390, 800), (320, 640), (800, 360)] {
+    tab.resize(width, height)
+    box = tab.bounding_box(css(".album"))
+    expect box.x >= 0.0
+      and box.x + box.width <= F64(width)
+      and box.y >= 0.0
+      and box.y + box.height <= F64(height)
+    expect not tab.overflows_horizontally(css("html, .album, .album li, [role=tablist]"))
+  }
+
+  tab.click("Begin a new album")
+  expect tab.is_visible("Empty the album")
 }
 
 test "in the smallest window, the album and the questions can be used" {
