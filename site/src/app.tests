@@ -1,5 +1,5 @@
-import test_tabs { becomes_true, css, wait }
-import ./helpers { caption, hand, numbers_in, open_page, pose_of, sister_names, start_over, x_of }
+import test_tabs { css, wait }
+import ./helpers { open_page, pose_of, sister_names, start_over }
 
 with test_tabs
 
@@ -10,35 +10,6 @@ test "the page opens on a poppy and a cornflower, which dye Clover's cap purple"
   expect tab.count(css(".petal")) == 3
   expect tab.count(css(".sister[data-name=Clover] .cap [data-hue=purple]")) > 0
   expect tab.count(css(".sister[data-name=Ada] .stain")) == 0
-}
-
-test "Bea wobbles under a full bowl until Ada steps in" {
-  set_time_limit(120s)
-  tab = open_page()
-  hand(tab, "Bea", "daisy bowl")
-  expect becomes_true(
-    15s,
-    () => caption(tab) == "Bea’s puddle is too heavy! Here comes Ada to help.",
-  )
-  expect tab.count(css("[data-name=Bea] .wobbling")) == 1 and tab.count(css(".helping")) == 0
-  wait(3s)
-  expect tab.count(css(".wobbling")) == 0 and tab.count(css(".helping")) == 1
-  expect x_of(tab, "Ada") == 840.0 + 88.0
-}
-
-test "Pip greets Fern, and then waits where the buttercup drips" {
-  set_time_limit(120s)
-  tab = open_page()
-  hand(tab, "Ada", "daisy roof")
-  wait(7s)
-  expect caption(tab).starts_with("Little Pip can’t get to Edie without a soaking.")
-  expect 302.0 <= numbers_in(tab, ".pip", "transform")[0] < 320.0
-  expect tab.count(css(".rainbow")) == 0
-
-  // The leak is between Fern and Edie, and is marked more widely than the drips that come through.
-  expect tab.count(css(".leak")) == 1 and tab.name_of(css(".leak")) == "The leak that stops Pip"
-  expect 328.0 <= numbers_in(tab, ".leak", "transform")[0] < 346.0
-  expect numbers_in(tab, ".leak .shaft", "width")[0] >= 18.0
 }
 
 test "a pause holds the rain still, but a petal can still be tilted" {

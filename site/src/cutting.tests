@@ -1,6 +1,6 @@
 import random
 import test_tabs { css, wait }
-import ./helpers { caption, drag_over, mat, numbers_in, open_page, sister_names }
+import ./helpers { caption, drag_over, mat, numbers_in, open_page }
 import ./rules/point { polar }
 
 with test_tabs
@@ -24,16 +24,6 @@ test "an ant hoists the very shape that was drawn, and the flower grows back" {
   tab.set_frame_rate(1)
   wait(12s)
   expect tab.count(css(".bite")) == 0
-}
-
-test "a piece can be dragged to an ant, and stays in hand if it's dropped elsewhere" {
-  tab = open_page()
-  tab.click("Cut a daisy gutter")
-  tab.drag(css(".lifted .cut-edge"), css("h1"))
-  expect tab.count(css(".lifted")) == 1 and tab.count(css(".petal")) == 3
-  tab.drag(css(".lifted .cut-edge"), css(".sister[data-name=Ada]"))
-  expect tab.count(css(".lifted")) == 0
-  expect tab.count(css(".petal[data-name=Ada] .cutting.daisy")) == 1
 }
 
 test "a click on a flower cuts nothing, and says what to do" {
@@ -105,28 +95,5 @@ test "a loop round any one flower takes all of it, wherever it begins and howeve
       expect xs.any(x => x < -100.0) and xs.any(x => x > 100.0)
       tab.press_in("Hand it to Ada", "escape")
     }
-  }
-}
-
-test "a piece that's dropped on Pip stays in hand, and costs Fern nothing" {
-  tab = open_page()
-  tab.click("Pause")
-  tab.click("Cut a daisy gutter")
-  tab.drag(css(".lifted .cut-edge"), css(".pip"))
-  expect tab.count(css(".petal[data-name=Fern] .cutting.buttercup")) == 1
-  expect caption(tab).starts_with("Pip is too little") and tab.count(css(".lifted")) == 1
-}
-
-test "dropping a piece on any ant does what picking her does" {
-  set_time_limit(120s)
-  tab = open_page()
-  tab.click("Pause")
-  for ant in sister_names.map(name => css(".sister[data-name={name}]")) + [css(".pip")] {
-    tab.click("Cut a daisy gutter")
-    tab.click(ant)
-    picked = (caption(tab), tab.texts(css(".panel h2")), tab.count(css(".lifted")))
-    tab.click("Cut a daisy gutter")
-    tab.drag(css(".lifted .cut-edge"), ant)
-    expect (caption(tab), tab.texts(css(".panel h2")), tab.count(css(".lifted"))) == picked
   }
 }

@@ -35,14 +35,6 @@ test "a knob tilts the petal, and an interrupted touch leaves it there" {
   expect pose_of(tab, "Dot")[2].is_near(45.0, 1.0)
 }
 
-test "a click on an ant herself hands her the piece" {
-  tab = open_page()
-  tab.click("Cut a daisy bowl")
-  tab.click(css(".sister[data-name=Edie]"))
-  expect tab.count(css(".petal[data-name=Edie] .cutting.daisy")) == 1
-    and tab.count(css(".petal")) == 3
-}
-
 test "a helper's petal goes the way that she's dragged" {
   set_time_limit(120s)
   tab = open_page()

@@ -1,8 +1,22 @@
-// What a helper does in a pause, when her partner's piece goes.
-import test_tabs { BrowserTab, css, wait }
-import ./helpers { hand, numbers_in, open_page, start_over, wait_for_helper, x_of }
+// When a helper comes, and when she goes home.
+import test_tabs { BrowserTab, becomes_true, css, wait }
+import ./helpers { caption, hand, numbers_in, open_page, start_over, wait_for_helper, x_of }
 
 with test_tabs
+
+test "Bea wobbles under a full bowl until Ada steps in" {
+  set_time_limit(120s)
+  tab = open_page()
+  hand(tab, "Bea", "daisy bowl")
+  expect becomes_true(
+    15s,
+    () => caption(tab) == "Bea’s puddle is too heavy! Here comes Ada to help.",
+  )
+  expect tab.count(css("[data-name=Bea] .wobbling")) == 1 and tab.count(css(".helping")) == 0
+  wait(3s)
+  expect tab.count(css(".wobbling")) == 0 and tab.count(css(".helping")) == 1
+  expect x_of(tab, "Ada") == 840.0 + 88.0
+}
 
 // Hands her these poppy pieces in turn, and pauses once her helper has got to `x`.
 fn paused_with_help(name: Str, patterns: [Str], helper: Str, x: F64) -> BrowserTab {

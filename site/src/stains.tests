@@ -1,9 +1,31 @@
 import test_tabs { BrowserTab, becomes_true, css, wait }
-import ./helpers { caption, hand, open_page, sister_names, start_over }
+import ./helpers { caption, hand, numbers_in, open_page, sister_names, start_over }
 import ./rules/figure { Garment }
 import ./rules/ink { Hue }
 
 with test_tabs
+
+test "a stain's drip can be followed from the cloud, over the petals, to the garment" {
+  set_time_limit(120s)
+  tab = open_page()
+  tab.click("Clover")
+  expect tab.count(css("[aria-label=skirt] button:disabled")) == 4
+
+  // Blue drips land on her too.
+  purple_spot = "Follow the drip on her cap, spot 2, purple"
+  expect becomes_true(5s, () => tab.is_visible(purple_spot))
+  tab.click(purple_spot)
+  expect caption(tab)
+    == "This drip fell clear, ran across poppy, then cornflower, and dyed Clover’s cap purple."
+
+  wait(3s)
+  expect numbers_in(tab, ".trail [data-hue=clear]", "d")[1] < 10.0
+  expect tab.count(css(".trail [data-hue=clear] + [data-hue=red] + [data-hue=purple]")) == 1
+  expect numbers_in(tab, ".trail circle", "cx")[0].is_near(652.0 + 17.0, 21.0)
+  expect numbers_in(tab, ".trail circle", "cy")[0].is_near(448.0 - 99.0, 10.0)
+  wait(4s)
+  expect tab.count(css(".trail")) == 0
+}
 
 // The panel's buttons that offer a stain of this color on the garment.
 fn offers(garment: Str, hue: Str) -> Text {

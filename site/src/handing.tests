@@ -1,10 +1,58 @@
-// Who takes a piece that's dropped in the picture.
+// Who takes the piece that's in hand, when an ant is picked or clicked, or the piece is dropped.
 import test_tabs { BrowserTab, becomes_true, css, wait }
 import ./helpers {
   caption, drag_over, hand, numbers_in, open_page, sister_names, start_over, wait_for_helper, x_of,
 }
 
 with test_tabs
+
+test "a click on an ant herself hands her the piece" {
+  tab = open_page()
+  tab.click("Cut a daisy bowl")
+  tab.click(css(".sister[data-name=Edie]"))
+  expect tab.count(css(".petal[data-name=Edie] .cutting.daisy")) == 1
+    and tab.count(css(".petal")) == 3
+}
+
+test "Pip can't be given a piece, which stays in hand" {
+  tab = open_page()
+  tab.click("Cut a poppy roof")
+  tab.click("Little Pip")
+  expect caption(tab).starts_with("Pip is too little") and tab.count(css(".lifted")) == 1
+}
+
+test "a piece can be dragged to an ant, and stays in hand if it's dropped elsewhere" {
+  tab = open_page()
+  tab.click("Cut a daisy gutter")
+  tab.drag(css(".lifted .cut-edge"), css("h1"))
+  expect tab.count(css(".lifted")) == 1 and tab.count(css(".petal")) == 3
+  tab.drag(css(".lifted .cut-edge"), css(".sister[data-name=Ada]"))
+  expect tab.count(css(".lifted")) == 0
+  expect tab.count(css(".petal[data-name=Ada] .cutting.daisy")) == 1
+}
+
+test "a piece that's dropped on Pip stays in hand, and costs Fern nothing" {
+  tab = open_page()
+  tab.click("Pause")
+  tab.click("Cut a daisy gutter")
+  tab.drag(css(".lifted .cut-edge"), css(".pip"))
+  expect tab.count(css(".petal[data-name=Fern] .cutting.buttercup")) == 1
+  expect caption(tab).starts_with("Pip is too little") and tab.count(css(".lifted")) == 1
+}
+
+test "dropping a piece on any ant does what picking her does" {
+  set_time_limit(120s)
+  tab = open_page()
+  tab.click("Pause")
+  for ant in sister_names.map(name => css(".sister[data-name={name}]")) + [css(".pip")] {
+    tab.click("Cut a daisy gutter")
+    tab.click(ant)
+    picked = (caption(tab), tab.texts(css(".panel h2")), tab.count(css(".lifted")))
+    tab.click("Cut a daisy gutter")
+    tab.drag(css(".lifted .cut-edge"), ant)
+    expect (caption(tab), tab.texts(css(".panel h2")), tab.count(css(".lifted"))) == picked
+  }
+}
 
 fn drop_a_daisy_bowl(tab: BrowserTab, x: F64, y: F64) {
   tab.click("Cut a daisy bowl")
