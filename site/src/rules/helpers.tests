@@ -8,7 +8,7 @@ import ./flower { Flower }
 import ./outfit { Outfit, Stain }
 import ./parade { Parade, ticks_per_second }
 import ./point { Point }
-import ./scissors { Piece, cut }
+import ./scissors { Piece, cut, snip }
 import ./shape { Shape }
 import ./wish { Wish, flowers_for, wish_of }
 
@@ -113,6 +113,38 @@ pub fn whole(flower: Flower) -> Piece {
 
 pub fn run_for(edit march: Parade, seconds: Int) {
   for _ in 0..seconds * ticks_per_second { march.tick() }
+}
+
+// Returns false if it isn't done within half a minute.
+pub fn run_until(edit march: Parade, is_done: fn(Parade) -> Bool) -> Bool {
+  for _ in 0..30 * ticks_per_second {
+    if is_done(march) { return true }
+    march.tick()
+  }
+
+  false
+}
+
+// In a pause, the ants go where they're put and the rain hangs still.
+pub fn settle(edit march: Parade) {
+  for _ in 0..50 { march.tick_in_a_pause() }
+}
+
+pub fn roof_with_bowls(edit march: Parade) {
+  for id in 0..sisters { march.column.hand(id, snip(:poppy, :bowl)) }
+}
+
+// Dot has held a cornflower bowl through a long downpour, and Clover is helping her.
+pub fn with_a_full_bowl() -> Parade {
+  var march = Parade(1)
+  march.weather = :downpour
+  march.column.hand(2, snip(:cornflower, :bowl))
+  run_for(edit march, 40)
+  march
+}
+
+pub fn puddle_of(march: Parade, id: Int) -> List<Int> {
+  march.water.drips.filter(drip => march.water.bearer_of(drip) == id).map(drip => drip.id)
 }
 
 // A slow model: a line surrounds just what's inside the loops from each crossing back to itself.

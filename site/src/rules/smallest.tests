@@ -1,5 +1,5 @@
 import ./flower { Flower }
-import ./helpers { newest, run_for, strip_of }
+import ./helpers { newest, roof_with_bowls, run_for, strip_of }
 import ./parade { Parade, ticks_per_second }
 import ./petal { Grip }
 import ./scissors { snip }
@@ -52,7 +52,7 @@ test "a tile that's lapped the wrong way stops her, though no sky shows" {
 test "she leads from just ahead of the first ant, even if that one has stepped back to help" {
   set_time_limit(120s)
   var march = Parade(1)
-  for id in 0..sisters { march.column.hand(id, snip(:poppy, :bowl)) }
+  roof_with_bowls(edit march)
   march.column.hold(5, Grip { lean: -40 })
   march.column.hold(0, Grip { lean: -20 })
   run_for(edit march, 25)

@@ -2,7 +2,7 @@ import ./field { Field, cell_at, columns }
 import ./figure { Garment }
 import ./flower { Flower }
 import ./ground { Ground }
-import ./helpers { dressed_for, drip_across, splash_on, stance_for, with_granted }
+import ./helpers { dressed_for, drip_across, roof_with_bowls, splash_on, stance_for, with_granted }
 import ./ink { Hue }
 import ./opening
 import ./parade { Parade, ticks_per_second }
@@ -51,10 +51,6 @@ fn flash(edit story: Story, edit march: Parade, id: Int) -> News {
   worn = List.filled_by(sisters, rank => List.filled(if rank == id { 1 } else { 0 }, outfit))
   expect story.is_due(march.column, worn, march.smallest)
   story.follow(march.column, worn, edit march.smallest, 0)
-}
-
-fn roof_with_bowls(edit march: Parade) {
-  for id in 0..sisters { march.column.hand(id, snip(:poppy, :bowl)) }
 }
 
 test "two minutes of the opening scene grant nothing" {
