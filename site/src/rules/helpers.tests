@@ -40,16 +40,9 @@ pub fn field_with(petals: [(Flower, List<Point>)]) -> Field {
   built
 }
 
-// A drip that has just taken a step along a petal of this flower.
-pub fn drip_from(flower: Flower, id: Int = 0) -> Drip {
-  var drop = Drip(id, 5)
-  roof = field_with([(flower, rectangle(1.0, 5.0, 50.0, 9.0))])
-  while drop.route.size == 1 { drop.flow(roof, false) }
-  drop
-}
-
-// A drip that has crossed these flowers in order, and has fallen on until it's below the grid.
-pub fn drip_across(flowers: [Flower], id: Int = 0, column: Int = 5) -> Drip {
+// A drip that has crossed these flowers in order, and has fallen on as far as the row `down_to`.
+// Unless that's given, it's just below the grid, where it can splash an ant.
+pub fn drip_across(flowers: [Flower], id: Int = 0, column: Int = 5, down_to: Int = rows) -> Drip {
   var drop = Drip(id, column)
   for flower in flowers {
     top = F64(drop.cell.row + 1) * cell_size
@@ -59,7 +52,7 @@ pub fn drip_across(flowers: [Flower], id: Int = 0, column: Int = 5) -> Drip {
   }
 
   open_air = Field()
-  while drop.cell.row < rows { drop.flow(open_air, false) }
+  while drop.cell.row < down_to { drop.flow(open_air, false) }
   drop
 }
 

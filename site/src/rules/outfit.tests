@@ -1,9 +1,5 @@
 import ./field { Field, ground_row, rows }
-import ./helpers { drip_across, drip_from, stance_for }
-
-fn splash_times(edit outfit: Outfit, garment: Garment, drop: Drip, count: Int) {
-  for _ in 0..count { outfit.splash(garment, drop) }
-}
+import ./helpers { drip_across, splash_on, stance_for }
 
 fn stripes(outfit: Outfit) -> List<Hue> {
   outfit.stains.sorted_by(stain => stain.patch).map(stain => stain.hue())
@@ -11,9 +7,9 @@ fn stripes(outfit: Outfit) -> List<Hue> {
 
 test "three drips make a stripe, and a new color takes the oldest once all are dyed" {
   var outfit = Outfit()
-  splash_times(edit outfit, :stockings, drip_from(:poppy), 6)
+  splash_on(edit outfit, :stockings, drip_across([:poppy]), 6)
   expect stripes(outfit) == [:red, :red]
-  splash_times(edit outfit, :stockings, drip_from(:cornflower), 7)
+  splash_on(edit outfit, :stockings, drip_across([:cornflower]), 7)
   expect stripes(outfit) == [:blue, :red, :blue, :blue]
 }
 
@@ -23,22 +19,22 @@ fn drips_on(outfit: Outfit, garment: Garment) -> List<Int?> {
 
 test "each patch keeps the latest drip that dyed it, and its place, until it rinses out" {
   var outfit = Outfit()
-  outfit.splash(:stockings, drip_from(:poppy, id: 1))
-  outfit.splash(:stockings, drip_from(:cornflower, id: 2))
+  outfit.splash(:stockings, drip_across([:poppy], id: 1))
+  outfit.splash(:stockings, drip_across([:cornflower], id: 2))
   expect drips_on(outfit, :stockings) == [1, 2, none, none]
-  outfit.splash(:stockings, drip_from(:cornflower, id: 3))
+  outfit.splash(:stockings, drip_across([:cornflower], id: 3))
   expect drips_on(outfit, :stockings) == [1, 3, none, none]
-  splash_times(edit outfit, :stockings, Drip(4, 0), 40)
+  splash_on(edit outfit, :stockings, drip_across([], id: 4), 40)
   expect drips_on(outfit, :stockings) == [none, 3, none, none]
 }
 
 test "sixty clear drips rinse a soaked cap, and leave the skirt alone" {
   var outfit = Outfit()
-  splash_times(edit outfit, :cap, drip_from(:poppy), 3)
-  splash_times(edit outfit, :skirt, drip_from(:buttercup), 1)
-  splash_times(edit outfit, :cap, Drip(0, 0), 59)
+  splash_on(edit outfit, :cap, drip_across([:poppy]), 3)
+  splash_on(edit outfit, :skirt, drip_across([:buttercup]), 1)
+  splash_on(edit outfit, :cap, drip_across([]), 59)
   expect stripes(outfit) == [:red, :yellow]
-  outfit.splash(:cap, drip_from(:daisy))
+  outfit.splash(:cap, drip_across([:daisy]))
   expect stripes(outfit) == [:yellow]
 }
 
@@ -57,27 +53,29 @@ fn strengths(outfit: Outfit) -> List<(Garment, Int)> {
 
 test "a drip counts once for each garment on its way down, and for none that it misses" {
   var outfit = Outfit()
-  trickle_down(edit outfit, drip_from(:poppy), 8.0)
+  trickle_down(edit outfit, drip_across([:poppy], down_to: 0), 8.0)
   expect strengths(outfit) == [(:cap, 20), (:vest, 12), (:stockings, 40)]
   trickle_down(edit outfit, Drip(0, 5), 30.0)
   expect strengths(outfit) == [(:cap, 19), (:vest, 12), (:stockings, 39)]
-  for ahead in [-62.0, -55.0, 55.0, 61.0] { trickle_down(edit outfit, drip_from(:poppy), ahead) }
+  for ahead in [-62.0, -55.0, 55.0, 61.0] {
+    trickle_down(edit outfit, drip_across([:poppy], down_to: 0), ahead)
+  }
+
   expect strengths(outfit)[3..] == [(:skirt, 25), (:feelers, 20)]
 }
 
 test "more of the same color keeps a soaked vest soaked" {
   var outfit = Outfit()
-  splash_times(edit outfit, :vest, drip_from(:poppy), 7)
+  splash_on(edit outfit, :vest, drip_across([:poppy]), 7)
   expect strengths(outfit) == [(:vest, 36), (:vest, 36)]
 
-  splash_times(edit outfit, :vest, Drip(0, 0), 2)
-  outfit.splash(:vest, drip_from(:poppy))
+  splash_on(edit outfit, :vest, drip_across([]), 2)
+  outfit.splash(:vest, drip_across([:poppy]))
   expect strengths(outfit) == [(:vest, 34), (:vest, 36)]
 }
 
 test "an ant who walks into a red drip is dyed by it" {
-  var outfit = Outfit(), drop = drip_from(:poppy)
-  while drop.cell.row < 89 { drop.flow(Field(), false) }
+  var outfit = Outfit(), drop = drip_across([:poppy], down_to: 89)
   for ahead in [46.0, 34.0, 22.0] {
     drop.flow(Field(), false)
     outfit.stand_in([drop], Stance { x: drop.cell.middle().x - ahead })
@@ -90,9 +88,8 @@ test "a drip counts each time that it comes onto a garment, however she walks an
   start: i8,
   walk: [(i8, Bool); 8],
 ) {
-  var outfit = Outfit(), drop = drip_from(:poppy), doses = Map<Garment, Int>()
+  var outfit = Outfit(), drop = drip_across([:poppy]), doses = Map<Garment, Int>()
   open_air = Field()
-  while drop.cell.row < rows { drop.flow(open_air, false) }
 
   var wearer = Stance { x: drop.cell.middle().x + F64(start) / 2.0 }, was_on: Garment? = none
   while drop.cell.row < ground_row {

@@ -1,4 +1,4 @@
-import ./field { Field, cell_at, columns }
+import ./field { cell_at, columns }
 import ./figure { Garment }
 import ./flower { Flower }
 import ./ground { Ground }
@@ -169,9 +169,7 @@ test "a round only ends when Pip leads after the sixth wish, having greeted ever
 // Lets drips like this one land on her skirt. Each falls on from where it is, with no other rain.
 fn pour_on_skirt(edit column: Column, id: Int, flowers: [Flower], count: Int) {
   skirt = column.ants[id].stance.to_scene(Point(Garment.skirt.x, Garment.skirt.y))
-  var drop = drip_across(flowers, column: cell_at(skirt).column)
-  open_air = Field()
-  while drop.cell.row < cell_at(skirt).row { drop.flow(open_air, false) }
+  drop = drip_across(flowers, column: cell_at(skirt).column, down_to: cell_at(skirt).row)
   for _ in 0..count {
     _ = column.stand_in([drop])
     _ = column.stand_in([])
