@@ -1,5 +1,5 @@
 import test_tabs { css, wait }
-import ./helpers { open_page, pose_of, sister_names, start_over }
+import ./helpers { caption, open_page, pose_of, sister_names, start_over }
 
 with test_tabs
 
@@ -27,6 +27,14 @@ test "a pause holds the rain still, but a petal can still be tilted" {
   tab.click("March on")
   wait(1s)
   expect tab.attribute(rain, "d") != tilted
+}
+
+test "with reduced motion the page opens paused, and then says how to begin" {
+  tab = open_page(is_motion_reduced: true)
+  expect caption(tab)
+    == "The rain is holding its breath. Arrange things as you like, and then march on."
+  tab.click("March on")
+  expect caption(tab) == "Draw a bite out of a flower, and hand the piece to an ant."
 }
 
 test "starting over asks first, leaves the ants plain, and keeps the weather" {

@@ -1,5 +1,7 @@
-import test_tabs { css, wait }
-import ./helpers { drag_over, mat, numbers_in, open_page, start_over }
+import test_tabs { BrowserTab, becomes_true, css, wait }
+import ./helpers {
+  drag_over, hand, mat, numbers_in, open_page, start_over, with_an_empty_sky, x_of,
+}
 
 with test_tabs
 
@@ -27,6 +29,29 @@ test "the path glows under a lone petal, from one end of it to the other" {
   wait(2s)
   expect numbers_in(tab, ".shelter", "x")[0].is_near(840.0 - 50.0, 4.0)
   expect numbers_in(tab, ".shelter", "width")[0].is_near(100.0, 8.0)
+}
+
+fn is_glowing_at(tab: BrowserTab, x: F64) -> Bool {
+  tab.count(css(".shelter")) == 1
+    and 0.0 < x - numbers_in(tab, ".shelter", "x")[0] < numbers_in(tab, ".shelter", "width")[0]
+}
+
+test "the glow stands still in a pause" {
+  set_time_limit(120s)
+  tab = with_an_empty_sky()
+  hand(tab, "Dot", "poppy bowl")
+  wait(2s)
+  expect tab.count(css(".shelter")) == 0
+  tab.click("March on")
+  wait(3s)
+  expect is_glowing_at(tab, x_of(tab, "Dot"))
+
+  tab.click("Pause")
+  tab.click("Put it down")
+  wait(3s)
+  expect is_glowing_at(tab, x_of(tab, "Dot"))
+  tab.click("March on")
+  expect becomes_true(1s, () => tab.count(css(".shelter")) == 0)
 }
 
 test "a sister's petal is drawn over those of the sisters ahead of her, as the water has it" {

@@ -1,7 +1,8 @@
 // Who takes the piece that's in hand, when an ant is picked or clicked, or the piece is dropped.
 import test_tabs { BrowserTab, becomes_true, css, wait }
 import ./helpers {
-  caption, drag_over, hand, numbers_in, open_page, sister_names, start_over, wait_for_helper, x_of,
+  caption, drag_over, hand, numbers_in, open_page, sister_names, start_over, wait_for_helper,
+  with_an_empty_sky, x_of,
 }
 
 with test_tabs
@@ -137,9 +138,7 @@ test "a piece goes to the sister that it's dropped or clicked on, however she's 
 
 test "where one sister is passing another, the one who's drawn on top takes the piece" {
   set_time_limit(120s)
-  tab = open_page()
-  tab.click("Pause")
-  start_over(tab)
+  tab = with_an_empty_sky()
   tab.set_frame_rate(60)
   for _ in 0..4 { tab.click("Step forward") }
   expect becomes_true(1s, () => x_of(tab, "Clover") - x_of(tab, "Dot") < 30.0)
@@ -164,4 +163,16 @@ test "Pip takes nothing where she's drawn over a sister, and her glow shields no
   expect taker(tab) is none and caption(tab).starts_with("Pip is too little")
   drop_a_daisy_bowl(tab, pip - 10.0, 394.0)
   expect taker(tab) == "Fern"
+}
+
+test "a click on a petal hands nothing over, and the petal can still be dragged" {
+  set_time_limit(120s)
+  tab = open_page()
+  tab.click("Pause")
+  tab.click("Cut a daisy bowl")
+  drag_over(tab, css(".scene"), [(630.0, 262.0)])
+  expect holding(tab, "daisy").is_empty()
+  drag_over(tab, css(".scene"), [(568.0, 248.0), (568.0, 218.0), (568.0, 188.0)])
+  expect tab.value("Height") == "120" and holding(tab, "cornflower") == ["Dot"]
+  expect tab.count(css(".lifted .cutting.daisy")) == 1
 }

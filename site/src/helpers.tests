@@ -13,12 +13,14 @@ pub fn open_page(
   has_touch: Bool = false,
   saved: Text? = none,
   is_storage_full: Bool = false,
+  is_motion_reduced: Bool = false,
 ) -> BrowserTab {
   tab = open_blank_tab()
   if has_touch { tab.add_touch_screen() }
   if window is some((width, height)) { tab.resize(width, height) }
   if saved is some(album) { tab.store(:local, "album", album) }
   if is_storage_full { tab.set_storage_full(true) }
+  if is_motion_reduced { tab.set_reduced_motion(true) }
   tab.visit("/")
   tab.set_frame_rate(10)
   tab
@@ -58,6 +60,13 @@ pub fn is_within(part: BoundingBox, whole: BoundingBox) -> Bool {
 pub fn mat(flower: Str) -> Text { role(:img, "A {flower} to draw on") }
 pub fn caption(tab: BrowserTab) -> Text { tab.texts(css(".caption")).join("") }
 
+// The chosen sister's name, with her Tilt, Height and Lean if she has a petal.
+pub fn panel(tab: BrowserTab) -> Text {
+  name = tab.texts(css(".panel h2"))[0]
+  if tab.count(css(".sliders")) == 0 { return name }
+  "{name} {tab.value("Tilt")} {tab.value("Height")} {tab.value("Lean")}"
+}
+
 // The numbers in an attribute such as a path or a transform.
 pub fn numbers_in(tab: BrowserTab, selector: Str, attribute: Str) -> List<F64> {
   var spaced = ""
@@ -85,6 +94,14 @@ pub fn pose_of(tab: BrowserTab, name: Str) -> List<F64> {
 pub fn start_over(tab: BrowserTab) {
   tab.click("Start over")
   tab.click("Rinse everyone")
+}
+
+// A first visit that's paused, and has started over.
+pub fn with_an_empty_sky() -> BrowserTab {
+  tab = open_page()
+  tab.click("Pause")
+  start_over(tab)
+  tab
 }
 
 // `piece` is a ready-made one, such as "poppy bowl".

@@ -1,5 +1,5 @@
 import test_tabs { css, wait }
-import ./helpers { open_page, pose_of, x_of }
+import ./helpers { hand, hand_gutter, open_page, panel, pose_of, with_an_empty_sky, x_of }
 
 with test_tabs
 
@@ -19,4 +19,12 @@ test "the sliders and buttons move the chosen ant's petal, and nobody else's" {
 
   tab.click("Put it down")
   expect tab.count(css(".petal[data-name=Edie], .knob")) == 0 and tab.count(css(".petal")) == 2
+}
+
+test "once a petal is put down, the next is held afresh" {
+  tab = with_an_empty_sky()
+  hand_gutter(tab, "Dot", "poppy", 20, 140, 24)
+  tab.click("Put it down")
+  hand(tab, "Dot", "daisy roof")
+  expect panel(tab) == "Dot 0 80 0"
 }

@@ -120,3 +120,16 @@ test "every stain on every ant has a button of its own, which replays a drip of 
 
   expect followed.size >= 16 and followed.has("Pip")
 }
+
+test "starting over ends a replay, and not a pause" {
+  tab = open_page()
+  tab.click("Pause")
+  tab.click("Clover")
+  tab.click(css(".panel [aria-label=cap] button:first-of-type"))
+  wait(1s)
+  expect tab.count(css(".trail")) == 1 and caption(tab).starts_with("This drip fell clear")
+  start_over(tab)
+  wait(100ms)
+  expect tab.count(css(".trail")) == 0 and tab.is_visible("March on")
+  expect caption(tab).starts_with("The rain is holding its breath.")
+}

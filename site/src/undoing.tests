@@ -1,26 +1,12 @@
-import test_tabs { BrowserTab, css, wait }
+import test_tabs { BrowserTab, becomes_true, css, wait }
 import ./helpers {
-  caption, drag_over, five_pointed_star, hand, hand_gutter, mat, numbers_in, open_page, pose_of,
-  sister_names, start_over, trace_over, wait_for_helper, x_of,
+  caption, drag_over, five_pointed_star, hand, hand_gutter, is_granted, mat, numbers_in, open_page,
+  panel, pose_of, sister_names, start_over, trace_over, wait_for_helper, with_an_empty_sky, x_of,
 }
 
 with test_tabs
 
 const first_places: List<F64> = [248.0, 396.0, 544.0, 692.0, 840.0, 988.0]
-
-fn with_an_empty_sky() -> BrowserTab {
-  tab = open_page()
-  tab.click("Pause")
-  start_over(tab)
-  tab
-}
-
-// The chosen sister's name, with her Tilt, Height and Lean if she has a petal.
-fn panel(tab: BrowserTab) -> Text {
-  name = tab.texts(css(".panel h2"))[0]
-  if tab.count(css(".sliders")) == 0 { return name }
-  "{name} {tab.value("Tilt")} {tab.value("Height")} {tab.value("Lean")}"
-}
 
 // Where everyone is drawn after two seconds, from Fern to Ada.
 fn places(tab: BrowserTab) -> List<F64> {
@@ -270,4 +256,42 @@ test "a new album leaves nothing to undo in any tab" {
   }
 
   expect one.is_disabled("Undo") and other.is_disabled("Undo")
+}
+
+test "undoing the gutter that granted Clover's wish leaves her stains, and her wish granted" {
+  set_time_limit(120s)
+  tab = open_page()
+  start_over(tab)
+  hand(tab, "Dot", "poppy gutter")
+  tab.type("Tilt", "20")
+  tab.type("Lean", "24")
+  expect becomes_true(10s, () => caption(tab) == "Clover’s wish for red stockings is granted!")
+  for _ in 0..3 { tab.click("Undo") }
+  expect panel(tab) == "Dot" and tab.count(css(".petal")) == 0 and tab.is_disabled("Undo")
+  expect tab.count(css(".sister[data-name=Clover] .stain")) > 0 and is_granted(tab, "Clover")
+}
+
+test "a step that there's no room for is nothing to undo" {
+  set_time_limit(120s)
+  tab = with_an_empty_sky()
+  tab.click("Fern")
+  for _ in 0..4 { tab.click("Step back") }
+  expect places(tab)[0] == 184.0
+  tab.click("Step back")
+  expect places(tab)[0] == 184.0
+  tab.click("Undo")
+  expect places(tab)[0] == 200.0 and caption(tab) == "Undid Fern’s step back."
+}
+
+test "undoing two hand-overs in a row keeps the newer piece, and loses the older" {
+  set_time_limit(120s)
+  tab = with_an_empty_sky()
+  drag_over(tab, mat("buttercup"), five_pointed_star())
+  tab.click("Hand it to Dot")
+  hand(tab, "Dot", "poppy bowl")
+  bowl = outline_of(tab, "Dot", "poppy")
+  for _ in 0..2 { tab.click("Undo") }
+  expect tab.count(css(".petal")) == 0 and tab.attribute(css(".lifted .cut-edge"), "d") == bowl
+  expect caption(tab)
+    == "Undid handing Dot a piece of buttercup. It’s lost, since you’re holding another."
 }
