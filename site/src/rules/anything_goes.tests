@@ -177,7 +177,7 @@ fn stirs(before: Parade, after: Parade) -> List<Stir> {
   after.column.ants.filter_map(ant => {
     now = try ant.petal?.outline()
     earlier = before.column.ants[before.column.rank_of(ant.id)]
-    is_the_same = earlier.pieces_handed == ant.pieces_handed
+    is_the_same = earlier.hoists == ant.hoists
     Stir { was: if is_the_same { try earlier.petal?.outline() } else { now }, now }
   })
 }

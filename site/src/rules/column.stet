@@ -1,11 +1,11 @@
 // The six sisters in their marching order, from the back to the front. An ant's rank is her
 // position in that order, and her place is where she belongs on the path.
-import ./ant { Ant, elbow_room, foremost, rearmost }
+import ./ant { Ant, Weighing, elbow_room, foremost, rearmost }
 import ./drip { Drip }
 import ./field { Cell, Field, Surface }
 import ./figure { Stance }
 import ./outfit { Outfit, is_dressed, is_history }
-import ./petal { Grip, Petal, eaves_y, most_lean }
+import ./petal { Grip, eaves_y, most_lean }
 import ./point { Point, approach }
 import ./scissors { Piece }
 
@@ -42,14 +42,11 @@ pub fn Column.rank_of(self, id: Int) -> Int {
 // She holds it as she held the piece before, if she had one.
 pub fn Column.hand(edit self, id: Int, piece: Piece) {
   rank = @rank_of(id)
-  @ants[rank].petal = Petal(piece, @ants[rank].petal?.grip else Grip {}, @places[rank])
-  @ants[rank].pieces_handed += 1
+  grip = @ants[rank].petal?.grip else Grip {}
+  @ants[rank].hoist(piece, grip, @places[rank])
 }
 
-pub fn Column.put_down(edit self, id: Int) {
-  rank = @rank_of(id)
-  @ants[rank] = @ants[rank].empty_handed()
-}
+pub fn Column.put_down(edit self, id: Int) { @ants[@rank_of(id)].put_down() }
 
 pub fn Column.hold(edit self, id: Int, grip: Grip) {
   if edit @ants[@rank_of(id)].petal is some(petal) { petal.hold(grip) }
@@ -191,25 +188,34 @@ pub fn Column.march(edit self) {
 }
 
 // `loads` has the size of each ant's puddle, by her id.
-pub fn Column.bear(edit self, loads: [Int]) {
+pub fn Column.weigh(edit self, loads: [Int]) {
+  claim @places == old @places
+  claim every rank, was in old @ants {
+    weighing = Weighing { drips: loads[was.id], hoists: was.hoists }
+    identical(@ants[rank], Ant { ..was, last_weighing: weighing })
+  }
+
+  for edit ant in @ants { ant.weigh(loads[ant.id]) }
+}
+
+pub fn Column.bear_in_the_rain(edit self) {
   claim @places == old @places
 
   // Each bears her own load, and is helped only if her partner is holding her up.
   claim every rank, was in old @ants {
     has_help = (old @ants)[partner_of(rank)].is_holding_up(was)
-    identical(@ants[rank], Ant {
-      ..was,
-      effort: was.effort.after_tick(was.load_in(loads), has_help),
-    })
+    identical(@ants[rank], Ant { ..was, effort: was.effort.after_tick(was.load(), has_help) })
   }
 
   for rank in 0..sisters {
     has_help = @ants[partner_of(rank)].is_holding_up(@ants[rank])
-    @ants[rank].effort = @ants[rank].effort.after_tick(@ants[rank].load_in(loads), has_help)
+    @ants[rank].bear_in_the_rain(has_help)
   }
 }
 
-pub fn Column.put_at_ease(edit self, rank: Int) { @ants[rank].effort = :easy }
+pub fn Column.bear_in_a_pause(edit self) {
+  for edit ant in @ants { ant.bear_in_a_pause() }
+}
 
 // Returns what each sister wore just after each drip that splashed her, in order, by her rank.
 pub fn Column.stand_in(edit self, drips: [Drip]) -> List<List<Outfit>> {

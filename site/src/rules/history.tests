@@ -145,6 +145,6 @@ test "moves of one slider are parted by another change or an Undo, and by nothin
 test "a piece just like the last is a change, and the water sees its Undo as a new piece" {
   var table = with_two_petals()
   table.make(0, :hand(:poppy))
-  handed = copy table.column.ants[0].pieces_handed
-  expect table.undo_all() == 1 and table.column.ants[0].pieces_handed > handed
+  hoists = copy table.column.ants[0].hoists
+  expect table.undo_all() == 1 and table.column.ants[0].hoists > hoists
 }

@@ -1,6 +1,5 @@
 // The whole march: the ants, their petals and the rain, a tick at a time.
 import random
-import ./ant { Ant }
 import ./column { Column, partner_of, sisters }
 import ./drip { Drip }
 import ./field { Cell, columns, ground_row, has_same_petals, rows }
@@ -23,8 +22,8 @@ pub table Weather | label: Str | drips_per_second: Int {
   downpour        | "Downpour" | 84
 }
 
-// A petal, as the water last saw it.
-data Tile { number: Int, piece: Frozen<Piece>, pose: Pose }
+// A petal, as the water last saw it. `hoists` is its bearer's, so it differs for each new piece.
+data Tile { hoists: Int, piece: Frozen<Piece>, pose: Pose }
 
 pub type Parade {
   pub column: Column,
@@ -34,9 +33,6 @@ pub type Parade {
   pub readonly ground: Ground = Ground(),
   pub readonly ticks: Int = 0,
   tiles: Map<Int, Tile> = Map(),
-  loads: List<Int> = List.filled(sisters, 0),
-  // How many pieces each sister had been handed when `loads` was counted, by her id.
-  pieces_weighed: Map<Int, Int> = Map(),
   cloud: random.Rng,
 }
 
@@ -79,19 +75,17 @@ pub fn Parade.tick(edit self) -> ignorable List<List<Outfit>> {
   landed = @pour()
   if @ticks % ticks_per_survey == 0 {
     @water.forecast()
-    @loads = loads_in(@water)
-    @pieces_weighed = Map.of(@column.ants, ant => (ant.id, ant.pieces_handed))
+    @column.weigh(loads_in(@water))
   }
 
   @ground.tick(@water.is_rained_on, landed)
-  @column.bear(@loads)
+  @column.bear_in_the_rain()
   @smallest.tick(@column, @ground)
   @smallest.stand_in(@water.drips)
   @column.stand_in(@water.drips)
 }
 
-// The rain hangs in the air, but the ants still go where they're put. Nobody is weighed, so a new
-// piece counts as empty until the rain goes on.
+// The rain hangs in the air, but the ants still go where they're put.
 pub fn Parade.tick_in_a_pause(edit self) {
   // A sister helps just if her partner had called for help, and still has the piece that was heavy.
   claim every rank, ant in @column.ants {
@@ -99,7 +93,7 @@ pub fn Parade.tick_in_a_pause(edit self) {
     ant.is_helping
       == (partner.effort.calls_for_help()
         and partner.petal is not none
-        and (old self).has_weighed(partner))
+        and not partner.has_a_new_piece())
   }
 
   // Nothing happens to the water but what moving the ants does.
@@ -109,17 +103,9 @@ pub fn Parade.tick_in_a_pause(edit self) {
       and identical(self, eased.with_ants_moved())
   }
 
-  for rank in 0..sisters {
-    if not @has_weighed(@column.ants[rank]) {
-      @loads[@column.ants[rank].id] = 0
-      @column.put_at_ease(rank)
-    }
-  }
-
+  @column.bear_in_a_pause()
   @move_ants()
 }
-
-fn Parade.has_weighed(self, ant: Ant) -> Bool { @pieces_weighed.get(ant.id) == ant.pieces_handed }
 
 fn Parade.with_ants_moved(self) -> Parade {
   var moved = copy self
@@ -174,11 +160,11 @@ fn sweeps_between(before: Map<Int, Tile>, after: Map<Int, Tile>) -> List<Sweep> 
   }
 
   claim every sweep in result {
-    sweep.is_new == (before.get(sweep.bearer)?.number != after.get(sweep.bearer)?.number)
+    sweep.is_new == (before.get(sweep.bearer)?.hoists != after.get(sweep.bearer)?.hoists)
   }
 
   after.map((id, now) => {
-    was = if before.get(id) is some(tile) and tile.number == now.number {
+    was = if before.get(id) is some(tile) and tile.hoists == now.hoists {
       some(tile.pose)
     } else {
       none
@@ -192,18 +178,14 @@ fn tiles_of(column: Column) -> Map<Int, Tile> {
   claim every ant in column.ants {
     identical(
       result.get(ant.id),
-      ant.petal.map(petal => Tile {
-        number: ant.pieces_handed,
-        piece: petal.piece,
-        pose: petal.pose,
-      }),
+      ant.petal.map(petal => Tile { hoists: ant.hoists, piece: petal.piece, pose: petal.pose }),
     )
   }
 
   var tiles = Map<Int, Tile>()
   for ant in column.ants {
     if ant.petal is some(petal) {
-      tiles[ant.id] = Tile { number: ant.pieces_handed, piece: petal.piece, pose: petal.pose }
+      tiles[ant.id] = Tile { hoists: ant.hoists, piece: petal.piece, pose: petal.pose }
     }
   }
 

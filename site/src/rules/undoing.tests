@@ -31,8 +31,9 @@ test "even a helper is back from the far end within two seconds, and then ambles
   var column = Column()
   column.hand(4, snip(:poppy, :bowl))
   column.hand(5, snip(:poppy, :roof))
+  column.weigh([0, 0, 0, 0, 50, 0])
   for _ in 0..200 {
-    column.bear([0, 0, 0, 0, 50, 0])
+    column.bear_in_the_rain()
     column.march()
   }
 
