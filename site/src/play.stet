@@ -108,12 +108,14 @@ task try_saving_again {
   }
 }
 
-fn tick() {
-  worn = if @is_paused {
-    @march.tick_in_a_pause()
-    List.filled(sisters, List<Outfit>())
-  } else {
-    @march.tick()
+fn tick(is_late: Bool) {
+  worn = match @march.next_tick(@is_paused, is_late) {
+    :rain => @march.tick()
+    :pause => {
+      @march.tick_in_a_pause()
+      List.filled(sisters, List<Outfit>())
+    }
+    :late_undo => return @march.tick_for_a_late_undo()
   }
 
   if not @story.is_due(@march.column, worn, @march.smallest) { return }
@@ -138,14 +140,7 @@ task keep_time {
     began = Clock.monotonic()
     while owed_ms >= tick_ms {
       owed_ms -= tick_ms
-
-      // If the computer can't keep up with an Undo, the rain falls behind before the sisters do.
-      is_late = Clock.monotonic() - began > 1s / ticks_per_second
-      if is_late and @march.column.ants.any(ant => ant.is_hurrying) {
-        @march.move_ants()
-      } else {
-        tick()
-      }
+      tick(Clock.monotonic() - began > 1s / ticks_per_second)
     }
   }
 }

@@ -210,9 +210,8 @@ fn is_crowded(march: Parade, drip: Drip) -> Bool {
   march.water.drips.any(other => other.cell.middle().distance_to(drip.cell.middle()) == cell_size)
 }
 
-// Lets the ants move for a tick, and checks each drip against each petal.
-fn expect_none_to_climb(edit march: Parade, before: Parade) {
-  march.move_ants()
+// Checks each drip against each petal, once the ants have moved for a tick and no water has flowed.
+fn expect_none_to_climb(before: Parade, march: Parade) {
   petals = stirs(before, march)
   for at, now in march.water.drips {
     spots = trail(before.water.drips[at], now)
@@ -243,7 +242,8 @@ fn expect_none_to_climb_during(deeds: [(u8, Deed)], is_paused: Bool) {
     var before = copy march
     perform(edit march, Int(who) % sisters, deed)
     for _ in 0..5 {
-      expect_none_to_climb(edit march, before)
+      if is_paused { march.tick_in_a_pause() } else { march.move_ants() }
+      expect_none_to_climb(before, march)
       if not is_paused { march.tick() }
       before = march
     }
@@ -280,7 +280,8 @@ test "a lone petal never gets past a drip, however thin it is" (
     march.column.hold(2, Grip { tilt, lean, height })
     for _ in 0..12 {
       before = copy march
-      expect_none_to_climb(edit march, before)
+      march.move_ants()
+      expect_none_to_climb(before, march)
       petal = stirs(before, march)[0]
       for at, now in march.water.drips {
         expect not petal.is_passed_through(trail(before.water.drips[at], now))

@@ -1,7 +1,7 @@
 // What a petal does to the water when it's moved or replaced.
 import ./field { cell_at }
 import ./helpers { piece_of, puddle_of, rectangle, run_for, settle, whole, with_a_full_bowl }
-import ./parade { Parade, hang_a_drip }
+import ./parade { Parade, Tick, hang_a_drip }
 import ./petal { Grip }
 import ./point { Point }
 import ./scissors { snip }
@@ -110,10 +110,14 @@ test "a roof that's lowered into a full bowl has the water go round it, and lose
   old_steps = Map.of(march.water.drips, drip => (drip.id, drip.route.size))
   expect puddle.size > 200
 
-  is_paused = each(false, true)
+  kind = each(Tick.rain, Tick.pause, Tick.late_undo)
   march.column.hold(1, Grip { height: 80, lean: 60 })
   for _ in 0..30 {
-    if is_paused { march.move_ants() } else { march.tick() }
+    match kind {
+      :rain => march.tick()
+      :pause => march.tick_in_a_pause()
+      :late_undo => march.tick_for_a_late_undo()
+    }
   }
 
   // Whatever is over the roof has been past its tip.

@@ -41,7 +41,17 @@ pub fn Parade.new(seed: Int) -> Parade {
   Parade { column, smallest: Smallest(column), cloud: random.new(seed) }
 }
 
-// Returns what each sister wore just after each drip that splashed her, by her rank.
+// There are three kinds of tick, and each has a function below.
+pub type Tick = rain | pause | late_undo
+
+// `is_late` says that the computer isn't keeping up with the clock.
+pub fn Parade.next_tick(self, is_paused: Bool, is_late: Bool) -> Tick {
+  if is_late and @column.ants.any(ant => ant.is_hurrying) { return :late_undo }
+  if is_paused { :pause } else { :rain }
+}
+
+// A tick in the rain. Returns what each sister wore just after each drip that splashed her, by her
+// rank.
 pub fn Parade.tick(edit self) -> ignorable List<List<Outfit>> {
   // The ants move their petals, and after that the water only runs downhill.
   claim has_rained_and_run((old self).with_ants_moved().water, @water.drips)
@@ -107,6 +117,14 @@ pub fn Parade.tick_in_a_pause(edit self) {
   @move_ants()
 }
 
+// If the computer can't keep up with an Undo, the rain falls behind before the sisters do. Unlike a
+// pause, this leaves their loads alone, so a slow computer sends no helper home.
+pub fn Parade.tick_for_a_late_undo(edit self) {
+  claim identical(self, (old self).with_ants_moved())
+
+  @move_ants()
+}
+
 fn Parade.with_ants_moved(self) -> Parade {
   var moved = copy self
   moved.move_ants()
@@ -125,7 +143,8 @@ spec fn has_rained_and_run(before: Water, after: [Drip]) -> Bool {
     }
 }
 
-// The ants go where they've been asked to, and take their petals and puddles along.
+// This is part of every kind of tick. The ants go where they've been asked to, and take their
+// petals and puddles along.
 pub fn Parade.move_ants(edit self) {
   // If no petal has moved, nor has any water.
   claim if tiles_of(@column) == old @tiles {
