@@ -3,8 +3,8 @@ import widgets/dialog { ConfirmDialog }
 import widgets/shortcuts
 import widgets/tooltips { Tooltips }
 import ./arranging
+import ./clock
 import ./garden
-import ./play
 import ./rules/story
 import ./views/caption { Caption }
 import ./views/flower_bed { DraggedPiece, FlowerBed }
@@ -25,7 +25,7 @@ view Page() {
 
   <main
     class="light"
-    class.paused={play.is_paused}
+    class.paused={clock.is_paused}
     on.keydown={if @listener.press(event, commands) is some(:undo) { arranging.undo() }}
     on.keydown.escape={garden.put_back()}
   >

@@ -1,5 +1,6 @@
 // The line under the picture, which tells the story and says what to try.
 import ../celebrating
+import ../clock
 import ../garden
 import ../narrator
 import ../play
@@ -16,7 +17,7 @@ fn advice() -> Text {
     return "All eighteen wishes have come true, and Pip leads the dance! Thank you, say the sisters."
   }
 
-  if play.is_paused {
+  if clock.is_paused {
     return "The rain is holding its breath. Arrange things as you like, and then march on."
   }
 

@@ -36,7 +36,7 @@ view OpenAlbum(on.close) {
       return
     }
 
-    play.begin_anew()
+    keeping.begin_anew()
     @shown = 0
   }
 

@@ -2,6 +2,7 @@
 import icons { Icon }
 import widgets/dialog
 import ../arranging
+import ../clock
 import ../play
 import ../rules/parade { Weather }
 
@@ -32,9 +33,9 @@ pub view Toolbar() {
       >
         <Icon name={icons.undo_2}/>
       </button>
-      label = if play.is_paused { "March on" } else { "Pause" }
-      <button class="ghost icon" aria-label={label} data-tip={label} on.click={play.toggle_pause()}>
-        <Icon name={if play.is_paused { icons.play } else { icons.pause }}/>
+      label = if clock.is_paused { "March on" } else { "Pause" }
+      <button class="ghost icon" aria-label={label} data-tip={label} on.click={clock.toggle_pause()}>
+        <Icon name={if clock.is_paused { icons.play } else { icons.pause }}/>
       </button>
       <button
         class="ghost icon"
