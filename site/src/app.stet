@@ -2,10 +2,10 @@
 import widgets/dialog { ConfirmDialog }
 import widgets/shortcuts
 import widgets/tooltips { Tooltips }
-import ./arranging
 import ./clock
 import ./garden
 import ./rules/story
+import ./undoing
 import ./views/caption { Caption }
 import ./views/flower_bed { DraggedPiece, FlowerBed }
 import ./views/keepsake { AlbumButton }
@@ -26,7 +26,7 @@ view Page() {
   <main
     class="light"
     class.paused={clock.is_paused}
-    on.keydown={if @listener.press(event, commands) is some(:undo) { arranging.undo() }}
+    on.keydown={if @listener.press(event, commands) is some(:undo) { undoing.undo() }}
     on.keydown.escape={garden.put_back()}
   >
     <header>

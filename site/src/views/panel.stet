@@ -1,6 +1,7 @@
 // The chosen ant's controls. They do all that dragging does, for a keyboard or a careful hand.
 import icons { Icon }
 import ../arranging
+import ../choosing
 import ../play
 import ../rules/outfit { Outfit }
 import ../rules/petal { Grip }
@@ -10,7 +11,7 @@ import ./wardrobe { Wardrobe }
 
 pub view Panel() {
   <section class="panel" aria-label="The chosen ant" tabindex="-1">
-    match arranging.chosen {
+    match choosing.chosen {
       :sister(id) => <SisterControls id={id}/>
       :pip => <PipControls/>
     }

@@ -1,6 +1,6 @@
 // The smallest ant, the leak that stops her, and the rainbow that comes out when she gets to the
 // front.
-import ../arranging
+import ../handing
 import ../play
 import ../rules/figure { ground_y }
 import ../rules/ink { Hue }
@@ -15,9 +15,9 @@ pub view Pip() {
     role="button"
     tabindex="0"
     aria-label="Little Pip"
-    on.click={arranging.choose_pip()}
-    on.keydown.enter={arranging.choose_pip()}
-    on.keydown.space.prevent={arranging.choose_pip()}
+    on.click={handing.choose_and_offer(:pip)}
+    on.keydown.enter={handing.choose_and_offer(:pip)}
+    on.keydown.space.prevent={handing.choose_and_offer(:pip)}
     class.hurrying={@activity is :trotting | :fleeing | :going_back}
     transform={placement(play.march.smallest.stance)}
   >

@@ -1,6 +1,7 @@
 // The picture of the march.
 import ../arranging
 import ../celebrating
+import ../choosing
 import ../garden
 import ../play
 import ../rules/column { partner_of }
@@ -45,7 +46,7 @@ pub view Scene() {
         <Trail/>
         <Cloud/>
         if celebrating.is_finale { <FinaleGarland/> }
-        if arranging.chosen is :sister(id) and play.sister(id).petal is some(petal) {
+        if choosing.chosen is :sister(id) and play.sister(id).petal is some(petal) {
           <Knob id={id} piece={petal.piece} pose={petal.pose}/>
         }
       </svg>

@@ -1,7 +1,10 @@
 // The six who carry, and what they're carrying.
 import ../arranging
 import ../celebrating
+import ../choosing
 import ../garden
+import ../handing
+import ../measuring { pointer_of }
 import ../play
 import ../rules/ant { Ant }
 import ../rules/figure { Stance, ground_y }
@@ -39,7 +42,7 @@ pub view Sister(ant: Ant) {
     role="presentation"
     data-name={ant.name()}
     transform={placement(ant.stance)}
-    on.click={arranging.click_on(ant.id, event)}
+    on.click={handing.click_on(ant.id, pointer_of(event))}
     on.pointerdown={arranging.grab_from(ant.id, :ant, event)}
   >
     <rect class="reach" x="-60" y="-132" width="112" height="140"/>
@@ -86,8 +89,8 @@ pub view NameTag(id: Int, name: Str, x: F64) {
     class.offered={@is_offered}
     style.left="{x * 100.0 / F64(scenery.width)}%"
     aria-label={if @is_offered { "Hand it to {name}" } else { name }}
-    aria-pressed={arranging.chosen == :sister(id) and not @is_offered}
-    on.click={arranging.choose(id)}
+    aria-pressed={choosing.chosen == :sister(id) and not @is_offered}
+    on.click={handing.choose_and_offer(:sister(id))}
   >
     {name}
   </button>

@@ -1,10 +1,10 @@
 // The weather, Undo, the pause button, and starting over.
 import icons { Icon }
 import widgets/dialog
-import ../arranging
 import ../clock
 import ../play
 import ../rules/parade { Weather }
+import ../undoing
 
 action start_over() {
   skip if running
@@ -29,7 +29,7 @@ pub view Toolbar() {
         aria-label="Undo"
         data-tip="Undo"
         disabled={not play.has_changes}
-        on.click={arranging.undo()}
+        on.click={undoing.undo()}
       >
         <Icon name={icons.undo_2}/>
       </button>
