@@ -74,7 +74,7 @@ pub fn tick_in_a_pause() { @march.tick_in_a_pause() }
 pub fn tick_for_a_late_undo() { @march.tick_for_a_late_undo() }
 
 pub fn advance_story(worn: [List<Outfit>]) -> News {
-  @story.follow(@march.column, worn, edit @march.smallest, Clock.now().ms())
+  @story.advance(@march.column, worn, edit @march.smallest, Clock.now().ms())
 }
 
 // These two are for keeping.stet. The first returns true if what's saved is a new album.

@@ -3,30 +3,30 @@
 import ./downhill { is_downhill }
 import ./field { Cell, Field, cell_of, columns, rows, has_only_filled, has_same_petals }
 
-// A drip's trail begins where the petals left it, and goes on to wherever it was crowded. It's
+// A drip's course begins where the petals left it, and goes on to wherever it was crowded. It's
 // empty if the drip has no place yet. `seats` says which drip is in each cell of water, and
 // `searched_for` which drip's search was the last to reach it. Both go by the cell's index.
 pub type Crowd {
   pub readonly field: Field,
-  pub readonly trails: List<List<Cell>>,
+  pub readonly courses: List<List<Cell>>,
   seats: List<Int> = List.filled(columns * rows, -1),
   searched_for: List<Int> = List.filled(columns * rows, -1),
 }
-  // Each cell of water is the end of just one trail, and no trail ends in any other cell of the
+  // Each cell of water is the end of just one course, and no course ends in any other cell of the
   // grid.
-  claim is_seated(@field, @trails, @seats)
-  claim every trail in @trails { is_through_water(@field, trail) }
+  claim is_seated(@field, @courses, @seats)
+  claim every course in @courses { is_through_water(@field, course) }
 
-spec fn is_seated(field: Field, trails: [List<Cell>], seats: [Int]) -> Bool {
+spec fn is_seated(field: Field, courses: [List<Cell>], seats: [Int]) -> Bool {
   seats.size == columns * rows
     and (every cell: Cell {
       if field.at(cell) is :water {
         who = seats[cell.index()]
-        0 <= who < trails.size and trails[who].last() == cell
+        0 <= who < courses.size and courses[who].last() == cell
       }
     })
-    and every who, trail in trails {
-      if trail.last() is some(cell) and cell.is_on_grid() {
+    and every who, course in courses {
+      if course.last() is some(cell) and cell.is_on_grid() {
         field.at(cell) is :water and seats[cell.index()] == who
       }
     }
@@ -52,29 +52,29 @@ pub fn Crowd.new(take petals: Field, aims: [Cell?], is_held: fn(Int) -> Bool) ->
     if aim is some(cell) { petals.at(cell) is not :petal(_) }
   }
 
-  claim has_same_petals(result.field, old petals) and result.trails.size == aims.size
-  claim every who, trail in result.trails {
-    if trail.is_empty() { is_taken(result.field, aims[who]) } else { trail[0] == aims[who] }
+  claim has_same_petals(result.field, old petals) and result.courses.size == aims.size
+  claim every who, course in result.courses {
+    if course.is_empty() { is_taken(result.field, aims[who]) } else { course[0] == aims[who] }
   }
 
-  var crowd = Crowd { field: petals, trails: List.filled(aims.size, List<Cell>()) }
+  var crowd = Crowd { field: petals, courses: List.filled(aims.size, List<Cell>()) }
   for who, aim in aims {
-    invariant has_same_petals(crowd.field, old petals) and crowd.trails.size == aims.size
+    invariant has_same_petals(crowd.field, old petals) and crowd.courses.size == aims.size
 
     if aim is some(cell) and crowd.field.is_free(cell) { crowd.seat(who, [cell]) }
   }
 
   for who, aim in aims {
-    invariant has_same_petals(crowd.field, old petals) and crowd.trails.size == aims.size
-    invariant every other, trail in crowd.trails {
-      if trail.is_empty() {
+    invariant has_same_petals(crowd.field, old petals) and crowd.courses.size == aims.size
+    invariant every other, course in crowd.courses {
+      if course.is_empty() {
         other >= who or is_taken(crowd.field, aims[other])
       } else {
-        trail[0] == aims[other]
+        course[0] == aims[other]
       }
     }
 
-    if aim is some(cell) and crowd.trails[who].is_empty() { crowd.squeeze_in(who, cell, is_held) }
+    if aim is some(cell) and crowd.courses[who].is_empty() { crowd.squeeze_in(who, cell, is_held) }
   }
 
   crowd
@@ -84,21 +84,21 @@ pub spec fn is_taken(field: Field, aim: Cell?) -> Bool {
   if aim is some(cell) { field.at(cell) is :water }
 }
 
-// Gives a drip that has no place the free cell at the end of this trail.
-pub fn Crowd.seat(edit self, who: Int, take trail: List<Cell>) {
-  proved require 0 <= who < @trails.size and @trails[who].is_empty()
-  proved require trail.last() is some(end)
+// Gives a drip that has no place the free cell at the end of this course.
+pub fn Crowd.seat(edit self, who: Int, take course: List<Cell>) {
+  proved require 0 <= who < @courses.size and @courses[who].is_empty()
+  proved require course.last() is some(end)
     and @field.is_free(end)
-    and is_through_water(@field, trail)
+    and is_through_water(@field, course)
 
   claim has_same_petals(@field, old @field) and has_only_filled(old @field, @field)
-  claim @trails.size == old @trails.size
-  claim every other, now in @trails {
-    now == if other == who { old trail } else { (old @trails)[other] }
+  claim @courses.size == old @courses.size
+  claim every other, now in @courses {
+    now == if other == who { old course } else { (old @courses)[other] }
   }
 
-  cell = copy trail[trail.size - 1]
-  @trails[who] = trail
+  cell = copy course[course.size - 1]
+  @courses[who] = course
   @field.put(cell, :water)
   if cell.is_on_grid() { @seats[cell.index()] = who }
 }
@@ -106,35 +106,35 @@ pub fn Crowd.seat(edit self, who: Int, take trail: List<Cell>) {
 // Each drip on the way out moves on by one cell. One that was loose in the air goes on by itself,
 // so that the rain which a bowl is carried into doesn't shove the puddle out.
 fn Crowd.squeeze_in(edit self, who: Int, cell: Cell, is_held: fn(Int) -> Bool) {
-  proved require 0 <= who < @trails.size and @trails[who].is_empty()
+  proved require 0 <= who < @courses.size and @courses[who].is_empty()
   proved require @field.at(cell) is not :petal(_)
 
   claim has_same_petals(@field, old @field) and has_only_filled(old @field, @field)
-  claim @trails.size == old @trails.size
-  claim every other, was in old @trails { other == who or @trails[other].first() == was.first() }
-  claim if @trails[who].is_empty() { @field.at(cell) is :water } else { @trails[who][0] == cell }
+  claim @courses.size == old @courses.size
+  claim every other, was in old @courses { other == who or @courses[other].first() == was.first() }
+  claim if @courses[who].is_empty() { @field.at(cell) is :water } else { @courses[who][0] == cell }
 
   way = way_out(@field, cell, who, edit @searched_for) else return
-  var mover = who, trail: List<Cell> = [cell]
+  var mover = who, course: List<Cell> = [cell]
   for at in 1..way.size {
-    invariant is_seated(@field, @trails, @seats)
-    invariant 0 <= mover < @trails.size and @trails[mover].is_empty()
-    invariant trail.last() == way[at - 1] and is_through_water(@field, trail)
-    invariant every other, was in old @trails {
-      (if other == mover { trail.first() } else { @trails[other].first() })
+    invariant is_seated(@field, @courses, @seats)
+    invariant 0 <= mover < @courses.size and @courses[mover].is_empty()
+    invariant course.last() == way[at - 1] and is_through_water(@field, course)
+    invariant every other, was in old @courses {
+      (if other == mover { course.first() } else { @courses[other].first() })
         == if other == who { some(cell) } else { was.first() }
     }
 
     if is_held(mover) {
-      @trails[mover] = trail
+      @courses[mover] = course
       mover = replace(edit @seats[way[at - 1].index()], mover)
-      trail = replace(edit @trails[mover], [])
+      course = replace(edit @courses[mover], [])
     }
 
-    trail.push(way[at])
+    course.push(way[at])
   }
 
-  @seat(mover, trail)
+  @seat(mover, course)
 }
 
 // The index of each cell that a search has reached, and the position of the one that it came from.

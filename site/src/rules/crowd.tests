@@ -13,7 +13,7 @@ fn one_too_many(aim: Cell, is_held: Bool, lid: List<Point> = []) -> Crowd {
   Crowd(field_with(petals), full + [some(aim)], who => who < 15 or is_held)
 }
 
-fn moves(crowd: Crowd) -> List<List<Cell>> { crowd.trails.filter(trail => trail.size > 1) }
+fn moves(crowd: Crowd) -> List<List<Cell>> { crowd.courses.filter(course => course.size > 1) }
 
 test "of two drips in one cell, one goes down or aside if it can" {
   twice = [some(cell(28, 20)), some(cell(28, 20))]
@@ -24,7 +24,7 @@ test "of two drips in one cell, one goes down or aside if it can" {
 
 test "a crowded puddle rises, and each drip on the way moves by one cell" {
   crowd = one_too_many(cell(28, 27), true)
-  expect crowd.trails[15] == [cell(28, 27)]
+  expect crowd.courses[15] == [cell(28, 27)]
   expect moves(crowd)
     == [[cell(28, 25), cell(28, 24)], [cell(28, 26), cell(28, 25)], [cell(28, 27), cell(28, 26)]]
 }
@@ -35,10 +35,10 @@ test "a drip from the air finds its own way out of a puddle" {
 
 test "a puddle spills round the edge of a lid, and has no room if that's shut" {
   ajar = one_too_many(cell(26, 25), true, lid: plank(101.0, 97.0, 119.0, 97.0))
-  expect moves(ajar).size == 5 and ajar.trails[4] == [cell(30, 25), cell(30, 24)]
+  expect moves(ajar).size == 5 and ajar.courses[4] == [cell(30, 25), cell(30, 24)]
 
   shut = one_too_many(cell(26, 25), true, lid: plank(101.0, 97.0, 127.0, 97.0))
-  expect moves(shut).is_empty() and shut.trails[15].is_empty()
+  expect moves(shut).is_empty() and shut.courses[15].is_empty()
 }
 
 // A slow model: it tries every way of one length before any longer one.

@@ -133,20 +133,20 @@ pub fn Drip.move_to(edit self, cell: Cell, motion: Motion) {
 }
 
 // It's pushed to the first of these cells, and crowded through the rest.
-pub fn Drip.follow(edit self, trail: [Cell]) {
-  proved require trail.size > 0 and every at in 1..trail.size { trail[at - 1] != trail[at] }
+pub fn Drip.take_course(edit self, course: [Cell]) {
+  proved require course.size > 0 and every at in 1..course.size { course[at - 1] != course[at] }
 
-  spec first = if trail[0] == old @cell { old @route.size - 1 } else { old @route.size }
-  claim @cell == trail.last() and has_only_moved(old self, self)
-  claim @route.size == first + trail.size
-  claim every at in first..@route.size { @route[at].cell == trail[at - first] }
+  spec first = if course[0] == old @cell { old @route.size - 1 } else { old @route.size }
+  claim @cell == course.last() and has_only_moved(old self, self)
+  claim @route.size == first + course.size
+  claim every at in first..@route.size { @route[at].cell == course[at - first] }
 
-  @move_to(trail[0], :pushed)
-  for next in 1..trail.size {
+  @move_to(course[0], :pushed)
+  for next in 1..course.size {
     invariant has_only_moved(old self, self) and @route.size == first + next
-    invariant every at in first..@route.size { @route[at].cell == trail[at - first] }
+    invariant every at in first..@route.size { @route[at].cell == course[at - first] }
 
-    @move_to(trail[next], :crowded)
+    @move_to(course[next], :crowded)
   }
 }
 

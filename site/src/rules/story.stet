@@ -35,7 +35,7 @@ pub fn Story.take_in(edit self, saved: Album?) -> Bool {
 // `granted` has the ids of those whose wishes have just been granted.
 pub data News { has_sealed: Bool, granted: List<Int> }
 
-// Whether `follow` has anything to do.
+// Whether `advance` has anything to do.
 pub fn Story.is_due(self, column: Column, worn: [List<Outfit>], pip: Smallest) -> Bool {
   require worn.size == sisters
 
@@ -51,7 +51,7 @@ pub fn Story.is_due(self, column: Column, worn: [List<Outfit>], pip: Smallest) -
 }
 
 // Catches up with a tick. `worn` is what each sister wore in the course of it, by her rank.
-pub fn Story.follow(
+pub fn Story.advance(
   edit self,
   column: Column,
   worn: [List<Outfit>],

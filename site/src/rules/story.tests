@@ -23,7 +23,7 @@ fn tick(edit story: Story, edit march: Parade) -> ignorable News {
     return News { has_sealed: false, granted: [] }
   }
 
-  story.follow(march.column, worn, edit march.smallest, march.ticks)
+  story.advance(march.column, worn, edit march.smallest, march.ticks)
 }
 
 fn play_until(
@@ -50,7 +50,7 @@ fn flash(edit story: Story, edit march: Parade, id: Int) -> News {
   outfit = dressed_for(wish_of(story.album.seals, id))
   worn = List.filled_by(sisters, rank => List.filled(if rank == id { 1 } else { 0 }, outfit))
   expect story.is_due(march.column, worn, march.smallest)
-  story.follow(march.column, worn, edit march.smallest, 0)
+  story.advance(march.column, worn, edit march.smallest, 0)
 }
 
 test "two minutes of the opening scene grant nothing" {
@@ -126,7 +126,7 @@ test "a wish is granted even if another drip spoils it in the same tick" {
   worn[fern] = outfit.stand_in([red, blue], stance_for(:skirt, red))
   expect not wish_of(0, fern).is_worn(outfit.blots())
   expect story.is_due(march.column, worn, march.smallest)
-  expect story.follow(march.column, worn, edit march.smallest, 0).granted == [fern]
+  expect story.advance(march.column, worn, edit march.smallest, 0).granted == [fern]
   expect story.album.portrait(0, fern)?.blots.map(blot => blot.hue) == [:red, :red, :red, :red]
 }
 
@@ -188,7 +188,7 @@ test "Dot's pink skirt is granted as round 2 begins, unless a stripe has rinsed 
   while march.smallest.activity != :leading { march.smallest.tick(march.column, dry) }
   var worn = List.filled(sisters, List<Outfit>())
   worn[dot] = [all_pink, march.column.ants[dot].outfit]
-  news = story.follow(march.column, worn, edit march.smallest, 0)
+  news = story.advance(march.column, worn, edit march.smallest, 0)
   expect news.has_sealed and news.granted.has(dot) == not is_rinsed
   expect story.album.wish(dot)?.progress(march.column.ants[dot].outfit.blots())
     == if is_rinsed { 3 } else { 4 }
@@ -204,7 +204,7 @@ test "a sixth wish from another tab sends Pip back, and her trip doesn't count i
     expect elsewhere.behold(5, dressed_for(wish_of(count / 6, 5)), 0)
     expect not story.take_in(elsewhere)
     expect story.is_due(march.column, unsplashed, march.smallest)
-    expect story.follow(march.column, unsplashed, edit march.smallest, 0)
+    expect story.advance(march.column, unsplashed, edit march.smallest, 0)
       == News { has_sealed: false, granted: [] }
     expect march.smallest.activity == :going_back and march.smallest.greeted.is_empty()
   }

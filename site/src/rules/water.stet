@@ -182,31 +182,31 @@ pub fn Water.move_petals(edit self, take petals: Field, sweeps: [Sweep]) {
 
   var crowd = Crowd(petals, aims, who => is_held[who])
   for at, edit drop in @drips {
-    invariant has_same_petals(crowd.field, old petals) and crowd.trails.size == aims.size
+    invariant has_same_petals(crowd.field, old petals) and crowd.courses.size == aims.size
     invariant every done in 0..at {
-      crowd.trails[done].last() == @drips[done].cell
+      crowd.courses[done].last() == @drips[done].cell
         and is_displaced((old @drips)[done], @drips[done], aims[done], crowd.field, sweeps)
     }
 
     invariant every who in at..aims.size {
-      if crowd.trails[who].is_empty() {
+      if crowd.courses[who].is_empty() {
         is_taken(crowd.field, aims[who])
       } else {
-        crowd.trails[who][0] == aims[who]
+        crowd.courses[who][0] == aims[who]
       }
     }
 
     spec was = drop
     spec field = crowd.field
-    if crowd.trails[at].is_empty() {
+    if crowd.courses[at].is_empty() {
       drop.move_to(soaked_to(drop.cell, crowd.field, sweeps), :soaked)
       prove is_displaced(was, drop, aims[at], field, sweeps)
       crowd.seat(at, [drop.cell])
       proof stays_displaced(field, crowd.field, sweeps)
-    } else if crowd.trails[at].size > 1 or crowd.trails[at][0] != drop.cell {
+    } else if crowd.courses[at].size > 1 or crowd.courses[at][0] != drop.cell {
       // Most drips stay put, and a page copies any that's edited.
-      drop.follow(crowd.trails[at])
-      prove is_crowded_from(crowd.trails[at][0], was, drop, field)
+      drop.take_course(crowd.courses[at])
+      prove is_crowded_from(crowd.courses[at][0], was, drop, field)
     }
   }
 
@@ -255,7 +255,7 @@ pub fn Water.forecast(edit self) {
   @is_rained_on = where_rain_lands(settled)
 }
 
-// Follows an imaginary drip down from every part of the cloud, until it joins another's track.
+// Traces an imaginary drip down from every part of the cloud, until it joins another's track.
 fn where_rain_lands(roof: Field) -> List<Bool> {
   var lands = List.filled(columns, false)
   for tie in Side.all {

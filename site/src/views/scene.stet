@@ -10,7 +10,7 @@ import ./pip { Leaks, Pip, Rainbow }
 import ./rain { Rain }
 import ./scenery { Cloud, Meadow, Shelter, Splashes }
 import ./sisters { HeldPetal, HelpingArm, Knob, NameTag, Sister, Stalk }
-import ./wardrobe { Trail }
+import ./trail { Trail }
 import ./wishes { WishBubble }
 
 pub view Scene() {

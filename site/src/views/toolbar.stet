@@ -34,7 +34,12 @@ pub view Toolbar() {
         <Icon name={icons.undo_2}/>
       </button>
       label = if clock.is_paused { "March on" } else { "Pause" }
-      <button class="ghost icon" aria-label={label} data-tip={label} on.click={clock.toggle_pause()}>
+      <button
+        class="ghost icon"
+        aria-label={label}
+        data-tip={label}
+        on.click={clock.toggle_pause()}
+      >
         <Icon name={if clock.is_paused { icons.play } else { icons.pause }}/>
       </button>
       <button

@@ -18,9 +18,3 @@ button { display: grid; place-content: center; width: 1em; height: 1em; min-heig
 @media (640px <= width < 1020px) and (height < 560px) {
   .patches { font-size: 26px }
 }
-
-.trail { pointer-events: none }
-.edging { stroke: var(--pen); stroke-width: 15 }
-.halo { stroke: #fff; stroke-width: 12 }
-.stretch { stroke-width: 7 }
-circle { stroke: #fff; stroke-width: 3 }
