@@ -17,9 +17,6 @@ pub fn Cell.above(self) -> Cell { Cell { column: @column, row: @row - 1 } }
 pub fn Cell.below(self) -> Cell { Cell { column: @column, row: @row + 1 } }
 pub fn Cell.beside(self, across: Int) -> Cell { Cell { column: @column + across, row: @row } }
 
-// The cells that share a side with it, from the lowest to the highest.
-pub fn Cell.neighbors(self) -> [Cell; 4] { [@below(), @beside(-1), @beside(1), @above()] }
-
 pub fn Cell.middle(self) -> Point { Point(F64(@column) + 0.5, F64(@row) + 0.5) * cell_size }
 
 // The column that an x is in, or the row that a y is in.
@@ -69,7 +66,7 @@ pub fn Field.hems_in(self, cell: Cell) -> Bool {
 }
 
 pub fn Field.has_water_beside(self, cell: Cell) -> Bool {
-  cell.neighbors().any(next => @at(next) is :water)
+  [cell.below(), cell.beside(-1), cell.beside(1), cell.above()].any(next => @at(next) is :water)
 }
 
 pub fn Field.put(edit self, cell: Cell, content: Content) {

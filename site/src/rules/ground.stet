@@ -65,25 +65,19 @@ pub fn Ground.is_dry_between(self, left: F64, right: F64) -> Bool {
 
 // The left and right ends of each wet stretch, as far as it lies between these two spots.
 pub fn Ground.wet_stretches(self, left: F64, right: F64) -> List<(F64, F64)> {
-  var stretches = List<(F64, F64)>()
-  for column in line_at(left)..=line_at(right) {
-    if @is_wet.get(column) == false { continue }
-    x = F64(column) * cell_size
-    if edit stretches.last() is some(stretch) and stretch.1 == x {
-      stretch.1 += cell_size
-    } else {
-      stretches.push((x, x + cell_size))
-    }
-  }
-
-  stretches
+  stretches_where(line_at(left), line_at(right), column => @is_wet.get(column) != false)
 }
 
 // The left and right ends of each dry stretch.
 pub fn Ground.dry_stretches(self) -> List<(F64, F64)> {
-  var stretches = List<(F64, F64)>(), start = 0
-  for column in 0..=columns {
-    if @is_wet.get(column) == false { continue }
+  stretches_where(0, columns - 1, column => @is_wet.get(column) == false)
+}
+
+// Of the columns from `first` to `last`, it joins up those that are wanted and side by side.
+fn stretches_where(first: Int, last: Int, is_wanted: fn(Int) -> Bool) -> List<(F64, F64)> {
+  var stretches = List<(F64, F64)>(), start = first
+  for column in first..=last + 1 {
+    if column <= last and is_wanted(column) { continue }
     if column > start {
       stretches.push((F64(start) * cell_size, F64(column) * cell_size))
     }

@@ -24,7 +24,6 @@ pub data Grip { tilt: Int = 0, lean: Int = 0, height: Int = 80 }
 pub data Pose { middle: Point, tilt: F64 }
 
 pub fn Pose.to_scene(self, spot: Point) -> Point { spot.turned(@tilt) + @middle }
-pub fn Pose.from_scene(self, spot: Point) -> Point { (spot - @middle).turned(-@tilt) }
 
 pub type Petal {
   pub readonly piece: Frozen<Piece>,
