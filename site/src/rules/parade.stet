@@ -8,7 +8,7 @@ import ./outfit { Outfit, is_dressed, is_history }
 import ./petal { Pose }
 import ./scissors { Piece }
 import ./smallest { Smallest, has_greeted_truly, has_kept_dry }
-import ./sweep { Sweep, pushed_to }
+import ./sweep { Sweep, push_of }
 import ./water { Water, has_run, is_displaced, runs_alike }
 
 pub const ticks_per_second = 60
@@ -158,8 +158,7 @@ pub fn Parade.move_ants(edit self) {
   claim if tiles_of(@column) != old @tiles {
     sweeps = sweeps_between(old @tiles, @tiles)
     every at, was in old @water.drips {
-      under = (old @water.field).surface_under(was.cell)
-      aim = pushed_to(was.cell, under, old @water.field, @column.roof(), sweeps)
+      aim = push_of(was.cell, old @water.field, @column.roof(), sweeps).to
       is_displaced(was, @water.drips[at], aim, @water.field, sweeps)
     }
   }

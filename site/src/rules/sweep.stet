@@ -93,52 +93,67 @@ fn aim_of(cell: Cell, under: Surface?, sweeps: [Sweep]) -> Cell {
 
 spec fn Sweep.carries(self, under: Surface?) -> Bool { not @is_new and under?.bearer == @bearer }
 
-// Where the petals leave the drip that was in `cell`, whatever other drips are there. That's as
-// near to its aim as it can be on its own side of each. It's none if they've closed on it, or if a
-// new piece has appeared there.
-pub fn pushed_to(
-  cell: Cell,
-  under: Surface?,
-  before: Field,
-  petals: Field,
-  sweeps: [Sweep],
-) -> Cell? {
-  proved require under == before.surface_under(cell)
+// `to` is where the petals leave a drip, whatever other drips are there. It's none if they've
+// closed on it, or if a new piece has appeared there. `was_held` says that a petal had been holding
+// it up.
+pub data Push { to: Cell?, was_held: Bool }
 
-  claim is_left_at(result, cell, before, petals, sweeps)
+// The drip that was in `cell` is left as near to its aim as it can be, on its own side of each
+// petal. Looking under it takes as long as its puddle is deep, so that's only done here, and once.
+pub fn push_of(cell: Cell, before: Field, petals: Field, sweeps: [Sweep]) -> Push {
+  claim is_left_at(result.to, cell, before, petals, sweeps)
 
-  if shows_a_new_piece(cell, petals, sweeps) { return none }
+  under = before.surface_under(cell)
+  was_held = under is not none
+  if shows_a_new_piece(cell, petals, sweeps) { return Push { to: none, was_held } }
   aim = aim_of(cell, under, sweeps)
-  if can_go(cell, aim, petals, sweeps) { return aim }
+  if can_go(cell, aim, petals, sweeps) { return Push { to: aim, was_held } }
 
+  // It goes no higher than it's lifted, unless that leaves it no gap.
   holder = holder_of(under, sweeps)
+  lift = lift_at(cell, aim, holder?.bearer, petals, sweeps)
+  var to = nearest_gap(cell, aim, lift, petals, sweeps)
+  if to is none and holder is some(sweep) {
+    to = nearest_gap(cell, aim, sweep.most_rise(cell, lift, before), petals, sweeps)
+  }
+
+  Push { to, was_held }
+}
+
+// The most that any petal rises at this cell, of those that hold the drip up or are in its way.
+fn lift_at(cell: Cell, aim: Cell, holder: Int?, petals: Field, sweeps: [Sweep]) -> Int {
+  claim result == 0 or any lifter in sweeps {
+    lifter.meets(cell, aim, holder, petals) and result == lifter.rise_at(cell)
+  }
+
   var lift = 0
   for sweep in sweeps {
-    invariant lift == 0 or any lifter in sweeps {
-      lifter.touches(cell, before, petals, sweeps) and lift == lifter.rise_at(cell)
-    }
-
-    if sweep.bearer == holder?.bearer or sweep.is_at(petals, aim) or sweep.parts(cell, aim) {
-      lift = max(lift, sweep.rise_at(cell))
-    }
+    if sweep.meets(cell, aim, holder, petals) { lift = max(lift, sweep.rise_at(cell)) }
   }
 
-  // A crowded puddle may rise. So may a lone drip, by a cell, since a turning hollow's cells
-  // change.
-  is_turning = holder is some(sweep) and sweep.turn.y != 0.0
-  most = if holder is not none and before.has_water_beside(cell) {
-    longest_push
-  } else if is_turning {
-    max(lift, 1)
-  } else {
-    lift
+  lift
+}
+
+fn Sweep.meets(self, cell: Cell, aim: Cell, holder: Int?, petals: Field) -> Bool {
+  @bearer == holder or @is_at(petals, aim) or @parts(cell, aim)
+}
+
+// How far a drip that's on this petal may rise to find a gap. A crowded puddle may rise freely. A
+// lone drip may by a cell, if the petal is turning, since a turning hollow's cells change.
+fn Sweep.most_rise(self, cell: Cell, lift: Int, before: Field) -> Int {
+  if before.has_water_beside(cell) { return longest_push }
+  if @turn.y != 0.0 { max(lift, 1) } else { lift }
+}
+
+// Of the cells that the drip can go to without rising more than `rise`, the nearest to its aim.
+fn nearest_gap(cell: Cell, aim: Cell, rise: Int, petals: Field, sweeps: [Sweep]) -> Cell? {
+  claim if result is some(gap) {
+    gap.row >= cell.row - rise and can_go(cell, gap, petals, sweeps)
   }
 
-  for rise in [lift, most] {
-    for nudge in nudges {
-      next = Cell { column: aim.column + nudge.column, row: aim.row + nudge.row }
-      if next.row >= cell.row - rise and can_go(cell, next, petals, sweeps) { return next }
-    }
+  for nudge in nudges {
+    next = Cell { column: aim.column + nudge.column, row: aim.row + nudge.row }
+    if next.row >= cell.row - rise and can_go(cell, next, petals, sweeps) { return next }
   }
 
   none

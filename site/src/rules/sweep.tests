@@ -18,7 +18,7 @@ fn end_of_drip(moves: [Move]) -> (Int, Int, Bool) {
   }
 
   cell = Cell { column: 50, row: 30 }
-  pushed = pushed_to(cell, before.surface_under(cell), before, petals, sweeps)
+  pushed = push_of(cell, before, petals, sweeps).to
   end = pushed else soaked_to(cell, petals, sweeps)
   (end.column, end.row, pushed is none)
 }

@@ -7,7 +7,7 @@ import ./field {
   supports_are_below,
 }
 import ./flower { dye_of }
-import ./sweep { Sweep, has_soaked, pushed_to, soaked_to }
+import ./sweep { Sweep, has_soaked, push_of, soaked_to }
 
 pub type Water {
   pub readonly field: Field = Field(),
@@ -159,28 +159,13 @@ pub fn Water.move_petals(edit self, take petals: Field, sweeps: [Sweep]) {
   claim @drips.size == old @drips.size
   claim has_same_petals(@field, old petals)
   claim every at, was in old @drips {
-    is_displaced(
-      was,
-      @drips[at],
-      pushed_to(was.cell, (old @field).surface_under(was.cell), old @field, old petals, sweeps),
-      @field,
-      sweeps,
-    )
+    aim = push_of(was.cell, old @field, old petals, sweeps).to
+    is_displaced(was, @drips[at], aim, @field, sweeps)
   }
 
-  // Looking under a drip takes as long as its puddle is deep, so that's only done once.
-  var aims = List<Cell?>(), is_held = List<Bool>()
-  for at, drop in @drips {
-    invariant aims.size == at and every done, was in @drips[..at] {
-      aims[done] == pushed_to(was.cell, @field.surface_under(was.cell), @field, petals, sweeps)
-    }
-
-    under = @field.surface_under(drop.cell)
-    aims.push(pushed_to(drop.cell, under, @field, petals, sweeps))
-    is_held.push(under is not none)
-  }
-
-  var crowd = Crowd(petals, aims, who => is_held[who])
+  pushes = @drips.map(drop => push_of(drop.cell, @field, petals, sweeps))
+  aims = pushes.map(push => push.to)
+  var crowd = Crowd(petals, aims, who => pushes[who].was_held)
   for at, edit drop in @drips {
     invariant has_same_petals(crowd.field, old petals) and crowd.courses.size == aims.size
     invariant every done in 0..at {
