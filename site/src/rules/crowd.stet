@@ -3,14 +3,17 @@
 import ./downhill { is_downhill }
 import ./field { Cell, Field, cell_of, columns, rows, has_only_filled, has_same_petals }
 
+// No drip has this position. An optional would be plainer, but it slows the search in a browser.
+const nobody = -1
+
 // A drip's course begins where the petals left it, and goes on to wherever it was crowded. It's
 // empty if the drip has no place yet. `seats` says which drip is in each cell of water, and
 // `searched_for` which drip's search was the last to reach it. Both go by the cell's index.
 pub type Crowd {
   pub readonly field: Field,
   pub readonly courses: List<List<Cell>>,
-  seats: List<Int> = List.filled(columns * rows, -1),
-  searched_for: List<Int> = List.filled(columns * rows, -1),
+  seats: List<Int> = List.filled(columns * rows, nobody),
+  searched_for: List<Int> = List.filled(columns * rows, nobody),
 }
   // Each cell of water is the end of just one course, and no course ends in any other cell of the
   // grid.
@@ -148,6 +151,9 @@ spec fn is_search(field: Field, visits: [Size], came_from: [Int], start: Cell) -
     }
 }
 
+// The ways out of a cell, in the order that they're tried.
+type Exit = down | left | right | up
+
 // The shortest way from `start`, through water, to a free cell. It goes down or aside if it can.
 // Deep puddles take hundreds of these searches in a tick, so it goes by the cells' indexes, and
 // they all share `searched_for`. That's enough since each drip is searched for once at most.
@@ -169,17 +175,23 @@ fn way_out(field: Field, start: Cell, who: Int, edit searched_for: List<Int>) ->
 
     index = copy visits[at]
     (has_left, has_right) = (index % columns > 0, index % columns < columns - 1)
-    for side in 0..4 {
-      invariant if side > 0 { not field.is_free(cell_of(index).below()) }
-      invariant if side > 1 and has_left { not field.is_free(cell_of(index).beside(-1)) }
-      invariant if side > 2 and has_right { not field.is_free(cell_of(index).beside(1)) }
+    for tried, exit in Exit.all {
+      // No exit that has been tried led to a free cell.
+      invariant if tried > Int(Exit.down) { not field.is_free(cell_of(index).below()) }
+      invariant if tried > Int(Exit.left) and has_left {
+        not field.is_free(cell_of(index).beside(-1))
+      }
+
+      invariant if tried > Int(Exit.right) and has_right {
+        not field.is_free(cell_of(index).beside(1))
+      }
 
       // Beyond the picture's side is air, so a drip that's there is never hemmed in enough to rise.
-      next = match side {
-        0 => index + columns
-        1 if has_left => index - 1
-        2 if has_right => index + 1
-        3 if has_left and has_right and index >= columns => index - columns
+      next = match exit {
+        :down => index + columns
+        :left if has_left => index - 1
+        :right if has_right => index + 1
+        :up if has_left and has_right and index >= columns => index - columns
         else => continue
       }
 

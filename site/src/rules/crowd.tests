@@ -68,7 +68,7 @@ test "the way out of any puddle is the model's, even in a corner of the grid" (
 ) {
   corner = cell(if is_left { 0 } else { columns - 6 }, if is_top { 0 } else { rows - 6 })
   cells = List.filled_by(36, at => cell(corner.column + at % 6, corner.row + at / 6))
-  var field = Field(), searched_for = List.filled(columns * rows, -1)
+  var field = Field(), searched_for = List.filled(columns * rows, nobody)
   for at, kind in patch {
     field.put(cells[at], match kind % 16 {
       1..=5 => :petal(Surface { bearer: 0, flower: :poppy })

@@ -163,9 +163,18 @@ pub fn Water.move_petals(edit self, take petals: Field, sweeps: [Sweep]) {
     is_displaced(was, @drips[at], aim, @field, sweeps)
   }
 
-  pushes = @drips.map(drop => push_of(drop.cell, @field, petals, sweeps))
-  aims = pushes.map(push => push.to)
-  var crowd = Crowd(petals, aims, who => pushes[who].was_held)
+  var aims = List<Cell?>(), is_held = List<Bool>()
+  for at, drop in @drips {
+    invariant aims.size == at and every done, was in @drips[..at] {
+      aims[done] == push_of(was.cell, @field, petals, sweeps).to
+    }
+
+    push = push_of(drop.cell, @field, petals, sweeps)
+    aims.push(push.to)
+    is_held.push(push.was_held)
+  }
+
+  var crowd = Crowd(petals, aims, who => is_held[who])
   for at, edit drop in @drips {
     invariant has_same_petals(crowd.field, old petals) and crowd.courses.size == aims.size
     invariant every done in 0..at {
