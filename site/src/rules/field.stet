@@ -34,6 +34,9 @@ pub fn Field.new() -> Field { Field { contents: List.filled(columns * rows, Cont
 
 pub fn Cell.is_on_grid(self) -> Bool { 0 <= @column < columns and 0 <= @row < rows }
 pub fn Cell.is_in_the_picture(self) -> Bool { 0 <= @column < columns and 0 <= @row }
+
+// The grid is kept row by row. So the cells beside this one are 1 away, and those above and below
+// it are `columns` away.
 pub fn Cell.index(self) -> Int { @row * columns + @column }
 pub fn cell_of(index: Size) -> Cell { Cell { column: index % columns, row: index / columns } }
 
@@ -41,7 +44,8 @@ pub fn Field.at(self, cell: Cell) -> Content {
   if cell.is_on_grid() { @contents[cell.index()] } else { :air }
 }
 
-// A loop over many cells is several times quicker if it goes by their indexes.
+// A loop over many cells is several times quicker if it goes by their indexes. In a browser, `at`
+// needs a new Cell for each look, and checks each against all four edges of the grid.
 pub fn Field.at_index(self, index: Size) -> Content {
   claim result == @at(cell_of(index))
 
@@ -54,10 +58,13 @@ pub spec fn Field.is_dry(self) -> Bool {
   every cell: Cell { @at(cell) is not :water }
 }
 
+// Whether a drip here has no room below or to either side. Every drip in a puddle asks this in
+// every tick, so for speed it checks the edges once and then goes by the index (see `at_index`).
 pub fn Field.hems_in(self, cell: Cell) -> Bool {
   claim result
     == not (@is_free(cell.below()) or @is_free(cell.beside(-1)) or @is_free(cell.beside(1)))
 
+  // All is air beyond the grid, so a drip at its side or its bottom always has room.
   if not (0 < cell.column < columns - 1 and 0 <= cell.row < rows - 1) { return false }
   index = cell.index()
   @contents[index + columns] is not :air
@@ -122,6 +129,9 @@ pub fn Field.surface_under(self, cell: Cell) -> Surface? {
   }
 
   if not cell.below().is_on_grid() { return none }
+
+  // For each drip this goes down through all the water under it, so for speed it goes by the index
+  // (see `at_index`).
   var row = cell.row + 1
   while row < rows and @contents[row * columns + cell.column] is :water { row += 1 }
 

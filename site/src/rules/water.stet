@@ -198,7 +198,8 @@ pub fn Water.move_petals(edit self, take petals: Field, sweeps: [Sweep]) {
       crowd.seat(at, [drop.cell])
       proof stays_displaced(field, crowd.field, sweeps)
     } else if crowd.courses[at].size > 1 or crowd.courses[at][0] != drop.cell {
-      // Most drips stay put, and a page copies any that's edited.
+      // Most drips stay put, and skipping those saves time. In a browser, calling an `edit` method
+      // may first copy the drip, even if the method then changes nothing.
       drop.take_course(crowd.courses[at])
       prove is_crowded_from(crowd.courses[at][0], was, drop, field)
     }
