@@ -214,6 +214,11 @@ pub fn Column.bear_in_the_rain(edit self) {
 }
 
 pub fn Column.bear_in_a_pause(edit self) {
+  // A sister with a new piece is at ease, and the others go on as they were.
+  claim every rank, was in old @ants {
+    @ants[rank].effort == if was.has_a_new_piece() { :easy } else { was.effort }
+  }
+
   for edit ant in @ants { ant.bear_in_a_pause() }
 }
 
