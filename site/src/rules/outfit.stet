@@ -238,8 +238,6 @@ fn Outfit.dye(edit self, garment: Garment, drip: Drip) {
   proved require not drip.ink.is_clear() and drip.ends_in_its_color()
 
   // The garment is stained by this very drip, and no other stain is new.
-  claim @stains.last() is some(made) and made.garment == garment and made.drip.value == drip
-  claim every index in 0..@stains.size - 1 { (old @stains).has(@stains[index]) }
   claim is_dyed_by(drip, garment, old @stains, @stains)
 
   unfinished = @stains.first_where(stain => {

@@ -89,12 +89,6 @@ pub fn Smallest.tick(edit self, column: Column, ground: Ground) {
   claim old @stance.x - 4.0 <= @stance.x <= old @stance.x + 4.0
 
   claim has_kept_dry(old self, self, column, ground)
-
-  // She doesn't lead until she has touched feelers with everyone.
-  claim if @activity is :leading {
-    every ant in column.ants { @greeted.has(ant.id) }
-  }
-
   claim has_greeted_truly(old self, self, column)
 
   // She doesn't dawdle. She only waits at the back or a step from the wet, and only flees the wet.
@@ -128,7 +122,7 @@ pub spec fn has_kept_dry(was: Smallest, now: Smallest, column: Column, ground: G
 }
 
 // She only greets a sister, or begins to count her as greeted, while their feelers touch. And she
-// only leads from the front.
+// only leads from the front, having greeted everyone.
 pub spec fn has_greeted_truly(was: Smallest, now: Smallest, column: Column) -> Bool {
   (every id in now.greeted { was.greeted.has(id) or now.is_touching(id, column) })
     and (if now.activity is :greeting(id, _) { now.is_touching(id, column) })
