@@ -18,6 +18,31 @@ fn expect_a_picture_to_play_in(tab: BrowserTab) {
   if tab.is_visible(css(".swipe")) { expect is_within(tab.bounding_box(css(".swipe")), frame) }
 }
 
+test "a window gets the layout that layouts.css names" {
+  set_time_limit(120s)
+  tab = open_page()
+  tab.click("Pause")
+
+  // Each has its size, its flowers in a row, whether they're under the picture, and if that stays.
+  for (width, height, across, is_under, stays) in [
+    (1020, 400, 4, true, false),  // Wide
+    (700, 560, 4, true, false),   // Tall
+    (699, 699, 2, true, true),    // Upright
+    (400, 500, 2, true, true),    // Upright
+    (640, 559, 2, false, true),   // Sideways
+    (401, 500, 2, true, false),   // Cramped
+    (699, 698, 2, true, false),   // Squarish
+  ] {
+    tab.resize(width, height)
+    (mats, stage) = (tab.bounding_boxes(css(".mat")), tab.bounding_box(css(".stage")))
+    expect mats.count(mat => mat.y == mats[0].y) == across
+    expect (mats[0].y >= stage.y + stage.height) == is_under
+    tab.scroll_by(css("main"), 0.0, 5000.0)
+    expect (tab.bounding_box(css(".stage")).y > -1.0) == stays
+    tab.scroll_by(css("main"), 0.0, -5000.0)
+  }
+}
+
 test "in a small, wide window the ants can be seen, given a bowl, and tilted" {
   set_time_limit(120s)
   (width, height) = each((412, 400), (427, 267), (390, 380), (320, 200), (568, 320))

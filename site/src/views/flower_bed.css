@@ -1,4 +1,4 @@
-.flower-bed { display: grid; grid-template-columns: repeat(4, minmax(0, 1fr)) }
+.flower-bed { display: grid }
 figure { margin: 0 }
 figcaption { display: flex; align-items: center; justify-content: center; margin-top: -6px }
 figcaption span { margin-right: 4px; color: var(--pen); font: italic 1rem var(--font-heading) }
@@ -23,7 +23,3 @@ figcaption button { position: relative; width: 28px; min-width: 0; padding: 0 }
 
 @keyframes regrow { to { opacity: 0 } }
 @keyframes hover { to { translate: 0 -20px; rotate: 3deg } }
-
-@media (width < 700px), (width < 1020px) and (height < 560px) {
-  .flower-bed { grid-template-columns: repeat(2, minmax(0, 1fr)) }
-}
